@@ -1,0 +1,61 @@
+// The courtiers, who do exactly the same thing in every hour.
+import ./clock { Turn }
+import ./palace { Room }
+
+// A discreet courtier hears gossip, but never passes it on or vouches for anyone.
+pub table Courtier | title: Str       | short_title: Str | is_discreet: Bool {
+  duke             | "Duke Ottavio"   | "Duke"           | false
+  captain          | "Captain Brandt" | "Brandt"         | false
+  maid             | "Pia the maid"   | "Pia"            | false
+  page             | "Tam the page"   | "Tam"            | false
+  cook             | "Madame Roux"    | "Roux"           | false
+  dowager          | "Lady Vesper"    | "Vesper"         | false
+  chaplain         | "Father Anselm"  | "Anselm"         | true
+  count            | "Count Sabato"   | "Sabato"         | true
+}
+
+// Each room that a courtier enters, with the turn at which they enter it.
+fn routine(courtier: Courtier) -> List<(Turn, Room)> {
+  match courtier {
+    :duke => [(0, :study), (22, :throne_room)]
+    :captain => [(0, :antechamber)]
+    :cook => [(0, :kitchen)]
+    :maid => [
+      (0, :kitchen), (5, :back_stairs), (6, :gallery), (7, :antechamber), (8, :study),
+      (9, :throne_room), (12, :study), (14, :antechamber), (15, :gallery), (16, :back_stairs),
+      (17, :laundry),
+    ]
+    :page => [
+      (0, :courtyard), (1, :great_hall), (2, :orangery), (3, :hedge_maze), (4, :stables),
+      (7, :hedge_maze), (8, :orangery), (11, :great_hall), (12, :courtyard), (13, :guardroom),
+      (17, :courtyard), (18, :kitchen), (19, :cellar), (23, :kitchen), (24, :back_stairs),
+      (25, :gallery), (26, :antechamber), (27, :study), (28, :throne_room),
+    ]
+    :dowager => [
+      (0, :orangery), (13, :mirror_hall), (20, :antechamber), (21, :study), (22, :throne_room),
+    ]
+    :chaplain => [
+      (0, :chapel), (6, :cloister), (9, :hedge_maze), (10, :orangery), (11, :mirror_hall),
+      (12, :antechamber), (13, :gallery), (14, :library),
+    ]
+    :count => [
+      (0, :cellar), (3, :kitchen), (4, :back_stairs), (5, :laundry), (9, :back_stairs),
+      (10, :gallery), (11, :music_room), (12, :tower), (17, :music_room), (18, :gallery),
+      (19, :antechamber), (20, :study), (22, :throne_room),
+    ]
+  }
+}
+
+pub fn Courtier.room_at(self, turn: Turn) -> Room {
+  (_, room) = routine(self).last_where(((since, _)) => since <= turn) else {
+    panic("every routine starts at eleven")
+  }
+
+  room
+}
+
+pub fn present(room: Room, turn: Turn) -> List<Courtier> {
+  claim every courtier: Courtier { result.has(courtier) == (courtier.room_at(turn) == room) }
+
+  Courtier.all.filter(courtier => courtier.room_at(turn) == room)
+}

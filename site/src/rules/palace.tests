@@ -1,0 +1,24 @@
+fn whole_palace() -> Set<Room> { Set.of(Room.all) }
+
+test "a door joins rooms that are side by side" {
+  for (a, b) in open_doors {
+    expect (a.column - b.column).abs() + (a.row - b.row).abs() == 1
+  }
+}
+
+test "only the Duke's two rooms can't be reached on foot" {
+  closed = Room.all.filter(room => route(:courtyard, room, whole_palace()) is none)
+  expect closed == [Room.study, Room.throne_room]
+}
+
+test "a route takes the shorter way round" {
+  expect route(:kitchen, :antechamber, whole_palace()) == [Room.back_stairs, :gallery, :antechamber]
+  expect route(:throne_room, :antechamber, whole_palace()) == [Room.study, :antechamber]
+  expect route(:kitchen, :kitchen, whole_palace()) == List<Room>()
+}
+
+test "a route may end in an unknown room, but can't cross one" {
+  known = Set.of([Room.courtyard, :kitchen])
+  expect route(:courtyard, :cellar, known) == [Room.kitchen, :cellar]
+  expect route(:courtyard, :laundry, known) is none
+}
