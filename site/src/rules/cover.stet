@@ -1,0 +1,159 @@
+// Cover stories: what each courtier has seen you read or hear, or has been told of by another.
+import ./clock { Turn }
+import ./court { Courtier }
+import ./palace { Room }
+import ./secrets { Fact, Pretext }
+
+// You, reading a notice or having a chat.
+pub data Scene { pretext: Pretext, room: Room, turn: Turn }
+
+pub type Channel = gossip | signed_note
+pub data Retelling { teller: Courtier, listener: Courtier, turn: Turn, channel: Channel }
+
+spec fn overhears(listener: Courtier, teller: Courtier, turn: Turn) -> Bool {
+  not teller.is_discreet and listener.room_at(turn) == teller.room_at(turn)
+}
+
+spec fn could_happen(retelling: Retelling) -> Bool {
+  are_together =
+    retelling.teller.room_at(retelling.turn) == retelling.listener.room_at(retelling.turn)
+  not retelling.teller.is_discreet and (are_together or retelling.channel == :signed_note)
+}
+
+// One courtier's knowledge of a scene, with the whole chain by which it reached them.
+pub type Story {
+  pub readonly scene: Scene,
+  pub readonly witness: Courtier,
+  pub readonly retellings: List<Retelling>,
+  pub readonly holder: Courtier,
+  pub readonly since: Turn,
+}
+  // It starts with someone who was in the room.
+  claim @witness.room_at(@scene.turn) == @scene.room
+  // It passes from each listener to the next, forward in time, and ends with its holder.
+  claim every i, step in @retellings {
+    could_happen(step)
+      and step.teller == (if i == 0 { @witness } else { @retellings[i - 1].listener })
+      and step.turn >= (if i == 0 { @scene.turn } else { @retellings[i - 1].turn })
+  }
+  claim @holder == (@retellings.last()?.listener else @witness)
+  claim @since == (@retellings.last()?.turn else @scene.turn)
+
+pub fn Story.fact(self) -> Fact { @scene.pretext.fact }
+
+fn Story.retold(self, listener: Courtier, turn: Turn, channel: Channel) -> Story {
+  proved require turn >= @since
+  proved require could_happen(Retelling { teller: @holder, listener, turn, channel })
+
+  retelling = Retelling { teller: @holder, listener, turn, channel }
+  Story { ..self, retellings: @retellings + [retelling], holder: listener, since: turn }
+}
+
+// The story as it's heard by each courtier in its holder's room.
+fn Story.gossiped(self, turn: Turn) -> List<Story> {
+  proved require turn >= @since
+  claim every story in result { story.scene == @scene and story.since == turn }
+  claim every story in result { overhears(story.holder, @holder, turn) }
+  claim every listener: Courtier {
+    if overhears(listener, @holder, turn) { tells(result, listener, @scene.pretext) }
+  }
+
+  if @holder.is_discreet { return [] }
+  court.present(@holder.room_at(turn), turn).map(listener => @retold(listener, turn, :gossip))
+}
+
+// Every story in the palace. A courtier keeps only the first account of each pretext.
+pub type Cover { pub readonly stories: List<Story> }
+
+pub fn Cover.new() -> Cover { Cover { stories: [] } }
+
+fn tells(stories: [Story], courtier: Courtier, pretext: Pretext) -> Bool {
+  stories.any(story => story.holder == courtier and story.scene.pretext == pretext)
+}
+
+pub fn Cover.holds(self, courtier: Courtier, pretext: Pretext) -> Bool {
+  tells(@stories, courtier, pretext)
+}
+
+// The first story that would let a courtier explain your knowing a fact.
+pub fn Cover.explanation(self, courtier: Courtier, fact: Fact) -> Story? {
+  @stories.first_where(story => story.holder == courtier and story.fact() == fact)
+}
+
+pub fn Cover.explains(self, courtier: Courtier, fact: Fact) -> Bool {
+  @stories.any(story => story.holder == courtier and story.fact() == fact)
+}
+
+// No story is dated later than this turn.
+pub spec fn Cover.is_dated_by(self, turn: Turn) -> Bool {
+  every story in @stories { story.since <= turn }
+}
+
+fn Cover.keep(edit self, news: [Story]) {
+  claim every courtier: Courtier {
+    every pretext: Pretext {
+      @holds(courtier, pretext)
+        == ((old self).holds(courtier, pretext) or tells(news, courtier, pretext))
+    }
+  }
+
+  claim every story in old @stories { @stories.has(story) }
+  claim every story in @stories { (old @stories).has(story) or news.has(story) }
+
+  for story in news {
+    if not @holds(story.holder, story.scene.pretext) { @stories.push(story) }
+  }
+}
+
+// Everyone in the room sees the scene, and nobody else does.
+pub fn Cover.witness(edit self, scene: Scene) {
+  claim every courtier: Courtier {
+    every pretext: Pretext {
+      sees = pretext == scene.pretext and courtier.room_at(scene.turn) == scene.room
+      @holds(courtier, pretext) == ((old self).holds(courtier, pretext) or sees)
+    }
+  }
+
+  claim if (old self).is_dated_by(scene.turn) { @is_dated_by(scene.turn) }
+
+  @keep(court.present(scene.room, scene.turn).map(witness => {
+    Story { scene, witness, retellings: [], holder: witness, since: scene.turn }
+  }))
+}
+
+// Courtiers who share a room tell each other everything, unless they're discreet.
+pub fn Cover.gossip(edit self, turn: Turn) {
+  proved require @is_dated_by(turn)
+  claim @is_dated_by(turn)
+  claim every story in old @stories { @stories.has(story) }
+  claim every told in old @stories {
+    every listener: Courtier {
+      if overhears(listener, told.holder, turn) { @holds(listener, told.scene.pretext) }
+    }
+  }
+
+  claim every story in @stories {
+    (old @stories).has(story) or any told in old @stories {
+      told.scene == story.scene and overhears(story.holder, told.holder, turn)
+    }
+  }
+
+  var news = List<Story>()
+  for at, source in @stories {
+    invariant every told in @stories[..at] {
+      every listener: Courtier {
+        if overhears(listener, told.holder, turn) { tells(news, listener, told.scene.pretext) }
+      }
+    }
+
+    invariant every story in news {
+      story.since == turn and any told in @stories {
+        told.scene == story.scene and overhears(story.holder, told.holder, turn)
+      }
+    }
+
+    news.append(source.gossiped(turn))
+  }
+
+  @keep(news)
+}

@@ -1,0 +1,67 @@
+// What there is to know, how it's really found out, and how it might innocently have been learned.
+import ./clock { Turn }
+import ./court { Courtier }
+import ./palace { Room }
+
+pub table Fact | title: Str {
+  watchword    | "the watchword"
+  tunnel       | "the tunnel"
+  bookcase     | "the bookcase door"
+  poison       | "the poisoned cup"
+  chandelier   | "the cut chandelier rope"
+  traitor      | "the Count’s treason"
+}
+
+// The Duke has to be warned of all of these. At noon he dies of the first that he wasn't.
+pub const dangers: List<Fact> = [:poison, :chandelier, :traitor]
+
+// Where a fact takes someone who uses it as a way through.
+pub table way_through(fact: Fact, from: Room) -> Room? {
+  :watchword | :antechamber => some(:study)
+  :tunnel    | :cellar      => some(:stables)
+  :tunnel    | :stables     => some(:cellar)
+  :bookcase  | :library     => some(:study)
+  :bookcase  | :study       => some(:library)
+  _          | _            => none
+}
+
+// The facts that aren't dangers are found by prying, each in one room.
+pub table hidden_in(room: Room) -> Fact? {
+  :guardroom => some(:watchword)
+  :chapel    => some(:tunnel)
+  :tower     => some(:bookcase)
+  else       => none
+}
+
+pub type Origin = notice(Room) | chat(Courtier, from: Turn)
+
+// A pretext doesn't teach its fact. It's something from which a clever person might have guessed
+// it.
+pub table Pretext | fact: Fact  | origin: Origin {
+  menu            | :watchword  | :notice(:kitchen)
+  orders          | :watchword  | :notice(:guardroom)
+  boots           | :tunnel     | :chat(:page, 0)
+  romance         | :tunnel     | :chat(:dowager, 0)
+  draught         | :bookcase   | :chat(:chaplain, 0)
+  bill            | :bookcase   | :notice(:gallery)
+  mouse           | :poison     | :chat(:cook, 0)
+  cellar_book     | :poison     | :notice(:cellar)
+  dusting         | :chandelier | :chat(:maid, 9)
+  lost_saw        | :chandelier | :notice(:mirror_hall)
+  slate           | :traitor    | :notice(:stables)
+  laundry_list    | :traitor    | :notice(:laundry)
+}
+
+pub fn Pretext.is_at(self, room: Room, turn: Turn) -> Bool {
+  match @origin {
+    :notice(place) => place == room
+    :chat(speaker, from) => turn >= from and speaker.room_at(turn) == room
+  }
+}
+
+// Whether a courtier sees a fact being used. The Duke's door opens only after the watchword has
+// been said, but a hidden way opens at both ends at once.
+pub fn sees_use(courtier: Courtier, fact: Fact, room: Room, turn: Turn) -> Bool {
+  place = courtier.room_at(turn)
+  place == room or (fact != :watchword and way_through(fact, room) == some(place))
+}
