@@ -1,0 +1,131 @@
+// One pass through the hour: where you are, who can explain what, and whether you've been caught.
+import ./clock { Turn, noon }
+import ./court { Courtier }
+import ./cover { Cover, Scene, Story }
+import ./palace { Room }
+import ./secrets { Fact, Pretext, dangers }
+
+// You, acting on a fact.
+pub data Deed { fact: Fact, room: Room, turn: Turn }
+
+pub fn Deed.is_seen_by(self, courtier: Courtier) -> Bool {
+  secrets.sees_use(courtier, @fact, @room, @turn)
+}
+
+pub fn Deed.audience(self) -> List<Courtier> {
+  claim every courtier: Courtier { result.has(courtier) == @is_seen_by(courtier) }
+
+  Courtier.all.filter(courtier => @is_seen_by(courtier))
+}
+
+// A deed that you got away with. Everyone who saw it has a story that explains it.
+pub type Miracle { pub readonly deed: Deed, pub readonly explanations: List<Story> }
+  claim every courtier: Courtier {
+    if @deed.is_seen_by(courtier) {
+      @explanations.any(story => story.holder == courtier and story.fact() == @deed.fact)
+    }
+  }
+  claim every story in @explanations { story.since <= @deed.turn }
+
+pub data Challenge { courtier: Courtier, deed: Deed }
+
+pub type Standing = free | questioned(Challenge)
+
+pub type Hour {
+  pub readonly turn: Turn,
+  pub readonly room: Room,
+  pub readonly cover: Cover,
+  pub readonly miracles: List<Miracle>,
+  pub readonly standing: Standing,
+}
+  claim @cover.is_dated_by(@turn)
+  // A challenge comes only from someone who saw the deed and has no story for it, and it names the
+  // present moment.
+  claim if @standing is :questioned(challenge) {
+    challenge.deed.is_seen_by(challenge.courtier)
+      and not @cover.explains(challenge.courtier, challenge.deed.fact)
+      and challenge.deed.turn == @turn
+      and challenge.deed.room == @room
+      and @turn < noon
+  }
+
+pub fn Hour.new() -> Hour {
+  Hour { turn: 0, room: :courtyard, cover: Cover(), miracles: [], standing: :free }
+}
+
+pub fn Hour.company(self) -> List<Courtier> { court.present(@room, @turn) }
+
+pub fn Hour.has_used(self, fact: Fact) -> Bool {
+  @miracles.any(miracle => miracle.deed.fact == fact)
+}
+
+// What will kill the Duke at noon, as things stand.
+pub fn Hour.doom(self) -> Fact? { dangers.first_where(danger => not @has_used(danger)) }
+
+pub fn Hour.is_won(self) -> Bool { @doom() is none }
+
+pub fn Hour.can_act(self) -> Bool { @standing is :free and @turn < noon and not @is_won() }
+
+// Whether this is a place to use a fact, for someone who knows it.
+pub fn Hour.has_use_for(self, fact: Fact) -> Bool {
+  if not dangers.has(fact) { return secrets.way_through(fact, @room) is not none }
+  Courtier.duke.room_at(@turn) == @room and not @has_used(fact)
+}
+
+pub fn Hour.wait(edit self) {
+  proved require @standing is :free and @turn < noon
+  claim identical(self, Hour { ..old self, turn: old @turn + 1, cover: @cover })
+
+  @turn += 1
+  @cover.gossip(@turn)
+}
+
+pub fn Hour.walk(edit self, to: Room) {
+  proved require @standing is :free and @turn < noon
+
+  @room = to
+  @wait()
+}
+
+pub fn Hour.consult(edit self, pretext: Pretext) {
+  proved require @standing is :free and @turn < noon
+
+  @cover.witness(Scene { pretext, room: @room, turn: @turn })
+  @wait()
+}
+
+pub fn Hour.use(edit self, fact: Fact) {
+  proved require @standing is :free and @turn < noon
+  spec attempt = Deed { fact, room: old @room, turn: old @turn }
+
+  // You're challenged exactly when someone is watching who can't explain it.
+  claim (@standing is :questioned(_)) == any courtier: Courtier {
+    attempt.is_seen_by(courtier) and not (old @cover).explains(courtier, fact)
+  }
+
+  claim if @standing is :questioned(challenge) {
+    challenge.deed == attempt and @miracles == old @miracles
+  }
+
+  claim if @standing is :free { @has_used(fact) }
+
+  deed = Deed { fact, room: @room, turn: @turn }
+  if deed.audience().first_where(courtier => not @cover.explains(courtier, fact))
+      is some(courtier) {
+    @standing = :questioned(Challenge { courtier, deed })
+  } else {
+    @get_away_with(deed)
+  }
+}
+
+fn Hour.get_away_with(edit self, deed: Deed) {
+  proved require @standing is :free and deed.turn == @turn < noon
+  proved require every courtier: Courtier {
+    if deed.is_seen_by(courtier) { @cover.explains(courtier, deed.fact) }
+  }
+
+  explanations =
+    @cover.stories.filter(story => story.fact() == deed.fact and deed.is_seen_by(story.holder))
+  @miracles.push(Miracle { deed, explanations })
+  @walk(secrets.way_through(deed.fact, @room) else @room)
+}
