@@ -157,3 +157,26 @@ pub fn Cover.gossip(edit self, turn: Turn) {
 
   @keep(news)
 }
+
+// A witness signs a note about a pretext, and the listeners read it.
+pub fn Cover.vouch(
+  edit self,
+  witness: Courtier,
+  pretext: Pretext,
+  listeners: [Courtier],
+  turn: Turn,
+) {
+  proved require @is_dated_by(turn) and @holds(witness, pretext) and not witness.is_discreet
+  claim @is_dated_by(turn)
+  claim every courtier: Courtier {
+    every other: Pretext {
+      reads = other == pretext and listeners.has(courtier)
+      @holds(courtier, other) == ((old self).holds(courtier, other) or reads)
+    }
+  }
+
+  story = @stories.first_where(story => story.holder == witness and story.scene.pretext == pretext)
+    else never
+  news = listeners.map(listener => story.retold(listener, turn, :signed_note))
+  @keep(news)
+}

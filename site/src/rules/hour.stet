@@ -3,6 +3,7 @@ import ./clock { Turn, noon }
 import ./court { Courtier }
 import ./cover { Cover, Scene, Story }
 import ./palace { Room }
+import ./plea { Flaw, Plea, errand_turns }
 import ./secrets { Fact, Pretext, dangers }
 
 // You, acting on a fact.
@@ -29,7 +30,7 @@ pub type Miracle { pub readonly deed: Deed, pub readonly explanations: List<Stor
 
 pub data Challenge { courtier: Courtier, deed: Deed }
 
-pub type Standing = free | questioned(Challenge)
+pub type Standing = free | questioned(Challenge) | arrested(Challenge, Plea, Flaw)
 
 pub type Hour {
   pub readonly turn: Turn,
@@ -41,7 +42,7 @@ pub type Hour {
   claim @cover.is_dated_by(@turn)
   // A challenge comes only from someone who saw the deed and has no story for it, and it names the
   // present moment.
-  claim if @standing is :questioned(challenge) {
+  claim if @standing is :questioned(challenge) | :arrested(challenge, _, _) {
     challenge.deed.is_seen_by(challenge.courtier)
       and not @cover.explains(challenge.courtier, challenge.deed.fact)
       and challenge.deed.turn == @turn
@@ -116,6 +117,38 @@ pub fn Hour.use(edit self, fact: Fact) {
   } else {
     @get_away_with(deed)
   }
+}
+
+// Answers a challenge. If a witness bears you out, the deed goes ahead, but the errand costs time.
+pub fn Hour.plead(edit self, plea: Plea) {
+  proved require @standing is :questioned(_)
+
+  // You go free exactly when you name a fitting pretext, and someone who knows of it and will say
+  // so.
+  claim if old @standing is :questioned(challenge) {
+    is_borne_out = plea is :cite(pretext, witness)
+      and pretext.fact == challenge.deed.fact
+      and (old @cover).holds(witness, pretext)
+      and not witness.is_discreet
+    if is_borne_out and old @turn + errand_turns <= noon {
+      @standing is :free and @has_used(challenge.deed.fact) and @turn == old @turn + errand_turns
+    } else {
+      @standing is :arrested(charge, _, _) and charge == challenge and @miracles == old @miracles
+    }
+  }
+
+  :questioned(challenge) = @standing else never
+  deed = challenge.deed
+  if plea.flaw(deed.fact, @turn, @cover) is some(flaw) {
+    @standing = :arrested(challenge, plea, flaw)
+    return
+  }
+
+  :cite(pretext, witness) = plea else never
+  @standing = :free
+  @cover.vouch(witness, pretext, deed.audience(), @turn)
+  @get_away_with(deed)
+  while @turn < deed.turn + errand_turns { @wait() }
 }
 
 fn Hour.get_away_with(edit self, deed: Deed) {
