@@ -1,4 +1,5 @@
 // The courtiers, who do exactly the same thing in every hour.
+import json { Json }
 import ./clock { Turn }
 import ./palace { Room }
 
@@ -13,6 +14,8 @@ pub table Courtier | title: Str       | short_title: Str | is_discreet: Bool {
   chaplain         | "Father Anselm"  | "Anselm"         | true
   count            | "Count Sabato"   | "Sabato"         | true
 }
+
+pub Courtier is Json
 
 // Each room that a courtier enters, with the turn at which they enter it.
 fn routine(courtier: Courtier) -> List<(Turn, Room)> {

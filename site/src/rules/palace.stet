@@ -1,4 +1,5 @@
 // The rooms of the palace, and the doors that anyone may walk through.
+import json { Json }
 
 pub table Room | title: Str        | short_title: Str | column: Int | row: Int {
   tower        | "Clock Tower"     | "Tower"          | 0           | 0
@@ -22,6 +23,8 @@ pub table Room | title: Str        | short_title: Str | column: Int | row: Int {
   guardroom    | "Guardroom"       | "Guards"         | 3           | 3
   stables      | "Stables"         | "Stables"        | 4           | 3
 }
+
+pub Room is Json
 
 pub const open_doors: List<(Room, Room)> = [
   (:tower, :music_room),

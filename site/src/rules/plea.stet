@@ -1,4 +1,5 @@
 // The answers to "How did you know that?", and why each may fail.
+import json { Json }
 import ./clock { Turn, noon }
 import ./court { Courtier }
 import ./cover { Cover }
@@ -8,6 +9,7 @@ import ./secrets { Fact, Pretext }
 pub const errand_turns = 5
 
 pub type Plea = cite(Pretext, witness: Courtier) | lucky_guess | the_truth
+pub Plea is Json
 
 pub type Flaw = no_story | beside_the_point | no_time | sealed_lips | denied
 

@@ -1,4 +1,5 @@
 // What there is to know, how it's really found out, and how it might innocently have been learned.
+import json { Json }
 import ./clock { Turn }
 import ./court { Courtier }
 import ./palace { Room }
@@ -11,6 +12,8 @@ pub table Fact | title: Str {
   chandelier   | "the cut chandelier rope"
   traitor      | "the Count’s treason"
 }
+
+pub Fact is Json
 
 // The Duke has to be warned of all of these. At noon he dies of the first that he wasn't.
 pub const dangers: List<Fact> = [:poison, :chandelier, :traitor]
@@ -51,6 +54,8 @@ pub table Pretext | fact: Fact  | origin: Origin {
   slate           | :traitor    | :notice(:stables)
   laundry_list    | :traitor    | :notice(:laundry)
 }
+
+pub Pretext is Json
 
 pub fn Pretext.is_at(self, room: Room, turn: Turn) -> Bool {
   match @origin {

@@ -1,0 +1,53 @@
+import ./solutions { first_warning, played, veteran, waits }
+
+test "the Duke can be saved by the tunnel, by the bookcase, or with a witness's help" {
+  for moves in [solutions.by_the_tunnel(), solutions.by_the_bookcase(), solutions.by_a_witness()] {
+    game = played(veteran(), moves)
+    expect game.hour.is_won() and game.is_over()
+  }
+}
+
+test "a newcomer learns each danger by preventing the one before" {
+  var game = played(Game(), [Move.walk(:guardroom), :pry] + waits(28)).after_bell()
+  expect game.notebook.facts == Set.of([Fact.watchword, :poison])
+
+  game = played(game, first_warning + waits(21)).after_bell()
+  expect game.notebook.facts == Set.of([Fact.watchword, :poison, :chandelier])
+
+  game = played(game, solutions.by_a_witness()[..13] + waits(17)).after_bell()
+  expect game.notebook.facts == Set.of([Fact.watchword, :poison, :chandelier, :traitor])
+  expect game.bells == 3
+}
+
+test "a pretext doesn't teach its fact, and a fact that you don't know can't be used" {
+  game = played(Game(), first_warning[..7])
+  expect game.notebook.leads == Set.of([Pretext.menu, :mouse]) and game.notebook.facts.is_empty()
+  expect not game.allows(:use(:watchword))
+}
+
+test "last hour's cover story is no help in this one" {
+  earlier = played(veteran(), first_warning + waits(21))
+  expect earlier.hour.cover.explains(:captain, :watchword)
+
+  walk_up: List<Move> = [:walk(:kitchen), :walk(:back_stairs), :walk(:gallery), :walk(:antechamber)]
+  later = played(earlier.after_bell(), walk_up + waits(3) + [Move.use(:watchword)])
+  expect later.hour.standing is :questioned(_)
+  expect not later.allows(:wait) and not later.is_over()
+}
+
+test "an arrest tells you how you might have known" {
+  game = played(veteran(), [:walk(:kitchen), :walk(:cellar), :use(:tunnel), :plead(:the_truth)])
+  expect game.is_over() and game.notebook.leads == Set.of([Pretext.boots, :romance])
+}
+
+test "you can't pry while you're watched" {
+  game = played(Game(), [Move.walk(:guardroom)] + waits(11))
+  expect game.allows(:pry) and not played(game, [:wait]).allows(:pry)
+}
+
+test "you see through open doors, but not through the Duke's" {
+  game = played(Game(), first_warning[..7])
+  expect game.notebook.whereabouts(:cook, 0) == Room.kitchen
+  expect game.notebook.whereabouts(:cook, 6) is none
+  expect not game.notebook.has_met(:duke)
+}

@@ -1,0 +1,64 @@
+// The notebook, which is the one thing that survives the bell. Nothing here ever erases a line.
+import json { Json }
+import ./clock { Turn, noon }
+import ./court { Courtier }
+import ./palace { Room }
+import ./secrets { Fact, Pretext }
+
+pub data Notebook {
+  facts: Set<Fact> = Set(),
+  // The pretexts that you've tried, or been told of.
+  leads: Set<Pretext> = Set(),
+  rooms: Set<Room> = Set(),
+  // The turns at which you know where someone is.
+  sightings: Set<(Courtier, Turn)> = Set(),
+}
+
+pub Notebook is Json
+
+pub spec fn Notebook.includes(self, other: Notebook) -> Bool {
+  (every fact in other.facts { @facts.has(fact) })
+    and (every lead in other.leads { @leads.has(lead) })
+    and (every room in other.rooms { @rooms.has(room) })
+    and (every sighting in other.sightings { @sightings.has(sighting) })
+}
+
+// From a room, you can see into it and through its open doors.
+pub fn is_in_sight(place: Room, from: Room) -> Bool {
+  place == from or palace.has_open_door(from, place)
+}
+
+pub fn Notebook.look_around(edit self, room: Room, turn: Turn) {
+  claim @includes(old self)
+
+  @rooms.add(room)
+  for courtier in Courtier.all {
+    if is_in_sight(courtier.room_at(turn), room) { @sightings.add((courtier, turn)) }
+  }
+}
+
+pub fn Notebook.note_routine(edit self, courtier: Courtier) {
+  claim @includes(old self)
+
+  for turn in 0..=noon { @sightings.add((courtier, turn)) }
+}
+
+pub fn Notebook.note_leads(edit self, fact: Fact) {
+  claim @includes(old self)
+
+  for pretext in Pretext.all {
+    if pretext.fact == fact { @leads.add(pretext) }
+  }
+}
+
+pub fn Notebook.whereabouts(self, courtier: Courtier, turn: Turn) -> Room? {
+  if @sightings.has((courtier, turn)) { some(courtier.room_at(turn)) } else { none }
+}
+
+pub fn Notebook.has_met(self, courtier: Courtier) -> Bool {
+  @sightings.any(((seen, _)) => seen == courtier)
+}
+
+pub fn Notebook.has_routine(self, courtier: Courtier) -> Bool {
+  @sightings.count(((seen, _)) => seen == courtier) > noon
+}
