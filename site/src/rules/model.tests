@@ -1,0 +1,122 @@
+// Plays at random beside a plain model of the rules, which keeps a set of who knows of what.
+import ./court { Courtier }
+import ./game { Game, Move }
+import ./palace { Room }
+import ./plea { Plea }
+import ./secrets { Fact, Pretext }
+import ./solutions { veteran }
+
+data Model {
+  turn: Int = 0,
+  room: Room = :courtyard,
+  knows: Set<(Courtier, Pretext)> = Set(),
+  slip: Fact? = none,
+  is_jailed: Bool = false,
+}
+
+fn Model.people_in(self, room: Room) -> List<Courtier> {
+  Courtier.all.filter(courtier => courtier.room_at(@turn) == room)
+}
+
+fn Model.pass(edit self, turns: Int) {
+  for _ in 0..turns {
+    @turn += 1
+    for (teller, pretext) in copy @knows {
+      if teller is :chaplain | :count { continue }
+      for listener in @people_in(teller.room_at(@turn)) { @knows.add((listener, pretext)) }
+    }
+  }
+}
+
+fn Model.far_side(self, fact: Fact) -> Room {
+  match fact {
+    :watchword => :study
+    :tunnel => if @room == :cellar { :stables } else { :cellar }
+    :bookcase => if @room == :study { :library } else { :study }
+    else => @room
+  }
+}
+
+fn Model.watchers(self, fact: Fact) -> List<Courtier> {
+  if fact is not :tunnel | :bookcase { return @people_in(@room) }
+  @people_in(@room) + @people_in(@far_side(fact))
+}
+
+fn Model.puzzled(self, fact: Fact) -> List<Courtier> {
+  @watchers(fact)
+    .filter(watcher => not @knows.any(((who, how)) => who == watcher and how.fact == fact))
+}
+
+fn Model.plead(edit self, fact: Fact, plea: Plea) {
+  if plea is :cite(pretext, witness)
+      and pretext.fact == fact
+      and @turn <= 25
+      and @knows.has((witness, pretext))
+      and witness is not :chaplain | :count {
+    for watcher in @watchers(fact) { @knows.add((watcher, pretext)) }
+    @room = @far_side(fact)
+    @pass(5)
+  } else {
+    @is_jailed = true
+  }
+}
+
+fn Model.play(edit self, move: Move) {
+  match move {
+    :walk(to) => @room = to
+    :consult(pretext) => for watcher in @people_in(@room) { @knows.add((watcher, pretext)) }
+    :use(fact) => {
+      if not @puzzled(fact).is_empty() {
+        @slip = fact
+        return
+      }
+
+      @room = @far_side(fact)
+    }
+    :plead(plea) => return @plead(@slip.take() else panic("nobody asked"), plea)
+    :wait | :pry | :ask(_) => {}
+  }
+
+  @pass(1)
+}
+
+fn choices(game: Game) -> List<Move> {
+  // Most made-up pleas fail, so the stories in the palace are offered as well.
+  pleas = game.hour.cover.stories.map(story => Plea.cite(story.scene.pretext, story.holder))
+    + Pretext.all.map(pretext => Plea.cite(pretext, :maid))
+    + [Plea.lucky_guess]
+  moves = Fact.all.map(fact => Move.use(fact))
+    + Pretext.all.map(pretext => Move.consult(pretext))
+    + Room.all.map(room => Move.walk(room))
+    + pleas.map(plea => Move.plead(plea))
+    + [Move.wait, :pry]
+  moves.filter(move => game.allows(move))
+}
+
+fn play_both(edit game: Game, edit model: Model, move: Move) {
+  expect game.play(move)
+  model.play(move)
+  hour = game.hour
+  expect (hour.turn, hour.room) == (model.turn, model.room)
+  expect Set.of(hour.cover.stories.map(story => (story.holder, story.scene.pretext))) == model.knows
+  expect (hour.standing is :arrested(_, _, _)) == model.is_jailed
+  expect (hour.standing is :questioned(_)) == (model.slip is not none)
+  if hour.standing is :questioned(challenge) {
+    expect challenge.deed.fact == model.slip
+    expect model.puzzled(challenge.deed.fact).has(challenge.courtier)
+  }
+}
+
+// Random play seldom gets far into the palace, so it takes over partway through a good hour.
+test "the game agrees with the model" (plan: u8, length: u8, picks: [u8; 34]) {
+  var game = veteran(), model = Model {}
+  plans = [solutions.by_the_tunnel(), solutions.by_the_bookcase(), solutions.by_a_witness()]
+  opening = plans[plan % 3]
+  for move in opening[..length % opening.size] { play_both(edit game, edit model, move) }
+  for pick in picks {
+    moves = choices(game)
+    expect moves.is_empty() == game.is_over()
+    if moves.is_empty() { return }
+    play_both(edit game, edit model, moves[pick % moves.size])
+  }
+}
