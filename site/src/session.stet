@@ -1,0 +1,30 @@
+// The game that's being played, and the only code that changes it.
+import ./rules/game { Game, Move }
+import ./rules/palace { Room }
+
+const stride = 260ms
+
+pub var game = Game()
+
+pub live hour = @game.hour
+pub live notebook = @game.notebook
+
+// Doing anything else cuts a long walk short.
+pub fn play(move: Move) {
+  travel.stop()
+  @game.play(move)
+}
+
+pub fn route_to(room: Room) -> List<Room>? {
+  if not @hour.can_act() or room == @hour.room { return none }
+  palace.route(@hour.room, room, @notebook.rooms)
+}
+
+pub action travel(to: Room) {
+  restart if running
+
+  for i, room in route_to(to) else return {
+    if i > 0 { await sleep(stride) }
+    if not @game.play(:walk(room)) { return }
+  }
+}
