@@ -3,6 +3,7 @@ import ../rules/clock { noon, time_of }
 import ../rules/palace { Room }
 import ../session
 import ./building { Floor, Outline, Patterns, Roof }
+import ./furniture { Furniture }
 import ./layout { plan_height, plan_width, room_width }
 
 fn is_known(room: Room) -> Bool { session.notebook.rooms.has(room) }
@@ -56,7 +57,7 @@ view Chamber(room: Room) {
     on.keydown.enter={session.travel(room)}
     on.keydown.space.prevent={session.travel(room)}
   >
-    if is_known(room) { <Floor room={room}/> }
+    if is_known(room) { <Floor room={room}/> <Furniture room={room}/> }
     <Roof room={room} is_lifted={is_known(room)}/>
     <Outline room={room} class="halo"/>
     if is_named(room) { <Nameplate room={room}/> }
