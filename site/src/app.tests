@@ -1,4 +1,4 @@
-import test_tabs { css, open_tab, wait }
+import test_tabs { css, open_tab, role, wait }
 
 with test_tabs
 
@@ -20,4 +20,14 @@ test "a long walk takes two minutes a room, as its tip says" {
   expect tab.texts(css(".here .long")) == ["Guardroom"]
   expect tab.texts(css(".clock time")) == ["11:10"]
   expect tab.texts(css(".clock span")) == ["Loop 1", "50 minutes to the bell"]
+}
+
+test "the plan shows whoever is in your room or the next" {
+  tab = open_tab("/")
+  expect tab.texts(css(".token text")) == ["Pia", "Tam", "Roux", "You"]
+  tab.click("Go to the Guardroom")
+  expect tab.texts(css(".token text")) == ["You"]
+  tab.click("Go to the Courtyard")
+  tab.click("Go to the Kitchen")
+  expect tab.is_visible(role(:img, "Count Sabato, in the Kitchen"))
 }

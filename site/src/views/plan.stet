@@ -5,6 +5,7 @@ import ../session
 import ./building { Floor, Outline, Patterns, Roof }
 import ./furniture { Furniture }
 import ./layout { plan_height, plan_width, room_width }
+import ./people { People }
 
 fn is_known(room: Room) -> Bool { session.notebook.rooms.has(room) }
 
@@ -27,6 +28,7 @@ pub view Plan() {
       if is_known(a) or is_known(b) { <Doorway a={a} b={b}/> }
     }
     for room in Room.all { <Chamber room={room}/> }
+    <People turn={session.hour.turn}/>
   </svg>
 }
 

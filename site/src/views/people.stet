@@ -1,0 +1,50 @@
+// The people on the floor plan: those in sight, and those whom your notebook places.
+import ../rules/clock { Turn }
+import ../rules/court { Courtier }
+import ../rules/notebook { is_in_sight }
+import ../rules/palace { Room }
+import ../session
+import ./layout { Point }
+import ./portrait { Cameo, Clerk }
+
+pub view People(turn: Turn) {
+  live you = place(none, session.hour.room, turn)
+
+  for courtier in Courtier.all {
+    room = session.notebook.whereabouts(courtier, turn) else continue
+    <Token courtier={courtier} room={room} turn={turn}/>
+  }
+  <g class="token you" style.translate="{@you.x}px {@you.y}px">
+    <g transform="scale(0.46)"><Clerk/></g>
+    <text y="37">"You"</text>
+  </g>
+}
+
+// Where a courtier stands, or where you do. You come first in the row.
+fn place(who: Courtier?, room: Room, turn: Turn) -> Point {
+  var row: List<Courtier?> = if room == session.hour.room { [none] } else { [] }
+  for courtier in Courtier.all {
+    if session.notebook.whereabouts(courtier, turn) == room { row.push(courtier) }
+  }
+
+  layout.standing_place(room, row.find(who) else 0, row.size)
+}
+
+view Token(courtier: Courtier, room: Room, turn: Turn) {
+  live is_seen = turn == session.hour.turn and is_in_sight(room, session.hour.room)
+  live spot = place(courtier, room, turn)
+
+  <g
+    class="token"
+    class.remembered={not @is_seen}
+    role="img"
+    aria-label="{courtier.title}, in the {room.title}"
+    style.translate="{@spot.x}px {@spot.y}px"
+  >
+    <g transform="scale(0.42)"><Cameo courtier={courtier}/></g>
+    <text y="35">{courtier.short_title}</text>
+    if session.hour.cover.stories.any(story => story.holder == courtier) {
+      <circle class="seal" cx="16" cy="-15" r="6"/>
+    }
+  </g>
+}
