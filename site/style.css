@@ -17,7 +17,7 @@
   --wax: #a32f36;
 }
 
-body { background: var(--night); }
+html, body { background: var(--night); }
 
 .page {
   display: grid;

@@ -1,12 +1,14 @@
 import widgets/tooltips
 import ./views/masthead { Masthead }
 import ./views/plan { Plan }
+import ./views/scene { Scene }
 
 view Page() {
   <div class="page dark">
     <Masthead></Masthead>
     <main>
-      <Plan/>
+      <Scene/>
+      <div class="board"><Plan/></div>
     </main>
     <tooltips.Tooltips/>
   </div>

@@ -1,4 +1,5 @@
 // The game that's being played, and the only code that changes it.
+import ./rules/clock { Turn }
 import ./rules/game { Game, Move }
 import ./rules/palace { Room }
 
@@ -27,4 +28,8 @@ pub action travel(to: Room) {
     if i > 0 { await sleep(stride) }
     if not @game.play(:walk(room)) { return }
   }
+}
+
+pub fn wait_until(turn: Turn) {
+  while @hour.can_act() and @hour.turn < turn { play(:wait) }
 }

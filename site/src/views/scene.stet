@@ -1,0 +1,149 @@
+// The room that you're in, and all that you can do there.
+import icons { Icon }
+import ../rules/clock
+import ../rules/court { Courtier }
+import ../rules/game { Move }
+import ../rules/hour { Deed }
+import ../rules/palace { Room }
+import ../rules/secrets { Fact, Pretext }
+import ../session
+import ../words/clues
+import ../words/narration { audience, names }
+import ../words/setting
+import ./portrait { Portrait }
+
+pub view Scene() {
+  live room = session.hour.room
+
+  <section class="scene" aria-label="This room" tabindex="-1">
+    <header>
+      <h2>{@room.title}</h2>
+      <p>{setting.description(@room)}</p>
+    </header>
+    <News/>
+    <ul class="company">
+      for courtier in session.hour.company() { <Companion courtier={courtier}/> }
+    </ul>
+    <Choices/>
+    <Exits/>
+  </section>
+}
+
+view News() {
+  // A plea finishes the deed that was made just before it.
+  live latest = session.game.diary.last_where(entry => entry.move is not :plead(_))
+
+  <div class="news" role="status">
+    if @latest is some(entry) and narration.report(entry, session.game) is some(report) {
+      <blockquote key={entry.turn}><p>{report.text}</p><small>{report.remark}</small></blockquote>
+    }
+    for line in narration.overheard(session.game) {
+      <p class="gossip"><Icon name={icons.ear}/>{line}</p>
+    }
+  </div>
+}
+
+view Companion(courtier: Courtier) {
+  <li>
+    <Portrait courtier={courtier} width="46"/>
+    <div><strong>{courtier.title}</strong><small>{setting.character(courtier)}</small></div>
+    if not session.notebook.has_routine(courtier) {
+      <button
+        class="small"
+        aria-label="Ask {courtier.short_title}’s plans"
+        data-tip="Adds their whole hour to your timetable"
+        on.click={session.play(:ask(courtier))}
+      >
+        "Ask plans"
+      </button>
+    }
+  </li>
+}
+
+view Choices() {
+  live hour = session.hour
+  live company = @hour.company()
+
+  <div class="choices">
+    for fact in Fact.all {
+      if not session.game.allows(:use(fact)) { continue }
+      deed = Deed { fact, room: @hour.room, turn: @hour.turn }
+      <Choice move={:use(fact)} label={clues.command(fact)} detail={deed_detail(deed)}>
+        <Icon name={icons.sparkles}/>
+      </Choice>
+    }
+    for pretext in Pretext.all {
+      if not pretext.is_at(@hour.room, @hour.turn) { continue }
+      <Choice
+        move={:consult(pretext)}
+        label={clues.invitation(pretext)}
+        detail={audience(@company)}
+      >
+        <Icon
+          name={if pretext.origin is :notice(_) { icons.scroll_text } else { icons.message_circle }}
+        />
+      </Choice>
+    }
+    if secrets.hidden_in(@hour.room) is some(fact) and not session.notebook.facts.has(fact) {
+      detail = if @company.is_empty() { audience([]) } else { "Not in front of {names(@company)}" }
+      <Choice move={:pry} label={clues.prying(fact)} detail={detail}>
+        <Icon name={icons.key_round}/>
+      </Choice>
+    }
+  </div>
+}
+
+// Who is at the far end of a hidden way is for your timetable to say.
+fn deed_detail(deed: Deed) -> Text {
+  company = session.hour.company()
+  if deed.fact is :tunnel | :bookcase
+      and secrets.way_through(deed.fact, deed.room) is some(far_end) {
+    watchers = company.map(courtier => "{courtier.title}") + ["anyone in the {far_end.title}"]
+    return "In front of {narration.listed(watchers)}"
+  }
+
+  audience(company)
+}
+
+view Choice(move: Move, label: Str, detail: Str, children: view()) {
+  <button
+    class="choice"
+    class.miracle={move is :use(_)}
+    aria-label={label}
+    aria-description={detail}
+    disabled={not session.game.allows(move)}
+    on.click={session.play(move)}
+  >
+    children()
+    <span><strong>{label}</strong><small>{detail}</small></span>
+  </button>
+}
+
+fn arrow(from: Room, to: Room) -> Str {
+  if to.row != from.row {
+    return if to.row < from.row { "↑" } else { "↓" }
+  }
+
+  if to.column < from.column { "←" } else { "→" }
+}
+
+view Exits() {
+  <footer>
+    <div class="row">
+      for room in palace.exits(session.hour.room) {
+        <button class="small" aria-label={room.title} on.click={session.play(:walk(room))}>
+          "{arrow(session.hour.room, room)} {room.title}"
+        </button>
+      }
+    </div>
+    <div class="row">
+      <button class="small" on.click={session.play(:wait)}>
+        <Icon name={icons.hourglass}/>"Wait"
+      </button>
+      <button class="small" on.click={session.wait_until(clock.noon)}>
+        <Icon name={icons.bell}/>"Wait for the bell"
+      </button>
+    </div>
+    <small>"Each step, word or wait takes two minutes."</small>
+  </footer>
+}

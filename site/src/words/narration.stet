@@ -1,0 +1,84 @@
+// Sentences about what has happened in the hour.
+import ../rules/court { Courtier }
+import ../rules/game { Entry, Game }
+import ../rules/hour { Deed }
+import ../rules/secrets { Pretext }
+import ./clues
+import ./setting
+
+pub fn capitalized(text: Str) -> Text { text[..1].upper_ascii() + text[1..] }
+
+pub fn listed(items: [Text], joiner: Str = "and") -> Text {
+  if items.size < 2 { return items.join("") }
+  "{items[..items.size - 1].join(", ")} {joiner} {items[items.size - 1]}"
+}
+
+pub fn names(courtiers: [Courtier]) -> Text {
+  listed(courtiers.map(courtier => "{courtier.title}"))
+}
+
+pub fn audience(courtiers: [Courtier]) -> Text {
+  if courtiers.is_empty() { "Nobody is watching" } else { "In front of {names(courtiers)}" }
+}
+
+// This follows "saw you".
+pub fn activity(pretext: Pretext) -> Text {
+  verb = if pretext.origin is :notice(_) { "reading" } else { "chatting about" }
+  "{verb} {clues.subject(pretext)}"
+}
+
+// What came of a move, and a remark on what that means.
+pub data Report { text: Text, remark: Text = "" }
+
+// There's nothing to say of walking and waiting.
+pub fn report(entry: Entry, game: Game) -> Report? {
+  match entry.move {
+    :walk(_) | :wait | :plead(_) => none
+    :consult(pretext) => {
+      witnesses = court.present(entry.room, entry.turn)
+      seen = if witnesses.is_empty() { "Nobody saw you." } else { "Seen by {names(witnesses)}." }
+      use = if game.notebook.facts.has(pretext.fact) {
+        "This could explain your knowing about {pretext.fact.title}."
+      } else {
+        "You don’t yet know anything that this would explain."
+      }
+
+      Report { text: clues.wording(pretext), remark: "{seen} {use}" }
+    }
+    :pry => Report {
+      text: clues.discovery(try secrets.hidden_in(entry.room)),
+      remark: "It goes in your notebook. You could hardly tell anyone how you found out.",
+    }
+    :ask(courtier) => Report {
+      text: setting.account_of_morning(courtier),
+      remark: "{courtier.short_title}’s whole hour goes in your timetable.",
+    }
+    :use(fact) => {
+      deed = Deed { fact, room: entry.room, turn: entry.turn }
+      miracle = try game.hour.miracles.first_where(miracle => miracle.deed == deed)
+      watchers = deed.audience()
+      remark = if watchers.is_empty() {
+        "Nobody saw you."
+      } else {
+        "{names(watchers)} can explain it."
+      }
+
+      Report { text: clues.success(miracle.deed.fact), remark }
+    }
+  }
+}
+
+// The gossip that has just been passed on in your room, a sentence for each teller and subject.
+pub fn overheard(game: Game) -> List<Text> {
+  var listeners = Map<(Courtier, Pretext), List<Courtier>>()
+  for story in game.hour.cover.stories {
+    retelling = story.retellings.last() else continue
+    if story.since == game.hour.turn and game.hour.company().has(story.holder) {
+      listeners.get_or_insert((retelling.teller, story.scene.pretext), []).push(story.holder)
+    }
+  }
+
+  listeners.map(((teller, pretext), heard) => {
+    "{teller.short_title} tells {listed(heard.map(it => "{it.short_title}"))} that you were {activity(pretext)}."
+  })
+}
