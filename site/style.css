@@ -31,3 +31,26 @@ html, body { background: var(--night); }
 @media (prefers-reduced-motion: reduce) {
   * { animation: none !important; transition: none !important; }
 }
+
+/* Every dialog is a card of the same paper. */
+dialog.card-dialog {
+  display: grid;
+  gap: 0.9rem;
+  width: min(38rem, 100vw - 1.5rem);
+  max-width: none;
+  padding: clamp(1rem, 4vw, 1.75rem);
+  border: 0;
+  outline: 1px solid #b8862d;
+  outline-offset: -7px;
+  background: var(--paper);
+  color: var(--ink);
+  font-size: 1.05rem;
+  line-height: 1.4;
+}
+
+dialog.card-dialog::backdrop { background: #0a0d1499; backdrop-filter: none; }
+.card-dialog > *, .card-dialog p { margin: 0; }
+.card-dialog h2 { margin: 0; font-size: clamp(1.45rem, 5vw, 2rem); font-weight: 400; line-height: 1.1; outline: none; }
+.card-dialog small { color: var(--faded-ink); }
+.card-dialog > footer { display: flex; flex-wrap: wrap; align-items: center; justify-content: end; gap: 0.5rem; }
+.card-dialog button.primary { border-color: var(--wax); background: var(--wax); color: #fff; }

@@ -1,4 +1,5 @@
 import widgets/tooltips
+import ./views/interruption { Interruption }
 import ./views/masthead { Masthead }
 import ./views/plan { Plan }
 import ./views/scene { Scene }
@@ -10,6 +11,7 @@ view Page() {
       <Scene/>
       <div class="board"><Plan/></div>
     </main>
+    <Interruption/>
     <tooltips.Tooltips/>
   </div>
 }

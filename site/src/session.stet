@@ -33,3 +33,12 @@ pub action travel(to: Room) {
 pub fn wait_until(turn: Turn) {
   while @hour.can_act() and @hour.turn < turn { play(:wait) }
 }
+
+// Starts the next hour, and repeats what you did in this one before `retraced_to`.
+pub fn ring_bell(retraced_to: Turn = 0) {
+  if not @game.is_over() { return }
+  travel.stop()
+  moves = @game.diary.filter(entry => entry.turn < retraced_to).map(entry => entry.move)
+  @game = @game.after_bell()
+  @game.retrace(moves)
+}

@@ -1,0 +1,67 @@
+// Noon strikes on a dead Duke, and the hour starts over.
+import widgets/dialog
+import ../rules/clock { time_of }
+import ../rules/secrets { Fact }
+import ../session
+import ../words/clues
+import ../words/endings
+
+pub view Bell(doom: Fact) {
+  <dialog.AlertDialog class="card-dialog light" aria-label="The bell" on.close={}>
+    <header>
+      <SwingingBell/>
+      <h2 tabindex="-1" autofocus>{endings.headline(doom)}</h2>
+    </header>
+    <p>{endings.death(doom)}</p>
+    if not session.notebook.facts.has(doom) {
+      <p class="learned"><small>"New in your notebook"</small>{clues.statement(doom)}</p>
+    }
+    <p>
+      "The bell swings back, and it’s eleven again. You keep your notebook. Everyone else forgets all that they saw you do."
+    </p>
+    <Retrace/>
+    <footer>
+      <button class="primary" on.click={session.ring_bell()}>"Wake at eleven"</button>
+    </footer>
+  </dialog.AlertDialog>
+}
+
+// The palace always behaves the same way, so the good part of an hour needn't be clicked through
+// again. The slider starts just before the last thing that you did.
+view Retrace() {
+  live stops = session.game.diary.filter(entry => entry.move is not :plead(_))
+  var moves = @stops.find_last_where(entry => entry.move is not :wait) else 0
+
+  if @stops.get(@moves) is some(stop) {
+    <div class="retrace">
+      <label>
+        "Or wake, and do the same again until…"
+        <input
+          type="range"
+          aria-label="Moves to repeat"
+          aria-valuetext="{time_of(stop.turn)}, {stop.room.title}"
+          max={@stops.size - 1}
+          value={edit @moves}
+        />
+      </label>
+      <button on.click={session.ring_bell(retraced_to: stop.turn)}>
+        "Retrace to {time_of(stop.turn)}, {stop.room.title}"
+      </button>
+    </div>
+  }
+}
+
+view SwingingBell() {
+  <svg viewBox="-50 -8 100 88" aria-hidden="true">
+    <g class="bell">
+      <circle cy="66" r="7" fill="#4a3a2c"/>
+      <path
+        d="M-5 8V0H5V8Q23 12 23 38Q23 52 34 60V64H-34V60Q-23 52 -23 38Q-23 12 -5 8Z"
+        fill="#d8b158"
+        stroke="#4a3a2c"
+        stroke-width="2"
+      />
+      <path d="M-26 52H26M-14 38Q-14 22 -6 17" fill="none" stroke="#f5ecd7" stroke-width="2"/>
+    </g>
+  </svg>
+}

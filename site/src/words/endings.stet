@@ -1,0 +1,14 @@
+// How the hour ends.
+import ../rules/secrets { Fact }
+
+pub table headline(doom: Fact) -> Str {
+  :poison     => "The Duke is dead"
+  :chandelier => "The Duke is dead again"
+  else        => "The Duke is dead, in person"
+}
+
+pub table death(doom: Fact) -> Str {
+  :poison     => "At noon he raises his cup to the health of the realm, and loses his own. The cry goes round the palace: poison!"
+  :chandelier => "At noon he waves away the cup, and sits back on his throne, delighted to be alive. The crash is heard in every room. The chandelier’s rope was cut."
+  else        => "At noon he neither drinks nor sits. “Oh, must I do everything myself?” cries Count Sabato, loudly enough for the whole palace, and draws a dagger."
+}
