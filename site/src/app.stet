@@ -1,5 +1,6 @@
 import widgets/tooltips
 import ./views/interruption { Interruption }
+import ./views/journal { Journal }
 import ./views/masthead { Masthead }
 import ./views/plan { Plan }
 import ./views/scene { Scene }
@@ -10,6 +11,7 @@ view Page() {
     <main>
       <Scene/>
       <div class="board"><Plan/></div>
+      <Journal/>
     </main>
     <Interruption/>
     <tooltips.Tooltips/>

@@ -1,5 +1,7 @@
 // Sentences about what has happened in the hour.
+import ../rules/clock { time_of }
 import ../rules/court { Courtier }
+import ../rules/cover { Story }
 import ../rules/game { Entry, Game }
 import ../rules/hour { Deed }
 import ../rules/secrets { Pretext }
@@ -81,4 +83,32 @@ pub fn overheard(game: Game) -> List<Text> {
   listeners.map(((teller, pretext), heard) => {
     "{teller.short_title} tells {listed(heard.map(it => "{it.short_title}"))} that you were {activity(pretext)}."
   })
+}
+
+// How a story reached its holder, from the beginning.
+pub fn provenance(story: Story) -> Text {
+  scene = story.scene
+  var text =
+    "{story.witness.short_title} saw you {activity(scene.pretext)} at {time_of(scene.turn)}."
+  for step in story.retellings {
+    verb = if step.channel == :gossip { "told" } else { "sent a note to" }
+    text += " {step.teller.short_title} {verb} {step.listener.short_title} at {time_of(step.turn)}."
+  }
+
+  text
+}
+
+// A line of the diary. Waiting doesn't get one.
+pub fn summary(entry: Entry) -> Text? {
+  match entry.move {
+    :wait => none
+    :walk(to) => "Set off for the {to.title}."
+    :consult(pretext) =>
+      "{capitalized(activity(pretext))}. {audience(court.present(entry.room, entry.turn))}."
+    :pry => "Pried about in the {entry.room.title}."
+    :ask(courtier) => "Asked {courtier.title} about the morning."
+    :use(fact) => "{capitalized(clues.deed(fact))}."
+    :plead(:cite(_, witness)) => "Was challenged, and named {witness.title} as a witness."
+    :plead(_) => "Was challenged, and had no witness."
+  }
 }

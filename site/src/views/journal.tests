@@ -1,0 +1,40 @@
+import test_tabs { css, open_tab }
+import ../steps { click_each, open_second_loop, sleep_through }
+
+with test_tabs
+
+test "the notebook survives the bell, and the cover stories don't" {
+  tab = open_second_loop()
+  expect tab.texts(css("#secret-poison li")) == ["You’ve found no innocent way to know this."]
+  click_each(tab, ["Kitchen", "Wait", "Wait", "Wait", "Chat about the dead mouse", "Wait", "Wait"])
+  expect tab.texts(css("#secret-poison .holders")) == ["Brandt, Pia and Roux can explain it."]
+  expect tab.texts(css("#secret-watchword .pencil")) == ["Nobody can explain it in this hour."]
+  tab.click(css("#secret-poison summary"))
+  expect tab.texts(css(".provenance"))[0]
+    == "Pia saw you chatting about the dead mouse at 11:08. Pia told Brandt at 11:14."
+
+  sleep_through(tab)
+  expect tab.texts(css(".secret h3")) == ["The watchword", "The poisoned cup"]
+  expect tab.texts(css("#secret-poison li")) == ["Chat about the dead mouse, with Madame Roux"]
+  expect tab.texts(css("#secret-poison .pencil")) == ["Nobody can explain it in this hour."]
+}
+
+test "a lead doesn't give away a secret that you haven't found" {
+  tab = open_tab("/")
+  tab.click("Chat about Tam’s boots")
+  expect tab.texts(css(".loose-ends small")) == ["Tam’s boots, with Tam the page"]
+  expect tab.is_visible("You know 0 of the palace’s 6 secrets.")
+    and not tab.screen().contains("tunnel")
+}
+
+test "the diary lists this hour's doings" {
+  tab = open_tab("/")
+  tab.click("This hour")
+  expect tab.is_visible("You’ve done nothing worth noting yet.")
+  click_each(tab, ["Wait", "Guardroom", "Read the standing orders"])
+  expect tab.texts(css(".diary time")) == ["11:02", "11:04"]
+  expect tab.texts(css(".diary span"))
+    == ["Set off for the Guardroom.", "Reading the standing orders. Nobody is watching."]
+  sleep_through(tab)
+  expect tab.count(css(".diary li")) == 0
+}
