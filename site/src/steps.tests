@@ -26,3 +26,63 @@ pub fn slip_at_the_door(tab: BrowserTab) {
     "Give the watchword",
   ])
 }
+
+pub fn warn_of_poison(tab: BrowserTab) {
+  click_each(tab, [
+    "Kitchen",
+    "Read the breakfast menu",
+    "Chat about the dead mouse",
+    "Back Stairs",
+  ])
+  click_each(tab, [
+    "Long Gallery",
+    "Antechamber",
+    "Wait",
+    "Give the watchword",
+    "Warn him of the poison",
+  ])
+}
+
+pub fn warn_of_chandelier(tab: BrowserTab) {
+  click_each(tab, [
+    "Throne Room",
+    "Chat about Pia’s dusting",
+    "Duke’s Study",
+    "Warn him of the chandelier",
+  ])
+}
+
+// The start of a fourth hour, for someone who knows every secret but the bookcase.
+pub fn open_fourth_loop() -> BrowserTab {
+  tab = open_second_loop()
+  warn_of_poison(tab)
+  click_each(tab, [
+    "Antechamber", "Hall of Mirrors", "Orangery", "Hedge Maze", "Cloister", "Chapel",
+  ])
+  tab.click("Pick the lock of the vestry chest")
+  sleep_through(tab)
+  warn_of_poison(tab)
+  warn_of_chandelier(tab)
+  sleep_through(tab)
+  tab
+}
+
+pub fn win_by_the_tunnel(tab: BrowserTab) {
+  click_each(tab, ["Chat about Tam’s boots", "Kitchen", "Read the breakfast menu"])
+  click_each(tab, [
+    "Chat about the dead mouse",
+    "Wine Cellar",
+    "Take the tunnel",
+    "Read the stable slate",
+  ])
+  click_each(tab, [
+    "Hedge Maze", "Orangery", "Hall of Mirrors", "Antechamber", "Give the watchword",
+  ])
+  click_each(tab, [
+    "Chat about Pia’s dusting",
+    "Warn him of the poison",
+    "Warn him of the chandelier",
+  ])
+  for _ in 0..6 { tab.click("Wait") }
+  tab.click("Denounce the Count")
+}

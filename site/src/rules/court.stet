@@ -5,7 +5,7 @@ import ./palace { Room }
 
 // A discreet courtier hears gossip, but never passes it on or vouches for anyone.
 pub table Courtier | title: Str       | short_title: Str | is_discreet: Bool {
-  duke             | "Duke Ottavio"   | "Duke"           | false
+  duke             | "Duke Ottavio"   | "Ottavio"        | false
   captain          | "Captain Brandt" | "Brandt"         | false
   maid             | "Pia the maid"   | "Pia"            | false
   page             | "Tam the page"   | "Tam"            | false

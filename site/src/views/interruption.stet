@@ -1,6 +1,7 @@
 // Chooses the dialog for whatever has stopped the hour, if anything has.
 import ../session
 import ./bell { Bell }
+import ./finale { Finale }
 import ./interrogation { Arrest, Interrogation }
 
 pub view Interruption() {
@@ -18,5 +19,7 @@ view Ending() {
     <Arrest challenge={challenge} plea={plea} flaw={flaw} on.done={@is_in_cell = true}/>
   } else if session.hour.doom() is some(doom) {
     <Bell doom={doom}/>
+  } else {
+    <Finale/>
   }
 }

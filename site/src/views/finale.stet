@@ -1,0 +1,82 @@
+// The Duke is saved, and the court goes through your miracles one by one.
+import widgets/dialog
+import ../rules/clock { time_of }
+import ../rules/court { Courtier }
+import ../rules/cover { Story }
+import ../rules/hour { Miracle }
+import ../session
+import ../words/clues
+import ../words/narration
+import ../words/questioning
+import ./portrait { Portrait }
+
+pub view Finale() {
+  live slips = session.game.diary.count(entry => entry.move is :plead(_))
+
+  <dialog.AlertDialog class="card-dialog light" aria-label="The inquiry" on.close={}>
+    <header>
+      <Portrait courtier={:duke} width="96"/>
+      <h2 tabindex="-1" autofocus>"The Duke lives"</h2>
+    </header>
+    <p>
+      "The Count is led away, the bell strikes twelve, and for the first time it’s a minute past. "
+      "Naturally there’s an inquiry into how a junior clerk knew so much."
+    </p>
+    <ol>
+      for miracle in session.hour.miracles key miracle.deed.turn { <Finding miracle={miracle}/> }
+    </ol>
+    <p class="verdict">
+      <strong>
+        if @slips == 0 { "Above suspicion" } else { "Cleared, with a note on file" }
+      </strong>
+      if @slips == 0 {
+        "It took you {(Int(session.game.bells) + 1).with_noun("loop", "loops")}, and in the last nobody so much as raised an eyebrow. "
+        "You’re commended for being observant."
+      } else {
+        "Every miracle has its explanation, but you were questioned {@slips.with_noun("time", "times")}. "
+        "It can be done without a single challenge."
+      }
+    </p>
+    <footer>
+      <button class="primary" on.click={session.ring_bell()}>"Live it once more"</button>
+    </footer>
+  </dialog.AlertDialog>
+}
+
+view Finding(miracle: Miracle) {
+  live deed = miracle.deed
+  live stories = Courtier.all.filter_map(
+    courtier => miracle.explanations.first_where(story => story.holder == courtier)
+  )
+
+  <li>
+    <h3>"{time_of(@deed.turn)}, {@deed.room.title}: you {clues.deed(@deed.fact)}"</h3>
+    if @stories.first() is some(story) {
+      <p class="excuse">{questioning.excuse(story.scene.pretext)}</p>
+      <Chain story={story}/>
+      <p class="provenance">{narration.provenance(story)}</p>
+      if @stories.size > 1 {
+        <details>
+          <summary>
+            "Also satisfied: {narration.names(@stories[1..].map(other => other.holder))}"
+          </summary>
+          for other in @stories[1..] key other.holder { <p>{narration.provenance(other)}</p> }
+        </details>
+      }
+    } else {
+      <p class="provenance">
+        "Nobody saw it, so as far as the court is concerned, it didn’t happen."
+      </p>
+    }
+  </li>
+}
+
+view Chain(story: Story) {
+  <div class="chain" aria-hidden="true">
+    <Portrait courtier={story.witness} width="38"/>
+    for i, step in story.retellings key i {
+      <span>{time_of(step.turn)}</span>
+      <Portrait courtier={step.listener} width="38"/>
+    }
+  </div>
+}

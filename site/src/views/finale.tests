@@ -1,0 +1,50 @@
+import test_tabs { css }
+import ../steps { click_each, open_fourth_loop }
+
+with test_tabs
+
+test "the inquiry gives every miracle of a spotless hour its explanation" {
+  tab = open_fourth_loop()
+  steps.win_by_the_tunnel(tab)
+  expect tab.texts(css("dialog h3")) == [
+    "11:10, Wine Cellar: you opened the tunnel",
+    "11:22, Antechamber: you gave the watchword",
+    "11:26, Duke’s Study: you said that the wine was poisoned",
+    "11:28, Duke’s Study: you said that the chandelier would fall",
+    "11:42, Duke’s Study: you called the Count a traitor",
+  ]
+  expect tab.texts(css("dialog .provenance")) == [
+    "Tam saw you chatting about Tam’s boots at 11:00.",
+    "Pia saw you reading the breakfast menu at 11:04. Pia told Brandt at 11:14.",
+    "Pia saw you chatting about the dead mouse at 11:06. Pia told Ottavio at 11:16.",
+    "Ottavio saw you chatting about Pia’s dusting at 11:24.",
+    "Tam saw you reading the stable slate at 11:12. Tam told Vesper at 11:16. Vesper told Ottavio at 11:42.",
+  ]
+  expect tab.texts(css("dialog summary"))
+    == ["Also satisfied: Pia the maid", "Also satisfied: Lady Vesper and Count Sabato"]
+  expect tab.is_visible("Above suspicion") and tab.has_text(css(".verdict"), "took you 4 loops")
+
+  tab.click("Live it once more")
+  expect tab.texts(css(".clock time")) == ["11:00"] and tab.count(css(".secret")) == 5
+}
+
+test "a win that needed a witness is noted as one" {
+  tab = open_fourth_loop()
+  steps.warn_of_poison(tab)
+  steps.warn_of_chandelier(tab)
+  expect tab.count(css(".stamp")) == 2
+  click_each(tab, [
+    "Antechamber",
+    "Long Gallery",
+    "Back Stairs",
+    "Laundry",
+    "Read the laundry list",
+  ])
+  click_each(tab, [
+    "Back Stairs", "Long Gallery", "Antechamber", "Give the watchword", "Throne Room",
+  ])
+  click_each(tab, ["Denounce the Count", "I was reading the laundry list", "Send for Pia"])
+  expect tab.texts(css("dialog .provenance")).last()
+    == "Pia saw you reading the laundry list at 11:34. Pia sent a note to Ottavio at 11:46."
+  expect tab.has_text(css(".verdict"), "you were questioned 1 time.")
+}
