@@ -53,4 +53,6 @@ dialog.card-dialog::backdrop { background: #0a0d1499; backdrop-filter: none; }
 .card-dialog h2 { margin: 0; font-size: clamp(1.45rem, 5vw, 2rem); font-weight: 400; line-height: 1.1; outline: none; }
 .card-dialog small { color: var(--faded-ink); }
 .card-dialog > footer { display: flex; flex-wrap: wrap; align-items: center; justify-content: end; gap: 0.5rem; }
+.card-dialog button { border: 1px solid #cdb98f; background: #fffaf0; }
+.card-dialog button:hover { border-color: var(--wax); }
 .card-dialog button.primary { border-color: var(--wax); background: var(--wax); color: #fff; }

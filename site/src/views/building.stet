@@ -88,8 +88,8 @@ view HippedRoof(has_chimney: Bool) {
   <path d="M166 0V126L118 63Z" fill="#0002"/>
   <path class="ridge" d="M0 0L48 63H118L166 0M0 126L48 63M166 126L118 63"/>
   if has_chimney {
-    <rect x="104" y="22" width="20" height="13" fill="#7b6553" stroke="#0006"/>
-    <path d="M108 26h4v5h-4zM116 26h4v5h-4z" fill="#241c19"/>
+    <rect x="104" y="82" width="20" height="13" fill="#7b6553" stroke="#0006"/>
+    <path d="M108 86h4v5h-4zM116 86h4v5h-4z" fill="#241c19"/>
   }
 }
 

@@ -4,7 +4,7 @@ li { margin: 0; padding-top: 0.8rem; border-top: 1px solid #d9c9a5; }
 h3 { margin: 0; font-size: 1.05rem; }
 .excuse { font-style: italic; }
 .provenance, details { font-size: 0.93rem; color: var(--faded-ink); }
-details, summary { margin: 0; padding: 0; border: 0; font-weight: 400; }
+details, summary { min-height: 0; margin: 0; padding: 0; border: 0; font-weight: 400; }
 
 .chain { display: flex; flex-wrap: wrap; align-items: center; margin: 0.35rem 0; }
 .chain span { margin-bottom: 1.1rem; padding: 0 0.7rem; border-bottom: 2px solid #b8862d; font-size: 0.8rem; }

@@ -2,6 +2,7 @@
 import widgets/tabs
 import ../rules/clock { time_of }
 import ../rules/court { Courtier }
+import ../rules/forecast
 import ../rules/secrets { Fact, Pretext }
 import ../session
 import ../words/clues
@@ -100,8 +101,26 @@ view CoverStories(fact: Fact) {
           </p>
         }
       </details>
+      <Outlook fact={fact} holders={@stories.map(story => story.holder)}/>
     }
   </div>
+}
+
+// Whether the story is on its way to the one courtier who's sure to need it.
+view Outlook(fact: Fact, holders: List<Courtier>) {
+  live needs_it = if fact == :watchword { Courtier.captain } else { Courtier.duke }
+  live arrival = forecast.spread(session.notebook, holders, session.hour.turn)
+    .first_where(step => step.listener == @needs_it)
+
+  if fact is not :tunnel | :bookcase and not holders.has(@needs_it) {
+    <p class="outlook">
+      if @arrival is some(step) {
+        "{@needs_it.title} will have heard by {time_of(step.turn)}."
+      } else {
+        "Your timetable doesn’t show it reaching {@needs_it.title}."
+      }
+    </p>
+  }
 }
 
 view Diary() {

@@ -38,3 +38,15 @@ test "the diary lists this hour's doings" {
   sleep_through(tab)
   expect tab.count(css(".diary li")) == 0
 }
+
+test "the notebook says when word will reach the Captain, once it knows both routines" {
+  tab = open_second_loop()
+  click_each(tab, ["Kitchen", "Ask Pia’s plans", "Read the breakfast menu"])
+  expect tab.texts(css(".outlook")) == ["Your timetable doesn’t show it reaching Captain Brandt."]
+  click_each(tab, ["Back Stairs", "Long Gallery", "Antechamber", "Ask Brandt’s plans"])
+  expect tab.count(css(".outlook")) == 0
+
+  sleep_through(tab)
+  click_each(tab, ["Kitchen", "Read the breakfast menu"])
+  expect tab.texts(css(".outlook")) == ["Captain Brandt will have heard by 11:14."]
+}

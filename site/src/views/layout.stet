@@ -26,10 +26,6 @@ pub fn center(room: Room) -> Point {
   Point { x: corner(room).x + room_width / 2, y: corner(room).y + room_height / 2 }
 }
 
-pub fn line_between(a: Room, b: Room) -> Text {
-  "M {center(a).x} {center(a).y} L {center(b).x} {center(b).y}"
-}
-
 // People stand in a row across the middle of a room, and close up when it's crowded.
 pub fn standing_place(room: Room, index: Int, count: Int) -> Point {
   spacing = min(46, 116 / max(1, count - 1))

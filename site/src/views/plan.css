@@ -6,9 +6,6 @@
   user-select: none;
 }
 
-.door-frame { stroke: #4a3a2c; stroke-width: 40; }
-.doorway { stroke: #e6d9bd; stroke-width: 30; }
-
 .room { outline: none; }
 .room.open { cursor: pointer; }
 .halo { fill: none; stroke: transparent; stroke-width: 5; transition: stroke 0.2s; }

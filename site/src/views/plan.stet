@@ -6,6 +6,7 @@ import ./building { Floor, Outline, Patterns, Roof }
 import ./furniture { Furniture }
 import ./layout { plan_height, plan_width, room_width }
 import ./people { People }
+import ./ways { Ways }
 
 fn is_known(room: Room) -> Bool { session.notebook.rooms.has(room) }
 
@@ -24,17 +25,10 @@ pub view Plan() {
     aria-label="Plan of the palace"
   >
     <Patterns/>
-    for (a, b) in palace.open_doors key (a, b) {
-      if is_known(a) or is_known(b) { <Doorway a={a} b={b}/> }
-    }
     for room in Room.all { <Chamber room={room}/> }
+    <Ways/>
     <People turn={session.hour.turn}/>
   </svg>
-}
-
-view Doorway(a: Room, b: Room) {
-  <path class="door-frame" d={layout.line_between(a, b)}/>
-  <path class="doorway" d={layout.line_between(a, b)}/>
 }
 
 fn travel_tip(steps: Size) -> Text {

@@ -1,0 +1,52 @@
+import ./cover { Cover, Scene }
+
+fn with_routines(courtiers: [Courtier]) -> Notebook {
+  var notebook = Notebook {}
+  for courtier in courtiers { notebook.note_routine(courtier) }
+  notebook
+}
+
+// When each courtier really hears of a scene, leaving out those who saw it.
+fn really_heard(room: Room, from: Turn) -> Map<Courtier, Turn> {
+  var cover = Cover()
+  cover.witness(Scene { pretext: :menu, room, turn: from })
+  for turn in from + 1..noon { cover.gossip(turn) }
+  Map.of(cover.stories.filter(story => story.since > from), story => (story.holder, story.since))
+}
+
+test "with every routine, the forecast is exactly what happens" {
+  notebook = with_routines(Courtier.all)
+  for room in Room.all {
+    for from in 0..noon {
+      expected = spread(notebook, known_in(notebook, room, from), from)
+      expect Map.of(expected, step => (step.listener, step.turn)) == really_heard(room, from)
+    }
+  }
+}
+
+test "with gaps in the notebook, word is never later than forecast" (
+  known: List<Courtier>,
+  gaps: List<(Courtier, Turn)>,
+  witness: Courtier,
+  from: Turn,
+) {
+  var notebook = with_routines(known)
+  for gap in gaps { _ = notebook.sightings.swap_remove(gap) }
+  room = witness.room_at(from)
+  for step in spread(notebook, known_in(notebook, room, from), from) {
+    expect step.listener.room_at(from) == room
+      or (really_heard(room, from).get(step.listener) else 99) <= step.turn
+  }
+}
+
+test "a gap in the sightings splits a stay" {
+  notebook = Notebook {
+    sightings: Set.of([(Courtier.maid, 0), (:maid, 1), (:maid, 4), (:maid, 5)]),
+  }
+
+  expect stays(notebook, :maid) == [
+    Stay { room: :kitchen, from: 0, until: 2 },
+    Stay { room: :kitchen, from: 4, until: 5 },
+    Stay { room: :back_stairs, from: 5, until: 6 },
+  ]
+}
