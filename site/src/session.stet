@@ -10,10 +10,21 @@ pub var game = Game()
 pub live hour = @game.hour
 pub live notebook = @game.notebook
 
+// The plan can show another time than the present, from the notebook, until the next move.
+var other_turn: Turn? = none
+pub live shown_turn = @other_turn else @hour.turn
+
+pub fn look_at(turn: Turn) { @other_turn = turn }
+
+fn make(move: Move) -> ignorable Bool {
+  @other_turn = none
+  @game.play(move)
+}
+
 // Doing anything else cuts a long walk short.
 pub fn play(move: Move) {
   travel.stop()
-  @game.play(move)
+  make(move)
 }
 
 pub fn route_to(room: Room) -> List<Room>? {
@@ -26,7 +37,7 @@ pub action travel(to: Room) {
 
   for i, room in route_to(to) else return {
     if i > 0 { await sleep(stride) }
-    if not @game.play(:walk(room)) { return }
+    if not make(:walk(room)) { return }
   }
 }
 

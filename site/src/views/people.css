@@ -1,5 +1,5 @@
 .token { pointer-events: none; transition: translate 0.26s ease-out, opacity 0.26s; filter: drop-shadow(0 2px 2px #0008); }
-.token.remembered { opacity: 0.6; filter: grayscale(0.5); }
+.token.remembered { opacity: 0.7; filter: grayscale(0.5); }
 .seal { fill: var(--gold); stroke: var(--ink); stroke-width: 2; }
 
 text {

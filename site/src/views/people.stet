@@ -43,7 +43,7 @@ view Token(courtier: Courtier, room: Room, turn: Turn) {
   >
     <g transform="scale(0.42)"><Cameo courtier={courtier}/></g>
     <text y="35">{courtier.short_title}</text>
-    if session.hour.cover.stories.any(story => story.holder == courtier) {
+    if session.hour.cover.stories.any(story => story.holder == courtier and story.since <= turn) {
       <circle class="seal" cx="16" cy="-15" r="6"/>
     }
   </g>

@@ -1,9 +1,27 @@
-.plan {
-  display: block;
-  width: 100%;
+.frame {
+  position: relative;
+  flex: 1 1 auto;
+  min-height: 0;
   border-radius: 8px;
   background: radial-gradient(ellipse at center, #243330, #172120 85%);
-  user-select: none;
+}
+
+.plan { display: block; width: 100%; height: 100%; user-select: none; }
+.elsewhen .room { opacity: 0.55; }
+
+.banner {
+  position: absolute;
+  inset: auto 0 -0.5rem;
+  display: flex;
+  align-items: center;
+  gap: 0.5rem;
+  width: fit-content;
+  margin-inline: auto;
+  padding: 0.2rem 0.3rem 0.2rem 0.7rem;
+  border: 1px solid var(--gold);
+  border-radius: 6px;
+  background: var(--night);
+  font-size: 0.9rem;
 }
 
 .room { outline: none; }

@@ -1,5 +1,5 @@
 // The floor plan, which shows as much of the palace as your notebook does.
-import ../rules/clock { noon, time_of }
+import ../rules/clock { Turn, noon, time_of }
 import ../rules/palace { Room }
 import ../session
 import ./building { Floor, Outline, Patterns, Roof }
@@ -18,6 +18,23 @@ fn is_named(room: Room) -> Bool {
 }
 
 pub view Plan() {
+  <div class="frame" class.elsewhen={session.shown_turn != session.hour.turn}>
+    <Drawing/>
+    if session.shown_turn != session.hour.turn { <Elsewhen turn={session.shown_turn}/> }
+  </div>
+}
+
+view Elsewhen(turn: Turn) {
+  <div class="banner">
+    "{time_of(turn)}, from your notebook"
+    if turn > session.hour.turn {
+      <button class="small" on.click={session.wait_until(turn)}>"Wait until then"</button>
+    }
+    <button class="small" on.click={session.look_at(session.hour.turn)}>"Back to now"</button>
+  </div>
+}
+
+view Drawing() {
   <svg
     class="plan"
     viewBox="0 0 {plan_width} {plan_height}"
@@ -27,7 +44,7 @@ pub view Plan() {
     <Patterns/>
     for room in Room.all { <Chamber room={room}/> }
     <Ways/>
-    <People turn={session.hour.turn}/>
+    <People turn={session.shown_turn}/>
   </svg>
 }
 

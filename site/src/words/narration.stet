@@ -1,9 +1,10 @@
 // Sentences about what has happened in the hour.
-import ../rules/clock { time_of }
+import ../rules/clock { Turn, time_of }
 import ../rules/court { Courtier }
-import ../rules/cover { Story }
+import ../rules/cover { Retelling, Story }
 import ../rules/game { Entry, Game }
 import ../rules/hour { Deed }
+import ../rules/palace { Room }
 import ../rules/secrets { Pretext }
 import ./clues
 import ./setting
@@ -111,4 +112,17 @@ pub fn summary(entry: Entry) -> Text? {
     :plead(:cite(_, witness)) => "Was challenged, and named {witness.title} as a witness."
     :plead(_) => "Was challenged, and had no witness."
   }
+}
+
+// What would come of being seen in a room.
+pub fn prediction(watchers: [Courtier], room: Room, turn: Turn, retellings: [Retelling]) -> Text {
+  seen_by = listed(watchers.map(watcher => "{watcher.short_title}"))
+  heard_by = listed(retellings.map(step => "{step.listener.short_title} by {time_of(step.turn)}"))
+  outcome = if retellings.is_empty() {
+    "As far as you know, it would go no further."
+  } else {
+    "Word would reach {heard_by}."
+  }
+
+  "In the {room.title} at {time_of(turn)}, you’d be seen by {seen_by}. {outcome}"
 }

@@ -1,0 +1,26 @@
+.timetable { flex: none; padding: 0.5rem 0.75rem 0.6rem; border: 1px solid var(--rule); border-radius: 8px; background: var(--panel); }
+header { display: flex; align-items: center; gap: 0.75rem; margin-bottom: 0.35rem; }
+h2 { margin: 0; font-size: 1.15rem; font-weight: 400; color: var(--gold); }
+select { width: auto; min-height: 0; padding-block: 0.15rem; border-color: var(--rule); background-color: #252d41; font-size: 0.9rem; }
+input { flex: 1; min-width: 3rem; min-height: 0; }
+time { font-variant-numeric: lining-nums tabular-nums; }
+
+.scroller { overflow-x: auto; }
+svg { display: block; width: 100%; min-width: 34rem; max-height: 30vh; user-select: none; }
+text { fill: var(--paper); font-size: 11.5px; }
+.name { font-size: 13px; }
+.tick { fill: #b4b2ad; text-anchor: middle; }
+.stranger { fill: #8b92a3; font-style: italic; }
+.track { fill: #141926; }
+.stay rect { fill: #3a4766; }
+.stay text { text-anchor: middle; }
+.stay .spot { fill: transparent; cursor: pointer; }
+.stay .spot:hover { fill: #fff3; }
+.past { fill: #11151f80; pointer-events: none; }
+.cursor { fill: none; stroke: var(--paper); pointer-events: none; }
+
+.rumor { fill: var(--gold); stroke: var(--gold); stroke-width: 2; pointer-events: none; }
+.sealed { stroke-dasharray: 2 4; }
+.prediction { min-height: 2.6em; margin: 0.35rem 0 0; font-size: 0.9rem; line-height: 1.3; color: #cfc8b8; }
+
+@media (width < 860px) { svg { min-width: 44rem; max-height: none; } }

@@ -1,0 +1,167 @@
+// Everyone's hour as far as your notebook has it, on which you can try out being seen.
+import ../rules/clock { Turn, noon, time_of }
+import ../rules/court { Courtier }
+import ../rules/cover { Retelling }
+import ../rules/forecast { Stay }
+import ../session
+import ../words/narration
+import ./portrait { Cameo }
+
+const left = 80
+const top = 16
+const turn_width = 22
+const lane_height = 22
+const chart_width = left + noon * turn_width + 16
+const chart_height = top + Courtier.all.size * lane_height
+
+fn x_of(turn: Turn) -> Int { left + turn * turn_width }
+
+fn y_of(courtier: Courtier) -> Int { top + Int(courtier) * lane_height }
+
+pub view Timetable() {
+  var witness: Courtier? = none
+
+  live turn = session.shown_turn
+  live room = if @witness is some(courtier) {
+    session.notebook.whereabouts(courtier, @turn)
+  } else {
+    none
+  }
+
+  live watchers = @room.map(room => forecast.known_in(session.notebook, room, @turn)) else []
+  live retellings = forecast.spread(session.notebook, @watchers, @turn)
+
+  fn try_out(courtier: Courtier, turn: Turn) {
+    @witness = courtier
+    session.look_at(turn)
+  }
+
+  <section class="timetable" aria-label="Timetable">
+    <Controls witness={edit @witness}/>
+    <div class="scroller">
+      <svg
+        viewBox="0 0 {chart_width} {chart_height}"
+        role="img"
+        aria-label="Where each courtier is known to be"
+      >
+        for tick in 0..=noon by 5 {
+          <text class="tick" x={x_of(tick)} y="10">{time_of(tick)}</text>
+        }
+        for courtier in Courtier.all {
+          <Lane courtier={courtier} on.pick={try_out(courtier, value)}/>
+        }
+        <Rumor watchers={@watchers} from={@turn} retellings={@retellings}/>
+        <rect
+          class="past"
+          x={left}
+          y={top}
+          width={x_of(session.hour.turn) - left}
+          height={chart_height - top}
+        />
+        if @turn < noon {
+          <rect
+            class="cursor"
+            x={x_of(@turn)}
+            y={top - 2}
+            width={turn_width}
+            height={chart_height - top + 1}
+            rx="2"
+          />
+        }
+      </svg>
+    </div>
+    <p class="prediction">
+      if @room is some(room) {
+        {narration.prediction(@watchers, room, @turn, @retellings)}
+      } else if @witness is some(courtier) {
+        "You don’t know where {courtier.short_title} is at {time_of(@turn)}."
+      } else {
+        "Meet people, or ask their plans, to fill this in. Pick a spot to see who would hear of you."
+      }
+    </p>
+  </section>
+}
+
+view Controls(edit witness: Courtier?) {
+  <header>
+    <h2>"Timetable"</h2>
+    <select aria-label="Suppose you were seen by" value={edit @witness}>
+      <option value="">"If seen by…"</option>
+      for courtier in Courtier.all {
+        if session.notebook.has_met(courtier) {
+          <option value={courtier.name}>{courtier.short_title}</option>
+        }
+      }
+    </select>
+    <input
+      type="range"
+      aria-label="Time to look at"
+      aria-valuetext={time_of(session.shown_turn)}
+      max={noon - 1}
+      value={session.shown_turn}
+      on.input={session.look_at(value)}
+    />
+    <time>{time_of(session.shown_turn)}</time>
+  </header>
+}
+
+view Lane(courtier: Courtier, on.pick: Turn) {
+  <g id="lane-{courtier.name}" transform="translate(0 {y_of(courtier)})">
+    <rect class="track" x={left} y="1" width={noon * turn_width} height={lane_height - 2} rx="2"/>
+    if session.notebook.has_met(courtier) {
+      <g transform="translate(11 11) scale(0.2)"><Cameo courtier={courtier}/></g>
+      <text class="name" x="26" y="15">{courtier.short_title}</text>
+    } else {
+      <text class="stranger" x="26" y="15">"Not met"</text>
+    }
+    for stay in forecast.stays(session.notebook, courtier) key stay.from {
+      <Block stay={stay} on.pick={on.pick(value)}/>
+    }
+  </g>
+}
+
+view Block(stay: Stay, on.pick: Turn) {
+  live width = (stay.until - stay.from) * turn_width
+
+  <g class="stay">
+    <rect x={x_of(stay.from) + 1} y="1" width={@width - 2} height={lane_height - 2} rx="2"/>
+    <text x={x_of(stay.from) + @width / 2} y="15">{caption(stay)}</text>
+    for turn in stay.from..stay.until {
+      <rect
+        class="spot"
+        x={x_of(turn)}
+        width={turn_width}
+        height={lane_height}
+        data-tip="{time_of(turn)}, {stay.room.title}"
+        on.click={on.pick(turn)}
+      />
+    }
+  </g>
+}
+
+// As much of the room's name as there's space for.
+fn caption(stay: Stay) -> Str {
+  match stay.until - stay.from {
+    1 => stay.room.short_title.first_bytes(3)
+    2 | 3 => stay.room.short_title
+    else => stay.room.title
+  }
+}
+
+// A gold thread under everyone who would have the story, and a line where it changes hands.
+view Rumor(watchers: List<Courtier>, from: Turn, retellings: List<Retelling>) {
+  <g class="rumor">
+    for watcher in watchers { <Thread holder={watcher} since={from}/> }
+    for step in retellings key step.listener {
+      <path d="M{x_of(step.turn) + 2} {y_of(step.teller) + lane_height - 3} V{y_of(step.listener) + lane_height - 3}"/>
+      <Thread holder={step.listener} since={step.turn}/>
+    }
+  </g>
+}
+
+view Thread(holder: Courtier, since: Turn) {
+  live y = y_of(holder) + lane_height - 3
+
+  <path class.sealed={holder.is_discreet} d="M{x_of(since) + 2} {@y} H{x_of(noon)}"/>
+  <circle cx={x_of(since) + 2} cy={@y} r="3.5"/>
+}

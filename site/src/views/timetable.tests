@@ -1,0 +1,45 @@
+import test_tabs { css, open_tab, role }
+import ../steps { click_each, sleep_through }
+
+with test_tabs
+
+test "a lane has only what you've seen, until you ask" {
+  tab = open_tab("/")
+  expect tab.texts(css("#lane-page text")) == ["Tam", "Yar"]
+  expect tab.texts(css("#lane-duke text")) == ["Not met"]
+  click_each(tab, ["Kitchen", "Ask Pia’s plans"])
+  expect tab.texts(css("#lane-maid .stay text"))
+    == ["Kitchen", "Sta", "Gal", "Ant", "Stu", "Throne", "Study", "Ant", "Gal", "Sta", "Laundry"]
+
+  // Her three turns in the Throne Room start at 11:18, which is nine turns of 22 from the edge.
+  expect tab.attribute(css(`#lane-maid [data-tip="11:18, Throne Room"]`), "x") == "278"
+}
+
+test "picking a spot traces the gossip from it" {
+  tab = open_tab("/")
+  click_each(tab, ["Ask Tam’s plans", "Great Hall", "Orangery", "Ask Vesper’s plans"])
+  tab.click(css(`#lane-page [data-tip="11:10, Stables"]`))
+  expect tab.texts(css(".prediction"))
+    == ["In the Stables at 11:10, you’d be seen by Tam. Word would reach Vesper by 11:16."]
+  expect tab.count(css(".rumor circle")) == 2
+  expect tab.is_visible(role(:img, "Tam the page, in the Stables"))
+
+  tab.type("Suppose you were seen by", "Roux")
+  expect tab.texts(css(".prediction")) == ["You don’t know where Roux is at 11:10."]
+}
+
+test "looking ahead takes no time, and ends with the next move" {
+  tab = open_tab("/")
+  tab.click("Ask Tam’s plans")
+  sleep_through(tab)
+  tab.type("Time to look at", "20")
+  expect tab.is_visible(role(:img, "Tam the page, in the Wine Cellar"))
+  expect tab.texts(css(".clock time")) == ["11:00"]
+  tab.click("Back to now")
+  expect tab.is_visible(role(:img, "Tam the page, in the Courtyard"))
+
+  tab.type("Time to look at", "12")
+  tab.click("Wait until then")
+  expect tab.texts(css(".clock time")) == ["11:24"] and tab.count(css(".banner")) == 0
+  expect tab.texts(css(".company strong")) == ["Tam the page"]
+}
