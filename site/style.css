@@ -39,9 +39,7 @@ dialog.card-dialog {
   width: min(38rem, 100vw - 1.5rem);
   max-width: none;
   padding: clamp(1rem, 4vw, 1.75rem);
-  border: 0;
-  outline: 1px solid #b8862d;
-  outline-offset: -7px;
+  border: 6px double #b8862d;
   background: var(--paper);
   color: var(--ink);
   font-size: 1.05rem;

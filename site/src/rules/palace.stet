@@ -13,7 +13,7 @@ pub table Room | title: Str        | short_title: Str | column: Int | row: Int {
   mirror_hall  | "Hall of Mirrors" | "Mirrors"        | 3           | 1
   cloister     | "Cloister"        | "Cloister"       | 4           | 1
   laundry      | "Laundry"         | "Laundry"        | 0           | 2
-  back_stairs  | "Back Stairs"     | "Stairs"         | 1           | 2
+  back_stairs  | "Back Stairs"     | "Backstairs"     | 1           | 2
   great_hall   | "Great Hall"      | "Hall"           | 2           | 2
   orangery     | "Orangery"        | "Orangery"       | 3           | 2
   hedge_maze   | "Hedge Maze"      | "Maze"           | 4           | 2

@@ -6,6 +6,8 @@ h3 { margin: 0; font-size: 1.05rem; }
 .provenance, details { font-size: 0.93rem; color: var(--faded-ink); }
 details, summary { min-height: 0; margin: 0; padding: 0; border: 0; font-weight: 400; }
 
+.account { display: flex; flex-wrap: wrap; align-items: center; column-gap: 0.8rem; }
+.account p { flex: 1 1 14rem; }
 .chain { display: flex; flex-wrap: wrap; align-items: center; margin: 0.35rem 0; }
 .chain span { margin-bottom: 1.1rem; padding: 0 0.7rem; border-bottom: 2px solid #b8862d; font-size: 0.8rem; }
 

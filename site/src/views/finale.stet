@@ -22,9 +22,6 @@ pub view Finale() {
       "The Count is led away, the bell strikes twelve, and for the first time it’s a minute past. "
       "Naturally there’s an inquiry into how a junior clerk knew so much."
     </p>
-    <ol>
-      for miracle in session.hour.miracles key miracle.deed.turn { <Finding miracle={miracle}/> }
-    </ol>
     <p class="verdict">
       <strong>
         if @slips == 0 { "Above suspicion" } else { "Cleared, with a note on file" }
@@ -33,14 +30,21 @@ pub view Finale() {
         "It took you {(Int(session.game.bells) + 1).with_noun("loop", "loops")}, and in the last nobody so much as raised an eyebrow. "
         "You’re commended for being observant."
       } else {
-        "Every miracle has its explanation, but you were questioned {@slips.with_noun("time", "times")}. "
+        "Every miracle has its explanation, but you were questioned {times(@slips)}. "
         "It can be done without a single challenge."
       }
     </p>
+    <ol>
+      for miracle in session.hour.miracles key miracle.deed.turn { <Finding miracle={miracle}/> }
+    </ol>
     <footer>
       <button class="primary" on.click={session.ring_bell()}>"Live it once more"</button>
     </footer>
   </dialog.AlertDialog>
+}
+
+fn times(count: Int) -> Text {
+  if count == 1 { "once" } else { "{count} times" }
 }
 
 view Finding(miracle: Miracle) {
@@ -53,8 +57,10 @@ view Finding(miracle: Miracle) {
     <h3>"{time_of(@deed.turn)}, {@deed.room.title}: you {clues.deed(@deed.fact)}"</h3>
     if @stories.first() is some(story) {
       <p class="excuse">{questioning.excuse(story.scene.pretext)}</p>
-      <Chain story={story}/>
-      <p class="provenance">{narration.provenance(story)}</p>
+      <div class="account">
+        <Chain story={story}/>
+        <p class="provenance">{narration.provenance(story)}</p>
+      </div>
       if @stories.size > 1 {
         <details>
           <summary>

@@ -46,5 +46,5 @@ test "a win that needed a witness is noted as one" {
   click_each(tab, ["Denounce the Count", "I was reading the laundry list", "Send for Pia"])
   expect tab.texts(css("dialog .provenance")).last()
     == "Pia saw you reading the laundry list at 11:34. Pia sent a note to Ottavio at 11:46."
-  expect tab.has_text(css(".verdict"), "you were questioned 1 time.")
+  expect tab.has_text(css(".verdict"), "you were questioned once.")
 }

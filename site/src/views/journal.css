@@ -24,6 +24,7 @@ section { margin-top: 0.7rem; padding-top: 0.7rem; border-top: 1px solid #d9c9a5
 .pencil { padding: 0.3rem 0.5rem; border: 1px dashed #8794a8; border-radius: 3px; color: #3f506b; font-style: italic; }
 .pencil p, summary { font-size: 0.9rem; }
 details, summary { min-height: 0; margin: 0; padding: 0; border: 0; font-weight: 400; }
+summary::after { flex: none; }
 .provenance { display: grid; grid-template-columns: auto 1fr; align-items: start; gap: 0.5rem; margin-top: 0.4rem; }
 
 .loose-ends p { margin-top: 0.4rem; }

@@ -14,7 +14,8 @@ time { font-size: 2.1rem; line-height: 1; color: var(--gold); font-variant-numer
 .hand { stroke: var(--ink); stroke-width: 2; stroke-linecap: round; transition: rotate 0.25s; }
 
 @media (width < 860px) {
-  .masthead { grid-template-columns: 1fr auto; }
+  /* The title scrolls away, and the clock stays. */
+  .masthead { position: sticky; top: -2.6rem; z-index: 1; grid-template: 2.25rem auto / 1fr auto; padding-bottom: 0.3rem; background: var(--night); }
   h1 { font-size: 1.2rem; }
   .clock { grid-area: 2 / 1 / auto / -1; justify-content: center; }
 }

@@ -31,12 +31,12 @@ fn place(who: Courtier?, room: Room, turn: Turn) -> Point {
 }
 
 view Token(courtier: Courtier, room: Room, turn: Turn) {
-  live is_seen = turn == session.hour.turn and is_in_sight(room, session.hour.room)
+  live is_faint = turn == session.hour.turn and not is_in_sight(room, session.hour.room)
   live spot = place(courtier, room, turn)
 
   <g
     class="token"
-    class.remembered={not @is_seen}
+    class.remembered={@is_faint}
     role="img"
     aria-label="{courtier.title}, in the {room.title}"
     style.translate="{@spot.x}px {@spot.y}px"

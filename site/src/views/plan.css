@@ -11,16 +11,13 @@
 
 .banner {
   position: absolute;
-  inset: auto 0 -0.5rem;
-  display: flex;
-  align-items: center;
-  gap: 0.5rem;
+  inset: auto 0 -0.4rem;
   width: fit-content;
-  margin-inline: auto;
-  padding: 0.2rem 0.3rem 0.2rem 0.7rem;
-  border: 1px solid var(--gold);
-  border-radius: 6px;
-  background: var(--night);
+  margin: 0 auto;
+  padding: 0 0.7rem;
+  border-radius: 1rem;
+  background: var(--gold);
+  color: var(--ink);
   font-size: 0.9rem;
 }
 

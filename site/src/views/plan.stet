@@ -1,5 +1,5 @@
 // The floor plan, which shows as much of the palace as your notebook does.
-import ../rules/clock { Turn, noon, time_of }
+import ../rules/clock { noon, time_of }
 import ../rules/palace { Room }
 import ../session
 import ./building { Floor, Outline, Patterns, Roof }
@@ -20,17 +20,9 @@ fn is_named(room: Room) -> Bool {
 pub view Plan() {
   <div class="frame" class.elsewhen={session.shown_turn != session.hour.turn}>
     <Drawing/>
-    if session.shown_turn != session.hour.turn { <Elsewhen turn={session.shown_turn}/> }
-  </div>
-}
-
-view Elsewhen(turn: Turn) {
-  <div class="banner">
-    "{time_of(turn)}, from your notebook"
-    if turn > session.hour.turn {
-      <button class="small" on.click={session.wait_until(turn)}>"Wait until then"</button>
+    if session.shown_turn != session.hour.turn {
+      <p class="banner">"{time_of(session.shown_turn)}, from your notebook"</p>
     }
-    <button class="small" on.click={session.look_at(session.hour.turn)}>"Back to now"</button>
   </div>
 }
 

@@ -2,7 +2,7 @@
   display: flex;
   flex-direction: column;
   gap: 0.8rem;
-  padding: 1rem;
+  padding: 0.9rem 1rem 0;
   border: 1px solid var(--rule);
   border-radius: 8px;
   background: var(--panel);
@@ -55,6 +55,18 @@ button:hover:enabled { border-color: var(--gold); }
 .choice.miracle { border-color: #b9505a; background: #5c222b; }
 .choice.miracle small { color: #e8cfc9; }
 
-footer { display: grid; gap: 0.5rem; margin-top: auto; padding-top: 0.8rem; border-top: 1px solid var(--rule); --gap: 0.4rem; }
+footer {
+  --gap: 0.35rem;
+  position: sticky;
+  bottom: 0;
+  display: grid;
+  gap: 0.35rem;
+  margin-top: auto;
+  padding-block: 0.7rem;
+  border-top: 1px solid var(--rule);
+  background: var(--panel);
+}
+
+footer button { padding-inline: 0.5rem; font-size: 0.88rem; }
 
 @keyframes unfold { from { opacity: 0; translate: 0 -6px; } }

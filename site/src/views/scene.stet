@@ -21,10 +21,10 @@ pub view Scene() {
       <p>{setting.description(@room)}</p>
     </header>
     <News/>
+    <Choices/>
     <ul class="company">
       for courtier in session.hour.company() { <Companion courtier={courtier}/> }
     </ul>
-    <Choices/>
     <Exits/>
   </section>
 }

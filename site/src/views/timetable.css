@@ -21,6 +21,8 @@ text { fill: var(--paper); font-size: 11.5px; }
 
 .rumor { fill: var(--gold); stroke: var(--gold); stroke-width: 2; pointer-events: none; }
 .sealed { stroke-dasharray: 2 4; }
-.prediction { min-height: 2.6em; margin: 0.35rem 0 0; font-size: 0.9rem; line-height: 1.3; color: #cfc8b8; }
+footer { display: flex; flex-wrap: wrap; align-items: center; gap: 0.2rem 0.4rem; min-height: 2.4rem; margin-top: 0.3rem; }
+button { background: #252d41; }
+.prediction { flex: 1 1 16rem; margin: 0; font-size: 0.9rem; line-height: 1.3; color: #cfc8b8; }
 
 @media (width < 860px) { svg { min-width: 44rem; max-height: none; } }

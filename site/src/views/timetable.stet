@@ -31,6 +31,12 @@ pub view Timetable() {
   live watchers = @room.map(room => forecast.known_in(session.notebook, room, @turn)) else []
   live retellings = forecast.spread(session.notebook, @watchers, @turn)
 
+  task forget_witness {
+    restart on session.game.diary.size
+
+    @witness = none
+  }
+
   fn try_out(courtier: Courtier, turn: Turn) {
     @witness = courtier
     session.look_at(turn)
@@ -70,15 +76,23 @@ pub view Timetable() {
         }
       </svg>
     </div>
-    <p class="prediction">
-      if @room is some(room) {
-        {narration.prediction(@watchers, room, @turn, @retellings)}
-      } else if @witness is some(courtier) {
-        "You don’t know where {courtier.short_title} is at {time_of(@turn)}."
-      } else {
-        "Meet people, or ask their plans, to fill this in. Pick a spot to see who would hear of you."
+    <footer>
+      <p class="prediction">
+        if @room is some(room) {
+          {narration.prediction(@watchers, room, @turn, @retellings)}
+        } else if @witness is some(courtier) {
+          "You don’t know where {courtier.short_title} is at {time_of(@turn)}."
+        } else {
+          "Meet people, or ask their plans, to fill this in. Pick a spot to see who would hear of you."
+        }
+      </p>
+      if @turn > session.hour.turn {
+        <button class="small" on.click={session.wait_until(@turn)}>"Wait until then"</button>
       }
-    </p>
+      if @turn != session.hour.turn {
+        <button class="small" on.click={session.look_at(session.hour.turn)}>"Back to now"</button>
+      }
+    </footer>
   </section>
 }
 

@@ -9,7 +9,7 @@ test "a lane has only what you've seen, until you ask" {
   expect tab.texts(css("#lane-duke text")) == ["Not met"]
   click_each(tab, ["Kitchen", "Ask Pia’s plans"])
   expect tab.texts(css("#lane-maid .stay text"))
-    == ["Kitchen", "Sta", "Gal", "Ant", "Stu", "Throne", "Study", "Ant", "Gal", "Sta", "Laundry"]
+    == ["Kitchen", "Bac", "Gal", "Ant", "Stu", "Throne", "Study", "Ant", "Gal", "Bac", "Laundry"]
 
   // Her three turns in the Throne Room start at 11:18, which is nine turns of 22 from the edge.
   expect tab.attribute(css(`#lane-maid [data-tip="11:18, Throne Room"]`), "x") == "278"
@@ -26,6 +26,8 @@ test "picking a spot traces the gossip from it" {
 
   tab.type("Suppose you were seen by", "Roux")
   expect tab.texts(css(".prediction")) == ["You don’t know where Roux is at 11:10."]
+  tab.click("Wait")
+  expect tab.has_text(css(".prediction"), "Pick a spot")
 }
 
 test "looking ahead takes no time, and ends with the next move" {
