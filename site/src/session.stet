@@ -1,12 +1,15 @@
 // The game that's being played, and the only code that changes it.
+import storage
 import ./rules/clock { Turn }
-import ./rules/game { Game, Move }
+import ./rules/game { Move }
 import ./rules/palace { Room }
+import ./rules/save { Save }
 
 const stride = 260ms
 
-pub var game = Game()
+live saved = storage.slot("how-did-you-know-that", Save {}, on.outside_change: interrupt())
 
+pub live game = @saved.value.restore()
 pub live hour = @game.hour
 pub live notebook = @game.notebook
 
@@ -16,15 +19,29 @@ pub live shown_turn = @other_turn else @hour.turn
 
 pub fn look_at(turn: Turn) { @other_turn = turn }
 
-fn make(move: Move) -> ignorable Bool {
+// Doing anything else cuts a long walk short.
+fn interrupt() {
+  travel.stop()
   @other_turn = none
-  @game.play(move)
 }
 
-// Doing anything else cuts a long walk short.
+// Each change starts from the newest save, in case another tab has moved.
+fn make(moves: [Move]) {
+  @saved.change(save => {
+    var next = save.restore()
+    next.retrace(moves)
+    save = Save.of(next)
+  })
+}
+
 pub fn play(move: Move) {
-  travel.stop()
-  make(move)
+  interrupt()
+  make([move])
+}
+
+pub fn wait_until(turn: Turn) {
+  interrupt()
+  make(List.filled(max(0, turn - @hour.turn), Move.wait))
 }
 
 pub fn route_to(room: Room) -> List<Room>? {
@@ -37,19 +54,19 @@ pub action travel(to: Room) {
 
   for i, room in route_to(to) else return {
     if i > 0 { await sleep(stride) }
-    if not make(:walk(room)) { return }
+    @other_turn = none
+    make([:walk(room)])
   }
-}
-
-pub fn wait_until(turn: Turn) {
-  while @hour.can_act() and @hour.turn < turn { play(:wait) }
 }
 
 // Starts the next hour, and repeats what you did in this one before `retraced_to`.
 pub fn ring_bell(retraced_to: Turn = 0) {
-  if not @game.is_over() { return }
-  travel.stop()
-  moves = @game.diary.filter(entry => entry.turn < retraced_to).map(entry => entry.move)
-  @game = @game.after_bell()
-  @game.retrace(moves)
+  interrupt()
+  @saved.change(save => {
+    last = save.restore()
+    if not last.is_over() { return }
+    var next = last.after_bell()
+    next.retrace(last.diary.filter(entry => entry.turn < retraced_to).map(entry => entry.move))
+    save = Save.of(next)
+  })
 }
