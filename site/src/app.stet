@@ -1,4 +1,7 @@
+import icons { Icon }
+import widgets/dialog
 import widgets/tooltips
+import ./views/guide { Help }
 import ./views/interruption { Interruption }
 import ./views/journal { Journal }
 import ./views/masthead { Masthead }
@@ -7,14 +10,22 @@ import ./views/scene { Scene }
 import ./views/timetable { Timetable }
 
 view Page() {
+  var shows_help = false
+
   <div class="page dark">
-    <Masthead></Masthead>
+    <Masthead>
+      <button class="ghost" aria-label="How to play" on.click={@shows_help = true}>
+        <Icon name={icons.book_open}/><span class="wide-only">"How to play"</span>
+      </button>
+    </Masthead>
     <main>
       <Scene/>
       <div class="board"><Plan/><Timetable/></div>
       <Journal/>
     </main>
     <Interruption/>
+    if @shows_help { <Help on.close={@shows_help = false}/> }
+    <dialog.ConfirmDialog/>
     <tooltips.Tooltips/>
   </div>
 }

@@ -70,3 +70,8 @@ pub fn ring_bell(retraced_to: Turn = 0) {
     save = Save.of(next)
   })
 }
+
+pub fn start_over() {
+  interrupt()
+  @saved.set(Save {})
+}

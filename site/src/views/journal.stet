@@ -8,6 +8,7 @@ import ../session
 import ../words/clues
 import ../words/narration { capitalized }
 import ../words/questioning { directions }
+import ./guide { NextGoal, Rules }
 import ./portrait { Portrait }
 
 table Leaf | title: Str {
@@ -20,6 +21,7 @@ pub view Journal() {
 
   <aside class="journal light" aria-label="Notebook">
     <h2>"Notebook"</h2>
+    <NextGoal/>
     <tabs.Tabs
       id="leaves"
       aria-label="Notebook pages"
@@ -47,6 +49,7 @@ view Secrets() {
   for fact in Fact.all {
     if @notebook.facts.has(fact) { <Secret fact={fact}/> }
   }
+  if @notebook.facts.is_empty() { <Rules/> }
   if not @loose_ends.is_empty() {
     <section class="loose-ends">
       <h3>"Odds and ends"</h3>

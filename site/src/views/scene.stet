@@ -8,6 +8,7 @@ import ../rules/palace { Room }
 import ../rules/secrets { Fact, Pretext }
 import ../session
 import ../words/clues
+import ../words/endings
 import ../words/narration { audience, names }
 import ../words/setting
 import ./portrait { Portrait }
@@ -34,6 +35,9 @@ view News() {
   live latest = session.game.diary.last_where(entry => entry.move is not :plead(_))
 
   <div class="news" role="status">
+    if session.game.diary.is_empty() {
+      <blockquote><p>{endings.waking(session.game.bells)}</p></blockquote>
+    }
     if @latest is some(entry) and narration.report(entry, session.game) is some(report) {
       <blockquote key={entry.turn}><p>{report.text}</p><small>{report.remark}</small></blockquote>
     }

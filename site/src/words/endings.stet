@@ -1,5 +1,12 @@
-// How the hour ends.
+// How the hour begins and ends.
 import ../rules/secrets { Fact }
+
+pub table waking(bells: u32) -> Str {
+  0    => "Eleven o’clock. You’re the most junior clerk in the palace, and you have the oddest feeling that the Duke will be dead in an hour. It’s best not to mention it. People here are arrested for knowing things."
+  1    => "Eleven o’clock. The same fountain, the same page, the same pigeon. Your notebook is just as you left it."
+  2    => "Eleven o’clock again. You nod to the pigeon."
+  else => "Eleven o’clock. Nobody has ever seen you read anything."
+}
 
 pub table headline(doom: Fact) -> Str {
   :poison     => "The Duke is dead"

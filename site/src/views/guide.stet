@@ -1,0 +1,92 @@
+// Help for the player: the next goal with its hints, and the rules.
+import widgets/dialog
+import ../rules/clock { minutes_per_turn }
+import ../rules/court { Courtier }
+import ../rules/plea { errand_turns }
+import ../session
+import ../words/guidance { Goal }
+import ./portrait { Portrait }
+
+pub view NextGoal() {
+  live goal = guidance.goal_of(session.game)
+
+  <Hints key={@goal} goal={@goal}/>
+}
+
+view Hints(goal: Goal) {
+  var shown = 0
+
+  live hints = guidance.hints(goal)
+
+  <div class="goal" tabindex="-1">
+    <p class="aim">{guidance.aim(goal)}</p>
+    <div aria-live="polite">
+      for hint in @hints[..min(@shown, @hints.size)] { <p class="hint">{hint}</p> }
+    </div>
+    if @shown < @hints.size {
+      <button class="link" on.click={@shown += 1}>
+        if @shown == 0 {
+          "Give me a hint"
+        } else if @shown + 1 < @hints.size {
+          "Another hint"
+        } else {
+          "Spell it out"
+        }
+      </button>
+    }
+  </div>
+}
+
+pub view Rules() {
+  <dl class="rules">
+    <dt>"You remember."</dt>
+    <dd>
+      "At noon the bell resets the palace. Your notebook survives, and your cover stories don’t."
+    </dd>
+    <dt>"They notice."</dt>
+    <dd>
+      "Use a secret in front of someone who can’t explain how you know it, and you’ll be challenged."
+    </dd>
+    <dt>"So be seen finding out."</dt>
+    <dd>
+      "Read the right notice in company, or chat with the right person. That’s a cover story."
+    </dd>
+    <dt>"Word gets around."</dt>
+    <dd>
+      "Courtiers who share a room pass on all that they know of you. Two of them only listen."
+    </dd>
+  </dl>
+}
+
+pub view Help(on.close) {
+  fn start_over() {
+    detail = "You’ll forget every secret, room and timetable, and go back to the first loop."
+    if await dialog.confirm(
+      "Burn your notebook?",
+      detail: detail,
+      accept: "Burn it",
+      is_destructive: true,
+    ) {
+      session.start_over()
+      await on.close()
+    }
+  }
+
+  <dialog.Dialog class="card-dialog light" aria-label="How to play" on.close={on.close()}>
+    <div class="cast">
+      for courtier in Courtier.all { <Portrait courtier={courtier}/> }
+    </div>
+    <h2 tabindex="-1" autofocus>"How to play"</h2>
+    <Rules/>
+    <p>
+      "If you’re challenged, you can name a witness. Sending for one takes {errand_turns * minutes_per_turn} minutes, and any other answer gets you arrested."
+    </p>
+    <p>
+      "The clock moves only when you do. Pick a room on the plan to walk there. Faded faces are from your notebook, a gold dot marks someone with a story about you, and a pinned paper marks a notice."
+    </p>
+    <footer>
+      <button class="burn" on.click={await start_over()}>"Start over"</button>
+      <button class="primary" on.click={on.close()}>"Back to the palace"</button>
+    </footer>
+  </dialog.Dialog>
+}

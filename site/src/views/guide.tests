@@ -1,0 +1,39 @@
+import test_tabs { css, open_tab }
+import ../steps { click_each, open_second_loop, sleep_through }
+
+with test_tabs
+
+test "the goal follows what you know" {
+  tab = open_tab("/")
+  expect tab.texts(css(".aim")) == ["Explore, and find a way in to the Duke."]
+  click_each(tab, ["Guardroom", "Force the Captain’s locker"])
+  expect tab.texts(css(".aim")) == ["See what noon brings."]
+  sleep_through(tab)
+  expect tab.texts(css(".aim")) == ["Warn the Duke of the poison."]
+  steps.warn_of_poison(tab)
+  expect tab.texts(css(".aim")) == ["See what noon brings."]
+  sleep_through(tab)
+  expect tab.texts(css(".aim")) == ["Warn him of both the poison and the chandelier."]
+  steps.warn_of_poison(tab)
+  steps.warn_of_chandelier(tab)
+  sleep_through(tab)
+  expect tab.texts(css(".aim")) == ["Give him all three warnings in one hour."]
+}
+
+test "hints come one at a time, and a new goal hides them" {
+  tab = open_tab("/")
+  click_each(tab, ["Give me a hint", "Spell it out"])
+  expect tab.count(css(".hint")) == 2 and tab.count(css(".goal button")) == 0
+  click_each(tab, ["Guardroom", "Force the Captain’s locker"])
+  expect tab.count(css(".hint")) == 0
+}
+
+test "starting over asks first" {
+  tab = open_second_loop()
+  click_each(tab, ["How to play", "Start over", "Cancel"])
+  expect tab.count(css(".secret")) == 2
+  click_each(tab, ["Start over", "Burn it"])
+  expect tab.count(css("dialog")) == 0
+  tab.reload()
+  expect tab.count(css(".secret")) == 0 and tab.is_visible("Loop 1")
+}

@@ -1,0 +1,47 @@
+// What to aim for next, with hints that run from a nudge to the whole answer.
+import ../rules/game { Game }
+
+pub type Goal = way_in | see_noon | first_warning | second_warning | last_warning
+
+pub fn goal_of(game: Game) -> Goal {
+  facts = game.notebook.facts
+  if not facts.has(:watchword) and not facts.has(:chandelier) { return :way_in }
+  if game.hour.doom() is some(doom) and not facts.has(doom) { return :see_noon }
+  if facts.has(:traitor) { return :last_warning }
+  if facts.has(:chandelier) { :second_warning } else { :first_warning }
+}
+
+pub table aim(goal: Goal) -> Str {
+  :way_in         => "Explore, and find a way in to the Duke."
+  :see_noon       => "See what noon brings."
+  :first_warning  => "Warn the Duke of the poison."
+  :second_warning => "Warn him of both the poison and the chandelier."
+  :last_warning   => "Give him all three warnings in one hour."
+}
+
+pub fn hints(goal: Goal) -> List<Text> {
+  match goal {
+    :way_in => [
+      "His door needs a watchword, and soldiers write things down.",
+      "Force the locker in the Guardroom, next to the Courtyard, while nobody’s there.",
+    ]
+    :see_noon => [
+      "You’ve nothing to tell him yet. Look around for as long as you like, and then wait for the bell.",
+    ]
+    :first_warning => [
+      "The Captain needs a story for the watchword, and the Duke needs one for the poison. Try the Kitchen.",
+      "Pia is in the Kitchen until 11:08. She reaches the Captain at 11:14, and then the Duke.",
+      "Go straight to the Kitchen, read the menu and chat about the mouse. Go up the Back Stairs to the Antechamber, and wait for Pia before you give the watchword.",
+    ]
+    :second_warning => [
+      "Start as you did for the poison. Who else goes near the throne?",
+      "Pia dusts the throne from 11:18. Chat with her about it at 11:24 in the Study, where the Duke can hear.",
+    ]
+    :last_warning => [
+      "Two notices give the Count away: one in the Stables, and one in the Laundry.",
+      "Tam is in the Stables from 11:08 to 11:12, and what he sees gets to the Duke. You can’t walk there in time from the Kitchen.",
+      "There are two hidden ways, and either will do. Pry in the Chapel and the Clock Tower.",
+      "Chat about Tam’s boots at once. Do both things in the Kitchen, take the tunnel, and read the slate. Reach the Study by 11:24 for Pia’s dusting, and denounce the Count when Lady Vesper comes in.",
+    ]
+  }
+}
