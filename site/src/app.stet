@@ -1,6 +1,7 @@
 import icons { Icon }
 import widgets/dialog
 import widgets/tooltips
+import ./keys
 import ./views/guide { Help }
 import ./views/interruption { Interruption }
 import ./views/journal { Journal }
@@ -12,7 +13,7 @@ import ./views/timetable { Timetable }
 view Page() {
   var shows_help = false
 
-  <div class="page dark">
+  <div class="page dark" on.keydown={keys.press(event)}>
     <Masthead>
       <button class="ghost" aria-label="How to play" on.click={@shows_help = true}>
         <Icon name={icons.book_open}/><span class="wide-only">"How to play"</span>

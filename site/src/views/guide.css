@@ -10,3 +10,4 @@ dd { margin: 0; font-size: 0.95rem; }
 
 .cast { display: grid; grid-template-columns: repeat(8, 1fr); gap: 0.25rem; }
 .burn { margin-inline-end: auto; }
+.keys { display: flex; flex-wrap: wrap; gap: 0.2rem 0.6rem; font-size: 0.9rem; }

@@ -1,5 +1,7 @@
 // Help for the player: the next goal with its hints, and the rules.
 import widgets/dialog
+import widgets/shortcuts
+import ../keys
 import ../rules/clock { minutes_per_turn }
 import ../rules/court { Courtier }
 import ../rules/plea { errand_turns }
@@ -84,6 +86,7 @@ pub view Help(on.close) {
     <p>
       "The clock moves only when you do. Pick a room on the plan to walk there. Faded faces are from your notebook, a gold dot marks someone with a story about you, and a pinned paper marks a notice."
     </p>
+    <shortcuts.Sheet class="keys" commands={keys.commands}/>
     <footer>
       <button class="burn" on.click={await start_over()}>"Start over"</button>
       <button class="primary" on.click={on.close()}>"Back to the palace"</button>
