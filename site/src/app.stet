@@ -2,6 +2,7 @@ import icons { Icon }
 import widgets/dialog
 import widgets/tooltips
 import ./keys
+import ./sound
 import ./views/guide { Help }
 import ./views/interruption { Interruption }
 import ./views/journal { Journal }
@@ -15,6 +16,13 @@ view Page() {
 
   <div class="page dark" on.keydown={keys.press(event)}>
     <Masthead>
+      <button
+        class="ghost icon"
+        aria-label={if sound.is_muted { "Unmute the bell" } else { "Mute the bell" }}
+        on.click={sound.toggle()}
+      >
+        <Icon name={if sound.is_muted { icons.volume_x } else { icons.volume_2 }}/>
+      </button>
       <button class="ghost" aria-label="How to play" on.click={@shows_help = true}>
         <Icon name={icons.book_open}/><span class="wide-only">"How to play"</span>
       </button>

@@ -31,3 +31,10 @@ test "the plan shows whoever is in your room or the next" {
   tab.click("Go to the Kitchen")
   expect tab.is_visible(role(:img, "Count Sabato, in the Kitchen"))
 }
+
+test "the bell stays muted after a reload" {
+  tab = open_tab("/")
+  tab.click("Mute the bell")
+  tab.reload()
+  expect tab.is_visible("Unmute the bell")
+}

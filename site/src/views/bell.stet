@@ -3,10 +3,13 @@ import widgets/dialog
 import ../rules/clock { time_of }
 import ../rules/secrets { Fact }
 import ../session
+import ../sound
 import ../words/clues
 import ../words/endings
 
 pub view Bell(doom: Fact) {
+  task ring { sound.toll() }
+
   <dialog.AlertDialog class="card-dialog light" aria-label="The bell" on.close={}>
     <header>
       <SwingingBell/>
