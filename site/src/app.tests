@@ -1,4 +1,5 @@
 import test_tabs { css, open_tab, role, wait }
+import ./steps
 
 with test_tabs
 
@@ -37,4 +38,17 @@ test "the bell stays muted after a reload" {
   tab.click("Mute the bell")
   tab.reload()
   expect tab.is_visible("Unmute the bell")
+}
+
+test "the page fits a phone" {
+  tab = steps.open_second_loop()
+  tab.resize(360, 740)
+  expect not tab.overflows_horizontally(css("html"))
+  steps.slip_at_the_door(tab)
+  expect not tab.overflows_horizontally(css("dialog"))
+}
+
+test "random clicking, typing and reloading never breaks the page" {
+  set_time_limit(120s)
+  steps.open_fourth_loop().run_random_steps(150)
 }

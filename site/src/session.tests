@@ -15,7 +15,7 @@ test "a reload keeps the hour, and is no escape from an interrogation" {
 }
 
 test "two tabs play one game" {
-  first = open_tab("/")
+  first = steps.open_muted()
   second = open_tab("/")
   first.click("Kitchen")
   second.click("Read the breakfast menu")
@@ -37,7 +37,7 @@ test "a long walk stops when you do something else, here or in another tab" {
 }
 
 test "a walk that the bell interrupts doesn't go on in the next hour" {
-  tab = open_tab("/")
+  tab = steps.open_muted()
   click_each(tab, ["Guardroom", "Courtyard", "Kitchen", "Back Stairs"])
   tab.type("Time to look at", "29")
   click_each(tab, ["Wait until then", "Go to the Guardroom", "Wake at eleven"])

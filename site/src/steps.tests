@@ -5,11 +5,18 @@ pub fn click_each(tab: BrowserTab, labels: [Str]) {
   for label in labels { tab.click(label) }
 }
 
+// Sound needs a real browser, which is much slower than the simulated one.
+pub fn open_muted() -> BrowserTab {
+  tab = open_tab("/")
+  tab.click("Mute the bell")
+  tab
+}
+
 pub fn sleep_through(tab: BrowserTab) { click_each(tab, ["Wait for the bell", "Wake at eleven"]) }
 
 // The start of a second hour, for someone who knows the watchword and about the poison.
 pub fn open_second_loop() -> BrowserTab {
-  tab = open_tab("/")
+  tab = open_muted()
   click_each(tab, ["Guardroom", "Force the Captain’s locker"])
   sleep_through(tab)
   tab

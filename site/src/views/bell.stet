@@ -22,10 +22,10 @@ pub view Bell(doom: Fact) {
     <p>
       "The bell swings back, and it’s eleven again. You keep your notebook. Everyone else forgets all that they saw you do."
     </p>
-    <Retrace/>
     <footer>
       <button class="primary" on.click={session.ring_bell()}>"Wake at eleven"</button>
     </footer>
+    <Retrace/>
   </dialog.AlertDialog>
 }
 
@@ -38,7 +38,7 @@ view Retrace() {
   if @stops.get(@moves) is some(stop) {
     <div class="retrace">
       <label>
-        "Or wake, and do the same again until…"
+        "Or repeat part of this hour"
         <input
           type="range"
           aria-label="Moves to repeat"

@@ -6,8 +6,10 @@
 
 .rules { display: block; margin: 0; }
 dt { margin-top: 0.6rem; font-size: 1rem; font-weight: 600; color: var(--ink); }
-dd { margin: 0; font-size: 0.95rem; }
+dd { margin: 0; }
 
 .cast { display: grid; grid-template-columns: repeat(8, 1fr); gap: 0.25rem; }
 .burn { margin-inline-end: auto; }
-.keys { display: flex; flex-wrap: wrap; gap: 0.2rem 0.6rem; font-size: 0.9rem; }
+.keys { display: flex; flex-wrap: wrap; gap: 0.2rem 1.2rem; font-size: 0.9rem; }
+.keys :global(div) { gap: 0.3rem; padding: 0; border: 0; }
+.keys :global(kbd kbd) { border-color: #cdb98f; background: #fffaf0; color: var(--ink); }

@@ -84,7 +84,7 @@ pub view Help(on.close) {
       "If you’re challenged, you can name a witness. Sending for one takes {errand_turns * minutes_per_turn} minutes, and any other answer gets you arrested."
     </p>
     <p>
-      "The clock moves only when you do. Pick a room on the plan to walk there. Faded faces are from your notebook, a gold dot marks someone with a story about you, and a pinned paper marks a notice."
+      "The clock moves only when you do. Pick a room on the plan to walk there. Faded faces are from your notebook, a gold dot marks someone with a story about you, a pinned paper marks a notice, and a keyhole marks somewhere to pry."
     </p>
     <shortcuts.Sheet class="keys" commands={keys.commands}/>
     <footer>

@@ -4,7 +4,7 @@ import ../steps { click_each, open_second_loop, sleep_through }
 with test_tabs
 
 test "the goal follows what you know" {
-  tab = open_tab("/")
+  tab = steps.open_muted()
   expect tab.texts(css(".aim")) == ["Explore, and find a way in to the Duke."]
   click_each(tab, ["Guardroom", "Force the Captain’s locker"])
   expect tab.texts(css(".aim")) == ["See what noon brings."]

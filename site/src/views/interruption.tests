@@ -22,6 +22,7 @@ test "a witness gets you through, ten minutes later" {
   click_each(tab, ["I was reading the breakfast menu", "Change your story"])
   click_each(tab, ["I was reading the breakfast menu", "Send for Roux"])
   expect tab.count(css("dialog")) == 0
+  expect tab.is_visible("Madame Roux bears you out, but you’re kept waiting until 11:20.")
   expect tab.texts(css(".scene h2")) == ["Duke’s Study"]
     and tab.texts(css(".clock time")) == ["11:20"]
 }

@@ -28,7 +28,7 @@ test "a lead doesn't give away a secret that you haven't found" {
 }
 
 test "the diary lists this hour's doings" {
-  tab = open_tab("/")
+  tab = steps.open_muted()
   tab.click("This hour")
   expect tab.is_visible("You’ve done nothing worth noting yet.")
   click_each(tab, ["Wait", "Guardroom", "Read the standing orders"])

@@ -31,7 +31,7 @@ test "picking a spot traces the gossip from it" {
 }
 
 test "looking ahead takes no time, and ends with the next move" {
-  tab = open_tab("/")
+  tab = steps.open_muted()
   tab.click("Ask Tam’s plans")
   sleep_through(tab)
   tab.type("Time to look at", "20")

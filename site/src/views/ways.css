@@ -14,3 +14,5 @@
 
 .notice { fill: #fffaf0; stroke: var(--ink); stroke-width: 1.3; }
 .notice circle { fill: var(--wax); stroke: none; }
+.keyhole { fill: var(--ink); }
+.keyhole circle { fill: #8fe3d4; stroke: var(--ink); stroke-width: 1.5; }

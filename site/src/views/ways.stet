@@ -1,4 +1,4 @@
-// The ways between rooms on the floor plan, and the pins that mark where there's something to read.
+// The ways between rooms on the floor plan, and the pins that mark where there's something to find.
 import ../rules/palace { Room }
 import ../rules/secrets { Pretext }
 import ../session
@@ -26,6 +26,13 @@ pub view Ways() {
       if pretext.origin is :notice(room)
           and (@notebook.rooms.has(room) or @notebook.leads.has(pretext)) {
         <NoticePin room={room}/>
+      }
+    }
+    for room in Room.all {
+      if secrets.hidden_in(room) is some(fact)
+          and @notebook.rooms.has(room)
+          and not @notebook.facts.has(fact) {
+        <Keyhole room={room}/>
       }
     }
   </g>
@@ -60,5 +67,12 @@ view NoticePin(room: Room) {
     <rect x="-9" y="-11" width="18" height="23" rx="1"/>
     <path d="M-5 -1H5M-5 3H5M-5 7H2"/>
     <circle cy="-7" r="2.5"/>
+  </g>
+}
+
+view Keyhole(room: Room) {
+  <g class="keyhole" transform="translate({layout.corner(room).x + 6} {layout.corner(room).y + 6})">
+    <circle r="12"/>
+    <path d="M-4 7L-2 0A4 4 0 1 1 2 0L4 7Z"/>
   </g>
 }

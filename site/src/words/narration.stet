@@ -37,17 +37,7 @@ pub data Report { text: Text, remark: Text = "" }
 pub fn report(entry: Entry, game: Game) -> Report? {
   match entry.move {
     :walk(_) | :wait | :plead(_) => none
-    :consult(pretext) => {
-      witnesses = court.present(entry.room, entry.turn)
-      seen = if witnesses.is_empty() { "Nobody saw you." } else { "Seen by {names(witnesses)}." }
-      use = if game.notebook.facts.has(pretext.fact) {
-        "This could explain your knowing about {pretext.fact.title}."
-      } else {
-        "You don’t yet know anything that this would explain."
-      }
-
-      Report { text: clues.wording(pretext), remark: "{seen} {use}" }
-    }
+    :consult(pretext) => report_pretext(pretext, court.present(entry.room, entry.turn), game)
     :pry => Report {
       text: clues.discovery(try secrets.hidden_in(entry.room)),
       remark: "It goes in your notebook. You could hardly tell anyone how you found out.",
@@ -56,19 +46,33 @@ pub fn report(entry: Entry, game: Game) -> Report? {
       text: setting.account_of_morning(courtier),
       remark: "{courtier.short_title}’s whole hour goes in your timetable.",
     }
-    :use(fact) => {
-      deed = Deed { fact, room: entry.room, turn: entry.turn }
-      miracle = try game.hour.miracles.first_where(miracle => miracle.deed == deed)
-      watchers = deed.audience()
-      remark = if watchers.is_empty() {
-        "Nobody saw you."
-      } else {
-        "{names(watchers)} can explain it."
-      }
-
-      Report { text: clues.success(miracle.deed.fact), remark }
-    }
+    :use(fact) => report_deed(Deed { fact, room: entry.room, turn: entry.turn }, game)
   }
+}
+
+fn report_pretext(pretext: Pretext, witnesses: [Courtier], game: Game) -> Report {
+  seen = if witnesses.is_empty() { "Nobody saw you." } else { "Seen by {names(witnesses)}." }
+  use = if game.notebook.facts.has(pretext.fact) {
+    "This could explain your knowing about {pretext.fact.title}."
+  } else {
+    "You don’t yet know anything that this would explain."
+  }
+
+  Report { text: clues.wording(pretext), remark: "{seen} {use}" }
+}
+
+// A deed that was challenged has no report unless a witness bore you out.
+fn report_deed(deed: Deed, game: Game) -> Report? {
+  if not game.hour.miracles.any(miracle => miracle.deed == deed) { return none }
+  remark = if game.diary.last()?.move is some(:plead(:cite(_, witness))) {
+    "{witness.title} bears you out, but you’re kept waiting until {time_of(game.hour.turn)}."
+  } else if deed.audience().is_empty() {
+    "Nobody saw you."
+  } else {
+    "{names(deed.audience())} can explain it."
+  }
+
+  Report { text: clues.success(deed.fact), remark }
 }
 
 // The gossip that has just been passed on in your room, a sentence for each teller and subject.
