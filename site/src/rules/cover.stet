@@ -89,6 +89,14 @@ pub spec fn Cover.is_dated_by(self, turn: Turn) -> Bool {
   every story in @stories { story.since <= turn }
 }
 
+// Every story of `earlier` is still here, and every story here is about one of its scenes.
+pub spec fn Cover.only_retells(self, earlier: Cover) -> Bool {
+  (every story in earlier.stories { @stories.has(story) })
+    and (every story in @stories {
+      any told in earlier.stories { told.scene == story.scene }
+    })
+}
+
 fn Cover.keep(edit self, news: [Story]) {
   claim every courtier: Courtier {
     every pretext: Pretext {
@@ -124,8 +132,7 @@ pub fn Cover.witness(edit self, scene: Scene) {
 // Courtiers who share a room tell each other everything, unless they're discreet.
 pub fn Cover.gossip(edit self, turn: Turn) {
   proved require @is_dated_by(turn)
-  claim @is_dated_by(turn)
-  claim every story in old @stories { @stories.has(story) }
+  claim @is_dated_by(turn) and @only_retells(old self)
   claim every told in old @stories {
     every listener: Courtier {
       if overhears(listener, told.holder, turn) { @holds(listener, told.scene.pretext) }
@@ -167,7 +174,7 @@ pub fn Cover.vouch(
   turn: Turn,
 ) {
   proved require @is_dated_by(turn) and @holds(witness, pretext) and not witness.is_discreet
-  claim @is_dated_by(turn)
+  claim @is_dated_by(turn) and @only_retells(old self)
   claim every courtier: Courtier {
     every other: Pretext {
       reads = other == pretext and listeners.has(courtier)

@@ -23,6 +23,29 @@ pub type Game {
   pub readonly diary: List<Entry>,
 }
   claim @notebook.includes(@remembered)
+  // Whoever was there when you read a notice or had a chat still knows of it.
+  claim every entry in @diary {
+    every courtier: Courtier {
+      if entry.move is :consult(pretext) and courtier.room_at(entry.turn) == entry.room {
+        @hour.cover.holds(courtier, pretext)
+      }
+    }
+  }
+  // Every cover story is about something that you really did in this hour.
+  claim every story in @hour.cover.stories {
+    @diary.has(Entry {
+      turn: story.scene.turn,
+      room: story.scene.room,
+      move: :consult(story.scene.pretext),
+    })
+  }
+  // A warning counts only if the Duke was there to hear it.
+  claim every miracle in @hour.miracles {
+    if secrets.dangers.has(miracle.deed.fact) { miracle.deed.is_seen_by(:duke) }
+  }
+  claim if @hour.standing is :questioned(challenge) and secrets.dangers.has(challenge.deed.fact) {
+    challenge.deed.is_seen_by(:duke)
+  }
 
 pub fn Game.new(remembered: Notebook = Notebook {}, bells: u32 = 0) -> Game {
   hour = Hour()

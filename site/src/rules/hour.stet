@@ -40,6 +40,10 @@ pub type Hour {
   pub readonly standing: Standing,
 }
   claim @cover.is_dated_by(@turn)
+  // A miracle is explained only by stories from this hour.
+  claim every miracle in @miracles {
+    every story in miracle.explanations { @cover.stories.has(story) }
+  }
   // A challenge comes only from someone who saw the deed and has no story for it, and it names the
   // present moment.
   claim if @standing is :questioned(challenge) | :arrested(challenge, _, _) {
@@ -76,6 +80,7 @@ pub fn Hour.has_use_for(self, fact: Fact) -> Bool {
 pub fn Hour.wait(edit self) {
   proved require @standing is :free and @turn < noon
   claim identical(self, Hour { ..old self, turn: old @turn + 1, cover: @cover })
+  claim @cover.only_retells(old @cover)
 
   @turn += 1
   @cover.gossip(@turn)
@@ -83,6 +88,7 @@ pub fn Hour.wait(edit self) {
 
 pub fn Hour.walk(edit self, to: Room) {
   proved require @standing is :free and @turn < noon
+  claim @cover.only_retells(old @cover)
 
   @room = to
   @wait()
@@ -90,6 +96,15 @@ pub fn Hour.walk(edit self, to: Room) {
 
 pub fn Hour.consult(edit self, pretext: Pretext) {
   proved require @standing is :free and @turn < noon
+  spec scene = Scene { pretext, room: old @room, turn: old @turn }
+  claim every story in old @cover.stories { @cover.stories.has(story) }
+  claim every story in @cover.stories {
+    story.scene == scene or any told in old @cover.stories { told.scene == story.scene }
+  }
+
+  claim every courtier: Courtier {
+    if courtier.room_at(old @turn) == old @room { @cover.holds(courtier, pretext) }
+  }
 
   @cover.witness(Scene { pretext, room: @room, turn: @turn })
   @wait()
@@ -97,6 +112,7 @@ pub fn Hour.consult(edit self, pretext: Pretext) {
 
 pub fn Hour.use(edit self, fact: Fact) {
   proved require @standing is :free and @turn < noon
+  claim @cover.only_retells(old @cover)
   spec attempt = Deed { fact, room: old @room, turn: old @turn }
 
   // You're challenged exactly when someone is watching who can't explain it.
@@ -122,6 +138,8 @@ pub fn Hour.use(edit self, fact: Fact) {
 // Answers a challenge. If a witness bears you out, the deed goes ahead, but the errand costs time.
 pub fn Hour.plead(edit self, plea: Plea) {
   proved require @standing is :questioned(_)
+
+  claim @cover.only_retells(old @cover)
 
   // You go free exactly when you name a fitting pretext, and someone who knows of it and will say
   // so.

@@ -134,6 +134,7 @@ view Lane(courtier: Courtier, on.pick: Turn) {
   </g>
 }
 
+// The spots are for the pointer. From the keyboard, the list and the slider do the same job.
 view Block(stay: Stay, on.pick: Turn) {
   live width = (stay.until - stay.from) * turn_width
 
@@ -143,6 +144,7 @@ view Block(stay: Stay, on.pick: Turn) {
     for turn in stay.from..stay.until {
       <rect
         class="spot"
+        role="presentation"
         x={x_of(turn)}
         width={turn_width}
         height={lane_height}
