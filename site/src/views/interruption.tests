@@ -61,3 +61,28 @@ test "the bell teaches how the Duke died, once" {
   click_each(tab, ["Wake at eleven", "Wait for the bell"])
   expect tab.is_visible("The Duke is dead") and tab.count(css(".learned")) == 0
 }
+
+test "each warning brings a new death" {
+  tab = open_second_loop()
+  steps.warn_of_poison(tab)
+  tab.click("Wait for the bell")
+  expect tab.is_visible("The Duke is dead again") and tab.has_text(css(".learned"), "chandelier")
+  tab.click("Wake at eleven")
+  steps.warn_of_poison(tab)
+  steps.warn_of_chandelier(tab)
+  tab.click("Wait for the bell")
+  expect tab.is_visible("The Duke is dead, in person") and tab.has_text(css(".learned"), "Sabato")
+}
+
+test "the interrogation says whether there's time to send for a witness" {
+  (turn, notice) = each(
+    ("25", "A footman takes 10 minutes to fetch a signed note."),
+    ("26", "There isn’t time to send for a witness before noon."),
+  )
+  tab = steps.open_fourth_loop()
+  steps.warn_of_poison(tab)
+  tab.click("Throne Room")
+  tab.type("Time to look at", turn)
+  click_each(tab, ["Wait until then", "Denounce the Count", "I was reading the breakfast menu"])
+  expect tab.is_visible(notice)
+}

@@ -50,3 +50,11 @@ test "the notebook says when word will reach the Captain, once it knows both rou
   click_each(tab, ["Kitchen", "Read the breakfast menu"])
   expect tab.texts(css(".outlook")) == ["Captain Brandt will have heard by 11:14."]
 }
+
+test "a danger's outlook is about the Duke" {
+  tab = open_second_loop()
+  steps.warn_of_poison(tab)
+  sleep_through(tab)
+  click_each(tab, ["Kitchen", "Ask Pia’s plans", "Chat about the dead mouse"])
+  expect tab.texts(css(".outlook")) == ["Duke Ottavio will have heard by 11:16."]
+}

@@ -1,4 +1,5 @@
 import test_tabs { css, open_tab }
+import ../steps
 
 with test_tabs
 
@@ -28,4 +29,12 @@ test "the locker can be forced once, and not while the page is there" {
   tab.click("Force the Captain’s locker")
   expect tab.has_text(css(".news"), "MARMALADE")
   expect tab.texts(css(".choice strong")) == ["Read the standing orders"]
+}
+
+test "the exits point the right way, and a hidden way warns of its far end" {
+  tab = steps.open_fourth_loop()
+  expect tab.texts(css(".scene footer .row:first-child button"))
+    == ["↑ Great Hall", "← Kitchen", "→ Guardroom"]
+  steps.click_each(tab, ["Kitchen", "Wine Cellar"])
+  expect tab.texts(css(".miracle small")) == ["In front of Count Sabato and anyone in the Stables"]
 }

@@ -21,7 +21,10 @@ test "picking a spot traces the gossip from it" {
   tab.click(css(`#lane-page [data-tip="11:10, Stables"]`))
   expect tab.texts(css(".prediction"))
     == ["In the Stables at 11:10, you’d be seen by Tam. Word would reach Vesper by 11:16."]
+
+  // The threads start just inside 11:10 and 11:16, in the fourth lane and the sixth.
   expect tab.count(css(".rumor circle")) == 2
+  expect tab.count(css(`.rumor circle[cx="192"][cy="101"], .rumor circle[cx="258"][cy="145"]`)) == 2
   expect tab.is_visible(role(:img, "Tam the page, in the Stables"))
 
   tab.type("Suppose you were seen by", "Roux")

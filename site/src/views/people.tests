@@ -1,0 +1,29 @@
+import test_tabs { BrowserTab, css }
+import ../steps { click_each, open_muted, sleep_through }
+
+with test_tabs
+
+fn position(tab: BrowserTab, name: Str) -> Text? {
+  tab.attribute(css(".token", text: name), "style")
+}
+
+test "everyone stands in their own room" {
+  tab = open_muted()
+
+  // The Kitchen's middle is at x = 291, and the Courtyard's at 481.
+  expect position(tab, "Pia") == "translate: 268px 539px;"
+  expect position(tab, "Roux") == "translate: 314px 539px;"
+  expect position(tab, "You") == "translate: 458px 539px;"
+  expect position(tab, "Tam") == "translate: 504px 539px;"
+}
+
+test "someone who's out of sight is faint, and a dot marks whoever has a story" {
+  tab = open_muted()
+  tab.click("Ask Tam’s plans")
+  sleep_through(tab)
+  click_each(tab, ["Kitchen", "Read the breakfast menu", "Wait"])
+  expect tab.texts(css(".remembered text")) == ["Tam"]
+
+  // The Count came in just too late to see it, and has been told.
+  expect tab.texts(css(".token:has(.seal) text")) == ["Pia", "Roux", "Sabato"]
+}
