@@ -60,5 +60,9 @@ pub fn Notebook.has_met(self, courtier: Courtier) -> Bool {
 }
 
 pub fn Notebook.has_routine(self, courtier: Courtier) -> Bool {
-  @sightings.count(((seen, _)) => seen == courtier) > noon
+  for turn in 0..noon {
+    if not @sightings.has((courtier, turn)) { return false }
+  }
+
+  true
 }

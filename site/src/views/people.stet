@@ -1,11 +1,15 @@
 // The people on the floor plan: those in sight, and those whom your notebook places.
 import ../rules/clock { Turn }
 import ../rules/court { Courtier }
+import ../rules/forecast
 import ../rules/notebook { is_in_sight }
 import ../rules/palace { Room }
 import ../session
 import ./layout { Point }
 import ./portrait { Cameo, Clerk }
+
+// With more people than this in a room, their names would overlap.
+const most_names = 3
 
 pub view People(turn: Turn) {
   live you = place(none, session.hour.room, turn)
@@ -20,13 +24,15 @@ pub view People(turn: Turn) {
   </g>
 }
 
-// Where a courtier stands, or where you do. You come first in the row.
-fn place(who: Courtier?, room: Room, turn: Turn) -> Point {
+// Who stands in a room, from left to right. You come first, as none.
+fn row_in(room: Room, turn: Turn) -> List<Courtier?> {
   var row: List<Courtier?> = if room == session.hour.room { [none] } else { [] }
-  for courtier in Courtier.all {
-    if session.notebook.whereabouts(courtier, turn) == room { row.push(courtier) }
-  }
+  for courtier in forecast.known_in(session.notebook, room, turn) { row.push(courtier) }
+  row
+}
 
+fn place(who: Courtier?, room: Room, turn: Turn) -> Point {
+  row = row_in(room, turn)
   layout.standing_place(room, row.find(who) else 0, row.size)
 }
 
@@ -42,7 +48,7 @@ view Token(courtier: Courtier, room: Room, turn: Turn) {
     style.translate="{@spot.x}px {@spot.y}px"
   >
     <g transform="scale(0.42)"><Cameo courtier={courtier}/></g>
-    <text y="35">{courtier.short_title}</text>
+    if row_in(room, turn).size <= most_names { <text y="35">{courtier.short_title}</text> }
     if session.hour.cover.stories.any(story => story.holder == courtier and story.since <= turn) {
       <circle class="seal" cx="16" cy="-15" r="6"/>
     }

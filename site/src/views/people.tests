@@ -25,5 +25,9 @@ test "someone who's out of sight is faint, and a dot marks whoever has a story" 
   expect tab.texts(css(".remembered text")) == ["Tam"]
 
   // The Count came in just too late to see it, and has been told.
-  expect tab.texts(css(".token:has(.seal) text")) == ["Pia", "Roux", "Sabato"]
+  expect tab.count(css(".seal")) == 3
+  expect tab.count(css(`[aria-label$="in the Kitchen"] .seal`)) == 3
+
+  // The Kitchen is too crowded for names.
+  expect tab.texts(css(".token text")) == ["Tam", "You"]
 }
