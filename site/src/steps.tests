@@ -1,5 +1,8 @@
 // Steps that the page tests share.
+import json
 import test_tabs { BrowserTab, open_tab }
+import ./rules/game { Game }
+import ./rules/save { Save }
 
 pub fn click_each(tab: BrowserTab, labels: [Str]) {
   for label in labels { tab.click(label) }
@@ -10,6 +13,12 @@ pub fn open_muted() -> BrowserTab {
   tab = open_tab("/")
   tab.click("Mute the bell")
   tab
+}
+
+// Comes back to a game that was saved earlier.
+pub fn load(tab: BrowserTab, game: Game) {
+  tab.store(:local, "how-did-you-know-that", json.encode(Save.of(game)))
+  tab.reload()
 }
 
 pub fn sleep_through(tab: BrowserTab) { click_each(tab, ["Wait for the bell", "Wake at eleven"]) }

@@ -9,6 +9,11 @@ import ./narration
 
 // Every challenge is put in these words, which name the moment and the fact.
 pub fn charge(challenge: Challenge) -> Text {
+  claim result.starts_with(
+    "At {time_of(challenge.deed.turn)}, in the {challenge.deed.room.title}, "
+  )
+  claim result.ends_with("how you knew about {challenge.deed.fact.title}.")
+
   deed = challenge.deed
   "At {time_of(deed.turn)}, in the {deed.room.title}, you {clues.deed(deed.fact)}. "
     + "Nothing that {challenge.courtier.title} has seen or been told explains how you knew about {deed.fact.title}."
