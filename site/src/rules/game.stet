@@ -3,7 +3,7 @@ import json { Json }
 import ./clock { Turn }
 import ./court { Courtier }
 import ./hour { Hour }
-import ./notebook { Notebook }
+import ./notebook { Notebook, is_in_sight }
 import ./palace { Room }
 import ./plea { Plea }
 import ./secrets { Fact, Pretext }
@@ -23,6 +23,22 @@ pub type Game {
   pub readonly diary: List<Entry>,
 }
   claim @notebook.includes(@remembered)
+  // Within an hour, you learn a secret by prying where it's hidden, and in no other way.
+  claim every fact: Fact {
+    @notebook.facts.has(fact)
+      == (@remembered.facts.has(fact)
+        or any entry in @diary { entry.move == :pry and secrets.hidden_in(entry.room) == fact })
+  }
+  // You were alone whenever you pried.
+  claim every entry in @diary {
+    every courtier: Courtier {
+      if entry.move == :pry { courtier.room_at(entry.turn) != entry.room }
+    }
+  }
+  // No move gives away how the Duke will die.
+  claim every danger in secrets.dangers {
+    @notebook.facts.has(danger) == @remembered.facts.has(danger)
+  }
   // Whoever was there when you read a notice or had a chat still knows of it.
   claim every entry in @diary {
     every courtier: Courtier {
@@ -48,6 +64,13 @@ pub type Game {
   }
 
 pub fn Game.new(remembered: Notebook = Notebook {}, bells: u32 = 0) -> Game {
+  claim identical(result.remembered, remembered)
+    and result.bells == bells
+    and result.diary.is_empty()
+
+  // Waking shows you the Courtyard, and whoever can be seen from it.
+  claim is_written_up(result.notebook, remembered, :wait, result.hour)
+
   hour = Hour()
   var notebook = copy remembered
   notebook.look_around(hour.room, hour.turn)
@@ -78,6 +101,8 @@ pub fn Game.play(edit self, move: Move) -> ignorable Bool {
     move == :use(challenge.deed.fact) and challenge.deed.turn == old @hour.turn
   }
 
+  claim if result { is_written_up(@notebook, old @notebook, move, @hour) }
+
   if not @allows(move) { return false }
   @diary.push(Entry { turn: @hour.turn, room: @hour.room, move })
   match move {
@@ -92,9 +117,36 @@ pub fn Game.play(edit self, move: Move) -> ignorable Bool {
   true
 }
 
+// The leads, rooms and sightings that a move adds to the notebook, and nothing more. `hour` is as
+// the move left it.
+spec fn is_written_up(notebook: Notebook, before: Notebook, move: Move, hour: Hour) -> Bool {
+  is_free = hour.standing is :free
+  (every lead: Pretext {
+    is_told = hour.standing is :arrested(challenge, _, _) and challenge.deed.fact == lead.fact
+    notebook.leads.has(lead) == (before.leads.has(lead) or move == :consult(lead) or is_told)
+  })
+    and (every room: Room {
+      notebook.rooms.has(room) == (before.rooms.has(room) or (is_free and room == hour.room))
+    })
+    and (every courtier: Courtier {
+      every turn: Turn {
+        is_seen = (is_free and is_in_sight(courtier.room_at(turn), hour.room))
+          or (hour.standing is :questioned(challenge) and challenge.courtier == courtier)
+        notebook.sightings.has((courtier, turn))
+          == (before.sightings.has((courtier, turn))
+            or move == :ask(courtier)
+            or (turn == hour.turn and is_seen))
+      }
+    })
+}
+
 // Writes down what a move taught you. `hour` is as the move left it.
 fn write_up(edit notebook: Notebook, move: Move, hour: Hour) {
-  claim notebook.includes(old notebook)
+  claim notebook.includes(old notebook) and is_written_up(notebook, old notebook, move, hour)
+  claim every fact: Fact {
+    is_found = move == :pry and secrets.hidden_in(hour.room) == fact
+    notebook.facts.has(fact) == ((old notebook).facts.has(fact) or is_found)
+  }
 
   match move {
     :consult(pretext) => notebook.leads.add(pretext)
@@ -118,6 +170,14 @@ pub fn Game.after_bell(self) -> Game {
   claim result.notebook.includes(@notebook)
   claim result.hour.cover.stories.is_empty() and result.hour.miracles.is_empty()
   claim result.hour.turn == 0 and result.hour.room == :courtyard and result.hour.standing is :free
+
+  // The bell teaches you one thing, which is what killed the Duke.
+  claim every fact: Fact {
+    result.notebook.facts.has(fact) == (@notebook.facts.has(fact) or @hour.doom() == fact)
+  }
+
+  claim result.diary.is_empty()
+  claim identical(result.remembered, Notebook { ..@notebook, facts: result.remembered.facts })
 
   var notebook = copy @notebook
   if @hour.doom() is some(danger) { notebook.facts.add(danger) }

@@ -65,7 +65,20 @@ pub fn Hour.has_used(self, fact: Fact) -> Bool {
 }
 
 // What will kill the Duke at noon, as things stand.
-pub fn Hour.doom(self) -> Fact? { dangers.first_where(danger => not @has_used(danger)) }
+pub fn Hour.doom(self) -> Fact? {
+  claim result
+    == if not @has_used(:poison) {
+      some(Fact.poison)
+    } else if not @has_used(:chandelier) {
+      some(Fact.chandelier)
+    } else if not @has_used(:traitor) {
+      some(Fact.traitor)
+    } else {
+      none
+    }
+
+  dangers.first_where(danger => not @has_used(danger))
+}
 
 pub fn Hour.is_won(self) -> Bool { @doom() is none }
 

@@ -30,6 +30,17 @@ pub fn is_in_sight(place: Room, from: Room) -> Bool {
 
 pub fn Notebook.look_around(edit self, room: Room, turn: Turn) {
   claim @includes(old self)
+  claim identical(self, Notebook { ..old self, rooms: @rooms, sightings: @sightings })
+  claim every other: Room {
+    @rooms.has(other) == ((old @rooms).has(other) or other == room)
+  }
+
+  claim every courtier: Courtier {
+    every when: Turn {
+      is_seen = when == turn and is_in_sight(courtier.room_at(turn), room)
+      @sightings.has((courtier, when)) == ((old @sightings).has((courtier, when)) or is_seen)
+    }
+  }
 
   @rooms.add(room)
   for courtier in Courtier.all {
@@ -39,12 +50,22 @@ pub fn Notebook.look_around(edit self, room: Room, turn: Turn) {
 
 pub fn Notebook.note_routine(edit self, courtier: Courtier) {
   claim @includes(old self)
+  claim identical(self, Notebook { ..old self, sightings: @sightings })
+  claim every other: Courtier {
+    every when: Turn {
+      @sightings.has((other, when)) == ((old @sightings).has((other, when)) or other == courtier)
+    }
+  }
 
   for turn in 0..=noon { @sightings.add((courtier, turn)) }
 }
 
 pub fn Notebook.note_leads(edit self, fact: Fact) {
   claim @includes(old self)
+  claim identical(self, Notebook { ..old self, leads: @leads })
+  claim every lead: Pretext {
+    @leads.has(lead) == ((old @leads).has(lead) or lead.fact == fact)
+  }
 
   for pretext in Pretext.all {
     if pretext.fact == fact { @leads.add(pretext) }
