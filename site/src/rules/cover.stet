@@ -14,6 +14,30 @@ spec fn overhears(listener: Courtier, teller: Courtier, turn: Turn) -> Bool {
   not teller.is_discreet and listener.room_at(turn) == teller.room_at(turn)
 }
 
+// Whether something that `source` knows at `since` gets to `listener` by `turn`, with a round of
+// gossip in each turn after `since`.
+pub spec fn word_reaches(source: Courtier, since: Turn, listener: Courtier, turn: Turn) -> Bool {
+  if turn <= since { return listener == source }
+  any teller: Courtier {
+    word_reaches(source, since, teller, turn - 1)
+      and (teller == listener or overhears(listener, teller, turn))
+  }
+}
+
+// Word gets from one courtier to another just if somebody has it at any turn on the way.
+pub proof fn word_is_relayed(since: Turn, midway: Turn, turn: Turn) {
+  require since <= midway <= turn
+  claim every source: Courtier {
+    every listener: Courtier {
+      word_reaches(source, since, listener, turn) == any relay: Courtier {
+        word_reaches(source, since, relay, midway) and word_reaches(relay, midway, listener, turn)
+      }
+    }
+  }
+
+  if turn > midway { word_is_relayed(since, midway, turn - 1) }
+}
+
 spec fn could_happen(retelling: Retelling) -> Bool {
   are_together =
     retelling.teller.room_at(retelling.turn) == retelling.listener.room_at(retelling.turn)
@@ -95,6 +119,52 @@ pub spec fn Cover.only_retells(self, earlier: Cover) -> Bool {
     and (every story in @stories {
       any told in earlier.stories { told.scene == story.scene }
     })
+}
+
+// Those who have each story are just those whom word has reached from its holders in `earlier`.
+pub spec fn Cover.has_spread(self, earlier: Cover, since: Turn, turn: Turn) -> Bool {
+  every listener: Courtier {
+    every pretext: Pretext {
+      @holds(listener, pretext) == any source: Courtier {
+        earlier.holds(source, pretext) and word_reaches(source, since, listener, turn)
+      }
+    }
+  }
+}
+
+// Two stretches of gossip, one after the other, come to the same as one.
+pub proof fn spreads_on(
+  first: Cover,
+  second: Cover,
+  third: Cover,
+  since: Turn,
+  midway: Turn,
+  turn: Turn,
+) {
+  require since <= midway <= turn
+  require second.has_spread(first, since, midway) and third.has_spread(second, midway, turn)
+  claim third.has_spread(first, since, turn)
+
+  word_is_relayed(since, midway, turn)
+}
+
+// The same, where `audience` were also given a story about `pretext` at `since`.
+pub spec fn Cover.has_spread_with(
+  self,
+  earlier: Cover,
+  pretext: Pretext,
+  audience: [Courtier],
+  since: Turn,
+  turn: Turn,
+) -> Bool {
+  every listener: Courtier {
+    every other: Pretext {
+      @holds(listener, other) == any source: Courtier {
+        (earlier.holds(source, other) or (other == pretext and audience.has(source)))
+          and word_reaches(source, since, listener, turn)
+      }
+    }
+  }
 }
 
 fn Cover.keep(edit self, news: [Story]) {

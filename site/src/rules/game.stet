@@ -2,17 +2,49 @@
 import json { Json }
 import ./clock { Turn }
 import ./court { Courtier }
+import ./cover { Cover, word_reaches }
 import ./hour { Hour }
 import ./notebook { Notebook, is_in_sight }
 import ./palace { Room }
 import ./plea { Plea }
 import ./secrets { Fact, Pretext }
 
+part proofs/game
+
 pub type Move = walk(Room) | wait | consult(Pretext) | pry | ask(Courtier) | use(Fact) | plead(Plea)
 pub Move is Json
 
 // A move, with when and where it was made.
 pub data Entry { turn: Turn, room: Room, move: Move }
+
+// Whether a move gave a courtier a story at first hand, by what they saw or by a witness's note.
+spec fn Entry.shows(self, courtier: Courtier, pretext: Pretext) -> Bool {
+  match @move {
+    :consult(seen) => seen == pretext and courtier.room_at(@turn) == @room
+    :plead(:cite(cited, _)) =>
+      cited == pretext and secrets.sees_use(courtier, cited.fact, @room, @turn)
+    else => false
+  }
+}
+
+// Whether a courtier has seen or been told of a pretext by `turn`, going by your moves alone.
+spec fn has_heard(diary: [Entry], courtier: Courtier, pretext: Pretext, turn: Turn) -> Bool {
+  any entry in diary {
+    any source: Courtier {
+      entry.turn < turn
+        and entry.shows(source, pretext)
+        and word_reaches(source, entry.turn, courtier, turn)
+    }
+  }
+}
+
+spec fn is_what_was_heard(stories: Cover, diary: [Entry], turn: Turn) -> Bool {
+  every courtier: Courtier {
+    every pretext: Pretext {
+      stories.holds(courtier, pretext) == has_heard(diary, courtier, pretext, turn)
+    }
+  }
+}
 
 pub type Game {
   pub readonly bells: u32,
@@ -46,6 +78,14 @@ pub type Game {
         @hour.cover.holds(courtier, pretext)
       }
     }
+  }
+  // A courtier has a story exactly when they saw it or word of it has reached them.
+  claim is_what_was_heard(@hour.cover, @diary, @hour.turn)
+  // Every move takes time, unless it gets you challenged or arrested.
+  claim every entry in @diary {
+    entry.turn < @hour.turn
+      or (entry.turn == @hour.turn
+        and (entry.move is :use(_) or @hour.standing is :arrested(_, _, _)))
   }
   // Every cover story is about something that you really did in this hour.
   claim every story in @hour.cover.stories {
@@ -90,11 +130,33 @@ pub fn Game.allows(self, move: Move) -> Bool {
   }
 }
 
+spec fn Game.could_explain(self, courtier: Courtier, fact: Fact) -> Bool {
+  any pretext: Pretext {
+    pretext.fact == fact and has_heard(@diary, courtier, pretext, @hour.turn)
+  }
+}
+
 // Returns false, and changes nothing, if the move can't be made now.
 pub fn Game.play(edit self, move: Move) -> ignorable Bool {
   claim result == (old self).allows(move)
   claim result or identical(self, old self)
   claim @notebook.includes(old @notebook)
+
+  // You're challenged exactly when someone sees you use a fact, and has neither seen nor been told
+  // of anything that would explain it.
+  claim if result and move is :use(fact) {
+    (@hour.standing is :questioned(_)) == any courtier: Courtier {
+      secrets.sees_use(courtier, fact, old @hour.room, old @hour.turn)
+        and not (old self).could_explain(courtier, fact)
+    }
+  }
+
+  // The challenger is such a person, and names what you've just done.
+  claim if result and @hour.standing is :questioned(challenge) {
+    challenge.deed.room == old @hour.room
+      and challenge.deed.is_seen_by(challenge.courtier)
+      and not (old self).could_explain(challenge.courtier, challenge.deed.fact)
+  }
 
   // Nothing but using a fact can get you challenged.
   claim if result and @hour.standing is :questioned(challenge) {
@@ -103,8 +165,10 @@ pub fn Game.play(edit self, move: Move) -> ignorable Bool {
 
   claim if result { is_written_up(@notebook, old @notebook, move, @hour) }
 
+  proof explains_what_was_heard(self)
   if not @allows(move) { return false }
-  @diary.push(Entry { turn: @hour.turn, room: @hour.room, move })
+  entry = Entry { turn: @hour.turn, room: @hour.room, move }
+  @diary.push(entry)
   match move {
     :walk(to) => @hour.walk(to)
     :wait | :pry | :ask(_) => @hour.wait()
@@ -113,6 +177,7 @@ pub fn Game.play(edit self, move: Move) -> ignorable Bool {
     :plead(plea) => @hour.plead(plea)
   }
 
+  proof keeps_up_with_diary(old @diary, entry, old @hour.cover, @hour.cover, @hour.turn)
   write_up(edit @notebook, move, @hour)
   true
 }

@@ -90,10 +90,19 @@ pub fn Hour.has_use_for(self, fact: Fact) -> Bool {
   Courtier.duke.room_at(@turn) == @room and not @has_used(fact)
 }
 
+// Since `earlier`, you've got away with this deed and no other, and come out where it leads.
+pub spec fn Hour.follows_deed(self, earlier: Hour, deed: Deed) -> Bool {
+  @miracles.last() is some(miracle)
+    and miracle.deed == deed
+    and @miracles == earlier.miracles + [miracle]
+    and @room == (secrets.way_through(deed.fact, deed.room) else deed.room)
+}
+
 pub fn Hour.wait(edit self) {
   proved require @standing is :free and @turn < noon
   claim identical(self, Hour { ..old self, turn: old @turn + 1, cover: @cover })
   claim @cover.only_retells(old @cover)
+  claim @cover.has_spread(old @cover, old @turn, @turn)
 
   @turn += 1
   @cover.gossip(@turn)
@@ -101,7 +110,8 @@ pub fn Hour.wait(edit self) {
 
 pub fn Hour.walk(edit self, to: Room) {
   proved require @standing is :free and @turn < noon
-  claim @cover.only_retells(old @cover)
+  claim @cover.only_retells(old @cover) and @cover.has_spread(old @cover, old @turn, @turn)
+  claim identical(self, Hour { ..old self, turn: old @turn + 1, room: to, cover: @cover })
 
   @room = to
   @wait()
@@ -119,6 +129,9 @@ pub fn Hour.consult(edit self, pretext: Pretext) {
     if courtier.room_at(old @turn) == old @room { @cover.holds(courtier, pretext) }
   }
 
+  claim @cover.has_spread_with(old @cover, pretext, (old self).company(), old @turn, @turn)
+  claim identical(self, Hour { ..old self, turn: old @turn + 1, cover: @cover })
+
   @cover.witness(Scene { pretext, room: @room, turn: @turn })
   @wait()
 }
@@ -126,6 +139,7 @@ pub fn Hour.consult(edit self, pretext: Pretext) {
 pub fn Hour.use(edit self, fact: Fact) {
   proved require @standing is :free and @turn < noon
   claim @cover.only_retells(old @cover)
+  claim @cover.has_spread(old @cover, old @turn, @turn)
   spec attempt = Deed { fact, room: old @room, turn: old @turn }
 
   // You're challenged exactly when someone is watching who can't explain it.
@@ -134,10 +148,13 @@ pub fn Hour.use(edit self, fact: Fact) {
   }
 
   claim if @standing is :questioned(challenge) {
-    challenge.deed == attempt and @miracles == old @miracles
+    challenge.deed == attempt and identical(self, Hour { ..old self, standing: @standing })
+  } else {
+    @standing is :free
+      and @has_used(fact)
+      and @follows_deed(old self, attempt)
+      and @turn == old @turn + 1
   }
-
-  claim if @standing is :free { @has_used(fact) }
 
   deed = Deed { fact, room: @room, turn: @turn }
   if deed.audience().first_where(courtier => not @cover.explains(courtier, fact))
@@ -162,11 +179,23 @@ pub fn Hour.plead(edit self, plea: Plea) {
       and (old @cover).holds(witness, pretext)
       and not witness.is_discreet
     if is_borne_out and old @turn + errand_turns <= noon {
-      @standing is :free and @has_used(challenge.deed.fact) and @turn == old @turn + errand_turns
+      @standing is :free
+        and @has_used(challenge.deed.fact)
+        and @follows_deed(old self, challenge.deed)
+        and @turn == old @turn + errand_turns
     } else {
       @standing is :arrested(charge, _, _) and charge == challenge and @miracles == old @miracles
     }
   }
+
+  // The witness's note is read by everyone who saw the deed, and gossip goes on while you wait.
+  claim if @standing is :free
+      and old @standing is :questioned(challenge)
+      and plea is :cite(pretext, _) {
+    @cover.has_spread_with(old @cover, pretext, challenge.deed.audience(), old @turn, @turn)
+  }
+
+  claim if @standing is not :free { identical(self, Hour { ..old self, standing: @standing }) }
 
   :questioned(challenge) = @standing else never
   deed = challenge.deed
@@ -178,15 +207,35 @@ pub fn Hour.plead(edit self, plea: Plea) {
   :cite(pretext, witness) = plea else never
   @standing = :free
   @cover.vouch(witness, pretext, deed.audience(), @turn)
+  spec vouched = @cover
   @get_away_with(deed)
-  while @turn < deed.turn + errand_turns { @wait() }
+  spec underway = @cover
+  @wait_until(deed.turn + errand_turns)
+  proof cover.spreads_on(vouched, underway, @cover, deed.turn, deed.turn + 1, @turn)
+}
+
+fn Hour.wait_until(edit self, until: Turn) {
+  proved require @standing is :free and @turn <= until
+  claim identical(self, Hour { ..old self, turn: until, cover: @cover })
+  claim @cover.only_retells(old @cover) and @cover.has_spread(old @cover, old @turn, until)
+
+  while @turn < until {
+    invariant old @turn <= @turn <= until and @cover.has_spread(old @cover, old @turn, @turn)
+
+    spec before = @cover
+    @wait()
+    proof cover.spreads_on(old @cover, before, @cover, old @turn, @turn - 1, @turn)
+  }
 }
 
 fn Hour.get_away_with(edit self, deed: Deed) {
-  proved require @standing is :free and deed.turn == @turn < noon
+  proved require @standing is :free and deed.turn == @turn < noon and deed.room == @room
   proved require every courtier: Courtier {
     if deed.is_seen_by(courtier) { @cover.explains(courtier, deed.fact) }
   }
+
+  claim @standing is :free and @turn == old @turn + 1 and @follows_deed(old self, deed)
+  claim @cover.only_retells(old @cover) and @cover.has_spread(old @cover, old @turn, @turn)
 
   explanations =
     @cover.stories.filter(story => story.fact() == deed.fact and deed.is_seen_by(story.holder))
