@@ -1,9 +1,9 @@
 // The whole game: an hour that starts over at each bell, and a notebook that doesn't.
 import json { Json }
-import ./clock { Turn }
+import ./clock { Turn, minutes_per_turn, noon }
 import ./court { Courtier }
 import ./cover { Cover, word_reaches }
-import ./hour { Hour }
+import ./hour { Deed, Hour }
 import ./notebook { Notebook, is_in_sight }
 import ./palace { Room }
 import ./plea { Plea }
@@ -16,6 +16,10 @@ pub Move is Json
 
 // A move, with when and where it was made.
 pub data Entry { turn: Turn, room: Room, move: Move }
+
+spec fn entry_for(deed: Deed) -> Entry {
+  Entry { turn: deed.turn, room: deed.room, move: :use(deed.fact) }
+}
 
 // Whether a move gave a courtier a story at first hand, by what they saw or by a witness's note.
 spec fn Entry.shows(self, courtier: Courtier, pretext: Pretext) -> Bool {
@@ -95,6 +99,16 @@ pub type Game {
       move: :consult(story.scene.pretext),
     })
   }
+  // Your miracles are your uses of a fact in this hour, apart from one that's being held against
+  // you.
+  claim every miracle in @hour.miracles { @diary.has(entry_for(miracle.deed)) }
+  claim every entry in @diary {
+    if entry.move is :use(fact) {
+      deed = Deed { fact, room: entry.room, turn: entry.turn }
+      @hour.miracles.any(miracle => miracle.deed == deed) or @hour.charge() == deed
+    }
+  }
+  claim if @hour.charge() is some(deed) { @diary.has(entry_for(deed)) }
   // A warning counts only if the Duke was there to hear it.
   claim every miracle in @hour.miracles {
     if secrets.dangers.has(miracle.deed.fact) { miracle.deed.is_seen_by(:duke) }
@@ -117,7 +131,53 @@ pub fn Game.new(remembered: Notebook = Notebook {}, bells: u32 = 0) -> Game {
   Game { bells, remembered, notebook, hour, diary: [] }
 }
 
+// What you can do while you're at liberty.
+spec fn Game.is_possible(self, move: Move) -> Bool {
+  (room, turn) = (@hour.room, @hour.turn)
+  match move {
+    :walk(to) => palace.can_walk(room, to)
+    :wait => true
+    :consult(pretext) => match pretext.origin {
+      :notice(place) => room == place
+      :chat(speaker, from) => speaker.room_at(turn) == room and turn >= from
+    }
+    :pry => room is :guardroom | :chapel | :tower
+      and every courtier: Courtier { courtier.room_at(turn) != room }
+    :ask(courtier) => courtier.room_at(turn) == room
+    :use(fact) => @notebook.facts.has(fact) and match fact {
+      :watchword => room == :antechamber
+      :tunnel => room is :cellar | :stables
+      :bookcase => room is :library | :study
+      :poison | :chandelier | :traitor =>
+        Courtier.duke.room_at(turn) == room and not @has_warned_of(fact)
+    }
+    :plead(_) => false
+  }
+}
+
+// Whether you told the Duke to his face in this hour, and got away with it.
+spec fn Game.has_warned_of(self, danger: Fact) -> Bool {
+  any entry in @diary {
+    entry.move == :use(danger)
+      and Courtier.duke.room_at(entry.turn) == entry.room
+      and @hour.charge() != Deed { fact: danger, room: entry.room, turn: entry.turn }
+  }
+}
+
+// You win by giving the Duke all three warnings in one hour.
+pub proof fn is_won_by_three_warnings(game: Game) {
+  claim game.hour.is_won()
+    == (game.has_warned_of(:poison)
+      and game.has_warned_of(:chandelier)
+      and game.has_warned_of(:traitor))
+}
+
 pub fn Game.allows(self, move: Move) -> Bool {
+  // An interrogation takes any answer and nothing else, and an hour that's over takes nothing.
+  claim if @hour.standing is :questioned(_) { result == (move is :plead(_)) }
+  claim if @is_over() { not result }
+  claim if @hour.standing is :free and not @is_over() { result == @is_possible(move) }
+
   if move is :plead(_) { return @hour.standing is :questioned(_) }
   (room, turn) = (@hour.room, @hour.turn)
   @hour.can_act() and match move {
@@ -157,6 +217,51 @@ pub fn Game.play(edit self, move: Move) -> ignorable Bool {
       and challenge.deed.is_seen_by(challenge.courtier)
       and not (old self).could_explain(challenge.courtier, challenge.deed.fact)
   }
+
+  // An answer frees you exactly when it fits the fact, the witness has heard of it and will talk,
+  // and there are ten minutes left to send for them. Any other gets you arrested, on the same
+  // charge.
+  claim if move is :plead(answer) and old @hour.standing is :questioned(challenge) {
+    is_borne_out = answer is :cite(pretext, witness)
+      and pretext.fact == challenge.deed.fact
+      and has_heard(old @diary, witness, pretext, old @hour.turn)
+      and witness is not :chaplain | :count
+      and (noon - old @hour.turn) * minutes_per_turn >= 10
+    if is_borne_out {
+      @hour.standing is :free
+    } else {
+      @hour.standing is :arrested(charge, _, _) and charge == challenge
+    }
+  }
+
+  // Only an answer can get you arrested.
+  claim if result and @hour.standing is :arrested(_, _, _) { move is :plead(_) }
+
+  // A move takes two minutes and a witness takes ten, but the clock stops for a challenge or an
+  // arrest.
+  claim if result {
+    minutes = if @hour.standing is not :free { 0 } else if move is :plead(_) { 10 } else { 2 }
+    (@hour.turn - old @hour.turn) * minutes_per_turn == minutes
+  }
+
+  // You change rooms only by walking, or by a way through that you've got away with using.
+  claim if result {
+    way = match move {
+      :walk(to) => some(to)
+      :use(fact) => secrets.way_through(fact, old @hour.room)
+      :plead(:cite(pretext, _)) => secrets.way_through(pretext.fact, old @hour.room)
+      else => none
+    }
+
+    @hour.room == if @hour.standing is :free and way is some(to) { to } else { old @hour.room }
+  }
+
+  // The diary, which the claims on a Game go by, has each move where and when you made it.
+  claim if result {
+    @diary == old @diary + [Entry { turn: old @hour.turn, room: old @hour.room, move }]
+  }
+
+  claim identical(@remembered, old @remembered) and @bells == old @bells
 
   // Nothing but using a fact can get you challenged.
   claim if result and @hour.standing is :questioned(challenge) {
@@ -228,7 +333,13 @@ fn write_up(edit notebook: Notebook, move: Move, hour: Hour) {
   }
 }
 
-pub fn Game.is_over(self) -> Bool { not @hour.can_act() and @hour.standing is not :questioned(_) }
+pub fn Game.is_over(self) -> Bool {
+  claim result
+    == (@hour.standing is :arrested(_, _, _)
+      or (@hour.standing is :free and (@hour.turn == noon or @hour.is_won())))
+
+  not @hour.can_act() and @hour.standing is not :questioned(_)
+}
 
 // The next hour. How the Duke died is cried all over the palace, so it goes in the notebook.
 pub fn Game.after_bell(self) -> Game {

@@ -64,6 +64,15 @@ pub fn Hour.has_used(self, fact: Fact) -> Bool {
   @miracles.any(miracle => miracle.deed.fact == fact)
 }
 
+// The deed for which you're being questioned, or have been arrested.
+pub spec fn Hour.charge(self) -> Deed? {
+  if @standing is :questioned(challenge) | :arrested(challenge, _, _) {
+    some(challenge.deed)
+  } else {
+    none
+  }
+}
+
 // What will kill the Duke at noon, as things stand.
 pub fn Hour.doom(self) -> Fact? {
   claim result

@@ -67,6 +67,14 @@ pub fn Pretext.is_at(self, room: Room, turn: Turn) -> Bool {
 // Whether a courtier sees a fact being used. The Duke's door opens only after the watchword has
 // been said, but a hidden way opens at both ends at once.
 pub fn sees_use(courtier: Courtier, fact: Fact, room: Room, turn: Turn) -> Bool {
+  spec ends = (room, courtier.room_at(turn))
+  claim result
+    == (courtier.room_at(turn) == room or match fact {
+      :tunnel => ends is (:cellar, :stables) | (:stables, :cellar)
+      :bookcase => ends is (:library, :study) | (:study, :library)
+      else => false
+    })
+
   place = courtier.room_at(turn)
   place == room or (fact != :watchword and way_through(fact, room) == some(place))
 }
