@@ -2,6 +2,7 @@ import icons { Icon }
 import widgets/dialog
 import widgets/tooltips
 import ./keys
+import ./session
 import ./sound
 import ./views/guide { Help }
 import ./views/interruption { Interruption }
@@ -10,6 +11,16 @@ import ./views/masthead { Masthead }
 import ./views/plan { Plan }
 import ./views/scene { Scene }
 import ./views/timetable { Timetable }
+
+// The saved game changes only by a move, by the bell, or by starting over once you've agreed to.
+claim never uses Storage.set except [
+  session.make,
+  session.ring_bell,
+  session.start_over,
+  sound.toggle,
+]
+
+claim before session.start_over() { dialog.confirm returned true }
 
 view Page() {
   var shows_help = false

@@ -7,7 +7,7 @@ import ./rules/save { Save }
 
 const stride = 260ms
 
-live saved = storage.slot("how-did-you-know-that", Save {}, on.outside_change: interrupt())
+live saved = storage.slot("how-did-you-know-that", Save(), on.outside_change: interrupt())
 
 pub live game = @saved.value.restore()
 pub live hour = @game.hour
@@ -26,13 +26,7 @@ fn interrupt() {
 }
 
 // Each change starts from the newest save, in case another tab has moved.
-fn make(moves: [Move]) {
-  @saved.change(save => {
-    var next = save.restore()
-    next.retrace(moves)
-    save = Save.of(next)
-  })
-}
+fn make(moves: [Move]) { @saved.change(save => save.play(moves)) }
 
 pub fn play(move: Move) {
   interrupt()
@@ -62,16 +56,10 @@ pub action travel(to: Room) {
 // Starts the next hour, and repeats what you did in this one before `retraced_to`.
 pub fn ring_bell(retraced_to: Turn = 0) {
   interrupt()
-  @saved.change(save => {
-    last = save.restore()
-    if not last.is_over() { return }
-    var next = last.after_bell()
-    next.retrace(last.diary.filter(entry => entry.turn < retraced_to).map(entry => entry.move))
-    save = Save.of(next)
-  })
+  @saved.change(save => save.ring_bell(retraced_to))
 }
 
 pub fn start_over() {
   interrupt()
-  @saved.set(Save {})
+  @saved.set(Save())
 }

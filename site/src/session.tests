@@ -14,6 +14,34 @@ test "a reload keeps the hour, and is no escape from an interrogation" {
   expect tab.texts(css(".scene h2")) == ["Duke’s Study"]
 }
 
+test "all that an hour taught outlasts the bell, however it ended and however it's retraced" {
+  is_arrested = each(true, false)
+  waking = each("Wake at eleven", "Retrace to 11:02, Kitchen")
+  can_save = each(true, false)
+  tab = open_second_loop()
+  tab.set_storage_full(not can_save)
+  click_each(tab, ["Kitchen", "Ask Roux’s plans", "Chat about the dead mouse", "Back Stairs"])
+  click_each(tab, ["Long Gallery", "Music Room", "Clock Tower", "Turn the telescope on the palace"])
+  click_each(tab, ["Music Room", "Long Gallery", "Antechamber"])
+  if is_arrested {
+    click_each(tab, ["Give the watchword", "A lucky guess", "Sit out the hour"])
+  } else {
+    tab.click("Wait for the bell")
+  }
+
+  tab.type("Moves to repeat", "1")
+  tab.click(waking)
+  if can_save { tab.reload() }
+  expect tab.is_visible("Loop 3")
+  expect tab.texts(css(".secret h3")) == ["The watchword", "The bookcase door", "The poisoned cup"]
+  expect tab.texts(css("#secret-poison li")) == ["Chat about the dead mouse, with Madame Roux"]
+  expect tab.count(css("#secret-watchword li:not(.wanting)")) == if is_arrested { 2 } else { 0 }
+  expect tab.texts(css("#lane-cook .stay text")) == ["Kitchen"]
+  expect tab.count(css("#lane-cook .spot")) == 30
+  expect tab.count(css(".nameplate:not(.unvisited)")) == 8
+  expect tab.texts(css(".pencil")) == List.filled(3, "Nobody can explain it in this hour.")
+}
+
 test "two tabs play one game" {
   first = steps.open_muted()
   second = open_tab("/")

@@ -1,8 +1,7 @@
 // Steps that the page tests share.
-import json
 import test_tabs { BrowserTab, open_tab }
 import ./rules/game { Game }
-import ./rules/save { Save }
+import ./rules/save
 
 pub fn click_each(tab: BrowserTab, labels: [Str]) {
   for label in labels { tab.click(label) }
@@ -17,7 +16,7 @@ pub fn open_muted() -> BrowserTab {
 
 // Comes back to a game that was saved earlier.
 pub fn load(tab: BrowserTab, game: Game) {
-  tab.store(:local, "how-did-you-know-that", json.encode(Save.of(game)))
+  tab.store(:local, "how-did-you-know-that", save.text_of(game))
   tab.reload()
 }
 

@@ -1,20 +1,57 @@
 // A game as it's kept in the browser. The hour is saved as its moves and is played again from
 // them, so no saved text, however it was edited, can hold a cover story that wasn't earned.
 import json { Json }
+import ./clock { Turn }
 import ./game { Game, Move }
 import ./notebook { Notebook }
 
-pub data Save { bells: u32 = 0, remembered: Notebook = Notebook {}, moves: List<Move> = [] }
+// The fields are private, so the page can change a save only by the methods here.
+pub type Save { bells: u32 = 0, remembered: Notebook = Notebook {}, moves: List<Move> = [] }
+  // Whatever is done to a save, the game that the page shows keeps all of its notebook.
+  claim every method { @restore().notebook.includes((old self).restore().notebook) }
+
 pub Save is Json
 
-pub fn Save.of(game: Game) -> Save {
+pub fn Save.new() -> Save { Save {} }
+
+fn Save.of(game: Game) -> Save {
+  claim if game.is_replayable() { identical(result.restore(), game) }
+
   Save { bells: game.bells, remembered: game.remembered, moves: game.moves() }
 }
 
 pub fn Save.restore(self) -> Game {
   claim result.notebook.includes(@remembered)
+  claim result.is_replayable()
+  claim if Game(remembered: @remembered, bells: @bells).after_each(@moves) is some(end) {
+    identical(result, end)
+  }
 
   var game = Game(remembered: @remembered, bells: @bells)
   game.retrace(@moves)
   game
 }
+
+// Makes moves in the saved game, and stops at the first that can't be made.
+pub fn Save.play(edit self, moves: [Move]) {
+  claim @restore().is_retraced((old self).restore(), moves)
+
+  var game = @restore()
+  game.retrace(moves)
+  self = Save.of(game)
+}
+
+// Starts the next hour, and repeats what you did in this one before `retraced_to`.
+pub fn Save.ring_bell(edit self, retraced_to: Turn) {
+  spec ended = (old self).restore()
+
+  // The bell is no way out of an hour that's still going, or out of an interrogation.
+  claim if not ended.is_over() { identical(self, old self) }
+  claim if ended.is_over() { identical(@restore(), ended.relived_to(retraced_to)) }
+
+  last = @restore()
+  if last.is_over() { self = Save.of(last.relived_to(retraced_to)) }
+}
+
+// The browser keeps a save as JSON.
+pub proof fn reads_back(save: Save) { claim json.decode<Save>(json.encode(save)) == save }

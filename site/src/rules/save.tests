@@ -1,14 +1,25 @@
 import ./solutions { played, veteran }
 
+// A game as the page would keep it.
+pub fn text_of(game: Game) -> Text { json.encode(Save.of(game)) }
+
 test "a game comes back as it was, at any point of an hour" {
   moves = solutions.by_a_witness()
   for count in 0..=moves.size {
     game = played(veteran(), moves[..count])
-    expect json.decode<Save>(json.encode(Save.of(game))).restore() == game
+    expect json.decode<Save>(text_of(game)).restore() == game
   }
 }
 
 test "saved moves that couldn't have been made are dropped" {
   game = Save { moves: [:walk(:kitchen), :walk(:study), :wait] }.restore()
   expect game.moves() == [Move.walk(:kitchen)]
+}
+
+test "the bell does nothing until the hour is over" {
+  moves = each(solutions.first_warning, solutions.first_warning + [Move.use(:traitor)])
+  save = Save.of(played(veteran(), moves))
+  var rung = copy save
+  rung.ring_bell(0)
+  expect rung == save
 }

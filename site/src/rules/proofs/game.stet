@@ -67,3 +67,10 @@ proof fn keeps_up_with_diary(
     word_goes_on(diary, entry, turn, listener, pretext)
   }
 }
+
+proof fn needs_every_move(start: Game, moves: [Move], count: Int) {
+  require 0 <= count <= moves.size
+  claim if start.after_each(moves) is not none { start.after_each(moves[..count]) is not none }
+
+  if count < moves.size { needs_every_move(start, moves[..moves.size - 1], count) }
+}
