@@ -50,6 +50,12 @@ spec fn is_what_was_heard(stories: Cover, diary: [Entry], turn: Turn) -> Bool {
   }
 }
 
+spec fn is_in_order(diary: [Entry]) -> Bool {
+  every later in 0..diary.size {
+    every earlier in 0..later { diary[earlier].turn <= diary[later].turn }
+  }
+}
+
 pub type Game {
   pub readonly bells: u32,
   // The notebook as it was when this hour began.
@@ -85,6 +91,7 @@ pub type Game {
   }
   // A courtier has a story exactly when they saw it or word of it has reached them.
   claim is_what_was_heard(@hour.cover, @diary, @hour.turn)
+  claim is_in_order(@diary)
   // Every move takes time, unless it gets you challenged or arrested.
   claim every entry in @diary {
     entry.turn < @hour.turn
@@ -374,9 +381,12 @@ pub spec fn Game.after_each(self, moves: [Move]) -> Game? {
   (try @after_each(moves[..moves.size - 1])).after(last)
 }
 
+// How this hour began. It's optional so that a proof can tell that the call returned.
+fn Game.at_eleven(self) -> Game? { some(Game(remembered: @remembered, bells: @bells)) }
+
 // Whether the moves in the diary, made again from the start of the hour, lead to just this game.
 pub spec fn Game.is_replayable(self) -> Bool {
-  identical(Game(remembered: @remembered, bells: @bells).after_each(@moves()), some(self))
+  @at_eleven() is some(start) and identical(start.after_each(@moves()), some(self))
 }
 
 // Whether this is `start` after as many of the moves as could be made, in order.
@@ -410,7 +420,19 @@ pub fn Game.relived_to(self, turn: Turn) -> Game {
   claim result.notebook.includes(@notebook) and result.is_replayable()
   claim if turn == 0 { identical(result, @after_bell()) }
 
+  // Every one of those moves is made again, at the same time and in the same room.
+  claim if @is_replayable() { result.diary == @diary.filter(entry => entry.turn < turn) }
+
+  // So retracing teaches no secret that the bell alone wouldn't have.
+  claim if @is_replayable() {
+    every fact: Fact {
+      result.notebook.facts.has(fact) == (@notebook.facts.has(fact) or @hour.doom() == fact)
+    }
+  }
+
   var next = @after_bell()
+  spec woken = next
   next.retrace(@diary.filter(entry => entry.turn < turn).map(entry => entry.move))
+  proof repeats_the_diary(self, turn, woken, next)
   next
 }
