@@ -1,25 +1,62 @@
 // Works out from the notebook alone how a story will spread.
 import ./clock { Turn, noon }
 import ./court { Courtier }
-import ./cover { Retelling }
+import ./cover { Retelling, word_reaches }
 import ./notebook { Notebook }
 import ./palace { Room }
 
 // Who is known to be in a room at a turn.
 pub fn known_in(notebook: Notebook, room: Room, turn: Turn) -> List<Courtier> {
+  claim every courtier: Courtier {
+    result.has(courtier)
+      == (notebook.sightings.has((courtier, turn)) and courtier.room_at(turn) == room)
+  }
+
   Courtier.all.filter(courtier => notebook.whereabouts(courtier, turn) == room)
+}
+
+spec fn will_hear(holders: [Courtier], from: Turn, listener: Courtier, turn: Turn) -> Bool {
+  any holder in holders { word_reaches(holder, from, listener, turn) }
+}
+
+proof fn hears_from(
+  holders: [Courtier],
+  from: Turn,
+  teller: Courtier,
+  listener: Courtier,
+  turn: Turn,
+) {
+  require from < turn and will_hear(holders, from, teller, turn - 1)
+  require not teller.is_discreet and teller.room_at(turn) == listener.room_at(turn)
+  claim will_hear(holders, from, listener, turn)
 }
 
 // The retellings to expect before noon, if `holders` have a story at `from`. A meeting that isn't
 // in the notebook is left out, so word may travel faster than this says, but never more slowly.
 pub fn spread(notebook: Notebook, holders: [Courtier], from: Turn) -> List<Retelling> {
+  claim every step in result { will_hear(holders, from, step.listener, step.turn) }
+
   var told = Set.of(holders), retellings = List<Retelling>()
   for turn in from + 1..noon {
+    invariant every courtier in told { will_hear(holders, from, courtier, turn - 1) }
+    invariant every step in retellings { will_hear(holders, from, step.listener, step.turn) }
+
     tellers = Courtier.all.filter(courtier => told.has(courtier) and not courtier.is_discreet)
+    prove every teller in tellers {
+      will_hear(holders, from, teller, turn - 1) and not teller.is_discreet
+    }
+
     for teller in tellers {
+      invariant every courtier in told { will_hear(holders, from, courtier, turn) }
+      invariant every step in retellings { will_hear(holders, from, step.listener, step.turn) }
+
       room = notebook.whereabouts(teller, turn) else continue
       for listener in known_in(notebook, room, turn) {
+        invariant every courtier in told { will_hear(holders, from, courtier, turn) }
+        invariant every step in retellings { will_hear(holders, from, step.listener, step.turn) }
+
         if told.has(listener) { continue }
+        proof hears_from(holders, from, teller, listener, turn)
         told.add(listener)
         retellings.push(Retelling { teller, listener, turn, channel: :gossip })
       }
