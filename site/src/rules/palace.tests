@@ -6,6 +6,13 @@ test "a door joins rooms that are side by side" {
   }
 }
 
+test "the Duke's door is the only way that can't be walked back" {
+  one_way = Room.all.flat_map(
+    from => exits(from).filter(to => not can_walk(to, from)).map(to => (from, to))
+  )
+  expect one_way == [(Room.study, Room.antechamber)]
+}
+
 test "only the Duke's two rooms can't be reached on foot" {
   closed = Room.all.filter(room => route(:courtyard, room, whole_palace()) is none)
   expect closed == [Room.study, Room.throne_room]

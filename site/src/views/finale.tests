@@ -1,4 +1,6 @@
 import test_tabs { css }
+import ../rules/game { Move }
+import ../rules/solutions { played, veteran }
 import ../steps { click_each, open_fourth_loop }
 
 with test_tabs
@@ -47,4 +49,17 @@ test "a win that needed a witness is noted as one" {
   expect tab.texts(css("dialog .provenance")).last()
     == "Pia saw you reading the laundry list at 11:34. Pia sent a note to Ottavio at 11:46."
   expect tab.has_text(css(".verdict"), "you were questioned once.")
+}
+
+test "the inquiry needs no explanation for a deed that nobody saw" {
+  // At 11:06 the Count has left the Wine Cellar, and Tam hasn't reached the Stables.
+  unseen: List<Move> = [:walk(:kitchen), :walk(:cellar), :wait, :use(:tunnel)]
+  tab = steps.open_muted()
+  steps.load(tab, played(veteran(), unseen + solutions.by_the_bookcase()[4..]))
+  expect tab.texts(css("dialog h3"))[0] == "11:06, Wine Cellar: you opened the tunnel"
+  expect tab.texts(css("dialog .provenance"))[0]
+    == "Nobody saw it, so as far as the court is concerned, it didn’t happen."
+  expect tab.texts(css("dialog h3"))[1] == "11:46, Library: you opened the bookcase"
+  expect tab.texts(css("dialog .provenance"))[1]
+    == "Anselm saw you chatting about Father Anselm’s cough at 11:20."
 }

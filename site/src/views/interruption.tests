@@ -72,6 +72,11 @@ test "each warning brings a new death" {
   steps.warn_of_chandelier(tab)
   tab.click("Wait for the bell")
   expect tab.is_visible("The Duke is dead, in person") and tab.has_text(css(".learned"), "Sabato")
+  tab.click("Wake at eleven")
+  steps.warn_of_poison(tab)
+  steps.warn_of_chandelier(tab)
+  tab.click("Wait for the bell")
+  expect tab.is_visible("The Duke is dead, in person") and tab.count(css(".learned")) == 0
 }
 
 test "the interrogation says whether there's time to send for a witness" {

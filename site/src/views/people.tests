@@ -31,3 +31,12 @@ test "someone who's out of sight is faint, and a dot marks whoever has a story" 
   // The Kitchen is too crowded for names.
   expect tab.texts(css(".token text")) == ["Tam", "You"]
 }
+
+test "looking back, a dot marks only those who had a story by then" {
+  tab = open_muted()
+  click_each(tab, ["Kitchen", "Read the breakfast menu", "Wait", "Wait"])
+  tab.type("Time to look at", "0")
+  expect tab.texts(css(".token text")).has("Pia") and tab.count(css(".seal")) == 0
+  tab.type("Time to look at", "1")
+  expect tab.count(css(".seal")) == 2
+}

@@ -1,4 +1,5 @@
 import test_tabs { css, open_tab }
+import ../rules/solutions { first_warning, played, veteran, waits }
 import ../steps
 
 with test_tabs
@@ -37,4 +38,51 @@ test "the exits point the right way, and a hidden way warns of its far end" {
     == ["↑ Great Hall", "← Kitchen", "→ Guardroom"]
   steps.click_each(tab, ["Kitchen", "Wine Cellar"])
   expect tab.texts(css(".miracle small")) == ["In front of Count Sabato and anyone in the Stables"]
+}
+
+// The Count is in the Kitchen only at 11:06, so he's gone by the time that you've read the menu.
+test "you're told who is watching before you act, and who saw it afterward" {
+  tab = steps.open_muted()
+  steps.load(tab, played(veteran(), [Move.walk(:kitchen)] + waits(2)))
+  watchers = "Pia the maid, Madame Roux and Count Sabato"
+  expect tab.texts(css(".choice small")) == List.filled(2, "In front of {watchers}")
+  steps.click_each(tab, ["Read the breakfast menu", "This hour"])
+  expect tab.texts(css(".news small"))
+    == ["Seen by {watchers}. This could explain your knowing about the watchword."]
+  expect tab.texts(css(".diary span"))[1] == "Reading the breakfast menu. In front of {watchers}."
+
+  steps.load(tab, played(veteran(), first_warning[..8]))
+  [bookcase, poison, chandelier, traitor] =
+    tab.texts(css(".miracle small")) else panic("four secrets can be used here")
+  expect bookcase == "In front of Duke Ottavio, Pia the maid and anyone in the Library"
+  for warning in [poison, chandelier, traitor] {
+    expect warning == "In front of Duke Ottavio and Pia the maid"
+  }
+}
+
+test "a hidden way's report counts whoever was at the far end" {
+  tab = steps.open_muted()
+  steps.load(tab, played(veteran(), solutions.by_the_tunnel()[..5]))
+  tab.click("Take the tunnel")
+  expect tab.texts(css(".news small")) == ["Tam the page can explain it."]
+
+  steps.load(tab, played(veteran(), [:walk(:kitchen), :walk(:cellar), :wait]))
+  tab.click("Take the tunnel")
+  expect tab.texts(css(".news small")) == ["Nobody saw you."]
+}
+
+test "you overhear gossip only in your own room" {
+  stays_behind = each(true, false)
+  tab = steps.open_muted()
+  steps.load(tab, played(veteran(), first_warning[..6]))
+  tab.click(if stays_behind { "Wait" } else { "Hall of Mirrors" })
+  expect tab.texts(css(".gossip"))
+    == if stays_behind {
+      [
+        "Pia tells Brandt that you were reading the breakfast menu.",
+        "Pia tells Brandt that you were chatting about the dead mouse.",
+      ]
+    } else {
+      List<Text>()
+    }
 }
