@@ -38,8 +38,8 @@ pub fn spread(notebook: Notebook, holders: [Courtier], from: Turn) -> List<Retel
 
   var told = Set.of(holders), retellings = List<Retelling>()
   for turn in from + 1..noon {
+    // Whoever is counted as told had really heard by the turn before, and so can pass it on now.
     invariant every courtier in told { will_hear(holders, from, courtier, turn - 1) }
-    invariant every step in retellings { will_hear(holders, from, step.listener, step.turn) }
 
     tellers = Courtier.all.filter(courtier => told.has(courtier) and not courtier.is_discreet)
     prove every teller in tellers {
@@ -48,11 +48,9 @@ pub fn spread(notebook: Notebook, holders: [Courtier], from: Turn) -> List<Retel
 
     for teller in tellers {
       invariant every courtier in told { will_hear(holders, from, courtier, turn) }
-      invariant every step in retellings { will_hear(holders, from, step.listener, step.turn) }
 
       room = notebook.whereabouts(teller, turn) else continue
       for listener in known_in(notebook, room, turn) {
-        invariant every courtier in told { will_hear(holders, from, courtier, turn) }
         invariant every step in retellings { will_hear(holders, from, step.listener, step.turn) }
 
         if told.has(listener) { continue }

@@ -229,6 +229,7 @@ fn Hour.wait_until(edit self, until: Turn) {
   claim @cover.only_retells(old @cover) and @cover.has_spread(old @cover, old @turn, until)
 
   while @turn < until {
+    // The rounds so far add up to one stretch of gossip.
     invariant old @turn <= @turn <= until and @cover.has_spread(old @cover, old @turn, @turn)
 
     spec before = @cover

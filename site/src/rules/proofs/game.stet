@@ -1,4 +1,4 @@
-// Lemmas that tie the cover stories to the diary.
+// Lemmas that tie the cover stories to the diary, and then show that an hour can be retraced.
 part of game
 
 proof fn explains_what_was_heard(game: Game) {
@@ -39,6 +39,7 @@ proof fn word_goes_on(
   }
 }
 
+// If the stories matched the diary before a move, and spread as gossip does, they still match it.
 proof fn keeps_up_with_diary(
   diary: [Entry],
   entry: Entry,
@@ -68,6 +69,7 @@ proof fn keeps_up_with_diary(
   }
 }
 
+// If some moves can all be made, so can the first few.
 proof fn needs_every_move(start: Game, moves: [Move], count: Int) {
   require 0 <= count <= moves.size
   claim if start.after_each(moves) is not none { start.after_each(moves[..count]) is not none }
@@ -126,6 +128,7 @@ proof fn diary_only_grows(start: Game, moves: [Move], count: Int) {
   }
 }
 
+// Knowing more never rules a move out, so none of last hour's moves is refused in this one.
 proof fn retraces_in_full(
   start: Game,
   end: Game,
@@ -162,7 +165,6 @@ proof fn repeats_the_diary(ended: Game, turn: Turn, woken: Game, retraced: Game)
 
   earlier_entries_come_first(ended.diary, turn)
   if ended.is_replayable() and ended.at_eleven() is some(start) {
-    prove repeated.map(entry => entry.move) == ended.moves()[..repeated.size]
     retraces_in_full(start, ended, woken, retraced, ended.moves(), repeated.size)
   }
 }
