@@ -23,28 +23,54 @@ It's written in Stet, whose pages are experimental. It has been tried only in Ch
 
 ## What's proved
 
-These are claims in site/src/rules, and hold for every sequence of moves.
+These hold for every sequence of moves. Most are claims on `Game` and `Game.play` in site/src/rules/game.stet, and on `Save` in save.stet, which is what the page changes and shows.
 
-- Using a secret gets you challenged exactly when someone who sees it has no story for it. Nothing else gets you challenged.
-- The challenger is such a person, and the challenge holds the fact that you used, and the time and room in which you used it.
-- Anyone who was in the room when you read a notice or had a chat has that story for the rest of the hour.
-- Every story is about something that you did in this hour. It starts with someone who was there, and is passed on only by people who talk, either in the same room or by a signed note.
-- A round of gossip reaches everyone who shares a room with a talker who has the story, and nobody else.
-- An answer frees you exactly when it fits the fact, the witness has that story and will talk, and there's time to send for them.
-- For each deed that you get away with, everyone who saw it had a story for it from this hour. A warning counts only if the Duke was there.
-- No move and no bell takes anything out of the notebook. After a bell it's eleven o'clock, you're in the Courtyard, and there are no stories.
+**Challenges**
+
+- Using a secret gets you challenged exactly when someone sees it who has neither seen nor been told of anything that explains it. Nothing else gets you challenged.
+- A deed is seen by those in your room, by those at the far end of a hidden way, and by nobody else.
+- The challenger is such a person, and the challenge holds the fact that you used, and the time and room in which you used it. Its wording opens with that time and room, and closes with that fact.
+- An answer frees you exactly when it fits the fact, the witness has that story and will talk, and there are ten minutes left. Any other answer gets you arrested, and nothing else does.
+- For each deed that you get away with, everyone who saw it had a story for it from this hour.
+
+**Gossip**
+
+- A courtier has a story exactly when they saw you read that notice or have that chat in this hour, read a witness's note about it, or have been reached by word of it since. Word goes from every talker to everyone in their room, in every turn, including those spent waiting for a witness.
+- Every story has a chain that starts with someone who was there, and is passed on only by people who talk, either in the same room or by a signed note.
+- Word is never later than the timetable forecasts.
+
+**The notebook and the bell**
+
+- A secret goes in the notebook exactly when you pry where it's hidden, which you can do only alone, or when the Duke dies of it. No move teaches a danger, and a bell teaches only the first one that he wasn't warned of.
+- Leads come only from notices, chats and arrests, rooms from being in them, and sightings from looking around, asking and being challenged.
+- No move, bell or retracing takes anything out of the notebook, in the game or in its save.
+- After a bell it's eleven o'clock, you're in the Courtyard, and there are no stories. The bell does nothing until the hour is over.
+- Retracing repeats every move that you made before the chosen time, and no other. It teaches no new secret, and the only stories are those that the repeated moves earn.
+- After each move or bell, the save restores to just the game that was played. It also reads back from its JSON as it was.
+
+**Moves**
+
+- You can use a secret only if it's in your notebook, and only where it's of use. Each move is allowed exactly when its conditions are met, and an interrogation takes nothing but an answer.
+- A move takes two minutes and a witness takes ten. The clock stops for a challenge or an arrest.
+- You've won exactly when you've given all three warnings to the Duke's face in this hour, and got away with them.
+
+**The page** writes to the browser's storage only to make a move, ring the bell, mute it or start over, and starts over only after you've agreed. These two claims are in site/src/app.stet, and rest on Stet's experimental model of a page.
 
 ## What's only tested
 
-- That there's a round of gossip in every turn, and who can see each deed. Random games are compared with a separate, plain model.
-- The palace itself: its doors, its routines, which moves can be made where, and which notice explains which secret. The proofs take those as given.
+The proofs stop at the palace's tables, and at the page.
+
+- The palace itself: its doors, its routines, who is discreet, what can be seen through a door, where each secret is hidden, and which notice explains which secret. The proofs take those as given. Random games are also compared with a separate, plain model of gossip and challenges.
 - That the game can be won. A search of every hour without a challenge finds that one needs a hidden way, and that either will do.
-- That word is never later than the timetable forecasts, and that a saved game comes back as it was.
-- What the page says and draws, including the wording of a challenge. Page tests play from the first loop to the inquiry, and read it back. No test listens to the bell.
+- That the forecast leaves nobody out, once you know every routine.
+- That each button makes the right move, that session.stet hands it to the save, and that the page draws the saved game. Twelve random games are played by the page's own controls, through a bell, and read back after every step. Other tests cover reloads, two tabs and full storage.
+- What the page says and draws. That includes the names of times, rooms and facts, the rest of a challenge's wording, the reason given for an arrest, and who is said to be watching. A challenge is read back for every fact, and from the far end of each hidden way. Most of the palace's descriptions and jokes aren't read back, and no test listens to the bell.
+
+A save that's been edited by hand can start an hour with any notebook, but can't hold a cover story that wasn't earned. One that can't be read starts a new game.
 
 ## The code
 
-In site/src, rules/ has the game, with no page in it. words/ has its prose, and views/ draws it. session.stet holds the game that's being played. **All of them spoil the puzzle.**
+In site/src, rules/ has the game, with no page in it, and rules/proofs/ has its longer lemmas. words/ has its prose, and views/ draws it. session.stet holds the game that's being played. **All of them spoil the puzzle.**
 
 The page uses Stet's look, icons, dialogs, tabs, tooltips and shortcuts. It leaves out these parts:
 
