@@ -86,3 +86,13 @@ test "you overhear gossip only in your own room" {
       List<Text>()
     }
 }
+
+test "Tab doesn't put the focus on a choice that's hidden behind the exits" {
+  tab = steps.open_muted()
+  tab.resize(1280, 720)
+  steps.load(tab, played(veteran(), solutions.by_the_tunnel()[..13] + waits(8)))
+  tab.press_in("Denounce the Count", "tab")
+  chat = "Chat about Lady Vesper’s youth"
+  expect tab.is_focused(chat)
+  expect not tab.bounding_box(chat).overlaps(tab.bounding_box(css(".scene footer")))
+}
