@@ -19,6 +19,9 @@
 
 html, body { background: var(--night); }
 
+/* This keeps whatever has the focus clear of the clock, which stays at the top of a small screen. */
+@media (width < 860px) { html { scroll-padding-top: 4.5rem; } }
+
 .page {
   display: grid;
   gap: 0.75rem;

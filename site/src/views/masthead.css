@@ -14,8 +14,9 @@ time { font-size: 2.1rem; line-height: 1; color: var(--gold); font-variant-numer
 .hand { stroke: var(--ink); stroke-width: 2; stroke-linecap: round; transition: rotate 0.25s; }
 
 @media (width < 860px) {
-  /* The title scrolls away, and the clock stays. */
+  /* The clock stays. The row above it scrolls away, unless Tab has reached one of its buttons. */
   .masthead { position: sticky; top: -2.6rem; z-index: 1; grid-template: 2.25rem auto / 1fr auto; padding-bottom: 0.3rem; background: var(--night); }
+  .masthead:has(:global(:focus-visible)) { top: 0; }
   h1 { font-size: 1.2rem; }
   .clock { grid-area: 2 / 1 / auto / -1; justify-content: center; }
 }

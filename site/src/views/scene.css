@@ -8,6 +8,8 @@
   background: var(--panel);
   outline: none;
   overflow-y: auto;
+  /* This keeps whatever has the focus clear of the footer. */
+  scroll-padding-bottom: 10rem;
 }
 
 h2 { margin: 0 0 0.2rem; font-size: 1.55rem; font-weight: 400; color: var(--gold); }
