@@ -1,4 +1,7 @@
 import test_tabs { css, open_tab, wait }
+import ./rules/game { Game }
+import ./rules/save
+import ./rules/solutions { played, waits }
 import ./steps { click_each, open_second_loop, slip_at_the_door }
 
 with test_tabs
@@ -51,6 +54,15 @@ test "two tabs play one game" {
   second.click("Wake at eleven")
   expect first.texts(css(".clock span")) == ["Loop 2", "60 minutes to the bell"]
   expect first.count(css("dialog")) == 0 and first.count(css(".loose-ends p")) == 1
+}
+
+test "a tab that has missed some moves doesn't wait past the time that you picked" {
+  tab = steps.open_muted()
+  tab.type("Time to look at", "12")
+  newest = save.text_of(played(Game(), waits(10)))
+  tab.store(:local, "how-did-you-know-that", newest, is_heard: false)
+  tab.click("Wait until then")
+  expect tab.texts(css(".clock time"))[0] <= "11:24"
 }
 
 test "a long walk stops when you do something else, here or in another tab" {
