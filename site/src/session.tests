@@ -1,7 +1,8 @@
 import test_tabs { css, open_tab, wait }
+import ./rules/clock
 import ./rules/game { Game }
 import ./rules/save
-import ./rules/solutions { played, waits }
+import ./rules/solutions { first_warning, played, veteran, waits }
 import ./steps { click_each, open_second_loop, slip_at_the_door }
 
 with test_tabs
@@ -63,6 +64,34 @@ test "a tab that has missed some moves doesn't wait past the time that you picke
   tab.store(:local, "how-did-you-know-that", newest, is_heard: false)
   tab.click("Wait until then")
   expect tab.texts(css(".clock time"))[0] <= "11:24"
+}
+
+// Each newer game is one that would accept the old page's move.
+test "a control that was drawn for an older game only brings the page up to date" {
+  slip = first_warning[..6] + [Move.use(:watchword)]
+  other_slip: List<Move> = [:walk(:kitchen), :walk(:cellar), :use(:tunnel)]
+  cases: List<(List<Move>, Text, List<Move>)> = [
+    ([], "Wait", waits(2)),
+    ([], "Wait for the bell", first_warning),
+    ([], "Kitchen", waits(2)),
+    ([], "Go to the Laundry", waits(2)),
+    ([], "Chat about Tam’s boots", waits(12)),
+    ([], "Ask Tam’s plans", waits(12)),
+    (first_warning[..7], "Give the watchword", first_warning[..6]),
+    (slip, "A lucky guess", other_slip),
+    (waits(30), "Wake at eleven", solutions.by_the_tunnel()),
+    (waits(30), "Retrace to 11:00, Courtyard", solutions.by_the_tunnel()),
+    (solutions.by_the_tunnel(), "Live it once more", first_warning + waits(21)),
+  ]
+  (shown, control, missed) = cases[each(0..cases.size)]
+  tab = steps.open_muted()
+  steps.load(tab, played(veteran(), shown))
+  newest = played(veteran().after_bell(), missed)
+  tab.store(:local, "how-did-you-know-that", save.text_of(newest), is_heard: false)
+  tab.click(control)
+  wait(2s)
+  expect tab.texts(css(".clock time")) == [clock.time_of(newest.hour.turn)]
+  expect tab.stored(:local, "how-did-you-know-that") == save.text_of(newest)
 }
 
 test "a long walk stops when you do something else, here or in another tab" {
