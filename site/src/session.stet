@@ -25,8 +25,14 @@ fn interrupt() {
   @other_turn = none
 }
 
-// Each change starts from the newest save, in case another tab has moved.
-fn make(moves: [Move]) { @saved.change(save => save.play(moves)) }
+// A choice is about the game that's on the screen. If this tab has missed what another did, the
+// choice is dropped, and the page catches up.
+fn change_shown_game(step: pure fn(edit Save)) {
+  shown = @saved.value
+  @saved.change(save => if save == shown { step(edit save) })
+}
+
+fn make(moves: [Move]) { change_shown_game(save => save.play(moves)) }
 
 pub fn play(move: Move) {
   interrupt()
@@ -56,7 +62,7 @@ pub action travel(to: Room) {
 // Starts the next hour, and repeats what you did in this one before `retraced_to`.
 pub fn ring_bell(retraced_to: Turn = 0) {
   interrupt()
-  @saved.change(save => save.ring_bell(retraced_to))
+  change_shown_game(save => save.ring_bell(retraced_to))
 }
 
 pub fn start_over() {
