@@ -48,3 +48,12 @@ test "looking ahead takes no time, and ends with the next move" {
   expect tab.texts(css(".clock time")) == ["11:24"] and tab.count(css(".banner")) == 0
   expect tab.texts(css(".company strong")) == ["Tam the page"]
 }
+
+test "starting over forgets who you were asking about" {
+  tab = steps.open_second_loop()
+  steps.warn_of_poison(tab)
+  sleep_through(tab)
+  tab.type("Suppose you were seen by", "Ottavio")
+  click_each(tab, ["How to play", "Start over", "Burn it"])
+  expect tab.has_text(css(".prediction"), "Pick a spot")
+}
