@@ -94,6 +94,28 @@ test "a control that was drawn for an older game only brings the page up to date
   expect tab.stored(:local, "how-did-you-know-that") == save.text_of(newest)
 }
 
+// A tab that catches up jumps straight from one game to another, with none of the steps between.
+test "nothing that was half chosen in one game carries over into another" {
+  slip = first_warning[..6] + [Move.use(:watchword)]
+  other_slip: List<Move> = [:walk(:kitchen), :walk(:cellar), :use(:tunnel)]
+  second_slip = slip + [Move.plead(:cite(:menu, :cook)), :use(:traitor)]
+  guess = [Move.plead(:lucky_guess)]
+  cases: List<(List<Move>, Text, List<Move>)> = [
+    (waits(1), css(`#lane-page [data-tip="11:00, Courtyard"]`), [:walk(:kitchen)]),
+    (slip, "I was reading the breakfast menu", second_slip),
+    (slip + guess, "Sit out the hour", other_slip + guess),
+    (first_warning + waits(21), css("dialog h2"), waits(30)),
+  ]
+  (before, control, after) = cases[each(0..cases.size)]
+  tab = steps.open_muted()
+  steps.load(tab, played(veteran(), before))
+  tab.click(control)
+  tab.store(:local, "how-did-you-know-that", save.text_of(played(veteran(), after)))
+  caught_up = tab.screen()
+  tab.reload()
+  expect caught_up == tab.screen()
+}
+
 test "a long walk stops when you do something else, here or in another tab" {
   tab = open_tab("/")
   walker = open_tab("/")
