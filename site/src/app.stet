@@ -43,7 +43,8 @@ view Page() {
       <div class="board"><Plan/><Timetable/></div>
       <Journal/>
     </main>
-    <Interruption/>
+    // The key keeps what was chosen in one game's dialog out of the next one's.
+    <Interruption key={session.game.diary}/>
     if @shows_help { <Help on.close={@shows_help = false}/> }
     <dialog.ConfirmDialog/>
     <tooltips.Tooltips/>

@@ -32,7 +32,7 @@ pub view Timetable() {
   live retellings = forecast.spread(session.notebook, @watchers, @turn)
 
   task forget_witness {
-    restart on session.game.diary.size
+    restart on session.game
 
     @witness = none
   }
