@@ -20,6 +20,17 @@ test "the goal follows what you know" {
   expect tab.texts(css(".aim")) == ["Give him all three warnings in one hour."]
 }
 
+test "the goal moves on for someone who got in by the bookcase" {
+  tab = steps.open_muted()
+  click_each(tab, ["Kitchen", "Back Stairs", "Long Gallery", "Music Room", "Clock Tower"])
+  tab.click("Turn the telescope on the palace")
+  sleep_through(tab)
+  click_each(tab, ["Kitchen", "Chat about the dead mouse", "Back Stairs", "Long Gallery", "Wait"])
+  click_each(tab, ["Wait", "Read the joiner’s bill", "Library", "Go through the bookcase"])
+  tab.click("Warn him of the poison")
+  expect tab.texts(css(".aim")) == ["See what noon brings."]
+}
+
 test "hints come one at a time, and a new goal hides them" {
   tab = open_tab("/")
   click_each(tab, ["Give me a hint", "Spell it out"])
