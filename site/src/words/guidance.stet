@@ -1,9 +1,16 @@
 // What to aim for next, with hints that run from a nudge to the whole answer.
 import ../rules/game { Game }
+import ../rules/palace { Room }
+import ../rules/secrets
 
 pub type Goal = way_in | see_noon | first_warning | second_warning | last_warning
 
 pub fn goal_of(game: Game) -> Goal {
+  // You're sent to look for a way in for just as long as you know of none.
+  claim (result != :way_in) == any fact in game.notebook.facts {
+    any room: Room { secrets.way_through(fact, room) == Room.study }
+  }
+
   facts = game.notebook.facts
   if not facts.has(:watchword) and not facts.has(:chandelier) { return :way_in }
   if game.hour.doom() is some(doom) and not facts.has(doom) { return :see_noon }

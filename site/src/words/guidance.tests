@@ -1,8 +1,40 @@
 import ../rules/court { Courtier }
+import ../rules/game { Move }
+import ../rules/notebook { Notebook }
+import ../rules/secrets { Fact, dangers }
+import ../rules/solutions { first_warning, played, veteran, waits }
 
 test "the times in the hints are those of the routines" {
   expect [4, 5, 7, 8, 9, 12].map(turn => Courtier.maid.room_at(turn).name)
     == ["kitchen", "back_stairs", "antechamber", "study", "throne_room", "study"]
   expect [3, 4, 6, 7].map(turn => Courtier.page.room_at(turn) == :stables)
     == [false, true, true, false]
+}
+
+// The moves that a goal's last hint spells out.
+fn walkthrough(goal: Goal) -> List<Move> {
+  match goal {
+    :way_in => [:walk(:guardroom), :pry]
+    :see_noon => waits(30)
+    :first_warning => first_warning
+    :second_warning => first_warning + waits(3) + [Move.consult(:dusting), :use(:chandelier)]
+    :last_warning => solutions.by_the_tunnel()
+  }
+}
+
+test "the hints work, and say where to find any secret that they need and you lack" {
+  var facts = Set.of(dangers[..each(0..=3)])
+  for way in [Fact.watchword, :tunnel, :bookcase] {
+    if each(true, false) { facts.add(way) }
+  }
+
+  game = Game(remembered: Notebook { facts })
+  goal = goal_of(game)
+  advice = hints(goal).join(" ")
+  hour = played(veteran(), walkthrough(goal)).hour
+  expect hour.standing == :free
+  for fact in Fact.all {
+    if facts.has(fact) or not hour.has_used(fact) { continue }
+    expect Room.all.any(room => secrets.hidden_in(room) == fact and advice.contains(room.title))
+  }
 }
