@@ -18,7 +18,7 @@ pub view NextGoal() {
 view Hints(goal: Goal) {
   var shown = 0
 
-  live hints = guidance.hints(goal)
+  live hints = guidance.hints(goal, session.notebook.facts.has(:watchword))
 
   <div class="goal" tabindex="-1">
     <p class="aim">{guidance.aim(goal)}</p>

@@ -25,6 +25,8 @@ test "the goal moves on for someone who got in by the bookcase" {
   click_each(tab, ["Kitchen", "Back Stairs", "Long Gallery", "Music Room", "Clock Tower"])
   tab.click("Turn the telescope on the palace")
   sleep_through(tab)
+  click_each(tab, ["Give me a hint", "Another hint", "Spell it out"])
+  expect tab.has_text(css(".hint"), "get the watchword from the Guardroom")
   click_each(tab, ["Kitchen", "Chat about the dead mouse", "Back Stairs", "Long Gallery", "Wait"])
   click_each(tab, ["Wait", "Read the joiner’s bill", "Library", "Go through the bookcase"])
   tab.click("Warn him of the poison")

@@ -12,7 +12,7 @@ pub fn goal_of(game: Game) -> Goal {
   }
 
   facts = game.notebook.facts
-  if not facts.has(:watchword) and not facts.has(:chandelier) { return :way_in }
+  if not facts.has(:watchword) and not facts.has(:bookcase) { return :way_in }
   if game.hour.doom() is some(doom) and not facts.has(doom) { return :see_noon }
   if facts.has(:traitor) { return :last_warning }
   if facts.has(:chandelier) { :second_warning } else { :first_warning }
@@ -26,7 +26,14 @@ pub table aim(goal: Goal) -> Str {
   :last_warning   => "Give him all three warnings in one hour."
 }
 
-pub fn hints(goal: Goal) -> List<Text> {
+pub fn hints(goal: Goal, knows_watchword: Bool) -> List<Text> {
+  // The answers all go by the Captain's door, though you may have got this far by the bookcase.
+  detour = if knows_watchword {
+    ""
+  } else {
+    " To go in by the Captain’s door, get the watchword from the Guardroom in an earlier hour."
+  }
+
   match goal {
     :way_in => [
       "His door needs a watchword, and soldiers write things down.",
@@ -38,17 +45,17 @@ pub fn hints(goal: Goal) -> List<Text> {
     :first_warning => [
       "The Captain needs a story for the watchword, and the Duke needs one for the poison. Try the Kitchen.",
       "Pia is in the Kitchen until 11:08. She reaches the Captain at 11:14, and then the Duke.",
-      "Go straight to the Kitchen, read the menu and chat about the mouse. Go up the Back Stairs to the Antechamber, and wait for Pia before you give the watchword.",
+      "Go straight to the Kitchen, read the menu and chat about the mouse. Go up the Back Stairs to the Antechamber, and wait for Pia before you give the watchword.{detour}",
     ]
     :second_warning => [
       "Start as you did for the poison. Who else goes near the throne?",
-      "Pia dusts the throne from 11:18. Chat with her about it at 11:24 in the Study, where the Duke can hear.",
+      "Pia dusts the throne from 11:18. Chat with her about it at 11:24 in the Study, where the Duke can hear.{detour}",
     ]
     :last_warning => [
       "Two notices give the Count away: one in the Stables, and one in the Laundry.",
       "Tam is in the Stables from 11:08 to 11:12, and what he sees gets to the Duke. You can’t walk there in time from the Kitchen.",
       "There are two hidden ways, and either will do. Pry in the Chapel and the Clock Tower.",
-      "Chat about Tam’s boots at once. Do both things in the Kitchen, take the tunnel, and read the slate. Reach the Study by 11:24 for Pia’s dusting, and denounce the Count when Lady Vesper comes in.",
+      "Chat about Tam’s boots at once. Do both things in the Kitchen, take the tunnel, and read the slate. Reach the Study by 11:24 for Pia’s dusting, and denounce the Count when Lady Vesper comes in.{detour}",
     ]
   }
 }

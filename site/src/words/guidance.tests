@@ -30,7 +30,7 @@ test "the hints work, and say where to find any secret that they need and you la
 
   game = Game(remembered: Notebook { facts })
   goal = goal_of(game)
-  advice = hints(goal).join(" ")
+  advice = hints(goal, facts.has(:watchword)).join(" ")
   hour = played(veteran(), walkthrough(goal)).hour
   expect hour.standing == :free
   for fact in Fact.all {
