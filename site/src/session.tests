@@ -136,10 +136,11 @@ test "a walk that the bell interrupts doesn't go on in the next hour" {
   expect tab.texts(css(".clock time")) == ["11:00"]
 }
 
-test "a damaged save starts a new game" {
+test "a damaged save starts a new game, and says so" {
   tab = open_tab("/")
   tab.store(:local, "how-did-you-know-that", `{"moves": 7}`)
   tab.reload()
+  expect tab.has_text(css(".news"), "Your saved game couldn’t be read")
   tab.click("Kitchen")
   expect tab.texts(css(".clock time")) == ["11:02"]
 }
