@@ -145,6 +145,30 @@ test "a damaged save starts a new game, and says so" {
   expect tab.texts(css(".clock time")) == ["11:02"]
 }
 
+test "a save comes back with its secrets, or else the page says so and keeps its text" {
+  whole = save.text_of(played(veteran(), first_warning))
+  text = each(
+    whole,
+    "{whole[..whole.size / 2]}",
+    whole.replace("wait", "dance"),
+    whole.replace("tunnel", "trapdoor"),
+    whole.replace(`["maid",0]`, `["maid",31]`),
+    whole.replace(`"bells":3`, `"bells":-1`),
+  )
+  tab = open_tab("/")
+  tab.store(:local, "how-did-you-know-that", text)
+  tab.reload()
+  is_lost = tab.count(css(".secret")) < 6
+  expect is_lost == (text != whole)
+  expect tab.has_text(css(".scene"), "couldn’t be read") == is_lost
+
+  tab.click("Wait")
+  expect not tab.has_text(css(".scene"), "couldn’t be read")
+  if is_lost {
+    expect tab.stored(:local, "how-did-you-know-that.unread") == text
+  }
+}
+
 test "the game goes on when the browser can't save it" {
   tab = open_tab("/")
   tab.set_storage_full(true)
