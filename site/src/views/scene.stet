@@ -35,6 +35,11 @@ view News() {
   live latest = session.game.diary.last_where(entry => entry.move is not :plead(_))
 
   <div class="news" role="status">
+    if session.is_save_unreadable {
+      <p class="trouble">
+        "Your saved game couldn’t be read, so this is a new one. Your first move will replace it."
+      </p>
+    }
     if session.game.diary.is_empty() {
       <blockquote><p>{endings.waking(session.game.bells)}</p></blockquote>
     }
