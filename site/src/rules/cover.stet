@@ -78,6 +78,7 @@ fn Story.gossiped(self, turn: Turn) -> List<Story> {
   proved require turn >= @since
   claim every story in result { story.scene == @scene and story.since == turn }
   claim every story in result { overhears(story.holder, @holder, turn) }
+  claim every story in result { story.retellings.last()?.channel == Channel.gossip }
   claim every listener: Courtier {
     if overhears(listener, @holder, turn) { tells(result, listener, @scene.pretext) }
   }
@@ -215,6 +216,11 @@ pub fn Cover.gossip(edit self, turn: Turn) {
     }
   }
 
+  // Gossip never passes for a signed note.
+  claim every story in @stories {
+    (old @stories).has(story) or story.retellings.last()?.channel == Channel.gossip
+  }
+
   var news = List<Story>()
   for at, source in @stories {
     invariant every told in @stories[..at] {
@@ -250,6 +256,12 @@ pub fn Cover.vouch(
       reads = other == pretext and listeners.has(courtier)
       @holds(courtier, other) == ((old self).holds(courtier, other) or reads)
     }
+  }
+
+  // Each new story ends with a note from the witness that you named.
+  claim every story in @stories {
+    note = Retelling { teller: witness, listener: story.holder, turn, channel: :signed_note }
+    (old @stories).has(story) or story.retellings.last() == note
   }
 
   story = @stories.first_where(story => story.holder == witness and story.scene.pretext == pretext)

@@ -36,6 +36,14 @@ proof fn hears_from(
 pub fn spread(notebook: Notebook, holders: [Courtier], from: Turn) -> List<Retelling> {
   claim every step in result { will_hear(holders, from, step.listener, step.turn) }
 
+  // Each is told by someone who talks, who had heard already, and who is in the same room.
+  claim every step in result {
+    not step.teller.is_discreet
+      and step.turn > from
+      and will_hear(holders, from, step.teller, step.turn - 1)
+      and step.teller.room_at(step.turn) == step.listener.room_at(step.turn)
+  }
+
   var told = Set.of(holders), retellings = List<Retelling>()
   for turn in from + 1..noon {
     // Whoever is counted as told had really heard by the turn before, and so can pass it on now.

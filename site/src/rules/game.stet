@@ -359,6 +359,7 @@ pub fn Game.after_bell(self) -> Game {
     result.notebook.facts.has(fact) == (@notebook.facts.has(fact) or @hour.doom() == fact)
   }
 
+  claim result.bells == min(@bells + 1, u32.max_value())
   claim result.diary.is_empty()
   claim identical(result.remembered, Notebook { ..@notebook, facts: result.remembered.facts })
 

@@ -26,7 +26,11 @@ pub type Miracle { pub readonly deed: Deed, pub readonly explanations: List<Stor
       @explanations.any(story => story.holder == courtier and story.fact() == @deed.fact)
     }
   }
-  claim every story in @explanations { story.since <= @deed.turn }
+  // The inquiry may quote any of these, so each is about this fact, and was known to someone who
+  // saw the deed by the time that they saw it.
+  claim every story in @explanations {
+    story.fact() == @deed.fact and @deed.is_seen_by(story.holder) and story.since <= @deed.turn
+  }
 
 pub data Challenge { courtier: Courtier, deed: Deed }
 

@@ -77,6 +77,8 @@ pub fn Notebook.whereabouts(self, courtier: Courtier, turn: Turn) -> Room? {
 }
 
 pub fn Notebook.has_met(self, courtier: Courtier) -> Bool {
+  claim result == any turn: Turn { @whereabouts(courtier, turn) is not none }
+
   @sightings.any(((seen, _)) => seen == courtier)
 }
 
