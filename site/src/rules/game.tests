@@ -50,4 +50,8 @@ test "you see through open doors, but not through the Duke's" {
   expect game.notebook.whereabouts(:cook, 0) == Room.kitchen
   expect game.notebook.whereabouts(:cook, 6) is none
   expect not game.notebook.has_met(:duke)
+
+  inside = played(veteran(), first_warning)
+  expect inside.notebook.whereabouts(:maid, 9) == Room.throne_room
+  expect inside.notebook.whereabouts(:captain, 9) is none
 }

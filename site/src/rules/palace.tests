@@ -29,3 +29,28 @@ test "a route may end in an unknown room, but can't cross one" {
   expect route(:courtyard, :cellar, known) == [Room.kitchen, :cellar]
   expect route(:courtyard, :laundry, known) is none
 }
+
+test "the maze has these open doors, and no others" {
+  var lines = List<Text>()
+  for rooms in Room.all.chunks(5) {
+    var across = "", down = ""
+    for room in rooms {
+      doors = Room.all.filter(other => has_open_door(room, other))
+      across += if doors.any(other => other.column > room.column) { "o-" } else { "o " }
+      down += if doors.any(other => other.row > room.row) { "| " } else { "  " }
+    }
+
+    lines.extend([across, down])
+  }
+
+  expect lines == [
+    "o o o-o o ",
+    "| |     | ",
+    "o-o-o-o o ",
+    "  |   | | ",
+    "o-o o-o-o ",
+    "  | |   | ",
+    "o-o-o-o o ",
+    "          ",
+  ]
+}
