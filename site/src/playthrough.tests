@@ -14,6 +14,7 @@ import ./steps { click_each }
 import ./words/clues
 import ./words/narration { activity, capitalized, listed }
 import ./words/questioning
+import ./words/setting
 
 with test_tabs
 
@@ -36,13 +37,26 @@ fn other_moves(game: Game) -> List<(Move, Text)> {
   all.filter(((move, _)) => game.allows(move))
 }
 
+// What the room's panel should say came of a move. `game` is as the move left it.
+fn outcome(move: Move, game: Game) -> Text? {
+  match move {
+    :consult(pretext) => "{clues.wording(pretext)}"
+    :pry => "{clues.discovery(try secrets.hidden_in(game.hour.room))}"
+    :ask(courtier) => "{setting.account_of_morning(courtier)}"
+    :use(fact) if game.hour.standing is :free => "{clues.success(fact)}"
+    else => none
+  }
+}
+
 fn make_move(tab: BrowserTab, game: Game, pick: Int) -> Game {
   expect tab.count(css("dialog")) == 0
   expect tab.texts(css(".choice:not([disabled]) strong")) == choices(game).map(it => it.1)
   moves = choices(game) + choices(game) + other_moves(game)
   (move, label) = moves[pick % moves.size]
   tab.click(label)
-  played(game, [move])
+  next = played(game, [move])
+  expect tab.texts(css(".news blockquote p")).first() == outcome(move, next)
+  next
 }
 
 // You can plead whatever you did in this hour or have a lead for, and name anyone that you've met.
@@ -52,6 +66,7 @@ fn answer(tab: BrowserTab, game: Game, challenge: Challenge, pick: Int) -> Game 
       or (pretext.fact == challenge.deed.fact and game.notebook.leads.has(pretext))
   })
 
+  expect tab.texts(css(".speech")) == [questioning.opening(challenge.courtier)]
   expect tab.count(css(".answers button")) == pretexts.size + 2
   pretext = pretexts.get(pick % (pretexts.size + 1)) else {
     tab.click("I have lived this hour before")

@@ -22,6 +22,14 @@ test "the inquiry gives every miracle of a spotless hour its explanation" {
     "Ottavio saw you chatting about Pia’s dusting at 11:24.",
     "Tam saw you reading the stable slate at 11:12. Tam told Vesper at 11:16. Vesper told Ottavio at 11:42.",
   ]
+  expect tab.texts(css(".excuse")) == [
+    "“Straw on one boot and claret on the other. I put my feet together.”",
+    "“It’s always whatever His Grace had for breakfast.”",
+    "“The mouse had the same wine, and a smaller glass.”",
+    "“Rope doesn’t shed. Not unless it’s encouraged.”",
+    "“He ordered the mourning plumes rather early.”",
+  ]
+  expect tab.texts(css(".chain span")) == ["11:14", "11:16", "11:16", "11:42"]
   expect tab.texts(css("dialog summary"))
     == ["Also satisfied: Pia the maid", "Also satisfied: Lady Vesper and Count Sabato"]
   expect tab.is_visible("Above suspicion") and tab.has_text(css(".verdict"), "took you 4 loops")

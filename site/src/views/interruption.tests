@@ -58,6 +58,7 @@ test "the bell teaches how the Duke died, once" {
   tab = open_tab("/")
   tab.click("Wait for the bell")
   expect tab.has_text(css(".learned"), "The wine for the noon toast is poisoned.")
+  expect tab.has_text(css("dialog"), "The cry goes round the palace: poison!")
   click_each(tab, ["Wake at eleven", "Wait for the bell"])
   expect tab.is_visible("The Duke is dead") and tab.count(css(".learned")) == 0
 }
@@ -67,11 +68,13 @@ test "each warning brings a new death" {
   steps.warn_of_poison(tab)
   tab.click("Wait for the bell")
   expect tab.is_visible("The Duke is dead again") and tab.has_text(css(".learned"), "chandelier")
+  expect tab.has_text(css("dialog"), "The chandelier’s rope was cut.")
   tab.click("Wake at eleven")
   steps.warn_of_poison(tab)
   steps.warn_of_chandelier(tab)
   tab.click("Wait for the bell")
   expect tab.is_visible("The Duke is dead, in person") and tab.has_text(css(".learned"), "Sabato")
+  expect tab.has_text(css("dialog"), "draws a dagger")
   tab.click("Wake at eleven")
   steps.warn_of_poison(tab)
   steps.warn_of_chandelier(tab)

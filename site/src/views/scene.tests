@@ -1,4 +1,6 @@
-import test_tabs { css, open_tab }
+import test_tabs { css, open_tab, wait }
+import ../rules/game { Game }
+import ../rules/notebook { Notebook }
 import ../rules/solutions { first_warning, played, veteran, waits }
 import ../steps
 
@@ -30,6 +32,21 @@ test "the locker can be forced once, and not while the page is there" {
   tab.click("Force the Captain’s locker")
   expect tab.has_text(css(".news"), "MARMALADE")
   expect tab.texts(css(".choice strong")) == ["Read the standing orders"]
+}
+
+test "what you find by prying is the secret that goes in the notebook" {
+  (room, prying, word) = each(
+    ("Guardroom", "Force the Captain’s locker", "watchword"),
+    ("Chapel", "Pick the lock of the vestry chest", "tunnel"),
+    ("Clock Tower", "Turn the telescope on the palace", "bookcase"),
+  )
+  tab = steps.open_muted()
+  steps.load(tab, played(Game(remembered: Notebook { rooms: Set.of(Room.all) }), waits(1)))
+  tab.click("Go to the {room}")
+  wait(2s)
+  tab.click(prying)
+  expect tab.has_text(css(".news blockquote p"), word)
+  expect tab.count(css(".secret")) == 1 and tab.has_text(css(".secret h3"), word)
 }
 
 test "the exits point the right way, and a hidden way warns of its far end" {
