@@ -20,6 +20,9 @@ claim never uses Storage.set except [
   sound.toggle,
 ]
 
+// Moves and bells have no way round the check that the save is the game on the screen.
+claim never uses Storage.set except [session.change_shown_game, session.start_over, sound.toggle]
+
 claim before session.start_over() { dialog.confirm returned true }
 
 view Page() {
