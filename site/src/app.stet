@@ -12,6 +12,8 @@ import ./views/plan { Plan }
 import ./views/scene { Scene }
 import ./views/timetable { Timetable }
 
+with sound.Speaker = sound.WebAudio {}
+
 // The saved game changes only by a move, by the bell, or by starting over once you've agreed to.
 claim never uses Storage.set except [
   session.make,

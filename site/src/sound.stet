@@ -18,7 +18,22 @@ var audio: AudioContext? = none
 pub fn toggle() { @muted.set(not @is_muted) }
 
 pub fn toll() {
-  if @is_muted or not window.supports("AudioContext") { return }
+  if not @is_muted { Speaker.ring() }
+}
+
+// A test listens to the bell by standing in for this.
+pub port Speaker {
+  ring()
+}
+
+pub data WebAudio {}
+
+pub WebAudio is Speaker {
+  fn ring(self) { play_partials() }
+}
+
+fn play_partials() {
+  if not window.supports("AudioContext") { return }
   if @audio is none { @audio = AudioContext() }
   context = @audio else return
   now = context.current_time
