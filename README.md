@@ -11,15 +11,22 @@ Pick a room on the plan to walk there, and choose what to do from the panel besi
 
 It's written in Stet, whose pages are experimental. It has been tried only in Chromium.
 
+## Open questions for the owner
+
+- **Should a miracle that nobody sees need an explanation?** The spec has "a final run in which every miracle has a respectable explanation". You can take the tunnel at 11:06 with no story, come up beside Tam as he reaches the Stables, and still win "above suspicion". Nor does the Duke ask how you got past his guard, if he didn't see it. The alternative is that whoever is there when you arrive can challenge you too.
+- **When does a witness's note count?** It counts from the challenge, though the footman takes ten minutes. So the notebook can say "Roux sent a note to Brandt at 11:18. Brandt told Anselm at 11:24", when the note came at 11:28. You also note nobody's whereabouts while you wait. The alternative is to date the note from its arrival, which would slow some gossip.
+- **How much of a damaged save should be rescued?** One that can't be read starts a new game, with a notice. Its text is kept in the browser, but the page can't bring it back. One with a move that's no longer allowed, as after a change to the routines, loses that hour from there on with no notice, along with what it had taught you. The alternative is to save the notebook apart from the moves.
+
 ## The rules
 
 - Reading a notice or having a chat gives a *cover story* to everyone in the room. It explains one secret, but doesn't teach it. You learn secrets by prying when you're alone, and from how the Duke dies.
 - Courtiers who share a room pass on all their stories. Father Anselm and the Count only listen.
 - If you use a secret, and someone who sees it has no story for it, they challenge you. A hidden way is seen from both ends. What nobody sees needs no explanation.
 - Every challenge names the fact, the time and the room.
-- You can answer by naming what you did and a witness, which costs ten minutes. Any other answer, or a witness who can't or won't bear you out before noon, gets you arrested.
+- You can answer by naming what you did and a witness, which costs ten minutes. Any other answer, or a witness who can't or won't bear you out by noon, gets you arrested.
 - The bell keeps your notebook, and erases every cover story.
 - You win by giving the Duke all three warnings in one hour.
+- Every tab plays the same game. If a tab has missed what you did in another, your next choice there only brings it up to date.
 
 ## What's proved
 
@@ -31,13 +38,13 @@ These hold for every sequence of moves. Most are claims on `Game` and `Game.play
 - A deed is seen by those in your room, by those at the far end of a hidden way, and by nobody else.
 - The challenger is such a person, and the challenge holds the fact that you used, and the time and room in which you used it. Its wording opens with that time and room, and closes with that fact.
 - An answer frees you exactly when it fits the fact, the witness has that story and will talk, and there are ten minutes left. Any other answer gets you arrested, and nothing else does.
-- For each deed that you get away with, everyone who saw it had a story for it from this hour.
+- For each deed that you get away with, everyone who saw it had a story for it from this hour. The inquiry is given no other stories to quote for that deed.
 
 **Gossip**
 
 - A courtier has a story exactly when they saw you read that notice or have that chat in this hour, read a witness's note about it, or have been reached by word of it since. Word goes from every talker to everyone in their room, in every turn, including those spent waiting for a witness.
 - Every story has a chain that starts with someone who was there, and is passed on only by people who talk, either in the same room or by a signed note.
-- Word is never later than the timetable forecasts.
+- Word is never later than the timetable forecasts, and each teller that it names has the story, talks, and is in the listener's room.
 
 **The notebook and the bell**
 
@@ -53,8 +60,9 @@ These hold for every sequence of moves. Most are claims on `Game` and `Game.play
 - You can use a secret only if it's in your notebook, and only where it's of use. Each move is allowed exactly when its conditions are met, and an interrogation takes nothing but an answer.
 - A move takes two minutes and a witness takes ten. The clock stops for a challenge or an arrest.
 - You've won exactly when you've given all three warnings to the Duke's face in this hour, and got away with them.
+- Your goal is to find a way in exactly while you know of no way into the Study.
 
-**The page** writes to the browser's storage only to make a move, ring the bell, mute it or start over, and starts over only after you've agreed. These two claims are in site/src/app.stet, and rest on Stet's experimental model of a page.
+**The page** writes to the browser's storage only to make a move, ring the bell, mute it or start over, and starts over only after you've agreed. Moves and bells are saved by one function. These three claims are in site/src/app.stet, and rest on Stet's experimental model of a page.
 
 ## What's only tested
 
@@ -63,10 +71,12 @@ The proofs stop at the palace's tables, and at the page.
 - The palace itself: its doors, its routines, who is discreet, what can be seen through a door, where each secret is hidden, and which notice explains which secret. The proofs take those as given. Random games are also compared with a separate, plain model of gossip and challenges.
 - That the game can be won. A search of every hour without a challenge finds that one needs a hidden way, and that either will do.
 - That the forecast leaves nobody out, once you know every routine.
-- That each button makes the right move, that session.stet hands it to the save, and that the page draws the saved game. Twelve random games are played by the page's own controls, through a bell, and read back after every step. Other tests cover reloads, two tabs and full storage.
-- What the page says and draws. That includes the names of times, rooms and facts, the rest of a challenge's wording, the reason given for an arrest, and who is said to be watching. A challenge is read back for every fact, and from the far end of each hidden way. Most of the palace's descriptions and jokes aren't read back, and no test listens to the bell.
+- That each button makes the right move, that session.stet hands it to the save, and that the page draws the saved game. Twelve random games are played by the page's own controls, through a bell, and read back after every step. Other tests cover reloads, two tabs, a tab that has missed some moves, damaged saves and full storage.
+- What the page says and draws. That includes the names of times, rooms and facts, the rest of a challenge's wording, the reason given for an arrest, and who is said to be watching. A challenge is read back for every fact, and from the far end of each hidden way. Most of the palace's descriptions and jokes aren't read back. A test counts the bell's tolls, but none hears how it sounds.
+- That the hints' answers work, and say where to find any secret that they need.
+- That each control of the main screen is in view when Tab reaches it, in a crowded room and at three sizes of window.
 
-A save that's been edited by hand can start an hour with any notebook, but can't hold a cover story that wasn't earned. One that can't be read starts a new game.
+A save that's been edited by hand can start an hour with any notebook, but can't hold a cover story that wasn't earned.
 
 ## The code
 
