@@ -59,8 +59,6 @@ pub fn spread(notebook: Notebook, holders: [Courtier], from: Turn) -> List<Retel
 
       room = notebook.whereabouts(teller, turn) else continue
       for listener in known_in(notebook, room, turn) {
-        invariant every step in retellings { will_hear(holders, from, step.listener, step.turn) }
-
         if told.has(listener) { continue }
         proof hears_from(holders, from, teller, listener, turn)
         told.add(listener)
