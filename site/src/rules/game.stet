@@ -360,7 +360,7 @@ pub fn Game.after_bell(self) -> Game {
   }
 
   claim result.bells == min(@bells + 1, u32.max_value())
-  claim result.diary.is_empty()
+  claim result.diary.is_empty() and result.is_replayable()
   claim identical(result.remembered, Notebook { ..@notebook, facts: result.remembered.facts })
 
   var notebook = copy @notebook
