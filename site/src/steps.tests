@@ -1,7 +1,9 @@
 // Steps that the page tests share.
 import test_tabs { BrowserTab, open_tab }
 import ./rules/game { Game }
+import ./rules/notebook { Notebook }
 import ./rules/save
+import ./rules/secrets { Fact }
 
 pub fn click_each(tab: BrowserTab, labels: [Str]) {
   for label in labels { tab.click(label) }
@@ -18,6 +20,13 @@ pub fn open_muted() -> BrowserTab {
 pub fn load(tab: BrowserTab, game: Game) {
   tab.store(:local, "how-did-you-know-that", save.text_of(game))
   tab.reload()
+}
+
+// Eleven o'clock, with all six secrets in the notebook and nothing else.
+pub fn open_with_secrets() -> BrowserTab {
+  tab = open_muted()
+  load(tab, Game(remembered: Notebook { facts: Set.of(Fact.all) }))
+  tab
 }
 
 pub fn sleep_through(tab: BrowserTab) { click_each(tab, ["Wait for the bell", "Wake at eleven"]) }
@@ -40,6 +49,13 @@ pub fn slip_at_the_door(tab: BrowserTab) {
     "Antechamber",
     "Give the watchword",
   ])
+}
+
+// Reads the menu after the maid has left, is challenged at 11:18, and has the cook's note at 11:28.
+pub fn wait_for_the_cooks_note(tab: BrowserTab) {
+  click_each(tab, ["Kitchen", "Wait", "Wait", "Wait", "Wait", "Read the breakfast menu"])
+  click_each(tab, ["Back Stairs", "Long Gallery", "Antechamber", "Give the watchword"])
+  click_each(tab, ["I was reading the breakfast menu", "Send for Roux"])
 }
 
 pub fn warn_of_poison(tab: BrowserTab) {

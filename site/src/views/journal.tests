@@ -58,3 +58,32 @@ test "a danger's outlook is about the Duke" {
   click_each(tab, ["Kitchen", "Ask Pia’s plans", "Chat about the dead mouse"])
   expect tab.texts(css(".outlook")) == ["Duke Ottavio will have heard by 11:16."]
 }
+
+test "a note isn't repeated before it arrives" {
+  tab = steps.open_with_secrets()
+  steps.wait_for_the_cooks_note(tab)
+  holders = css("#secret-watchword .holders")
+  expect tab.texts(css(".clock time, .scene h2")) == ["11:28", "Duke’s Study"]
+  expect tab.texts(holders) == ["Brandt and Roux can explain it."]
+  tab.click(css("#secret-watchword summary"))
+  expect tab.texts(css(".provenance"))[0]
+    == "Roux saw you reading the breakfast menu at 11:10. Roux sent a note to Brandt at 11:28."
+
+  tab.click("Wait")
+  expect tab.texts(holders) == ["Brandt and Roux can explain it."]
+  for _ in 0..4 { tab.click("Wait") }
+  expect tab.texts(css(".clock time")) == ["11:38"]
+  expect tab.texts(holders) == ["Brandt, Tam, Roux and Sabato can explain it."]
+}
+
+test "gossip that gets there before the note is the account that's kept" {
+  tab = steps.open_with_secrets()
+  steps.slip_at_the_door(tab)
+  click_each(tab, ["I was reading the breakfast menu", "Send for Roux"])
+  expect tab.texts(css(".clock time, .scene h2")) == ["11:20", "Duke’s Study"]
+  expect tab.texts(css("#secret-watchword .holders"))
+    == ["Ottavio, Brandt, Pia, Roux and Sabato can explain it."]
+  tab.click(css("#secret-watchword summary"))
+  expect tab.texts(css(".provenance"))[1]
+    == "Pia saw you reading the breakfast menu at 11:02. Pia told Brandt at 11:14."
+}
