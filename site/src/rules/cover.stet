@@ -2,6 +2,7 @@
 import ./clock { Turn }
 import ./court { Courtier }
 import ./palace { Room }
+import ./plea { errand_turns }
 import ./secrets { Fact, Pretext }
 
 // You, reading a notice or having a chat.
@@ -44,6 +45,11 @@ spec fn could_happen(retelling: Retelling) -> Bool {
   not retelling.teller.is_discreet and (are_together or retelling.channel == :signed_note)
 }
 
+// The least time between someone's getting a story and its reaching the next person.
+spec fn turns_taken(channel: Channel) -> Int {
+  if channel == :signed_note { errand_turns } else { 1 }
+}
+
 // One courtier's knowledge of a scene, with the whole chain by which it reached them.
 pub type Story {
   pub readonly scene: Scene,
@@ -54,11 +60,12 @@ pub type Story {
 }
   // It starts with someone who was in the room.
   claim @witness.room_at(@scene.turn) == @scene.room
-  // It passes from each listener to the next, forward in time, and ends with its holder.
+  // It passes from each listener to the next, only once it has reached them, and ends with its
+  // holder.
   claim every i, step in @retellings {
     could_happen(step)
       and step.teller == (if i == 0 { @witness } else { @retellings[i - 1].listener })
-      and step.turn >= (if i == 0 { @scene.turn } else { @retellings[i - 1].turn })
+      and step.turn - turns_taken(step.channel) >= (if i == 0 { @scene.turn } else { @retellings[i - 1].turn })
   }
   claim @holder == (@retellings.last()?.listener else @witness)
   claim @since == (@retellings.last()?.turn else @scene.turn)

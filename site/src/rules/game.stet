@@ -6,7 +6,7 @@ import ./cover { Cover, word_reaches }
 import ./hour { Deed, Hour }
 import ./notebook { Notebook, is_in_sight }
 import ./palace { Room }
-import ./plea { Plea }
+import ./plea { Plea, errand_turns }
 import ./secrets { Fact, Pretext }
 
 part proofs/game
@@ -31,13 +31,19 @@ spec fn Entry.shows(self, courtier: Courtier, pretext: Pretext) -> Bool {
   }
 }
 
+// When what a move shows gets to them. A note has to be fetched first.
+spec fn Entry.arrival(self) -> Int {
+  if @move is :plead(_) { @turn + errand_turns } else { @turn }
+}
+
 // Whether a courtier has seen or been told of a pretext by `turn`, going by your moves alone.
 spec fn has_heard(diary: [Entry], courtier: Courtier, pretext: Pretext, turn: Turn) -> Bool {
   any entry in diary {
     any source: Courtier {
       entry.turn < turn
+        and entry.arrival() <= turn
         and entry.shows(source, pretext)
-        and word_reaches(source, entry.turn, courtier, turn)
+        and word_reaches(source, entry.arrival(), courtier, turn)
     }
   }
 }

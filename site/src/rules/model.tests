@@ -4,7 +4,8 @@ import ./game { Game, Move }
 import ./palace { Room }
 import ./plea { Plea }
 import ./secrets { Fact, Pretext }
-import ./solutions { veteran }
+import ./solutions { veteran, waits }
+import ./clock
 
 data Model {
   turn: Int = 0,
@@ -53,9 +54,10 @@ fn Model.plead(edit self, fact: Fact, plea: Plea) {
       and @turn <= 25
       and @knows.has((witness, pretext))
       and witness is not :chaplain | :count {
-    for watcher in @watchers(fact) { @knows.add((watcher, pretext)) }
+    readers = @watchers(fact)
     @room = @far_side(fact)
     @pass(5)
+    for reader in readers { @knows.add((reader, pretext)) }
   } else {
     @is_jailed = true
   }
@@ -119,4 +121,20 @@ test "the game agrees with the model" (plan: u8, length: u8, picks: [u8; 34]) {
     if moves.is_empty() { return }
     play_both(edit game, edit model, moves[pick % moves.size])
   }
+}
+
+// Random play seldom has a note that matters. Only the cook sees you read the menu here, so the
+// Captain needs her note, and a different crowd passes his door whenever you send for it.
+test "the game agrees with the model on a note that's sent for at any time" {
+  to_the_door: List<Move> = [
+    :consult(:menu), :walk(:back_stairs), :walk(:gallery), :walk(:antechamber),
+  ]
+  slip = [Move.use(:watchword), :plead(:cite(:menu, witness: :cook))]
+  var game = veteran(), model = Model {}
+  for move in [Move.walk(:kitchen)] + waits(4) + to_the_door + waits(each(0..=16)) + slip {
+    play_both(edit game, edit model, move)
+  }
+
+  while not game.is_over() { play_both(edit game, edit model, :wait) }
+  expect game.hour.turn == clock.noon
 }
