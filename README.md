@@ -14,7 +14,6 @@ It's written in Stet, whose pages are experimental. It has been tried only in Ch
 ## Open questions for the owner
 
 - **Should a miracle that nobody sees need an explanation?** The spec has "a final run in which every miracle has a respectable explanation". You can take the tunnel at 11:06 with no story, come up beside Tam as he reaches the Stables, and still win "above suspicion". Nor does the Duke ask how you got past his guard, if he didn't see it. The alternative is that whoever is there when you arrive can challenge you too.
-- **When does a witness's note count?** It counts from the challenge, though the footman takes ten minutes. So the notebook can say "Roux sent a note to Brandt at 11:18. Brandt told Anselm at 11:24", when the note came at 11:28. You also note nobody's whereabouts while you wait. The alternative is to date the note from its arrival, which would slow some gossip.
 - **How much of a damaged save should be rescued?** One that can't be read starts a new game, with a notice. Its text is kept in the browser, but the page can't bring it back. One with a move that's no longer allowed, as after a change to the routines, loses that hour from there on with no notice, along with what it had taught you. The alternative is to save the notebook apart from the moves.
 
 ## The rules
@@ -24,6 +23,7 @@ It's written in Stet, whose pages are experimental. It has been tried only in Ch
 - If you use a secret, and someone who sees it has no story for it, they challenge you. A hidden way is seen from both ends. What nobody sees needs no explanation.
 - Every challenge names the fact, the time and the room.
 - You can answer by naming what you did and a witness, which costs ten minutes. Any other answer, or a witness who can't or won't bear you out by noon, gets you arrested.
+- The witness's note counts from its arrival, ten minutes after the challenge. Everyone who saw the deed reads it then, wherever they are, and can first pass it on two minutes later. Someone who has heard the story by gossip by then, even in that same turn, keeps that account. You see nobody while you wait.
 - The bell keeps your notebook, and erases every cover story.
 - You win by giving the Duke all three warnings in one hour.
 - Every tab plays the same game. If a tab has missed what you did in another, your next choice there only brings it up to date.
@@ -38,12 +38,12 @@ These hold for every sequence of moves. Most are claims on `Game` and `Game.play
 - A deed is seen by those in your room, by those at the far end of a hidden way, and by nobody else.
 - The challenger is such a person, and the challenge holds the fact that you used, and the time and room in which you used it. Its wording opens with that time and room, and closes with that fact.
 - An answer frees you exactly when it fits the fact, the witness has that story and will talk, and there are ten minutes left. Any other answer gets you arrested, and nothing else does.
-- For each deed that you get away with, everyone who saw it had a story for it from this hour. The inquiry is given no other stories to quote for that deed.
+- For each deed that you get away with, everyone who saw it had a story for it from this hour, at the time or, if you sent for a witness, by the time that the note came. The inquiry is given no other stories to quote for that deed.
 
 **Gossip**
 
-- A courtier has a story exactly when they saw you read that notice or have that chat in this hour, read a witness's note about it, or have been reached by word of it since. Word goes from every talker to everyone in their room, in every turn, including those spent waiting for a witness.
-- Every story has a chain that starts with someone who was there, and is passed on only by people who talk, either in the same room or by a signed note.
+- A courtier has a story exactly when they saw you read that notice or have that chat in this hour, have read a witness's note about it, which comes ten minutes after the challenge, or have been reached by word of it since. Word goes from every talker to everyone in their room, in every turn, including those spent waiting for a witness.
+- Every story has a chain that starts with someone who was there, and is passed on only by people who talk, either in the same room or by a signed note. Nobody passes it on until two minutes after it reached them, and a note arrives no sooner than ten minutes after its writer knew. A note gives nothing to someone who already has that story.
 - Word is never later than the timetable forecasts, and each teller that it names has the story, talks, and is in the listener's room.
 
 **The notebook and the bell**

@@ -65,7 +65,8 @@ pub type Story {
   claim every i, step in @retellings {
     could_happen(step)
       and step.teller == (if i == 0 { @witness } else { @retellings[i - 1].listener })
-      and step.turn - turns_taken(step.channel) >= (if i == 0 { @scene.turn } else { @retellings[i - 1].turn })
+      and step.turn - turns_taken(step.channel)
+        >= (if i == 0 { @scene.turn } else { @retellings[i - 1].turn })
   }
   claim @holder == (@retellings.last()?.listener else @witness)
   claim @since == (@retellings.last()?.turn else @scene.turn)
@@ -73,7 +74,7 @@ pub type Story {
 pub fn Story.fact(self) -> Fact { @scene.pretext.fact }
 
 fn Story.retold(self, listener: Courtier, turn: Turn, channel: Channel) -> Story {
-  proved require turn >= @since
+  proved require turn >= @since + turns_taken(channel)
   proved require could_happen(Retelling { teller: @holder, listener, turn, channel })
 
   retelling = Retelling { teller: @holder, listener, turn, channel }
@@ -82,7 +83,7 @@ fn Story.retold(self, listener: Courtier, turn: Turn, channel: Channel) -> Story
 
 // The story as it's heard by each courtier in its holder's room.
 fn Story.gossiped(self, turn: Turn) -> List<Story> {
-  proved require turn >= @since
+  proved require turn > @since
   claim every story in result { story.scene == @scene and story.since == turn }
   claim every story in result { overhears(story.holder, @holder, turn) }
   claim every story in result { story.retellings.last()?.channel == Channel.gossip }
@@ -105,6 +106,10 @@ fn tells(stories: [Story], courtier: Courtier, pretext: Pretext) -> Bool {
 
 pub fn Cover.holds(self, courtier: Courtier, pretext: Pretext) -> Bool {
   tells(@stories, courtier, pretext)
+}
+
+pub fn Cover.account(self, courtier: Courtier, pretext: Pretext) -> Story? {
+  @stories.first_where(story => story.holder == courtier and story.scene.pretext == pretext)
 }
 
 // The first story that would let a courtier explain your knowing a fact.
@@ -156,20 +161,23 @@ pub proof fn spreads_on(
   word_is_relayed(since, midway, turn)
 }
 
-// The same, where `audience` were also given a story about `pretext` at `since`.
+// The same, where `audience` were also given a story about `pretext` at `given`.
 pub spec fn Cover.has_spread_with(
   self,
   earlier: Cover,
   pretext: Pretext,
   audience: [Courtier],
+  given: Turn,
   since: Turn,
   turn: Turn,
 ) -> Bool {
   every listener: Courtier {
     every other: Pretext {
       @holds(listener, other) == any source: Courtier {
-        (earlier.holds(source, other) or (other == pretext and audience.has(source)))
-          and word_reaches(source, since, listener, turn)
+        (earlier.holds(source, other) and word_reaches(source, since, listener, turn))
+          or (other == pretext
+            and audience.has(source)
+            and word_reaches(source, given, listener, turn))
       }
     }
   }
@@ -184,7 +192,10 @@ fn Cover.keep(edit self, news: [Story]) {
   }
 
   claim every story in old @stories { @stories.has(story) }
-  claim every story in @stories { (old @stories).has(story) or news.has(story) }
+  claim every story in @stories {
+    (old @stories).has(story)
+      or (news.has(story) and not (old self).holds(story.holder, story.scene.pretext))
+  }
 
   for story in news {
     if not @holds(story.holder, story.scene.pretext) { @stories.push(story) }
@@ -209,7 +220,7 @@ pub fn Cover.witness(edit self, scene: Scene) {
 
 // Courtiers who share a room tell each other everything, unless they're discreet.
 pub fn Cover.gossip(edit self, turn: Turn) {
-  proved require @is_dated_by(turn)
+  proved require turn > 0 and @is_dated_by(turn - 1)
   claim @is_dated_by(turn) and @only_retells(old self)
   claim every told in old @stories {
     every listener: Courtier {
@@ -248,31 +259,25 @@ pub fn Cover.gossip(edit self, turn: Turn) {
   @keep(news)
 }
 
-// A witness signs a note about a pretext, and the listeners read it.
-pub fn Cover.vouch(
-  edit self,
-  witness: Courtier,
-  pretext: Pretext,
-  listeners: [Courtier],
-  turn: Turn,
-) {
-  proved require @is_dated_by(turn) and @holds(witness, pretext) and not witness.is_discreet
+// The listeners read a note in which a witness has set down their story.
+pub fn Cover.deliver(edit self, signed: Story, listeners: [Courtier], turn: Turn) {
+  proved require @is_dated_by(turn) and @stories.has(signed)
+  proved require not signed.holder.is_discreet and signed.since + errand_turns <= turn
   claim @is_dated_by(turn) and @only_retells(old self)
   claim every courtier: Courtier {
-    every other: Pretext {
-      reads = other == pretext and listeners.has(courtier)
-      @holds(courtier, other) == ((old self).holds(courtier, other) or reads)
+    every pretext: Pretext {
+      reads = pretext == signed.scene.pretext and listeners.has(courtier)
+      @holds(courtier, pretext) == ((old self).holds(courtier, pretext) or reads)
     }
   }
 
-  // Each new story ends with a note from the witness that you named.
+  // Each new story ends with a note from that witness, to someone who had no account of it yet.
   claim every story in @stories {
-    note = Retelling { teller: witness, listener: story.holder, turn, channel: :signed_note }
-    (old @stories).has(story) or story.retellings.last() == note
+    note = Retelling { teller: signed.holder, listener: story.holder, turn, channel: :signed_note }
+    (old @stories).has(story)
+      or (story.retellings.last() == note
+        and not (old self).holds(story.holder, story.scene.pretext))
   }
 
-  story = @stories.first_where(story => story.holder == witness and story.scene.pretext == pretext)
-    else never
-  news = listeners.map(listener => story.retold(listener, turn, :signed_note))
-  @keep(news)
+  @keep(listeners.map(listener => signed.retold(listener, turn, :signed_note)))
 }

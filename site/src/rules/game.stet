@@ -36,15 +36,24 @@ spec fn Entry.arrival(self) -> Int {
   if @move is :plead(_) { @turn + errand_turns } else { @turn }
 }
 
+// Whether a move gave `source` a story, and word of it has gone from them to `listener` by `turn`.
+spec fn Entry.informs(
+  self,
+  source: Courtier,
+  listener: Courtier,
+  pretext: Pretext,
+  turn: Turn,
+) -> Bool {
+  @turn < turn
+    and @arrival() <= turn
+    and @shows(source, pretext)
+    and word_reaches(source, @arrival(), listener, turn)
+}
+
 // Whether a courtier has seen or been told of a pretext by `turn`, going by your moves alone.
 spec fn has_heard(diary: [Entry], courtier: Courtier, pretext: Pretext, turn: Turn) -> Bool {
   any entry in diary {
-    any source: Courtier {
-      entry.turn < turn
-        and entry.arrival() <= turn
-        and entry.shows(source, pretext)
-        and word_reaches(source, entry.arrival(), courtier, turn)
-    }
+    any source: Courtier { entry.informs(source, courtier, pretext, turn) }
   }
 }
 
@@ -98,9 +107,9 @@ pub type Game {
   // A courtier has a story exactly when they saw it or word of it has reached them.
   claim is_what_was_heard(@hour.cover, @diary, @hour.turn)
   claim is_in_order(@diary)
-  // Every move takes time, unless it gets you challenged or arrested.
+  // Every move takes time, and every note has come, unless it gets you challenged or arrested.
   claim every entry in @diary {
-    entry.turn < @hour.turn
+    (entry.turn < @hour.turn and entry.arrival() <= @hour.turn)
       or (entry.turn == @hour.turn
         and (entry.move is :use(_) or @hour.standing is :arrested(_, _, _)))
   }
@@ -115,6 +124,14 @@ pub type Game {
   // Your miracles are your uses of a fact in this hour, apart from one that's being held against
   // you.
   claim every miracle in @hour.miracles { @diary.has(entry_for(miracle.deed)) }
+  // A deed is let pass on the spot, or else when the note that you sent for arrives.
+  claim every miracle in @hour.miracles {
+    miracle.cleared == miracle.deed.turn or any entry in @diary {
+      entry.move is :plead(_)
+        and entry.turn == miracle.deed.turn
+        and entry.arrival() == miracle.cleared
+    }
+  }
   claim every entry in @diary {
     if entry.move is :use(fact) {
       deed = Deed { fact, room: entry.room, turn: entry.turn }

@@ -20,16 +20,21 @@ pub fn Deed.audience(self) -> List<Courtier> {
 }
 
 // A deed that you got away with. Everyone who saw it has a story that explains it.
-pub type Miracle { pub readonly deed: Deed, pub readonly explanations: List<Story> }
+pub type Miracle {
+  pub readonly deed: Deed,
+  // When it was let pass, which is the deed's own time unless you had to wait for a note.
+  pub readonly cleared: Turn,
+  pub readonly explanations: List<Story>,
+}
   claim every courtier: Courtier {
     if @deed.is_seen_by(courtier) {
       @explanations.any(story => story.holder == courtier and story.fact() == @deed.fact)
     }
   }
   // The inquiry may quote any of these, so each is about this fact, and was known to someone who
-  // saw the deed by the time that they saw it.
+  // saw the deed by the time that they let it pass.
   claim every story in @explanations {
-    story.fact() == @deed.fact and @deed.is_seen_by(story.holder) and story.since <= @deed.turn
+    story.fact() == @deed.fact and @deed.is_seen_by(story.holder) and story.since <= @cleared
   }
 
 pub data Challenge { courtier: Courtier, deed: Deed }
@@ -104,9 +109,10 @@ pub fn Hour.has_use_for(self, fact: Fact) -> Bool {
 }
 
 // Since `earlier`, you've got away with this deed and no other, and come out where it leads.
-pub spec fn Hour.follows_deed(self, earlier: Hour, deed: Deed) -> Bool {
+pub spec fn Hour.follows_deed(self, earlier: Hour, deed: Deed, cleared: Turn) -> Bool {
   @miracles.last() is some(miracle)
     and miracle.deed == deed
+    and miracle.cleared == cleared
     and @miracles == earlier.miracles + [miracle]
     and @room == (secrets.way_through(deed.fact, deed.room) else deed.room)
 }
@@ -142,7 +148,14 @@ pub fn Hour.consult(edit self, pretext: Pretext) {
     if courtier.room_at(old @turn) == old @room { @cover.holds(courtier, pretext) }
   }
 
-  claim @cover.has_spread_with(old @cover, pretext, (old self).company(), old @turn, @turn)
+  claim @cover.has_spread_with(
+    old @cover,
+    pretext,
+    (old self).company(),
+    old @turn,
+    old @turn,
+    @turn,
+  )
   claim identical(self, Hour { ..old self, turn: old @turn + 1, cover: @cover })
 
   @cover.witness(Scene { pretext, room: @room, turn: @turn })
@@ -165,7 +178,7 @@ pub fn Hour.use(edit self, fact: Fact) {
   } else {
     @standing is :free
       and @has_used(fact)
-      and @follows_deed(old self, attempt)
+      and @follows_deed(old self, attempt, old @turn)
       and @turn == old @turn + 1
   }
 
@@ -175,6 +188,7 @@ pub fn Hour.use(edit self, fact: Fact) {
     @standing = :questioned(Challenge { courtier, deed })
   } else {
     @get_away_with(deed)
+    @wait()
   }
 }
 
@@ -194,18 +208,18 @@ pub fn Hour.plead(edit self, plea: Plea) {
     if is_borne_out and old @turn + errand_turns <= noon {
       @standing is :free
         and @has_used(challenge.deed.fact)
-        and @follows_deed(old self, challenge.deed)
+        and @follows_deed(old self, challenge.deed, @turn)
         and @turn == old @turn + errand_turns
     } else {
       @standing is :arrested(charge, _, _) and charge == challenge and @miracles == old @miracles
     }
   }
 
-  // The witness's note is read by everyone who saw the deed, and gossip goes on while you wait.
+  // Gossip goes on while you wait, and only then does everyone who saw the deed read the note.
   claim if @standing is :free
       and old @standing is :questioned(challenge)
       and plea is :cite(pretext, _) {
-    @cover.has_spread_with(old @cover, pretext, challenge.deed.audience(), old @turn, @turn)
+    @cover.has_spread_with(old @cover, pretext, challenge.deed.audience(), @turn, old @turn, @turn)
   }
 
   claim if @standing is not :free { identical(self, Hour { ..old self, standing: @standing }) }
@@ -218,13 +232,11 @@ pub fn Hour.plead(edit self, plea: Plea) {
   }
 
   :cite(pretext, witness) = plea else never
+  signed = @cover.account(witness, pretext) else never
   @standing = :free
-  @cover.vouch(witness, pretext, deed.audience(), @turn)
-  spec vouched = @cover
-  @get_away_with(deed)
-  spec underway = @cover
   @wait_until(deed.turn + errand_turns)
-  proof cover.spreads_on(vouched, underway, @cover, deed.turn, deed.turn + 1, @turn)
+  @cover.deliver(signed, deed.audience(), @turn)
+  @get_away_with(deed)
 }
 
 fn Hour.wait_until(edit self, until: Turn) {
@@ -243,16 +255,16 @@ fn Hour.wait_until(edit self, until: Turn) {
 }
 
 fn Hour.get_away_with(edit self, deed: Deed) {
-  proved require @standing is :free and deed.turn == @turn < noon and deed.room == @room
+  proved require @standing is :free and deed.room == @room
   proved require every courtier: Courtier {
     if deed.is_seen_by(courtier) { @cover.explains(courtier, deed.fact) }
   }
 
-  claim @standing is :free and @turn == old @turn + 1 and @follows_deed(old self, deed)
-  claim @cover.only_retells(old @cover) and @cover.has_spread(old @cover, old @turn, @turn)
+  claim @follows_deed(old self, deed, @turn)
+  claim identical(self, Hour { ..old self, room: @room, miracles: @miracles })
 
   explanations =
     @cover.stories.filter(story => story.fact() == deed.fact and deed.is_seen_by(story.holder))
-  @miracles.push(Miracle { deed, explanations })
-  @walk(secrets.way_through(deed.fact, @room) else @room)
+  @miracles.push(Miracle { deed, cleared: @turn, explanations })
+  @room = secrets.way_through(deed.fact, @room) else @room
 }

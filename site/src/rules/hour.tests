@@ -72,9 +72,40 @@ test "a witness's note gets you through the door, ten minutes later" {
   if hour.standing is :questioned(_) { hour.plead(:cite(:menu, witness: :cook)) }
   expect (hour.standing, hour.room, hour.turn) == (Standing.free, Room.study, 11)
 
+  // The maid got there while the footman was out.
   [story] = hour.miracles[0].explanations else panic("only the Captain was watching")
   expect story.retellings
-    == [cover.Retelling { teller: :cook, listener: :captain, turn: 6, channel: :signed_note }]
+    == [cover.Retelling { teller: :maid, listener: :captain, turn: 7, channel: :gossip }]
+}
+
+// Reads the menu in front of the cook alone, and has her vouch for it after a slip at `turn`.
+fn vouched_for(turn: Turn) -> Hour {
+  var hour = Hour()
+  hour.go(:kitchen)
+  hour.idle_until(5)
+  hour.read(:menu)
+  hour.go(:antechamber)
+  hour.idle_until(turn)
+  hour.attempt(:watchword)
+  if hour.standing is :questioned(_) { hour.plead(:cite(:menu, witness: :cook)) }
+  hour
+}
+
+test "a note is read on arrival wherever its readers have got to, and passed on a turn later" {
+  // The chaplain sees the slip at 11:24, and is in the Library by the time that the note comes.
+  miracle = vouched_for(12).miracles[0]
+  expect (miracle.deed.turn, miracle.cleared) == (12, 17)
+  expect miracle.explanations.map(story => story.retellings)
+    == [Courtier.captain, :chaplain].map(listener => {
+      List.filled(1, cover.Retelling { teller: :cook, listener, turn: 17, channel: :signed_note })
+    })
+
+  // The maid is with the Captain only at 11:28, and the Count only at 11:38.
+  expect not vouched_for(9).cover.holds(:maid, :menu)
+  expect not vouched_for(14).cover.holds(:count, :menu)
+  var hour = vouched_for(13)
+  hour.idle_until(19)
+  expect hour.cover.account(:count, :menu)?.since == 19
 }
 
 test "each poor answer ends in arrest, for its own reason" {

@@ -55,7 +55,7 @@ test "a win that needed a witness is noted as one" {
   ])
   click_each(tab, ["Denounce the Count", "I was reading the laundry list", "Send for Pia"])
   expect tab.texts(css("dialog .provenance")).last()
-    == "Pia saw you reading the laundry list at 11:34. Pia sent a note to Ottavio at 11:46."
+    == "Pia saw you reading the laundry list at 11:34. Pia sent a note to Ottavio at 11:56."
   expect tab.has_text(css(".verdict"), "you were questioned once.")
 }
 

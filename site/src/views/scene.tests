@@ -104,6 +104,17 @@ test "you overhear gossip only in your own room" {
     }
 }
 
+test "a note that's read in your room isn't taken for gossip" {
+  tab = steps.open_muted()
+  after_the_maid = waits(3) + [Move.consult(:mouse)]
+  steps.load(tab, played(veteran(), first_warning[..2] + after_the_maid + first_warning[3..8]))
+  tab.click("Warn him of the poison")
+  steps.click_each(tab, ["I was chatting about the dead mouse", "Send for Roux"])
+  expect tab.has_text(css("#secret-poison .holders"), "Ottavio")
+  expect tab.texts(css(".company strong")).has("Duke Ottavio")
+  expect tab.count(css(".gossip")) == 0
+}
+
 test "Tab doesn't put the focus on a choice that's hidden behind the exits" {
   tab = steps.open_muted()
   tab.resize(1280, 720)

@@ -80,7 +80,9 @@ pub fn overheard(game: Game) -> List<Text> {
   var listeners = Map<(Courtier, Pretext), List<Courtier>>()
   for story in game.hour.cover.stories {
     retelling = story.retellings.last() else continue
-    if story.since == game.hour.turn and game.hour.company().has(story.holder) {
+    if retelling.channel == :gossip
+        and story.since == game.hour.turn
+        and game.hour.company().has(story.holder) {
       listeners.get_or_insert((retelling.teller, story.scene.pretext), []).push(story.holder)
     }
   }

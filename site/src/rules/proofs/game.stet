@@ -18,24 +18,27 @@ proof fn word_goes_on(
   pretext: Pretext,
 ) {
   require entry.turn <= turn
-  require every earlier in diary { earlier.turn < entry.turn or earlier.move is :use(_) }
+  require every earlier in diary {
+    (earlier.turn < entry.turn and earlier.arrival() <= entry.turn) or earlier.move is :use(_)
+  }
+
   claim has_heard(diary + [entry], listener, pretext, turn) == any source: Courtier {
     (has_heard(diary, source, pretext, entry.turn)
-        or (entry.turn < turn and entry.shows(source, pretext)))
-      and word_reaches(source, entry.turn, listener, turn)
+        and word_reaches(source, entry.turn, listener, turn))
+      or entry.informs(source, listener, pretext, turn)
   }
 
   prove every earlier in diary {
     every source: Courtier {
-      if earlier.turn < entry.turn {
-        word_reaches(source, earlier.turn, listener, turn) == any relay: Courtier {
-          word_reaches(source, earlier.turn, relay, entry.turn)
+      if earlier.arrival() <= entry.turn {
+        word_reaches(source, earlier.arrival(), listener, turn) == any relay: Courtier {
+          word_reaches(source, earlier.arrival(), relay, entry.turn)
             and word_reaches(relay, entry.turn, listener, turn)
         }
       }
     }
   } by {
-    cover.word_is_relayed(earlier.turn, entry.turn, turn)
+    cover.word_is_relayed(earlier.arrival(), entry.turn, turn)
   }
 }
 
@@ -48,12 +51,15 @@ proof fn keeps_up_with_diary(
   turn: Turn,
 ) {
   require entry.turn <= turn and is_what_was_heard(before, diary, entry.turn)
-  require every earlier in diary { earlier.turn < entry.turn or earlier.move is :use(_) }
+  require every earlier in diary {
+    (earlier.turn < entry.turn and earlier.arrival() <= entry.turn) or earlier.move is :use(_)
+  }
+
   require every listener: Courtier {
     every pretext: Pretext {
       after.holds(listener, pretext) == any source: Courtier {
-        (before.holds(source, pretext) or (entry.turn < turn and entry.shows(source, pretext)))
-          and word_reaches(source, entry.turn, listener, turn)
+        (before.holds(source, pretext) and word_reaches(source, entry.turn, listener, turn))
+          or entry.informs(source, listener, pretext, turn)
       }
     }
   }
