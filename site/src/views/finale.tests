@@ -1,4 +1,4 @@
-import test_tabs { css }
+import test_tabs { BrowserTab, css }
 import ../rules/game { Move }
 import ../rules/solutions { played, veteran }
 import ../steps { click_each, open_fourth_loop }
@@ -70,4 +70,70 @@ test "the inquiry needs no explanation for a deed that nobody saw" {
   expect tab.texts(css("dialog h3"))[1] == "11:46, Library: you opened the bookcase"
   expect tab.texts(css("dialog .provenance"))[1]
     == "Anselm saw you chatting about Father Anselm’s cough at 11:20."
+}
+
+// At 11:06 the Count has left the Wine Cellar, and Tam hasn't reached the Stables.
+fn take_the_tunnel_unseen(tab: BrowserTab) {
+  click_each(tab, ["Kitchen", "Chat about the dead mouse", "Wine Cellar", "Take the tunnel"])
+}
+
+fn give_all_warnings(tab: BrowserTab) {
+  click_each(tab, ["Warn him of the poison", "Warn him of the chandelier", "Denounce the Count"])
+}
+
+test "an unseen deed with no story keeps the file open, and one that's arranged later is no help" {
+  afterward = each("Wait", "Chat about Tam’s boots")
+  tab = steps.open_with_secrets()
+  take_the_tunnel_unseen(tab)
+  expect tab.count(css("dialog")) == 0
+  warning = tab.texts(css(".news small"))
+
+  click_each(tab, ["Wait", afterward, "Read the stable slate", "Wait", "Hedge Maze", "Orangery"])
+  click_each(tab, ["Hall of Mirrors", "Antechamber", "Chat about Father Anselm’s cough"])
+  click_each(tab, ["Wait", "Wait", "Wait", "Hall of Mirrors", "Read the steward’s notice"])
+  click_each(tab, ["Antechamber", "Long Gallery", "Library", "Go through the bookcase"])
+  tab.click("Throne Room")
+  give_all_warnings(tab)
+  expect tab.is_visible("The Duke lives")
+  expect tab.texts(css(".verdict strong")) == ["The file stays open"]
+  expect tab.has_text(
+    css(".verdict"),
+    "Nobody can explain how you knew about the tunnel at 11:06 in the Wine Cellar. It can be done better",
+  )
+  expect warning == ["Nobody saw you, but nobody could explain it to an inquiry."]
+}
+
+test "an unexplained deed keeps the file open even if you were also challenged" {
+  tab = steps.open_with_secrets()
+  take_the_tunnel_unseen(tab)
+  click_each(tab, ["Read the stable slate", "Hedge Maze", "Orangery", "Hall of Mirrors"])
+  click_each(tab, ["Antechamber", "Wait", "Wait", "Wait", "Chat about Father Anselm’s cough"])
+  click_each(tab, ["Wait", "Chat about Pia’s dusting", "Long Gallery", "Library"])
+  click_each(tab, ["Go through the bookcase", "I was chatting about Father Anselm’s cough"])
+  tab.click("Send for Brandt")
+  expect tab.texts(css(".clock time")) == ["11:44"]
+  tab.click("Throne Room")
+  give_all_warnings(tab)
+  expect tab.texts(css(".verdict strong")) == ["The file stays open"]
+}
+
+test "for an unseen deed, the inquiry quotes the earliest story that anyone had" {
+  tab = steps.open_with_secrets()
+  click_each(tab, ["Chat about Tam’s boots", "Kitchen", "Read the breakfast menu"])
+  click_each(tab, ["Chat about the dead mouse", "Wine Cellar", "Take the tunnel"])
+  tab.click("Read the stable slate")
+  for _ in 0..2 {
+    tab.click("Take the tunnel")
+    expect tab.texts(css(".news small")) == ["Nobody saw you."]
+  }
+
+  click_each(tab, ["Hedge Maze", "Orangery", "Hall of Mirrors", "Antechamber", "Wait"])
+  click_each(tab, ["Chat about Pia’s dusting", "Give the watchword", "Warn him of the poison"])
+  click_each(tab, ["Throne Room", "Wait", "Wait", "Wait", "Wait", "Warn him of the chandelier"])
+  tab.click("Denounce the Count")
+  expect tab.texts(css(".verdict strong")) == ["Above suspicion"]
+  expect tab.texts(css("dialog h3"))[1..3]
+    == ["11:14, Stables: you opened the tunnel", "11:16, Wine Cellar: you opened the tunnel"]
+  expect tab.texts(css("dialog .provenance"))[1..3]
+    == List.filled(2, "Tam saw you chatting about Tam’s boots at 11:00.")
 }
