@@ -57,6 +57,15 @@ spec fn has_heard(diary: [Entry], courtier: Courtier, pretext: Pretext, turn: Tu
   }
 }
 
+// Whether any courtier at all had a story for a fact at `turn`.
+spec fn had_story(diary: [Entry], fact: Fact, turn: Turn) -> Bool {
+  any courtier: Courtier {
+    any pretext: Pretext {
+      pretext.fact == fact and has_heard(diary, courtier, pretext, turn)
+    }
+  }
+}
+
 spec fn is_what_was_heard(stories: Cover, diary: [Entry], turn: Turn) -> Bool {
   every courtier: Courtier {
     every pretext: Pretext {
@@ -369,6 +378,36 @@ pub fn Game.is_over(self) -> Bool {
       or (@hour.standing is :free and (@hour.turn == noon or @hour.is_won())))
 
   not @hour.can_act() and @hour.standing is not :questioned(_)
+}
+
+pub fn Game.challenges_answered(self) -> Size { @diary.count(entry => entry.move is :plead(_)) }
+
+pub type Verdict = above_suspicion | note_on_file | file_stays_open
+
+// What the inquiry makes of a winning hour.
+pub fn Game.verdict(self) -> Verdict? {
+  spec was_challenged = any entry in @diary { entry.move is :plead(_) }
+  spec is_all_explained = every entry in @diary {
+    if entry.move is :use(fact) { had_story(@diary, fact, entry.turn) }
+  }
+
+  claim (result is not none) == @hour.is_won()
+  claim if result is some(verdict) {
+    (verdict == :above_suspicion) == (is_all_explained and not was_challenged)
+      and (verdict == :file_stays_open) == not is_all_explained
+  }
+
+  // Nobody is commended unless the inquiry has a story to quote for each miracle, and none of those
+  // stories came after its deed.
+  claim if result == Verdict.above_suspicion {
+    every miracle in @hour.miracles {
+      not miracle.explanations.is_empty()
+        and every story in miracle.explanations { story.since <= miracle.deed.turn }
+    }
+  }
+
+  if not @hour.is_won() { return none }
+  if @challenges_answered() == 0 { some(:above_suspicion) } else { some(:note_on_file) }
 }
 
 // The next hour. How the Duke died is cried all over the palace, so it goes in the notebook.

@@ -3,6 +3,7 @@ import widgets/dialog
 import ../rules/clock { time_of }
 import ../rules/court { Courtier }
 import ../rules/cover { Story }
+import ../rules/game { Verdict }
 import ../rules/hour { Miracle }
 import ../session
 import ../words/clues
@@ -10,9 +11,7 @@ import ../words/narration
 import ../words/questioning
 import ./portrait { Portrait }
 
-pub view Finale() {
-  live slips = session.game.diary.count(entry => entry.move is :plead(_))
-
+pub view Finale(verdict: Verdict) {
   <dialog.AlertDialog class="card-dialog light" aria-label="The inquiry" on.close={}>
     <header>
       <Portrait courtier={:duke} width="96"/>
@@ -24,13 +23,13 @@ pub view Finale() {
     </p>
     <p class="verdict">
       <strong>
-        if @slips == 0 { "Above suspicion" } else { "Cleared, with a note on file" }
+        if verdict == :above_suspicion { "Above suspicion" } else { "Cleared, with a note on file" }
       </strong>
-      if @slips == 0 {
+      if verdict == :above_suspicion {
         "It took you {(Int(session.game.bells) + 1).with_noun("loop", "loops")}, and in the last nobody so much as raised an eyebrow. "
         "You’re commended for being observant."
       } else {
-        "Every miracle has its explanation, but you were questioned {times(@slips)}. "
+        "Every miracle has its explanation, but you were questioned {times(session.game.challenges_answered())}. "
         "It can be done without a single challenge."
       }
     </p>

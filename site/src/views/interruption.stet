@@ -19,7 +19,7 @@ view Ending() {
     <Arrest challenge={challenge} plea={plea} flaw={flaw} on.done={@is_in_cell = true}/>
   } else if session.hour.doom() is some(doom) {
     <Bell doom={doom}/>
-  } else {
-    <Finale/>
+  } else if session.game.verdict() is some(verdict) {
+    <Finale verdict={verdict}/>
   }
 }
