@@ -13,19 +13,19 @@ It's written in Stet, whose pages are experimental. It has been tried only in Ch
 
 ## Open questions for the owner
 
-- **Should a miracle that nobody sees need an explanation?** The spec has "a final run in which every miracle has a respectable explanation". You can take the tunnel at 11:06 with no story, come up beside Tam as he reaches the Stables, and still win "above suspicion". Nor does the Duke ask how you got past his guard, if he didn't see it. The alternative is that whoever is there when you arrive can challenge you too.
 - **How much of a damaged save should be rescued?** One that can't be read starts a new game, with a notice. Its text is kept in the browser, but the page can't bring it back. One with a move that's no longer allowed, as after a change to the routines, loses that hour from there on with no notice, along with what it had taught you. The alternative is to save the notebook apart from the moves.
 
 ## The rules
 
 - Reading a notice or having a chat gives a *cover story* to everyone in the room. It explains one secret, but doesn't teach it. You learn secrets by prying when you're alone, and from how the Duke dies.
 - Courtiers who share a room pass on all their stories. Father Anselm and the Count only listen.
-- If you use a secret, and someone who sees it has no story for it, they challenge you. A hidden way is seen from both ends. What nobody sees needs no explanation.
+- If you use a secret, and someone who sees it has no story for it, they challenge you. A hidden way is seen from both ends. Nobody challenges what nobody sees, even someone who is there when you come out.
 - Every challenge names the fact, the time and the room.
 - You can answer by naming what you did and a witness, which costs ten minutes. Any other answer, or a witness who can't or won't bear you out by noon, gets you arrested.
 - The witness's note counts from its arrival, ten minutes after the challenge. Everyone who saw the deed reads it then, wherever they are, and can first pass it on two minutes later. Someone who has heard the story by gossip by then, even in that same turn, keeps that account. You see nobody while you wait.
 - The bell keeps your notebook, and erases every cover story.
 - You win by giving the Duke all three warnings in one hour.
+- The inquiry then asks about every miracle. An unseen one is explained if any courtier, even one who only listens, had a story for that fact when you did it, and the earliest such story is quoted. If nobody had, the page warns you on the spot, and the verdict is "The file stays open". Otherwise you're "Above suspicion" if you were never challenged, and "Cleared, with a note on file" if you were.
 - Every tab plays the same game. If a tab has missed what you did in another, your next choice there only brings it up to date.
 
 ## What's proved
@@ -38,7 +38,13 @@ These hold for every sequence of moves. Most are claims on `Game` and `Game.play
 - A deed is seen by those in your room, by those at the far end of a hidden way, and by nobody else.
 - The challenger is such a person, and the challenge holds the fact that you used, and the time and room in which you used it. Its wording opens with that time and room, and closes with that fact.
 - An answer frees you exactly when it fits the fact, the witness has that story and will talk, and there are ten minutes left. Any other answer gets you arrested, and nothing else does.
-- For each deed that you get away with, everyone who saw it had a story for it from this hour, at the time or, if you sent for a witness, by the time that the note came. The inquiry is given no other stories to quote for that deed.
+- For each deed that you get away with, everyone who saw it had a story for it from this hour, at the time or, if you sent for a witness, by the time that the note came. If anyone saw it, the inquiry is given no other stories to quote.
+
+**The inquiry**
+
+- There's a verdict exactly when you've won. It's "The file stays open" exactly when you used a secret for which no courtier had a story at that time. It's "Above suspicion" exactly when you did no such thing, and answered no challenge.
+- A deed has a story to quote exactly when some courtier had one at the time. For an unseen deed, no story for that fact is earlier than the one quoted.
+- When you're above suspicion, every story that can be quoted was known by the time of its deed.
 
 **Gossip**
 
@@ -69,7 +75,7 @@ These hold for every sequence of moves. Most are claims on `Game` and `Game.play
 The proofs stop at the palace's tables, and at the page.
 
 - The palace itself: its doors, its routines, who is discreet, what can be seen through a door, where each secret is hidden, and which notice explains which secret. The proofs take those as given. Random games are also compared with a separate, plain model of gossip and challenges.
-- That the game can be won. A search of every hour without a challenge finds that one needs a hidden way, and that either will do.
+- That the game can be won. A search of every hour above suspicion finds that one needs a hidden way, and that either will do.
 - That the forecast leaves nobody out, once you know every routine.
 - That each button makes the right move, that session.stet hands it to the save, and that the page draws the saved game. Twelve random games are played by the page's own controls, through a bell, and read back after every step. Other tests cover reloads, two tabs, a tab that has missed some moves, damaged saves and full storage.
 - What the page says and draws. That includes the names of times, rooms and facts, the rest of a challenge's wording, the reason given for an arrest, and who is said to be watching. A challenge is read back for every fact, and from the far end of each hidden way. Most of the palace's descriptions and jokes aren't read back. A test counts the bell's tolls, but none hears how it sounds.

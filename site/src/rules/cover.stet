@@ -121,6 +121,10 @@ pub fn Cover.explains(self, courtier: Courtier, fact: Fact) -> Bool {
   @stories.any(story => story.holder == courtier and story.fact() == fact)
 }
 
+pub spec fn Cover.has_story_for(self, fact: Fact) -> Bool {
+  any story in @stories { story.fact() == fact }
+}
+
 // No story is dated later than this turn.
 pub spec fn Cover.is_dated_by(self, turn: Turn) -> Bool {
   every story in @stories { story.since <= turn }

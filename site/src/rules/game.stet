@@ -133,6 +133,11 @@ pub type Game {
   // Your miracles are your uses of a fact in this hour, apart from one that's being held against
   // you.
   claim every miracle in @hour.miracles { @diary.has(entry_for(miracle.deed)) }
+  // The inquiry has something to quote for just those deeds that somebody had a story for by then.
+  claim every miracle in @hour.miracles {
+    miracle.is_explained() == had_story(@diary, miracle.deed.fact, miracle.deed.turn)
+  }
+  claim if @hour.is_won() { @hour.standing is :free }
   // A deed is let pass on the spot, or else when the note that you sent for arrives.
   claim every miracle in @hour.miracles {
     miracle.cleared == miracle.deed.turn or any entry in @diary {
@@ -321,7 +326,17 @@ pub fn Game.play(edit self, move: Move) -> ignorable Bool {
     :plead(plea) => @hour.plead(plea)
   }
 
+  // A note's readers are those whom the diary says that it reached.
+  prove if @hour.standing is :free
+      and move is :plead(:cite(pretext, _))
+      and old @hour.charge() is some(deed) {
+    every source: Courtier {
+      entry.shows(source, pretext) == deed.audience().has(source) and entry.arrival() == @hour.turn
+    }
+  }
+
   proof keeps_up_with_diary(old @diary, entry, old @hour.cover, @hour.cover, @hour.turn)
+  proof leaves_the_past_alone(old @diary, entry)
   write_up(edit @notebook, move, @hour)
   true
 }
@@ -407,6 +422,7 @@ pub fn Game.verdict(self) -> Verdict? {
   }
 
   if not @hour.is_won() { return none }
+  if not @hour.unexplained().is_empty() { return some(:file_stays_open) }
   if @challenges_answered() == 0 { some(:above_suspicion) } else { some(:note_on_file) }
 }
 

@@ -19,7 +19,8 @@ pub fn Deed.audience(self) -> List<Courtier> {
   Courtier.all.filter(courtier => @is_seen_by(courtier))
 }
 
-// A deed that you got away with. Everyone who saw it has a story that explains it.
+// A deed that you got away with. Everyone who saw it has a story that explains it. If nobody saw
+// it, it's explained by the earliest story in the palace, if there was one.
 pub type Miracle {
   pub readonly deed: Deed,
   // When it was let pass, which is the deed's own time unless you had to wait for a note.
@@ -31,11 +32,15 @@ pub type Miracle {
       @explanations.any(story => story.holder == courtier and story.fact() == @deed.fact)
     }
   }
-  // The inquiry may quote any of these, so each is about this fact, and was known to someone who
-  // saw the deed by the time that they let it pass.
+  // The inquiry may quote any of these, so each is about this fact, and was known by the time that
+  // the deed was let pass. If the deed was seen, each is the story of someone who saw it.
   claim every story in @explanations {
-    story.fact() == @deed.fact and @deed.is_seen_by(story.holder) and story.since <= @cleared
+    story.fact() == @deed.fact
+      and story.since <= @cleared
+      and (@deed.is_seen_by(story.holder) or @deed.audience().is_empty())
   }
+
+pub fn Miracle.is_explained(self) -> Bool { not @explanations.is_empty() }
 
 pub data Challenge { courtier: Courtier, deed: Deed }
 
@@ -71,6 +76,11 @@ pub fn Hour.company(self) -> List<Courtier> { court.present(@room, @turn) }
 
 pub fn Hour.has_used(self, fact: Fact) -> Bool {
   @miracles.any(miracle => miracle.deed.fact == fact)
+}
+
+// The deeds that nobody saw, and that nobody had a story for.
+pub fn Hour.unexplained(self) -> List<Deed> {
+  @miracles.filter(miracle => not miracle.is_explained()).map(miracle => miracle.deed)
 }
 
 // The deed for which you're being questioned, or have been arrested.
@@ -113,6 +123,7 @@ pub spec fn Hour.follows_deed(self, earlier: Hour, deed: Deed, cleared: Turn) ->
   @miracles.last() is some(miracle)
     and miracle.deed == deed
     and miracle.cleared == cleared
+    and miracle.is_explained() == earlier.cover.has_story_for(deed.fact)
     and @miracles == earlier.miracles + [miracle]
     and @room == (secrets.way_through(deed.fact, deed.room) else deed.room)
 }
@@ -180,6 +191,17 @@ pub fn Hour.use(edit self, fact: Fact) {
       and @has_used(fact)
       and @follows_deed(old self, attempt, old @turn)
       and @turn == old @turn + 1
+  }
+
+  // Nothing that's quoted for an unseen deed is later than another story for it.
+  claim if attempt.audience().is_empty() {
+    @standing is :free
+      and @miracles.last() is some(miracle)
+      and every quoted in miracle.explanations {
+        every story in old @cover.stories {
+          if story.fact() == fact { quoted.since <= story.since }
+        }
+      }
   }
 
   deed = Deed { fact, room: @room, turn: @turn }
@@ -263,8 +285,14 @@ fn Hour.get_away_with(edit self, deed: Deed) {
   claim @follows_deed(old self, deed, @turn)
   claim identical(self, Hour { ..old self, room: @room, miracles: @miracles })
 
-  explanations =
-    @cover.stories.filter(story => story.fact() == deed.fact and deed.is_seen_by(story.holder))
+  stories = @cover.stories.filter(story => story.fact() == deed.fact)
+  explanations: List<Story> = if deed.audience().is_empty()
+      and stories.min_by(story => story.since) is some(earliest) {
+    [earliest]
+  } else {
+    stories.filter(story => deed.is_seen_by(story.holder))
+  }
+
   @miracles.push(Miracle { deed, cleared: @turn, explanations })
   @room = secrets.way_through(deed.fact, @room) else @room
 }

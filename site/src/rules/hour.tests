@@ -42,12 +42,13 @@ test "the Captain challenges the watchword until the maid has told him about the
   expect patient.miracles[0].explanations.map(story => story.holder) == [Courtier.maid, :captain]
 }
 
-test "what nobody sees needs no explanation" {
+test "nobody challenges what nobody sees" {
   var hour = Hour()
   hour.go(:cellar)
   hour.idle_until(3)
   hour.attempt(:tunnel)
   expect hour.room == :stables and hour.miracles[0].explanations.is_empty()
+  expect hour.unexplained() == [Deed { fact: :tunnel, room: :cellar, turn: 3 }]
 }
 
 test "someone at the far end of the tunnel can challenge you" {

@@ -13,6 +13,7 @@ data Model {
   knows: Set<(Courtier, Pretext)> = Set(),
   slip: Fact? = none,
   is_jailed: Bool = false,
+  unexplained: List<(Fact, Room, Int)> = [],
 }
 
 fn Model.people_in(self, room: Room) -> List<Courtier> {
@@ -73,6 +74,7 @@ fn Model.play(edit self, move: Move) {
         return
       }
 
+      if not @knows.any(((_, how)) => how.fact == fact) { @unexplained.push((fact, @room, @turn)) }
       @room = @far_side(fact)
     }
     :plead(plea) => return @plead(@slip.take() else panic("nobody asked"), plea)
@@ -101,6 +103,7 @@ fn play_both(edit game: Game, edit model: Model, move: Move) {
   hour = game.hour
   expect (hour.turn, hour.room) == (model.turn, model.room)
   expect Set.of(hour.cover.stories.map(story => (story.holder, story.scene.pretext))) == model.knows
+  expect hour.unexplained().map(deed => (deed.fact, deed.room, Int(deed.turn))) == model.unexplained
   expect (hour.standing is :arrested(_, _, _)) == model.is_jailed
   expect (hour.standing is :questioned(_)) == (model.slip is not none)
   if hour.standing is :questioned(challenge) {

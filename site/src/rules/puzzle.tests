@@ -1,4 +1,4 @@
-// Searches every way of spending the hour without being challenged, to pin down how hard it is.
+// Searches every way of spending the hour above suspicion, to pin down how hard it is.
 import ./clock { Turn, noon }
 import ./hour { Hour }
 import ./palace
@@ -30,7 +30,7 @@ fn next_hours(hour: Hour, facts: [Fact]) -> List<Hour> {
     + palace.exits(hour.room).map(room => after(hour, it => if it.can_act() { it.walk(room) }))
     + pretexts.map(pretext => after(hour, it => if it.can_act() { it.consult(pretext) }))
     + uses.map(fact => after(hour, it => if it.can_act() { it.use(fact) }))
-  next.filter(it => it.standing is :free)
+  next.filter(it => it.standing is :free and it.unexplained().is_empty())
 }
 
 // Drops each hour that's no further on in any way than another in the same room.

@@ -4,7 +4,7 @@ import ../rules/clock { time_of }
 import ../rules/court { Courtier }
 import ../rules/cover { Story }
 import ../rules/game { Verdict }
-import ../rules/hour { Miracle }
+import ../rules/hour { Deed, Miracle }
 import ../session
 import ../words/clues
 import ../words/narration
@@ -22,15 +22,22 @@ pub view Finale(verdict: Verdict) {
       "Naturally there’s an inquiry into how a junior clerk knew so much."
     </p>
     <p class="verdict">
-      <strong>
-        if verdict == :above_suspicion { "Above suspicion" } else { "Cleared, with a note on file" }
-      </strong>
-      if verdict == :above_suspicion {
-        "It took you {(Int(session.game.bells) + 1).with_noun("loop", "loops")}, and in the last nobody so much as raised an eyebrow. "
-        "You’re commended for being observant."
-      } else {
-        "Every miracle has its explanation, but you were questioned {times(session.game.challenges_answered())}. "
-        "It can be done without a single challenge."
+      match verdict {
+        :above_suspicion => {
+          <strong>"Above suspicion"</strong>
+          "It took you {(Int(session.game.bells) + 1).with_noun("loop", "loops")}, and in the last nobody so much as raised an eyebrow. "
+          "You’re commended for being observant."
+        }
+        :note_on_file => {
+          <strong>"Cleared, with a note on file"</strong>
+          "Every miracle has its explanation, but you were questioned {times(session.game.challenges_answered())}. "
+          "It can be done without a single challenge."
+        }
+        :file_stays_open => {
+          <strong>"The file stays open"</strong>
+          "Nobody can explain how you knew about {loose_ends(session.hour.unexplained())}. "
+          "It can be done better, with a story ready for every miracle."
+        }
       }
     </p>
     <ol>
@@ -44,6 +51,13 @@ pub view Finale(verdict: Verdict) {
 
 fn times(count: Int) -> Text {
   if count == 1 { "once" } else { "{count} times" }
+}
+
+fn loose_ends(deeds: [Deed]) -> Text {
+  narration.listed(
+    deeds.map(deed => "{deed.fact.title} at {time_of(deed.turn)} in the {deed.room.title}"),
+    joiner: "or",
+  )
 }
 
 view Finding(miracle: Miracle) {
@@ -69,9 +83,7 @@ view Finding(miracle: Miracle) {
         </details>
       }
     } else {
-      <p class="provenance">
-        "Nobody saw it, so as far as the court is concerned, it didn’t happen."
-      </p>
+      <p class="provenance">"Nobody saw it, and nobody had a story for it at the time."</p>
     }
   </li>
 }

@@ -1,6 +1,6 @@
 import test_tabs { BrowserTab, css }
 import ../rules/game { Move }
-import ../rules/solutions { played, veteran }
+import ../rules/solutions { played, veteran, waits }
 import ../steps { click_each, open_fourth_loop }
 
 with test_tabs
@@ -56,17 +56,18 @@ test "a win that needed a witness is noted as one" {
   click_each(tab, ["Denounce the Count", "I was reading the laundry list", "Send for Pia"])
   expect tab.texts(css("dialog .provenance")).last()
     == "Pia saw you reading the laundry list at 11:34. Pia sent a note to Ottavio at 11:56."
+  expect tab.texts(css(".verdict strong")) == ["Cleared, with a note on file"]
   expect tab.has_text(css(".verdict"), "you were questioned once.")
 }
 
-test "the inquiry needs no explanation for a deed that nobody saw" {
+test "the inquiry has nothing to quote for an unseen deed with no story" {
   // At 11:06 the Count has left the Wine Cellar, and Tam hasn't reached the Stables.
   unseen: List<Move> = [:walk(:kitchen), :walk(:cellar), :wait, :use(:tunnel)]
   tab = steps.open_muted()
   steps.load(tab, played(veteran(), unseen + solutions.by_the_bookcase()[4..]))
   expect tab.texts(css("dialog h3"))[0] == "11:06, Wine Cellar: you opened the tunnel"
   expect tab.texts(css("dialog .provenance"))[0]
-    == "Nobody saw it, so as far as the court is concerned, it didn’t happen."
+    == "Nobody saw it, and nobody had a story for it at the time."
   expect tab.texts(css("dialog h3"))[1] == "11:46, Library: you opened the bookcase"
   expect tab.texts(css("dialog .provenance"))[1]
     == "Anselm saw you chatting about Father Anselm’s cough at 11:20."
@@ -136,4 +137,22 @@ test "for an unseen deed, the inquiry quotes the earliest story that anyone had"
     == ["11:14, Stables: you opened the tunnel", "11:16, Wine Cellar: you opened the tunnel"]
   expect tab.texts(css("dialog .provenance"))[1..3]
     == List.filled(2, "Tam saw you chatting about Tam’s boots at 11:00.")
+}
+
+test "the verdict names each unexplained deed, and no other" {
+  // By 11:14 Tam has left the Stables, and nobody has heard of his boots.
+  to_and_fro = [Move.walk(:kitchen), :walk(:cellar), :wait, :use(:tunnel), :consult(:slate)]
+    + waits(2)
+    + [Move.use(:tunnel), :walk(:kitchen), :consult(:mouse), :consult(:menu)]
+  upstairs: List<Move> = [
+    :walk(:back_stairs), :walk(:gallery), :walk(:antechamber), :consult(:dusting), :use(:watchword),
+    :plead(:cite(:menu, :cook)), :wait, :use(:traitor), :walk(:throne_room), :use(:chandelier),
+    :use(:poison), :plead(:cite(:mouse, :cook)),
+  ]
+  tab = steps.open_muted()
+  steps.load(tab, played(veteran(), to_and_fro + upstairs))
+  expect tab.has_text(
+    css(".verdict"),
+    "knew about the tunnel at 11:06 in the Wine Cellar or the tunnel at 11:14 in the Stables. It can",
+  )
 }

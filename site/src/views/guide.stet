@@ -84,6 +84,9 @@ pub view Help(on.close) {
       "If you’re challenged, you can name a witness. Sending for one takes {errand_turns * minutes_per_turn} minutes, and any other answer gets you arrested."
     </p>
     <p>
+      "Nobody challenges a deed that nobody sees, but if you save the Duke, an inquiry will ask about it. Unless some courtier had a story for that secret when you used it, the file stays open."
+    </p>
+    <p>
       "The clock moves only when you do. Pick a room on the plan to walk there. Faded faces are from your notebook, a gold dot marks someone with a story about you, a pinned paper marks a notice, and a keyhole marks somewhere to pry."
     </p>
     <shortcuts.Sheet class="keys" commands={keys.commands}/>

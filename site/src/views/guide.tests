@@ -50,3 +50,12 @@ test "starting over asks first" {
   tab.reload()
   expect tab.count(css(".secret")) == 0 and tab.is_visible("Loop 1")
 }
+
+test "the help gives the rule for an unseen deed" {
+  tab = open_tab("/")
+  tab.click("How to play")
+  expect tab.has_text(
+    css("dialog"),
+    "had a story for that secret when you used it, the file stays open",
+  )
+}

@@ -44,7 +44,9 @@ view News() {
       <blockquote><p>{endings.waking(session.game.bells)}</p></blockquote>
     }
     if @latest is some(entry) and narration.report(entry, session.game) is some(report) {
-      <blockquote key={entry.turn}><p>{report.text}</p><small>{report.remark}</small></blockquote>
+      <blockquote key={entry.turn}>
+        <p>{report.text}</p><small class.warning={report.is_warning}>{report.remark}</small>
+      </blockquote>
     }
     for line in narration.overheard(session.game) {
       <p class="gossip"><Icon name={icons.ear}/>{line}</p>

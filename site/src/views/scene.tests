@@ -85,7 +85,8 @@ test "a hidden way's report counts whoever was at the far end" {
 
   steps.load(tab, played(veteran(), [:walk(:kitchen), :walk(:cellar), :wait]))
   tab.click("Take the tunnel")
-  expect tab.texts(css(".news small")) == ["Nobody saw you."]
+  expect tab.texts(css(".news small"))
+    == ["Nobody saw you, but nobody could explain it to an inquiry."]
 }
 
 test "you overhear gossip only in your own room" {

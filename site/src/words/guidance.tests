@@ -32,7 +32,7 @@ test "the hints work, and say where to find any secret that they need and you la
   goal = goal_of(game)
   advice = hints(goal, facts.has(:watchword)).join(" ")
   hour = played(veteran(), walkthrough(goal)).hour
-  expect hour.standing == :free
+  expect hour.standing == :free and hour.unexplained().is_empty()
   for fact in Fact.all {
     if facts.has(fact) or not hour.has_used(fact) { continue }
     expect Room.all.any(room => secrets.hidden_in(room) == fact and advice.contains(room.title))

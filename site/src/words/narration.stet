@@ -31,7 +31,7 @@ pub fn activity(pretext: Pretext) -> Text {
 }
 
 // What came of a move, and a remark on what that means.
-pub data Report { text: Text, remark: Text = "" }
+pub data Report { text: Text, remark: Text = "", is_warning: Bool = false }
 
 // There's nothing to say of walking and waiting.
 pub fn report(entry: Entry, game: Game) -> Report? {
@@ -63,16 +63,18 @@ fn report_pretext(pretext: Pretext, witnesses: [Courtier], game: Game) -> Report
 
 // A deed that was challenged has no report unless a witness bore you out.
 fn report_deed(deed: Deed, game: Game) -> Report? {
-  if not game.hour.miracles.any(miracle => miracle.deed == deed) { return none }
+  miracle = try game.hour.miracles.first_where(miracle => miracle.deed == deed)
   remark = if game.diary.last()?.move is some(:plead(:cite(_, witness))) {
     "{witness.title} bears you out, but you’re kept waiting until {time_of(game.hour.turn)}."
+  } else if not miracle.is_explained() {
+    "Nobody saw you, but nobody could explain it to an inquiry."
   } else if deed.audience().is_empty() {
     "Nobody saw you."
   } else {
     "{names(deed.audience())} can explain it."
   }
 
-  Report { text: clues.success(deed.fact), remark }
+  Report { text: clues.success(deed.fact), remark, is_warning: not miracle.is_explained() }
 }
 
 // The gossip that has just been passed on in your room, a sentence for each teller and subject.

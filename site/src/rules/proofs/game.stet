@@ -7,6 +7,21 @@ proof fn explains_what_was_heard(game: Game) {
       game.hour.cover.explains(courtier, fact) == game.could_explain(courtier, fact)
     }
   }
+
+  claim every fact: Fact {
+    game.hour.cover.has_story_for(fact) == had_story(game.diary, fact, game.hour.turn)
+  }
+}
+
+// A move makes no difference to who had a story before it was made.
+proof fn leaves_the_past_alone(diary: [Entry], entry: Entry) {
+  claim every fact: Fact {
+    every turn: Turn {
+      if turn <= entry.turn {
+        had_story(diary + [entry], fact, turn) == had_story(diary, fact, turn)
+      }
+    }
+  }
 }
 
 // What's been heard after one more move comes from those who had heard before it, or who saw it.
