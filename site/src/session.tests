@@ -169,6 +169,23 @@ test "a save comes back with its secrets, or else the page says so and keeps its
   }
 }
 
+test "a saved hour that's cut short says so, until the next move" {
+  tab = steps.open_muted()
+  text = save.text_with(solutions.knowing_all(), [:walk(:guardroom), :walk(:chapel), :wait])
+  tab.store(:local, "how-did-you-know-that", text)
+  for _ in 0..2 {
+    tab.reload()
+    expect tab.texts(css(".clock time, .scene h2")) == ["11:02", "Guardroom"]
+    expect tab.count(css(".secret")) == 6
+    expect tab.has_text(css(".news"), "the hour has gone back to 11:02")
+  }
+
+  tab.click("Wait")
+  expect not tab.screen().contains("gone back")
+  tab.reload()
+  expect not tab.screen().contains("gone back") and tab.texts(css(".clock time")) == ["11:04"]
+}
+
 test "the game goes on when the browser can't save it" {
   tab = open_tab("/")
   tab.set_storage_full(true)

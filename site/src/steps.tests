@@ -1,9 +1,8 @@
 // Steps that the page tests share.
 import test_tabs { BrowserTab, open_tab }
 import ./rules/game { Game }
-import ./rules/notebook { Notebook }
 import ./rules/save
-import ./rules/secrets { Fact }
+import ./rules/solutions
 
 pub fn click_each(tab: BrowserTab, labels: [Str]) {
   for label in labels { tab.click(label) }
@@ -22,10 +21,9 @@ pub fn load(tab: BrowserTab, game: Game) {
   tab.reload()
 }
 
-// Eleven o'clock, with all six secrets in the notebook and nothing else.
 pub fn open_with_secrets() -> BrowserTab {
   tab = open_muted()
-  load(tab, Game(remembered: Notebook { facts: Set.of(Fact.all) }))
+  load(tab, solutions.knowing_all())
   tab
 }
 

@@ -3,6 +3,11 @@ import ./solutions { played, veteran }
 // A game as the page would keep it.
 pub fn text_of(game: Game) -> Text { json.encode(Save.of(game)) }
 
+// The same, with more moves on the end, whether or not they could be made.
+pub fn text_with(game: Game, more: List<Move>) -> Text {
+  json.encode(Save { ..Save.of(game), moves: game.moves() + more })
+}
+
 test "a game comes back as it was, at any point of an hour" {
   moves = solutions.by_a_witness()
   for count in 0..=moves.size {

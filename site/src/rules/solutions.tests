@@ -9,6 +9,9 @@ pub fn veteran() -> Game {
   Game(remembered: Notebook { facts: Set.of(Fact.all), rooms: Set.of(Room.all) }, bells: 3)
 }
 
+// Someone with all six secrets in their notebook, and nothing else.
+pub fn knowing_all() -> Game { Game(remembered: Notebook { facts: Set.of(Fact.all) }) }
+
 pub fn played(take game: Game, moves: [Move]) -> Game {
   for move in moves {
     if not game.play(move) { panic("a move was refused at turn {game.hour.turn}") }
