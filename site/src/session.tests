@@ -186,6 +186,36 @@ test "a saved hour that's cut short says so, until the next move" {
   expect not tab.screen().contains("gone back") and tab.texts(css(".clock time")) == ["11:04"]
 }
 
+// A dialog covers the rest of the page, so the notice has to be in whichever is open.
+test "the page says when it has dropped saved moves, and only then, wherever the hour stops" {
+  slip = first_warning[..6] + [Move.use(:watchword)]
+
+  // Each has the presses that keep the notice, and the one that ends it.
+  stops: List<(List<Move>, List<Text>, Text)> = [
+    ([], ["This hour"], "Wait"),
+    (first_warning, ["Unmute the bell"], "Go to the Antechamber"),
+    (slip, ["I was reading the breakfast menu"], "Send for Roux"),
+    (slip, [], "A lucky guess"),
+    (slip + [Move.plead(:lucky_guess)], ["Sit out the hour"], "Wake at eleven"),
+    (waits(30), [], "Retrace to 11:00, Courtyard"),
+    (solutions.by_the_tunnel(), [], "Live it once more"),
+  ]
+  (moves, idle_presses, next_move) = stops[each(0..stops.size)]
+  dropped = each(List<Move>(), [Move.walk(:chapel)], [Move.pry, :wait])
+  kept = played(veteran(), moves)
+  tab = steps.open_muted()
+  tab.store(:local, "how-did-you-know-that", save.text_with(kept, dropped))
+  tab.reload()
+
+  notice = "the hour has gone back to {clock.time_of(kept.hour.turn)}."
+  front = css(if kept.hour.can_act() { ".scene" } else { "dialog" })
+  expect tab.has_text(front, notice) == not dropped.is_empty()
+  click_each(tab, idle_presses)
+  expect tab.has_text(front, notice) == not dropped.is_empty()
+  tab.click(next_move)
+  expect not tab.screen().contains("gone back")
+}
+
 test "the game goes on when the browser can't save it" {
   tab = open_tab("/")
   tab.set_storage_full(true)

@@ -36,6 +36,9 @@ pub fn Save.restore(self) -> Game {
 pub fn Save.play(edit self, moves: [Move]) {
   claim @restore().is_retraced((old self).restore(), moves)
 
+  // Saved moves that can't be repeated are given up only for a move that's really made.
+  claim identical(self, old self) or (moves.first() is some(move) and (old self).restore().allows(move))
+
   var game = @restore()
   game.retrace(moves)
   self = Save.of(game)
