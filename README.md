@@ -11,10 +11,6 @@ Pick a room on the plan to walk there, and choose what to do from the panel besi
 
 It's written in Stet, whose pages are experimental. It has been tried only in Chromium.
 
-## Open questions for the owner
-
-- **How much of a damaged save should be rescued?** One that can't be read starts a new game, with a notice. Its text is kept in the browser, but the page can't bring it back. One with a move that's no longer allowed, as after a change to the routines, loses that hour from there on with no notice, along with what it had taught you. The alternative is to save the notebook apart from the moves.
-
 ## The rules
 
 - Reading a notice or having a chat gives a *cover story* to everyone in the room. It explains one secret, but doesn't teach it. You learn secrets by prying when you're alone, and from how the Duke dies.
@@ -27,6 +23,8 @@ It's written in Stet, whose pages are experimental. It has been tried only in Ch
 - You win by giving the Duke all three warnings in one hour.
 - The inquiry then asks about every miracle. An unseen one is explained if any courtier, even one who only listens, had a story for that fact when you did it, and the earliest such story is quoted. If nobody had, the page warns you on the spot, and the verdict is "The file stays open". Otherwise you're "Above suspicion" if you were never challenged, and "Cleared, with a note on file" if you were.
 - Every tab plays the same game. If a tab has missed what you did in another, your next choice there only brings it up to date.
+- An hour is saved as its moves. If they can't all be repeated, it goes back to the first that can't, and loses what the rest had taught you. The page says so, with the time, in the room's panel and in any dialog that has stopped the hour, until your next move, answer or bell.
+- A save that can't be read starts a new game, with a notice. Its text is kept in the browser, but the page can't bring it back.
 
 ## What's proved
 
@@ -60,6 +58,7 @@ These hold for every sequence of moves. Most are claims on `Game` and `Game.play
 - After a bell it's eleven o'clock, you're in the Courtyard, and there are no stories. The bell does nothing until the hour is over.
 - Retracing repeats every move that you made before the chosen time, and no other. It teaches no new secret, and the only stories are those that the repeated moves earn.
 - After each move or bell, the save restores to just the game that was played. It also reads back from its JSON as it was.
+- A move that's refused leaves the save as it was, with any moves that couldn't be repeated. After one that's made, all of its moves can be. The notice about dropped moves is only tested.
 
 **Moves**
 

@@ -31,6 +31,8 @@ html, body { background: var(--night); }
   background: var(--night);
 }
 
+.trouble { margin: 0; padding: 0.65rem 0.8rem; border-radius: 3px; background: var(--wax); color: #fff; }
+
 @media (prefers-reduced-motion: reduce) {
   * { animation: none !important; transition: none !important; }
 }

@@ -10,6 +10,7 @@ const stride = 260ms
 live saved = storage.slot("how-did-you-know-that", Save(), on.outside_change: interrupt())
 
 pub live is_save_unreadable = @saved.is_unreadable
+pub live is_cut_short = @saved.value.is_cut_short()
 pub live game = @saved.value.restore()
 pub live hour = @game.hour
 pub live notebook = @game.notebook

@@ -32,16 +32,24 @@ pub fn Save.restore(self) -> Game {
   game
 }
 
+// Whether `restore` leaves out any of the saved moves.
+pub fn Save.is_cut_short(self) -> Bool { @restore().moves() != @moves }
+
 // Makes moves in the saved game, and stops at the first that can't be made.
 pub fn Save.play(edit self, moves: [Move]) {
   claim @restore().is_retraced((old self).restore(), moves)
 
   // Saved moves that can't be repeated are given up only for a move that's really made.
-  claim identical(self, old self) or (moves.first() is some(move) and (old self).restore().allows(move))
+  claim identical(self, old self)
+    or (moves.first() is some(move) and (old self).restore().allows(move))
+
+  claim if @restore() returns restored { identical(self, old self) or restored.moves() == @moves }
 
   var game = @restore()
-  game.retrace(moves)
-  self = Save.of(game)
+  if moves.first() is some(move) and game.allows(move) {
+    game.retrace(moves)
+    self = Save.of(game)
+  }
 }
 
 // Starts the next hour, and repeats what you did in this one before `retraced_to`.

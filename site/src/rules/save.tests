@@ -21,6 +21,14 @@ test "saved moves that couldn't have been made are dropped" {
   expect game.moves() == [Move.walk(:kitchen)]
 }
 
+test "a move that's refused leaves a save that's cut short as it was" {
+  var save = Save { moves: [:walk(:kitchen), :walk(:study), :wait] }
+  save.play(each(List<Move>(), [Move.pry, :wait]))
+  expect save.is_cut_short() and save.moves.size == 3
+  save.play([:wait])
+  expect not save.is_cut_short() and save.moves == [Move.walk(:kitchen), :wait]
+}
+
 test "the bell does nothing until the hour is over" {
   moves = each(solutions.first_warning, solutions.first_warning + [Move.use(:traitor)])
   save = Save.of(played(veteran(), moves))

@@ -10,6 +10,7 @@ import ../words/clues
 import ../words/narration
 import ../words/questioning
 import ./portrait { Portrait }
+import ./setback { Setback }
 
 pub view Finale(verdict: Verdict) {
   <dialog.AlertDialog class="card-dialog light" aria-label="The inquiry" on.close={}>
@@ -17,6 +18,7 @@ pub view Finale(verdict: Verdict) {
       <Portrait courtier={:duke} width="96"/>
       <h2 tabindex="-1" autofocus>"The Duke lives"</h2>
     </header>
+    <Setback/>
     <p>
       "The Count is led away, the bell strikes twelve, and for the first time it’s a minute past. "
       "Naturally there’s an inquiry into how a junior clerk knew so much."

@@ -11,6 +11,7 @@ import ../words/clues
 import ../words/narration { activity }
 import ../words/questioning
 import ./portrait { Portrait }
+import ./setback { Setback }
 
 pub view Interrogation(challenge: Challenge) {
   var story: Pretext? = none
@@ -34,6 +35,7 @@ view Accuser(challenge: Challenge, heading: Str) {
       <h2 tabindex="-1" autofocus>{heading}</h2>
     </div>
   </header>
+  <Setback/>
   <p class="charge">{questioning.charge(challenge)}</p>
 }
 

@@ -34,7 +34,6 @@ blockquote {
 
 blockquote small { margin-top: 0.35rem; color: var(--faded-ink); }
 blockquote .warning { color: var(--wax); font-weight: 600; }
-.trouble { padding: 0.65rem 0.8rem; border-radius: 3px; background: var(--wax); color: #fff; }
 .gossip { display: flex; gap: 0.5rem; font-size: 0.92rem; color: var(--gold); }
 .gossip :global(svg) { flex: none; margin-top: 0.15rem; }
 

@@ -12,6 +12,7 @@ import ../words/endings
 import ../words/narration { audience, names }
 import ../words/setting
 import ./portrait { Portrait }
+import ./setback { Setback }
 
 pub view Scene() {
   live room = session.hour.room
@@ -40,6 +41,7 @@ view News() {
         "Your saved game couldn’t be read, so this is a new one. Your first move will replace it."
       </p>
     }
+    <Setback/>
     if session.game.diary.is_empty() {
       <blockquote><p>{endings.waking(session.game.bells)}</p></blockquote>
     }
