@@ -1,4 +1,6 @@
 import test_tabs { BrowserTab, css }
+import ../rules/clock { Turn }
+import ../rules/palace { Room }
 import ../steps { click_each, open_muted, sleep_through }
 
 with test_tabs
@@ -39,4 +41,23 @@ test "looking back, a dot marks only those who had a story by then" {
   expect tab.texts(css(".token text")).has("Pia") and tab.count(css(".seal")) == 0
   tab.type("Time to look at", "1")
   expect tab.count(css(".seal")) == 2
+}
+
+// The room that the plan draws you in, when you look at a time.
+fn your_room(tab: BrowserTab, turn: Turn) -> Room? {
+  tab.type("Time to look at", "{turn}")
+  style = try position(tab, "You")
+  [x, y] = style.replace("px", "").replace(";", "").words().list().filter_map(word => word.to_int())
+    else return none
+  Room.all.first_where(room => {
+    corner = layout.corner(room)
+    0 < x - corner.x < layout.room_width and 0 < y - corner.y < layout.room_height
+  })
+}
+
+test "looking back, the plan has you where you were then" {
+  tab = steps.open_with_secrets()
+  steps.wait_for_the_cooks_note(tab)
+  expect [0, 1, 9, 13, 14, 20].filter_map(turn => your_room(tab, turn))
+    == [Room.courtyard, :kitchen, :antechamber, :antechamber, :study, :study]
 }
