@@ -1,7 +1,9 @@
 import test_tabs { BrowserTab, css }
 import ../rules/clock { Turn }
 import ../rules/palace { Room }
+import ../rules/solutions { played, veteran }
 import ../steps { click_each, open_muted, sleep_through }
+import ../rules/game { Move }
 
 with test_tabs
 
@@ -60,4 +62,31 @@ test "looking back, the plan has you where you were then" {
   steps.wait_for_the_cooks_note(tab)
   expect [0, 1, 9, 13, 14, 20].filter_map(turn => your_room(tab, turn))
     == [Room.courtyard, :kitchen, :antechamber, :antechamber, :study, :study]
+}
+
+// Between them, these hours have both hidden ways and a wait for a note.
+test "at any time that you look at, the plan has you where the game did, and on nobody's toes" {
+  set_time_limit(120s)
+  vouched_for = solutions.first_warning[..6] + [Move.use(:watchword), :plead(:cite(:menu, :cook))]
+  moves = each(
+    solutions.by_the_tunnel()[..14].list(),
+    solutions.by_the_bookcase()[..26].list(),
+    vouched_for + [Move.walk(:throne_room), :wait],
+  )
+
+  var game = veteran(), trail = List<Room>()
+  for move in moves {
+    room = game.hour.room
+    game = played(game, [move])
+    while trail.size < game.hour.turn { trail.push(room) }
+  }
+
+  tab = open_muted()
+  steps.load(tab, game)
+  for turn in 0..clock.noon {
+    room = trail.get(turn) else game.hour.room
+    expect your_room(tab, turn) == room
+    expect tab.texts(css(".here .long")) == [room.title]
+    expect tab.count(css(".token[style='{position(tab, "You") else ""}']")) == 1
+  }
 }
