@@ -22,6 +22,7 @@ It's written in Stet, whose pages are experimental. It has been tried only in Ch
 - The bell keeps your notebook, and erases every cover story.
 - You win by giving the Duke all three warnings in one hour.
 - The inquiry then asks about every miracle. An unseen one is explained if any courtier, even one who only listens, had a story for that fact when you did it, and the earliest such story is quoted. If nobody had, the page warns you on the spot, and the verdict is "The file stays open". Otherwise you're "Above suspicion" if you were never challenged, and "Cleared, with a note on file" if you were.
+- When you look at an earlier time, the plan draws you, and lights your room, where you were then. While you waited for a note, that's where you were challenged. For a later time you stay where you are, and a walk always starts from there.
 - Every tab plays the same game. If a tab has missed what you did in another, your next choice there only brings it up to date.
 - An hour is saved as its moves. If they can't all be repeated, it goes back to the first that can't, and loses what the rest had taught you. The page says so, with the time, in the room's panel and in any dialog that has stopped the hour, until your next move, answer or bell.
 - A save that can't be read starts a new game, with a notice. Its text is kept in the browser, but the page can't bring it back.
@@ -64,6 +65,7 @@ These hold for every sequence of moves. Most are claims on `Game` and `Game.play
 
 - You can use a secret only if it's in your notebook, and only where it's of use. Each move is allowed exactly when its conditions are met, and an interrogation takes nothing but an answer.
 - A move takes two minutes and a witness takes ten. The clock stops for a challenge or an arrest.
+- The room that the plan is given for you at an earlier time is the one in which you made the move that was then under way.
 - You've won exactly when you've given all three warnings to the Duke's face in this hour, and got away with them.
 - Your goal is to find a way in exactly while you know of no way into the Study.
 

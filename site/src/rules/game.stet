@@ -115,7 +115,7 @@ pub type Game {
   }
   // A courtier has a story exactly when they saw it or word of it has reached them.
   claim is_what_was_heard(@hour.cover, @diary, @hour.turn)
-  claim is_in_order(@diary)
+  claim is_in_order(@diary) and (@diary.first()?.turn else @hour.turn) == 0
   // Every move takes time, and every note has come, unless it gets you challenged or arrested.
   claim every entry in @diary {
     (entry.turn < @hour.turn and entry.arrival() <= @hour.turn)
@@ -447,6 +447,24 @@ pub fn Game.after_bell(self) -> Game {
 }
 
 pub fn Game.moves(self) -> List<Move> { @diary.map(entry => entry.move) }
+
+// Where you were at a time in this hour. For a time that's still to come, it's where you are.
+pub fn Game.room_at(self, turn: Turn) -> Room {
+  if turn >= @hour.turn { return @hour.room }
+  @diary.last_where(entry => entry.turn <= turn)?.room else never
+}
+
+// A move keeps you where you made it until it's over, and doesn't change where you were before.
+pub proof fn leaves_a_trail(game: Game, move: Move, turn: Turn) {
+  claim if game.after(move) is some(next) {
+    room = next.room_at(turn)
+    if turn < game.hour.turn {
+      room == game.room_at(turn)
+    } else {
+      room == if turn < next.hour.turn { game.hour.room } else { next.hour.room }
+    }
+  }
+}
 
 // `play`, in a form that a claim can call.
 fn Game.after(self, move: Move) -> Game? {

@@ -12,7 +12,7 @@ import ./portrait { Cameo, Clerk }
 const most_names = 3
 
 pub view People(turn: Turn) {
-  live you = place(none, session.hour.room, turn)
+  live you = place(none, session.game.room_at(turn), turn)
 
   for courtier in Courtier.all {
     room = session.notebook.whereabouts(courtier, turn) else continue
@@ -26,7 +26,7 @@ pub view People(turn: Turn) {
 
 // Who stands in a room, from left to right. You come first, as none.
 fn row_in(room: Room, turn: Turn) -> List<Courtier?> {
-  var row: List<Courtier?> = if room == session.hour.room { [none] } else { [] }
+  var row: List<Courtier?> = if room == session.game.room_at(turn) { [none] } else { [] }
   for courtier in forecast.known_in(session.notebook, room, turn) { row.push(courtier) }
   row
 }

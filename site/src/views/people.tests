@@ -1,9 +1,9 @@
 import test_tabs { BrowserTab, css }
 import ../rules/clock { Turn }
+import ../rules/game { Move }
 import ../rules/palace { Room }
 import ../rules/solutions { played, veteran }
 import ../steps { click_each, open_muted, sleep_through }
-import ../rules/game { Move }
 
 with test_tabs
 

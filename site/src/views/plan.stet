@@ -52,7 +52,7 @@ view Chamber(room: Room) {
   <g
     class="room"
     class.open={@is_open}
-    class.here={room == session.hour.room}
+    class.here={room == session.game.room_at(session.shown_turn)}
     transform={layout.corner(room).as_transform()}
     role={if @is_open { some("button") } else { none }}
     tabindex={if @is_open { 0 } else { -1 }}
