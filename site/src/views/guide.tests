@@ -59,3 +59,12 @@ test "the help gives the rule for an unseen deed" {
     "had a story for that secret when you used it, the file stays open",
   )
 }
+
+test "behind the inquiry, the notebook says that you've given the warnings" {
+  tab = steps.open_with_secrets()
+  steps.win_by_the_tunnel(tab)
+  expect tab.texts(css(".aim")) == ["You’ve given him all three warnings."]
+  expect tab.count(css(".goal button")) == 0
+  tab.click("Live it once more")
+  expect tab.texts(css(".aim")) == ["Give him all three warnings in one hour."]
+}
