@@ -3,13 +3,16 @@ import ../rules/game { Game }
 import ../rules/palace { Room }
 import ../rules/secrets
 
-pub type Goal = way_in | see_noon | first_warning | second_warning | last_warning
+pub type Goal = way_in | see_noon | first_warning | second_warning | last_warning | all_warned
 
 pub fn goal_of(game: Game) -> Goal {
   // You're sent to look for a way in for just as long as you know of none.
   claim (result != :way_in) == any fact in game.notebook.facts {
     any room: Room { secrets.way_through(fact, room) == Room.study }
   }
+
+  // After that, there's something left to do for just as long as the Duke is in danger.
+  claim if result != :way_in { (result == :all_warned) == game.hour.is_won() }
 
   facts = game.notebook.facts
   if not facts.has(:watchword) and not facts.has(:bookcase) { return :way_in }
@@ -24,6 +27,7 @@ pub table aim(goal: Goal) -> Str {
   :first_warning  => "Warn the Duke of the poison."
   :second_warning => "Warn him of both the poison and the chandelier."
   :last_warning   => "Give him all three warnings in one hour."
+  :all_warned     => "You’ve given him all three warnings."
 }
 
 pub fn hints(goal: Goal, knows_watchword: Bool) -> List<Text> {
@@ -57,5 +61,6 @@ pub fn hints(goal: Goal, knows_watchword: Bool) -> List<Text> {
       "There are two hidden ways, and either will do. Pry in the Chapel and the Clock Tower.",
       "Chat about Tam’s boots at once. Do both things in the Kitchen, take the tunnel, and read the slate. Reach the Study by 11:24 for Pia’s dusting, and denounce the Count when Lady Vesper comes in.{detour}",
     ]
+    :all_warned => []
   }
 }

@@ -19,6 +19,7 @@ fn walkthrough(goal: Goal) -> List<Move> {
     :first_warning => first_warning
     :second_warning => first_warning + waits(3) + [Move.consult(:dusting), :use(:chandelier)]
     :last_warning => solutions.by_the_tunnel()
+    :all_warned => []
   }
 }
 
