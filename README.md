@@ -67,7 +67,7 @@ These hold for every sequence of moves. Most are claims on `Game` and `Game.play
 - A move takes two minutes and a witness takes ten. The clock stops for a challenge or an arrest.
 - The room that the plan is given for you at an earlier time is the one in which you made the move that was then under way.
 - You've won exactly when you've given all three warnings to the Duke's face in this hour, and got away with them.
-- Your goal is to find a way in exactly while you know of no way into the Study.
+- Your goal is to find a way in exactly while you know of no way into the Study. Once you know of one, the notebook says that you've given the warnings exactly when you've won.
 
 **The page** writes to the browser's storage only to make a move, ring the bell, mute it or start over, and starts over only after you've agreed. Moves and bells are saved by one function. These three claims are in site/src/app.stet, and rest on Stet's experimental model of a page.
 

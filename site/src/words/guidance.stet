@@ -16,7 +16,8 @@ pub fn goal_of(game: Game) -> Goal {
 
   facts = game.notebook.facts
   if not facts.has(:watchword) and not facts.has(:bookcase) { return :way_in }
-  if game.hour.doom() is some(doom) and not facts.has(doom) { return :see_noon }
+  doom = game.hour.doom() else return :all_warned
+  if not facts.has(doom) { return :see_noon }
   if facts.has(:traitor) { return :last_warning }
   if facts.has(:chandelier) { :second_warning } else { :first_warning }
 }
