@@ -87,3 +87,12 @@ test "gossip that gets there before the note is the account that's kept" {
   expect tab.texts(css(".provenance"))[1]
     == "Pia saw you reading the breakfast menu at 11:02. Pia told Brandt at 11:14."
 }
+
+test "where the timetable has gaps, the outlook says whose plans to ask" {
+  tab = steps.open_with_secrets()
+  click_each(tab, ["Kitchen", "Ask Pia’s plans", "Read the breakfast menu"])
+  expect tab.texts(css("#secret-watchword .holders")) == ["Pia, Roux and Sabato can explain it."]
+  expect tab.texts(css(".outlook")) == [
+    "Your timetable doesn’t show it reaching Captain Brandt. It may yet: ask Brandt’s and Roux’s plans.",
+  ]
+}
