@@ -1,4 +1,8 @@
 import test_tabs { css, open_tab }
+import ../rules/court { Courtier }
+import ../rules/game { Game, Move }
+import ../rules/solutions { played, waits }
+import ../words/narration { listed }
 import ../steps { click_each, open_second_loop, sleep_through }
 
 with test_tabs
@@ -95,4 +99,31 @@ test "where the timetable has gaps, the outlook says whose plans to ask" {
   expect tab.texts(css(".outlook")) == [
     "Your timetable doesn’t show it reaching Captain Brandt. It may yet: ask Brandt’s and Roux’s plans.",
   ]
+}
+
+// The Count alone sees you read the cellar book, and the cook alone sees you read the menu, so no
+// timetable shows either story arriving. Tam's plans aren't known.
+test "the outlook names whoever needs the story or would pass it on, unless their hour is known" {
+  var remembered = solutions.knowing_all().remembered, unknown = List<Courtier>()
+  for courtier in [Courtier.duke, :captain, :cook, :count] {
+    if each(true, false) { unknown.push(courtier) }
+
+    // A gap in the past is no reason to ask, and one in the last turn is.
+    remembered.note_routine(courtier)
+    _ = remembered.sightings.swap_remove((courtier, if unknown.has(courtier) { 29 } else { 3 }))
+  }
+
+  moves: List<Move> = [:walk(:kitchen), :walk(:cellar), :consult(:cellar_book), :walk(:kitchen)]
+  tab = steps.open_muted()
+  steps.load(tab, played(Game(remembered: remembered), moves + waits(1) + [Move.consult(:menu)]))
+  cases: List<(Text, Courtier, List<Courtier>)> = [
+    ("watchword", :captain, [:captain, :cook]),
+    ("poison", :duke, [:duke]),
+  ]
+  for (fact, listener, relevant) in cases {
+    names = relevant.filter(it => unknown.has(it)).map(it => "{it.short_title}’s")
+    advice = if names.is_empty() { "" } else { " It may yet: ask {listed(names)} plans." }
+    expect tab.texts(css("#secret-{fact} .outlook"))
+      == ["Your timetable doesn’t show it reaching {listener.title}.{advice}"]
+  }
 }
