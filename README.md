@@ -23,6 +23,7 @@ It's written in Stet, whose pages are experimental. It has been tried only in Ch
 - You win by giving the Duke all three warnings in one hour.
 - The inquiry then asks about every miracle. An unseen one is explained if any courtier, even one who only listens, had a story for that fact when you did it, and the earliest such story is quoted. If nobody had, the page warns you on the spot, and the verdict is "The file stays open". Otherwise you're "Above suspicion" if you were never challenged, and "Cleared, with a note on file" if you were.
 - When you look at an earlier time, the plan draws you, and lights your room, where you were then. While you waited for a note, that's where you were challenged. For a later time you stay where you are, and a walk always starts from there.
+- If the timetable doesn't show a story reaching the Captain or the Duke, the notebook says whose plans to ask: his own, and those of each talker who has the story, if any of their turns to come is unknown.
 - Every tab plays the same game. If a tab has missed what you did in another, your next choice there only brings it up to date.
 - An hour is saved as its moves. If they can't all be repeated, it goes back to the first that can't, and loses what the rest had taught you. The page says so, with the time, in the room's panel and in any dialog that has stopped the hour, until your next move, answer or bell.
 - A save that can't be read starts a new game, with a notice. Its text is kept in the browser, but the page can't bring it back.
@@ -77,7 +78,7 @@ The proofs stop at the palace's tables, and at the page.
 
 - The palace itself: its doors, its routines, who is discreet, what can be seen through a door, where each secret is hidden, and which notice explains which secret. The proofs take those as given. Random games are also compared with a separate, plain model of gossip and challenges.
 - That the game can be won. A search of every hour above suspicion finds that one needs a hidden way, and that either will do.
-- That the forecast leaves nobody out, once you know every routine.
+- That the forecast leaves nobody out, once you know every routine, and whose plans the notebook says to ask until then.
 - That each button makes the right move, that session.stet hands it to the save, and that the page draws the saved game. Twelve random games are played by the page's own controls, through a bell, and read back after every step. Other tests cover reloads, two tabs, a tab that has missed some moves, damaged saves and full storage.
 - What the page says and draws. That includes the names of times, rooms and facts, the rest of a challenge's wording, the reason given for an arrest, and who is said to be watching. A challenge is read back for every fact, and from the far end of each hidden way. Most of the palace's descriptions and jokes aren't read back. A test counts the bell's tolls, but none hears how it sounds.
 - That the hints' answers work, and say where to find any secret that they need.

@@ -82,8 +82,8 @@ pub fn Notebook.has_met(self, courtier: Courtier) -> Bool {
   @sightings.any(((seen, _)) => seen == courtier)
 }
 
-pub fn Notebook.has_routine(self, courtier: Courtier) -> Bool {
-  for turn in 0..noon {
+pub fn Notebook.has_routine(self, courtier: Courtier, from: Size = 0) -> Bool {
+  for turn in from..noon {
     if not @sightings.has((courtier, turn)) { return false }
   }
 

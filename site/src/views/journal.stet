@@ -114,6 +114,8 @@ view Outlook(fact: Fact, holders: List<Courtier>) {
   live needs_it = if fact == :watchword { Courtier.captain } else { Courtier.duke }
   live arrival = forecast.spread(session.notebook, holders, session.hour.turn)
     .first_where(step => step.listener == @needs_it)
+  live to_ask = forecast.plans_to_ask(session.notebook, holders, @needs_it, session.hour.turn)
+    .map(courtier => "{courtier.short_title}’s")
 
   if fact is not :tunnel | :bookcase and not holders.has(@needs_it) {
     <p class="outlook">
@@ -121,6 +123,7 @@ view Outlook(fact: Fact, holders: List<Courtier>) {
         "{@needs_it.title} will have heard by {time_of(step.turn)}."
       } else {
         "Your timetable doesn’t show it reaching {@needs_it.title}."
+        if not @to_ask.is_empty() { " It may yet: ask {narration.listed(@to_ask)} plans." }
       }
     </p>
   }

@@ -46,7 +46,9 @@ test "the diary lists this hour's doings" {
 test "the notebook says when word will reach the Captain, once it knows both routines" {
   tab = open_second_loop()
   click_each(tab, ["Kitchen", "Ask Pia’s plans", "Read the breakfast menu"])
-  expect tab.texts(css(".outlook")) == ["Your timetable doesn’t show it reaching Captain Brandt."]
+  expect tab.texts(css(".outlook")) == [
+    "Your timetable doesn’t show it reaching Captain Brandt. It may yet: ask Brandt’s and Roux’s plans.",
+  ]
   click_each(tab, ["Back Stairs", "Long Gallery", "Antechamber", "Ask Brandt’s plans"])
   expect tab.count(css(".outlook")) == 0
 
