@@ -57,3 +57,9 @@ test "starting over forgets who you were asking about" {
   click_each(tab, ["How to play", "Start over", "Burn it"])
   expect tab.has_text(css(".prediction"), "Pick a spot")
 }
+
+test "a short stay in the Courtyard can be matched to the plan without hovering" {
+  tab = open_tab("/")
+  [label] = tab.texts(css("#lane-page .stay text")) else panic("Tam has been seen once")
+  expect label == "Courtyard" or tab.texts(css(".key li")).has("{label} Courtyard")
+}
