@@ -1,4 +1,8 @@
 import test_tabs { css, open_tab, role }
+import ../rules/court { Courtier }
+import ../rules/game { Game }
+import ../rules/notebook { Notebook }
+import ../rules/palace { Room }
 import ../steps { click_each, sleep_through }
 
 with test_tabs
@@ -62,4 +66,43 @@ test "a short stay in the Courtyard can be matched to the plan without hovering"
   tab = open_tab("/")
   [label] = tab.texts(css("#lane-page .stay text")) else panic("Tam has been seen once")
   expect label == "Courtyard" or tab.texts(css(".key li")).has("{label} Courtyard")
+}
+
+// Gaps in the notebook cut the stays to every length that a label might depend on.
+test "every label fits its stay, and names that room as the plan does, or else by the key" {
+  set_time_limit(120s)
+  longest = each(1, 2, 3, 4, 30)
+  var notebook = Notebook { rooms: Set.of(Room.all) }
+  for courtier in Courtier.all {
+    for turn in 0..noon {
+      if turn % (longest + 1) < longest { notebook.sightings.add((courtier, turn)) }
+    }
+  }
+
+  tab = steps.open_muted()
+  steps.load(tab, Game(remembered: notebook))
+  rooms = Courtier.all.flat_map(courtier => forecast.stays(notebook, courtier)).map(it => it.room)
+  labels = tab.texts(css(".stay text"))
+  on_plan = tab.texts(css(".nameplate .long"))
+  expect labels.size == rooms.size
+
+  var needed = Set<Text>()
+  for i, room in rooms {
+    expect on_plan.has(room.title)
+    if labels[i] != room.title { needed.add("{labels[i]} {room.title}") }
+  }
+
+  key = tab.texts(css(".key li"))
+  expect key.sorted() == needed.keys().sorted()
+  expect Set.of(key.map(line => "{line.cut(' ').0}")).size == key.size
+
+  blocks = tab.bounding_boxes(css(".stay rect:not(.spot)"))
+  for i, text in tab.bounding_boxes(css(".stay text")) { expect text.width <= blocks[i].width }
+}
+
+test "a phone's plan calls each room by a part of its name that no other room has" {
+  for room in Room.all {
+    part = room.short_title.replace(".", "")
+    expect Room.all.filter(other => other.title.contains(part)) == [room]
+  }
 }
