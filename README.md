@@ -24,6 +24,7 @@ It's written in Stet, whose pages are experimental. It has been tried only in Ch
 - The inquiry then asks about every miracle. An unseen one is explained if any courtier, even one who only listens, had a story for that fact when you did it, and the earliest such story is quoted. If nobody had, the page warns you on the spot, and the verdict is "The file stays open". Otherwise you're "Above suspicion" if you were never challenged, and "Cleared, with a note on file" if you were.
 - When you look at an earlier time, the plan draws you, and lights your room, where you were then. While you waited for a note, that's where you were challenged. For a later time you stay where you are, and a walk always starts from there.
 - If the timetable doesn't show a story reaching the Captain or the Duke, the notebook says whose plans to ask: his own, and those of each talker who has the story, if any of their turns to come is unknown.
+- The timetable gives a room's full name where it fits, and otherwise two letters, which are in a key below it.
 - Every tab plays the same game. If a tab has missed what you did in another, your next choice there only brings it up to date.
 - An hour is saved as its moves. If they can't all be repeated, it goes back to the first that can't, and loses what the rest had taught you. The page says so, with the time, in the room's panel and in any dialog that has stopped the hour, until your next move, answer or bell.
 - A save that can't be read starts a new game, with a notice. Its text is kept in the browser, but the page can't bring it back.

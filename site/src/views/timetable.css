@@ -19,6 +19,10 @@ text { fill: var(--paper); font-size: 11.5px; }
 .past { fill: #11151f80; pointer-events: none; }
 .cursor { fill: none; stroke: var(--paper); pointer-events: none; }
 
+.key { display: flex; flex-wrap: wrap; gap: 0 0.7rem; margin: 0.3rem 0 0; padding: 0; list-style: none; font-size: 0.8rem; line-height: 1.3; color: #b4b2ad; }
+.key li { margin: 0; }
+.key b { color: var(--paper); }
+
 .rumor { fill: var(--gold); stroke: var(--gold); stroke-width: 2; pointer-events: none; }
 .sealed { stroke-dasharray: 2 4; }
 footer { display: flex; flex-wrap: wrap; align-items: center; gap: 0.2rem 0.4rem; min-height: 2.4rem; margin-top: 0.3rem; }

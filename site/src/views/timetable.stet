@@ -3,6 +3,7 @@ import ../rules/clock { Turn, noon, time_of }
 import ../rules/court { Courtier }
 import ../rules/cover { Retelling }
 import ../rules/forecast { Stay }
+import ../rules/palace { Room }
 import ../session
 import ../words/narration
 import ./portrait { Cameo }
@@ -11,6 +12,7 @@ const left = 80
 const top = 16
 const turn_width = 22
 const lane_height = 22
+const letters_per_turn = 3
 const chart_width = left + noon * turn_width + 16
 const chart_height = top + Courtier.all.size * lane_height
 
@@ -76,6 +78,7 @@ pub view Timetable() {
         }
       </svg>
     </div>
+    <Key/>
     <footer>
       <p class="prediction">
         if @room is some(room) {
@@ -155,13 +158,48 @@ view Block(stay: Stay, on.pick: Turn) {
   </g>
 }
 
-// As much of the room's name as there's space for.
+fn fits_name(stay: Stay) -> Bool {
+  stay.room.title.char_count() <= (stay.until - stay.from) * letters_per_turn
+}
+
 fn caption(stay: Stay) -> Str {
-  match stay.until - stay.from {
-    1 => stay.room.short_title.first_bytes(3)
-    2 | 3 => stay.room.short_title
-    else => stay.room.title
-  }
+  if fits_name(stay) { stay.room.title } else { code(stay.room) }
+}
+
+table code(room: Room) -> Str {
+  :tower       => "CT"
+  :library     => "Li"
+  :study       => "DS"
+  :throne_room => "TR"
+  :chapel      => "Ch"
+  :music_room  => "MR"
+  :gallery     => "LG"
+  :antechamber => "An"
+  :mirror_hall => "HM"
+  :cloister    => "Cl"
+  :laundry     => "La"
+  :back_stairs => "BS"
+  :great_hall  => "GH"
+  :orangery    => "Or"
+  :hedge_maze  => "Mz"
+  :cellar      => "WC"
+  :kitchen     => "Ki"
+  :courtyard   => "Co"
+  :guardroom   => "Gu"
+  :stables     => "St"
+}
+
+// Only the codes that are on the chart, so that it gives no other room away.
+view Key() {
+  live stays = Courtier.all.flat_map(courtier => forecast.stays(session.notebook, courtier))
+  live rooms =
+    Room.all.filter(room => @stays.any(stay => stay.room == room and not fits_name(stay)))
+
+  <ul class="key" aria-label="Key to the timetable">
+    for room in @rooms.sorted_by(room => code(room).lower_ascii()) {
+      <li><b>{code(room)}</b>" {room.title}"</li>
+    }
+  </ul>
 }
 
 // A gold thread under everyone who would have the story, and a line where it changes hands.

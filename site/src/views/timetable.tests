@@ -9,11 +9,11 @@ with test_tabs
 
 test "a lane has only what you've seen, until you ask" {
   tab = open_tab("/")
-  expect tab.texts(css("#lane-page text")) == ["Tam", "Yar"]
+  expect tab.texts(css("#lane-page text")) == ["Tam", "Co"]
   expect tab.texts(css("#lane-duke text")) == ["Not met"]
   click_each(tab, ["Kitchen", "Ask Pia’s plans"])
   expect tab.texts(css("#lane-maid .stay text"))
-    == ["Kitchen", "Bac", "Gal", "Ant", "Stu", "Throne", "Study", "Ant", "Gal", "Bac", "Laundry"]
+    == ["Kitchen", "BS", "LG", "An", "DS", "TR", "DS", "An", "LG", "BS", "Laundry"]
 
   // Her three turns in the Throne Room start at 11:18, which is nine turns of 22 from the edge.
   expect tab.attribute(css(`#lane-maid [data-tip="11:18, Throne Room"]`), "x") == "278"
