@@ -72,7 +72,12 @@ pub fn spread(notebook: Notebook, holders: [Courtier], from: Turn) -> List<Retel
 
 // Whose plans could show a story reaching `listener`: their own, and those of the talkers who have
 // it, wherever the notebook has a gap in the turns that are still to come.
-pub fn plans_to_ask(notebook: Notebook, holders: [Courtier], listener: Courtier, from: Turn) -> List<Courtier> {
+pub fn plans_to_ask(
+  notebook: Notebook,
+  holders: [Courtier],
+  listener: Courtier,
+  from: Turn,
+) -> List<Courtier> {
   Courtier.all.filter(courtier => {
     (courtier == listener or (holders.has(courtier) and not courtier.is_discreet))
       and not notebook.has_routine(courtier, from: from + 1)

@@ -13,14 +13,14 @@ pub table Room | title: Str        | short_title: Str | column: Int | row: Int {
   mirror_hall  | "Hall of Mirrors" | "Mirrors"        | 3           | 1
   cloister     | "Cloister"        | "Cloister"       | 4           | 1
   laundry      | "Laundry"         | "Laundry"        | 0           | 2
-  back_stairs  | "Back Stairs"     | "Stairs"     | 1           | 2
-  great_hall   | "Great Hall"      | "Great Hall"           | 2           | 2
+  back_stairs  | "Back Stairs"     | "Stairs"         | 1           | 2
+  great_hall   | "Great Hall"      | "Great Hall"     | 2           | 2
   orangery     | "Orangery"        | "Orangery"       | 3           | 2
   hedge_maze   | "Hedge Maze"      | "Maze"           | 4           | 2
   cellar       | "Wine Cellar"     | "Cellar"         | 0           | 3
   kitchen      | "Kitchen"         | "Kitchen"        | 1           | 3
-  courtyard    | "Courtyard"       | "Courtyard"           | 2           | 3
-  guardroom    | "Guardroom"       | "Guardroom"         | 3           | 3
+  courtyard    | "Courtyard"       | "Courtyard"      | 2           | 3
+  guardroom    | "Guardroom"       | "Guardroom"      | 3           | 3
   stables      | "Stables"         | "Stables"        | 4           | 3
 }
 
