@@ -61,7 +61,7 @@ These hold for every sequence of moves. Most are claims on `Game` and `Game.play
 - After a bell it's eleven o'clock, you're in the Courtyard, and there are no stories. The bell does nothing until the hour is over.
 - Retracing repeats every move that you made before the chosen time, and no other. It teaches no new secret, and the only stories are those that the repeated moves earn.
 - After each move or bell, the save restores to just the game that was played. It also reads back from its JSON as it was.
-- A move that's refused leaves the save as it was, with any moves that couldn't be repeated. After one that's made, all of its moves can be. The notice about dropped moves is only tested.
+- A move that's refused leaves the save as it was, with any moves that couldn't be repeated. After one that's made, all of its moves can be.
 
 **Moves**
 
@@ -80,8 +80,8 @@ The proofs stop at the palace's tables, and at the page.
 - The palace itself: its doors, its routines, who is discreet, what can be seen through a door, where each secret is hidden, and which notice explains which secret. The proofs take those as given. Random games are also compared with a separate, plain model of gossip and challenges.
 - That the game can be won. A search of every hour above suspicion finds that one needs a hidden way, and that either will do.
 - That the forecast leaves nobody out, once you know every routine, and whose plans the notebook says to ask until then.
-- That each button makes the right move, that session.stet hands it to the save, and that the page draws the saved game. Twelve random games are played by the page's own controls, through a bell, and read back after every step. Other tests cover reloads, two tabs, a tab that has missed some moves, damaged saves and full storage.
-- What the page says and draws. That includes the names of times, rooms and facts, the rest of a challenge's wording, the reason given for an arrest, and who is said to be watching. A challenge is read back for every fact, and from the far end of each hidden way. Most of the palace's descriptions and jokes aren't read back. A test counts the bell's tolls, but none hears how it sounds.
+- That each button makes the right move, that session.stet hands it to the save, and that the page draws the saved game. Twelve random games are played by the page's own controls, through a bell, and read back after every step. Other tests cover reloads, two tabs, a tab that has missed some moves, damaged saves, full storage, and the notice about dropped moves, wherever the hour stops.
+- What the page says and draws. That includes the names of times, rooms and facts, the rest of a challenge's wording, the reason given for an arrest, who is said to be watching, the warning about an unexplained deed, the verdict's wording and the deeds that it lists, where the plan draws you, and the timetable's labels. A challenge is read back for every fact, and from the far end of each hidden way. Most of the palace's descriptions and jokes aren't read back. A test counts the bell's tolls, but none hears how it sounds.
 - That the hints' answers work, and say where to find any secret that they need.
 - That each control of the main screen is in view when Tab reaches it, in a crowded room and at three sizes of window.
 

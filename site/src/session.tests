@@ -216,6 +216,23 @@ test "the page says when it has dropped saved moves, and only then, wherever the
   expect not tab.screen().contains("gone back")
 }
 
+// This was saved when a note counted from the challenge. The Duke then told the Count of it at
+// 11:40, in time for the second use of the bookcase. Now he's only just reading it.
+test "a save from before notes were dated still opens, and says where it now stops" {
+  text = `{"bells":1,"remembered":{"facts":["bookcase"],"leads":[],"rooms":[],"sightings":[]},`
+    + `"moves":[{"walk":"great_hall"},{"walk":"orangery"},`
+    + `"wait","wait","wait","wait","wait","wait","wait","wait",{"consult":"draught"},`
+    + `{"walk":"mirror_hall"},{"walk":"antechamber"},{"walk":"gallery"},{"walk":"library"},`
+    + `{"use":"bookcase"},{"plead":{"cite":["draught","dowager"]}},`
+    + `{"use":"bookcase"},{"walk":"gallery"}]}`
+  tab = open_tab("/")
+  tab.store(:local, "how-did-you-know-that", text)
+  tab.reload()
+  expect tab.texts(css(".accuser small")) == ["Count Sabato"]
+  expect tab.has_text(css("dialog"), "the hour has gone back to 11:40.")
+  expect tab.texts(css(".secret h3")) == ["The bookcase door"]
+}
+
 test "the game goes on when the browser can't save it" {
   tab = open_tab("/")
   tab.set_storage_full(true)
