@@ -531,5 +531,10 @@ pub fn Game.relived_to(self, turn: Turn) -> Game {
   spec woken = next
   next.retrace(@diary.filter(entry => entry.turn < turn).map(entry => entry.move))
   proof repeats_the_diary(self, turn, woken, next)
+  prove every fact: Fact {
+    next.remembered.facts.has(fact) == woken.notebook.facts.has(fact)
+  }
+
+  proof finds_nothing_new(self, next)
   next
 }

@@ -164,12 +164,10 @@ proof fn retraces_in_full(
   claim count <= end.diary.size and retraced.diary == end.diary[..count]
 
   made = retraced.diary.size
-  prove moves[..count][..made] == moves[..made]
   diary_only_grows(start, moves, made)
   stays_in_step(start, woken, moves[..made])
   if made < count {
     needs_every_move(start, moves, made + 1)
-    prove moves[..made + 1][..made] == moves[..made]
     prove retraced.allows(moves[made])
   }
 }
@@ -187,5 +185,16 @@ proof fn repeats_the_diary(ended: Game, turn: Turn, woken: Game, retraced: Game)
   earlier_entries_come_first(ended.diary, turn)
   if ended.is_replayable() and ended.at_eleven() is some(start) {
     retraces_in_full(start, ended, woken, retraced, ended.moves(), repeated.size)
+  }
+}
+
+// Whatever you pry into again, you had found already.
+proof fn finds_nothing_new(ended: Game, retraced: Game) {
+  claim if every entry in retraced.diary { ended.diary.has(entry) } {
+    every fact: Fact {
+      if retraced.notebook.facts.has(fact) {
+        retraced.remembered.facts.has(fact) or ended.notebook.facts.has(fact)
+      }
+    }
   }
 }
