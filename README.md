@@ -24,10 +24,26 @@ It's written in Stet, whose pages are experimental. It has been tried only in Ch
 - The inquiry then asks about every miracle. An unseen one is explained if any courtier, even one who only listens, had a story for that fact when you did it, and the earliest such story is quoted. If nobody had, the page warns you on the spot, and the verdict is "The file stays open". Otherwise you're "Above suspicion" if you were never challenged, and "Cleared, with a note on file" if you were.
 - When you look at an earlier time, the plan draws you, and lights your room, where you were then. While you waited for a note, that's where you were challenged. For a later time you stay where you are, and a walk always starts from there.
 - If the timetable doesn't show a story reaching the Captain or the Duke, the notebook says whose plans to ask: his own, and those of each talker who has the story, if any of their turns to come is unknown.
-- The timetable gives a room's full name where it fits, and otherwise two letters, which are in a key below it.
+- The timetable names all eight courtiers, and says "Not met" in the lane of one whom you've never seen. It gives a room's full name where it fits, and otherwise two letters, which are in a key below it.
+- Retracing isn't offered after an hour of nothing but waiting.
 - Every tab plays the same game. If a tab has missed what you did in another, your next choice there only brings it up to date.
 - An hour is saved as its moves. If they can't all be repeated, it goes back to the first that can't, and loses what the rest had taught you. The page says so, with the time, in the room's panel and in any dialog that has stopped the hour, until your next move, answer or bell.
 - A save that can't be read starts a new game, with a notice. Its text is kept in the browser, but the page can't bring it back.
+
+**Errands**
+
+- Once in an hour, you can send Pia or Tam from your room to any other that you've been in, in any loop, if their whole hour is in your notebook. It takes two minutes, is no miracle, and gives nobody a story. You can send them even if the bell will ring before they arrive.
+- They set off at once, a room every two minutes, by the fewest doors, and stay for four minutes. After that, every two minutes, they move one room toward wherever they'd usually be at that new time. They may pass the Duke's door, but use no hidden way. Of two ways that are as short, they take the next room whose full name comes first in the alphabet.
+- They gossip, chat, watch, challenge and prevent prying where they really are. Pia can chat about her dusting only once she has reached the Throne Room in this hour. Nobody else's hour changes, and the bell puts everyone back on their round.
+- While you're choosing where to send someone, a room on the plan picks that room, and doesn't walk you there. Cancelling costs nothing, and any move cancels too.
+- Before you confirm, the page draws their way, and says when they'd arrive and whom the notebook says they'd meet, in the order of meeting. That covers the way there, the whole stay, and each later turn before they're back on their round. It leaves out the turn in which you send them, and noon.
+- The plan, the timetable and the forecasts show this hour as it really is. A turn is marked if the servant is in another room than usual.
+
+**Best time**
+
+- From the moment of winning, the notebook keeps your earliest win above suspicion, by the clock at the end of the winning move. Other verdicts don't count, and a tie isn't a new best. Only starting over erases it.
+- In later hours your goal is to beat it, until you reach 11:30, which is the earliest possible.
+- A save from before best times has none, unless it stopped at a win above suspicion, which then counts.
 
 ## What's proved
 
