@@ -125,11 +125,10 @@ view Controls(edit witness: Courtier?) {
 view Lane(courtier: Courtier, on.pick: Turn) {
   <g id="lane-{courtier.name}" transform="translate(0 {y_of(courtier)})">
     <rect class="track" x={left} y="1" width={noon * turn_width} height={lane_height - 2} rx="2"/>
-    if session.notebook.has_met(courtier) {
-      <g transform="translate(11 11) scale(0.2)"><Cameo courtier={courtier}/></g>
-      <text class="name" x="26" y="15">{courtier.short_title}</text>
-    } else {
-      <text class="stranger" x="26" y="15">"Not met"</text>
+    <g transform="translate(11 11) scale(0.2)"><Cameo courtier={courtier}/></g>
+    <text class="name" x="26" y="15">{courtier.short_title}</text>
+    if not session.notebook.has_met(courtier) {
+      <text class="stranger" x={left + 6} y="15">"Not met"</text>
     }
     for stay in forecast.stays(session.notebook, courtier) key stay.from {
       <Block stay={stay} on.pick={on.pick(value)}/>

@@ -10,13 +10,25 @@ with test_tabs
 test "a lane has only what you've seen, until you ask" {
   tab = open_tab("/")
   expect tab.texts(css("#lane-page text")) == ["Tam", "Co"]
-  expect tab.texts(css("#lane-duke text")) == ["Not met"]
+  expect tab.texts(css("#lane-duke text")) == ["Ottavio", "Not met"]
   click_each(tab, ["Kitchen", "Ask Pia’s plans"])
   expect tab.texts(css("#lane-maid .stay text"))
     == ["Kitchen", "BS", "LG", "An", "DS", "TR", "DS", "An", "LG", "BS", "Laundry"]
 
   // Her three turns in the Throne Room start at 11:18, which is nine turns of 22 from the edge.
   expect tab.attribute(css(`#lane-maid [data-tip="11:18, Throne Room"]`), "x") == "278"
+}
+
+test "all eight are named, even someone who has a story but whom you haven't met" {
+  tab = steps.open_with_secrets()
+  click_each(tab, ["Kitchen", "Read the breakfast menu"])
+  for _ in 0..10 { tab.click("Wait") }
+  expect tab.has_text(css("#secret-watchword .holders"), "Anselm")
+  expect tab.texts(css(".timetable .name"))
+    == ["Ottavio", "Brandt", "Pia", "Tam", "Roux", "Vesper", "Anselm", "Sabato"]
+  expect tab.texts(css("#lane-chaplain text")) == ["Anselm", "Not met"]
+  expect tab.attribute(css("#lane-chaplain .stranger"), "x") == "86"
+  expect tab.count(css("#lane-cook .stranger")) == 0
 }
 
 test "picking a spot traces the gossip from it" {
