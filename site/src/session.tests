@@ -80,7 +80,7 @@ test "a control that was drawn for an older game only brings the page up to date
     (first_warning[..7], "Give the watchword", first_warning[..6]),
     (slip, "A lucky guess", other_slip),
     (waits(30), "Wake at eleven", solutions.by_the_tunnel()),
-    (waits(30), "Retrace to 11:00, Courtyard", solutions.by_the_tunnel()),
+    (first_warning + waits(21), "Retrace to 11:16, Duke’s Study", solutions.by_the_tunnel()),
     (solutions.by_the_tunnel(), "Live it once more", first_warning + waits(21)),
   ]
   (shown, control, missed) = cases[each(0..cases.size)]
@@ -197,7 +197,8 @@ test "the page says when it has dropped saved moves, and only then, wherever the
     (slip, ["I was reading the breakfast menu"], "Send for Roux"),
     (slip, [], "A lucky guess"),
     (slip + [Move.plead(:lucky_guess)], ["Sit out the hour"], "Wake at eleven"),
-    (waits(30), [], "Retrace to 11:00, Courtyard"),
+    (waits(30), [], "Wake at eleven"),
+    (first_warning + waits(21), [], "Retrace to 11:16, Duke’s Study"),
     (solutions.by_the_tunnel(), [], "Live it once more"),
   ]
   (moves, idle_presses, next_move) = stops[each(0..stops.size)]

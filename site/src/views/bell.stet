@@ -32,12 +32,13 @@ pub view Bell(doom: Fact) {
 }
 
 // The palace always behaves the same way, so the good part of an hour needn't be clicked through
-// again. The slider starts just before the last thing that you did.
+// again. The slider starts just before the last thing that you did. If you only waited, there's
+// nothing to repeat.
 view Retrace() {
   live stops = session.game.diary.filter(entry => entry.move is not :plead(_))
   var moves = @stops.find_last_where(entry => entry.move is not :wait) else 0
 
-  if @stops.get(@moves) is some(stop) {
+  if @stops.any(entry => entry.move is not :wait) and @stops.get(@moves) is some(stop) {
     <div class="retrace">
       <label>
         "Or repeat part of this hour"

@@ -54,6 +54,17 @@ test "the slider chooses how much of the hour is repeated" {
   expect tab.texts(css(".scene h2")) == ["Kitchen"] and tab.texts(css(".clock time")) == ["11:04"]
 }
 
+test "retracing is offered only if you did something besides waiting" {
+  tab = steps.open_muted()
+  click_each(tab, ["Wait", "Wait for the bell"])
+  expect tab.texts(css("dialog button")) == ["Wake at eleven"]
+  expect tab.count(css("dialog input")) == 0
+
+  click_each(tab, ["Wake at eleven", "Wait", "Guardroom", "Wait for the bell"])
+  expect tab.texts(css("dialog button")) == ["Wake at eleven", "Retrace to 11:02, Courtyard"]
+  expect tab.count(css("dialog input")) == 1
+}
+
 test "the bell teaches how the Duke died, once" {
   tab = open_tab("/")
   tab.click("Wait for the bell")
