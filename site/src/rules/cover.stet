@@ -2,7 +2,7 @@
 import ./clock { Turn }
 import ./court { Courtier }
 import ./palace { Room }
-import ./plea { errand_turns }
+import ./plea { note_turns }
 import ./secrets { Fact, Pretext }
 
 // You, reading a notice or having a chat.
@@ -47,7 +47,7 @@ spec fn could_happen(retelling: Retelling) -> Bool {
 
 // The least time between someone's getting a story and its reaching the next person.
 spec fn turns_taken(channel: Channel) -> Int {
-  if channel == :signed_note { errand_turns } else { 1 }
+  if channel == :signed_note { note_turns } else { 1 }
 }
 
 // One courtier's knowledge of a scene, with the whole chain by which it reached them.
@@ -266,7 +266,7 @@ pub fn Cover.gossip(edit self, turn: Turn) {
 // The listeners read a note in which a witness has set down their story.
 pub fn Cover.deliver(edit self, signed: Story, listeners: [Courtier], turn: Turn) {
   proved require @is_dated_by(turn) and @stories.has(signed)
-  proved require not signed.holder.is_discreet and signed.since + errand_turns <= turn
+  proved require not signed.holder.is_discreet and signed.since + note_turns <= turn
   claim @is_dated_by(turn) and @only_retells(old self)
   claim every courtier: Courtier {
     every pretext: Pretext {

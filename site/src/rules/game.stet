@@ -6,7 +6,7 @@ import ./cover { Cover, word_reaches }
 import ./hour { Deed, Hour }
 import ./notebook { Notebook, is_in_sight }
 import ./palace { Room }
-import ./plea { Plea, errand_turns }
+import ./plea { Plea, note_turns }
 import ./secrets { Fact, Pretext }
 
 part proofs/game
@@ -33,7 +33,7 @@ spec fn Entry.shows(self, courtier: Courtier, pretext: Pretext) -> Bool {
 
 // When what a move shows gets to them. A note has to be fetched first.
 spec fn Entry.arrival(self) -> Int {
-  if @move is :plead(_) { @turn + errand_turns } else { @turn }
+  if @move is :plead(_) { @turn + note_turns } else { @turn }
 }
 
 // Whether a move gave `source` a story, and word of it has gone from them to `listener` by `turn`.

@@ -3,7 +3,7 @@ import ./clock { Turn, noon }
 import ./court { Courtier }
 import ./cover { Cover, Scene, Story }
 import ./palace { Room }
-import ./plea { Flaw, Plea, errand_turns }
+import ./plea { Flaw, Plea, note_turns }
 import ./secrets { Fact, Pretext, dangers }
 
 // You, acting on a fact.
@@ -214,7 +214,7 @@ pub fn Hour.use(edit self, fact: Fact) {
   }
 }
 
-// Answers a challenge. If a witness bears you out, the deed goes ahead, but the errand costs time.
+// Answers a challenge. If a witness bears you out, the deed goes ahead, but the note costs time.
 pub fn Hour.plead(edit self, plea: Plea) {
   proved require @standing is :questioned(_)
 
@@ -227,11 +227,11 @@ pub fn Hour.plead(edit self, plea: Plea) {
       and pretext.fact == challenge.deed.fact
       and (old @cover).holds(witness, pretext)
       and not witness.is_discreet
-    if is_borne_out and old @turn + errand_turns <= noon {
+    if is_borne_out and old @turn + note_turns <= noon {
       @standing is :free
         and @has_used(challenge.deed.fact)
         and @follows_deed(old self, challenge.deed, @turn)
-        and @turn == old @turn + errand_turns
+        and @turn == old @turn + note_turns
     } else {
       @standing is :arrested(charge, _, _) and charge == challenge and @miracles == old @miracles
     }
@@ -256,7 +256,7 @@ pub fn Hour.plead(edit self, plea: Plea) {
   :cite(pretext, witness) = plea else never
   signed = @cover.account(witness, pretext) else never
   @standing = :free
-  @wait_until(deed.turn + errand_turns)
+  @wait_until(deed.turn + note_turns)
   @cover.deliver(signed, deed.audience(), @turn)
   @get_away_with(deed)
 }

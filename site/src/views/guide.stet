@@ -4,7 +4,7 @@ import widgets/shortcuts
 import ../keys
 import ../rules/clock { minutes_per_turn }
 import ../rules/court { Courtier }
-import ../rules/plea { errand_turns }
+import ../rules/plea { note_turns }
 import ../session
 import ../words/guidance { Goal }
 import ./portrait { Portrait }
@@ -81,7 +81,7 @@ pub view Help(on.close) {
     <h2 tabindex="-1" autofocus>"How to play"</h2>
     <Rules/>
     <p>
-      "If you’re challenged, you can name a witness. Sending for one takes {errand_turns * minutes_per_turn} minutes, and any other answer gets you arrested."
+      "If you’re challenged, you can name a witness. Sending for one takes {note_turns * minutes_per_turn} minutes, and any other answer gets you arrested."
     </p>
     <p>
       "Nobody challenges a deed that nobody sees, but if you save the Duke, an inquiry will ask about it. Unless some courtier had a story for that secret when you used it, the file stays open."

@@ -4,7 +4,7 @@ import ../rules/clock { minutes_per_turn, noon, time_of }
 import ../rules/court { Courtier }
 import ../rules/game { Move }
 import ../rules/hour { Challenge }
-import ../rules/plea { Flaw, Plea, errand_turns }
+import ../rules/plea { Flaw, Plea, note_turns }
 import ../rules/secrets { Pretext }
 import ../session
 import ../words/clues
@@ -80,10 +80,10 @@ view Witnesses(challenge: Challenge, pretext: Pretext, on.retract) {
   </div>
   <footer>
     <small>
-      if challenge.deed.turn + errand_turns > noon {
+      if challenge.deed.turn + note_turns > noon {
         "There isn’t time to send for a witness before noon."
       } else {
-        "A footman takes {errand_turns * minutes_per_turn} minutes to fetch a signed note."
+        "A footman takes {note_turns * minutes_per_turn} minutes to fetch a signed note."
       }
     </small>
     <button class="ghost" on.click={on.retract()}>"Change your story"</button>
