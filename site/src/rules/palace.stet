@@ -57,6 +57,40 @@ pub fn can_walk(from: Room, to: Room) -> Bool {
 
 pub fn exits(from: Room) -> List<Room> { Room.all.filter(to => can_walk(from, to)) }
 
+// Courtiers may pass the Duke's door either way, but know of no hidden way.
+pub fn has_door(a: Room, b: Room) -> Bool { can_walk(a, b) or can_walk(b, a) }
+
+// The fewest doors from each room to `to`.
+fn distances_to(to: Room) -> List<u8> {
+  var found = Map<Room, u8>(), frontier = Deque<(Room, u8)>()
+  frontier.push_back((to, 0))
+  while frontier.pop_front() is some((room, doors)) {
+    if found.has(room) { continue }
+    found[room] = doors
+    for next in Room.all {
+      if has_door(room, next) { frontier.push_back((next, doors + 1)) }
+    }
+  }
+
+  Room.all.map(room => found.get(room) else panic("a courtier can get to every room"))
+}
+
+const distances: List<List<u8>> = Room.all.map(to => distances_to(to))
+
+pub fn doors_between(from: Room, to: Room) -> Int { distances[Int(to)][Int(from)] }
+
+const alphabetical: List<Room> = Room.all.sorted_by(room => room.title)
+
+// The next room on a courtier's shortest way. Of two, it's the first in the alphabet.
+pub fn step_toward(from: Room, to: Room) -> Room {
+  claim result == from or has_door(from, result)
+
+  if from == to { return from }
+  alphabetical.first_where(next => {
+    doors_between(next, to) < doors_between(from, to) and has_door(from, next)
+  }) else panic("some door leads nearer")
+}
+
 // The shortest walk, leaving out the room that it starts from. It passes only through `known`
 // rooms, though it may end in a new one.
 pub fn route(from: Room, to: Room, known: Set<Room>) -> List<Room>? {

@@ -54,3 +54,16 @@ test "the maze has these open doors, and no others" {
     "          ",
   ]
 }
+
+test "a courtier's way takes the Duke's door, but no hidden way" {
+  expect step_toward(:antechamber, :throne_room) == :study
+  expect step_toward(:throne_room, :gallery) == :study
+  expect (doors_between(:library, :study), doors_between(:cellar, :stables)) == (3, 6)
+}
+
+test "of two ways that are as short, a courtier goes by the next room's full name" {
+  expect step_toward(:courtyard, :antechamber) == :great_hall
+  expect step_toward(:antechamber, :courtyard) == :mirror_hall
+  expect step_toward(:back_stairs, :orangery) == :kitchen
+  expect step_toward(:orangery, :back_stairs) == :great_hall
+}
