@@ -13,6 +13,7 @@ pub live is_save_unreadable = @saved.is_unreadable
 pub live is_cut_short = @saved.value.is_cut_short()
 pub live game = @saved.value.restore()
 pub live hour = @game.hour
+pub live errand = @hour.errand
 pub live notebook = @game.notebook
 
 // The plan can show another time than the present, from the notebook, until the next move.

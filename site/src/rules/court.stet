@@ -1,6 +1,7 @@
-// The courtiers, who do exactly the same thing in every hour.
+// The courtiers, who do exactly the same thing in every hour, unless you send one on an errand.
 import json { Json }
 import ./clock { Turn }
+import ./errand { Errand }
 import ./palace { Room }
 
 // A discreet courtier hears gossip, but never passes it on or vouches for anyone.
@@ -49,7 +50,7 @@ fn routine(courtier: Courtier) -> List<(Turn, Room)> {
   }
 }
 
-pub fn Courtier.room_at(self, turn: Turn) -> Room {
+pub fn Courtier.usual_room_at(self, turn: Turn) -> Room {
   (_, room) = routine(self).last_where(((since, _)) => since <= turn) else {
     panic("every routine starts at eleven")
   }
@@ -57,8 +58,15 @@ pub fn Courtier.room_at(self, turn: Turn) -> Room {
   room
 }
 
-pub fn present(room: Room, turn: Turn) -> List<Courtier> {
-  claim every courtier: Courtier { result.has(courtier) == (courtier.room_at(turn) == room) }
+// Where someone really is, in an hour that has this errand. Every rule and every view goes by it.
+pub fn Courtier.room_at(self, turn: Turn, errand: Errand?) -> Room {
+  if errand is some(it) and it.servant == self { it.room_at(turn) } else { @usual_room_at(turn) }
+}
 
-  Courtier.all.filter(courtier => courtier.room_at(turn) == room)
+pub fn present(room: Room, turn: Turn, errand: Errand?) -> List<Courtier> {
+  claim every courtier: Courtier {
+    result.has(courtier) == (courtier.room_at(turn, errand) == room)
+  }
+
+  Courtier.all.filter(courtier => courtier.room_at(turn, errand) == room)
 }

@@ -3,18 +3,18 @@ import ./clock { noon }
 test "courtiers go by the doors, a room at a time" {
   for courtier in Courtier.all {
     for turn in 0..noon {
-      (from, to) = (courtier.room_at(turn), courtier.room_at(turn + 1))
+      (from, to) = (courtier.usual_room_at(turn), courtier.usual_room_at(turn + 1))
       expect from == to or palace.can_walk(from, to) or (from, to) == (Room.antechamber, Room.study)
     }
   }
 }
 
 test "a room holds whoever's routine has brought them there" {
-  expect present(:kitchen, 2) == [Courtier.maid, :cook]
-  expect present(:kitchen, 3) == [Courtier.maid, :cook, :count]
-  expect present(:kitchen, 5) == [Courtier.cook]
-  expect present(:throne_room, noon) == [Courtier.duke, :page, :dowager, :count]
-  expect present(:chapel, 6).is_empty()
+  expect present(:kitchen, 2, none) == [Courtier.maid, :cook]
+  expect present(:kitchen, 3, none) == [Courtier.maid, :cook, :count]
+  expect present(:kitchen, 5, none) == [Courtier.cook]
+  expect present(:throne_room, noon, none) == [Courtier.duke, :page, :dowager, :count]
+  expect present(:chapel, 6, none).is_empty()
 }
 
 // These follow what each says when you ask their plans, in words/setting.stet.
@@ -22,8 +22,8 @@ test "everyone stops in the rooms that they say they will" {
   for courtier in Courtier.all {
     var stops = List<Room>()
     for turn in 0..noon {
-      room = courtier.room_at(turn)
-      if room == courtier.room_at(turn + 1) and stops.last() != room { stops.push(room) }
+      room = courtier.usual_room_at(turn)
+      if room == courtier.usual_room_at(turn + 1) and stops.last() != room { stops.push(room) }
     }
 
     expected: List<Room> = match courtier {

@@ -1,6 +1,7 @@
 // Cover stories: what each courtier has seen you read or hear, or has been told of by another.
 import ./clock { Turn }
 import ./court { Courtier }
+import ./errand { Errand }
 import ./palace { Room }
 import ./plea { note_turns }
 import ./secrets { Fact, Pretext }
@@ -11,38 +12,45 @@ pub data Scene { pretext: Pretext, room: Room, turn: Turn }
 pub type Channel = gossip | signed_note
 pub data Retelling { teller: Courtier, listener: Courtier, turn: Turn, channel: Channel }
 
-spec fn overhears(listener: Courtier, teller: Courtier, turn: Turn) -> Bool {
-  not teller.is_discreet and listener.room_at(turn) == teller.room_at(turn)
+spec fn overhears(listener: Courtier, teller: Courtier, turn: Turn, errand: Errand?) -> Bool {
+  not teller.is_discreet and listener.room_at(turn, errand) == teller.room_at(turn, errand)
 }
 
 // Whether something that `source` knows at `since` gets to `listener` by `turn`, with a round of
 // gossip in each turn after `since`.
-pub spec fn word_reaches(source: Courtier, since: Turn, listener: Courtier, turn: Turn) -> Bool {
+pub spec fn word_reaches(
+  source: Courtier,
+  since: Turn,
+  listener: Courtier,
+  turn: Turn,
+  errand: Errand?,
+) -> Bool {
   if turn <= since { return listener == source }
   any teller: Courtier {
-    word_reaches(source, since, teller, turn - 1)
-      and (teller == listener or overhears(listener, teller, turn))
+    word_reaches(source, since, teller, turn - 1, errand)
+      and (teller == listener or overhears(listener, teller, turn, errand))
   }
 }
 
 // Word gets from one courtier to another just if somebody has it at any turn on the way.
-pub proof fn word_is_relayed(since: Turn, midway: Turn, turn: Turn) {
+pub proof fn word_is_relayed(since: Turn, midway: Turn, turn: Turn, errand: Errand?) {
   require since <= midway <= turn
   claim every source: Courtier {
     every listener: Courtier {
-      word_reaches(source, since, listener, turn) == any relay: Courtier {
-        word_reaches(source, since, relay, midway) and word_reaches(relay, midway, listener, turn)
+      word_reaches(source, since, listener, turn, errand) == any relay: Courtier {
+        word_reaches(source, since, relay, midway, errand)
+          and word_reaches(relay, midway, listener, turn, errand)
       }
     }
   }
 
-  if turn > midway { word_is_relayed(since, midway, turn - 1) }
+  if turn > midway { word_is_relayed(since, midway, turn - 1, errand) }
 }
 
-spec fn could_happen(retelling: Retelling) -> Bool {
-  are_together =
-    retelling.teller.room_at(retelling.turn) == retelling.listener.room_at(retelling.turn)
-  not retelling.teller.is_discreet and (are_together or retelling.channel == :signed_note)
+spec fn is_in_earshot(retelling: Retelling, errand: Errand?) -> Bool {
+  retelling.channel == :signed_note
+    or retelling.teller.room_at(retelling.turn, errand)
+      == retelling.listener.room_at(retelling.turn, errand)
 }
 
 // The least time between someone's getting a story and its reaching the next person.
@@ -58,41 +66,48 @@ pub type Story {
   pub readonly holder: Courtier,
   pub readonly since: Turn,
 }
-  // It starts with someone who was in the room.
-  claim @witness.room_at(@scene.turn) == @scene.room
   // It passes from each listener to the next, only once it has reached them, and ends with its
   // holder.
   claim every i, step in @retellings {
-    could_happen(step)
+    not step.teller.is_discreet
+      and step.turn <= @since
       and step.teller == (if i == 0 { @witness } else { @retellings[i - 1].listener })
       and step.turn - turns_taken(step.channel)
         >= (if i == 0 { @scene.turn } else { @retellings[i - 1].turn })
   }
   claim @holder == (@retellings.last()?.listener else @witness)
   claim @since == (@retellings.last()?.turn else @scene.turn)
+  claim @scene.turn <= @since
+
+// It starts with someone who was in the room, and goes on only within a room or by a note.
+pub spec fn Story.fits(self, errand: Errand?) -> Bool {
+  @witness.room_at(@scene.turn, errand) == @scene.room
+    and every step in @retellings { is_in_earshot(step, errand) }
+}
 
 pub fn Story.fact(self) -> Fact { @scene.pretext.fact }
 
 fn Story.retold(self, listener: Courtier, turn: Turn, channel: Channel) -> Story {
-  proved require turn >= @since + turns_taken(channel)
-  proved require could_happen(Retelling { teller: @holder, listener, turn, channel })
+  proved require turn >= @since + turns_taken(channel) and not @holder.is_discreet
 
   retelling = Retelling { teller: @holder, listener, turn, channel }
   Story { ..self, retellings: @retellings + [retelling], holder: listener, since: turn }
 }
 
 // The story as it's heard by each courtier in its holder's room.
-fn Story.gossiped(self, turn: Turn) -> List<Story> {
-  proved require turn > @since
+fn Story.gossiped(self, turn: Turn, errand: Errand?) -> List<Story> {
+  proved require turn > @since and @fits(errand)
+  claim every story in result { story.fits(errand) }
   claim every story in result { story.scene == @scene and story.since == turn }
-  claim every story in result { overhears(story.holder, @holder, turn) }
+  claim every story in result { overhears(story.holder, @holder, turn, errand) }
   claim every story in result { story.retellings.last()?.channel == Channel.gossip }
   claim every listener: Courtier {
-    if overhears(listener, @holder, turn) { tells(result, listener, @scene.pretext) }
+    if overhears(listener, @holder, turn, errand) { tells(result, listener, @scene.pretext) }
   }
 
   if @holder.is_discreet { return [] }
-  court.present(@holder.room_at(turn), turn).map(listener => @retold(listener, turn, :gossip))
+  court.present(@holder.room_at(turn, errand), turn, errand)
+    .map(listener => @retold(listener, turn, :gossip))
 }
 
 // Every story in the palace. A courtier keeps only the first account of each pretext.
@@ -125,6 +140,10 @@ pub spec fn Cover.has_story_for(self, fact: Fact) -> Bool {
   any story in @stories { story.fact() == fact }
 }
 
+pub spec fn Cover.fits(self, errand: Errand?) -> Bool {
+  every story in @stories { story.fits(errand) }
+}
+
 // No story is dated later than this turn.
 pub spec fn Cover.is_dated_by(self, turn: Turn) -> Bool {
   every story in @stories { story.since <= turn }
@@ -139,11 +158,17 @@ pub spec fn Cover.only_retells(self, earlier: Cover) -> Bool {
 }
 
 // Those who have each story are just those whom word has reached from its holders in `earlier`.
-pub spec fn Cover.has_spread(self, earlier: Cover, since: Turn, turn: Turn) -> Bool {
+pub spec fn Cover.has_spread(
+  self,
+  earlier: Cover,
+  since: Turn,
+  turn: Turn,
+  errand: Errand?,
+) -> Bool {
   every listener: Courtier {
     every pretext: Pretext {
       @holds(listener, pretext) == any source: Courtier {
-        earlier.holds(source, pretext) and word_reaches(source, since, listener, turn)
+        earlier.holds(source, pretext) and word_reaches(source, since, listener, turn, errand)
       }
     }
   }
@@ -157,12 +182,14 @@ pub proof fn spreads_on(
   since: Turn,
   midway: Turn,
   turn: Turn,
+  errand: Errand?,
 ) {
   require since <= midway <= turn
-  require second.has_spread(first, since, midway) and third.has_spread(second, midway, turn)
-  claim third.has_spread(first, since, turn)
+  require second.has_spread(first, since, midway, errand)
+    and third.has_spread(second, midway, turn, errand)
+  claim third.has_spread(first, since, turn, errand)
 
-  word_is_relayed(since, midway, turn)
+  word_is_relayed(since, midway, turn, errand)
 }
 
 // The same, where `audience` were also given a story about `pretext` at `given`.
@@ -174,14 +201,15 @@ pub spec fn Cover.has_spread_with(
   given: Turn,
   since: Turn,
   turn: Turn,
+  errand: Errand?,
 ) -> Bool {
   every listener: Courtier {
     every other: Pretext {
       @holds(listener, other) == any source: Courtier {
-        (earlier.holds(source, other) and word_reaches(source, since, listener, turn))
+        (earlier.holds(source, other) and word_reaches(source, since, listener, turn, errand))
           or (other == pretext
             and audience.has(source)
-            and word_reaches(source, given, listener, turn))
+            and word_reaches(source, given, listener, turn, errand))
       }
     }
   }
@@ -207,34 +235,36 @@ fn Cover.keep(edit self, news: [Story]) {
 }
 
 // Everyone in the room sees the scene, and nobody else does.
-pub fn Cover.witness(edit self, scene: Scene) {
+pub fn Cover.witness(edit self, scene: Scene, errand: Errand?) {
+  proved require @fits(errand)
+  claim @fits(errand)
   claim every courtier: Courtier {
     every pretext: Pretext {
-      sees = pretext == scene.pretext and courtier.room_at(scene.turn) == scene.room
+      sees = pretext == scene.pretext and courtier.room_at(scene.turn, errand) == scene.room
       @holds(courtier, pretext) == ((old self).holds(courtier, pretext) or sees)
     }
   }
 
   claim if (old self).is_dated_by(scene.turn) { @is_dated_by(scene.turn) }
 
-  @keep(court.present(scene.room, scene.turn).map(witness => {
+  @keep(court.present(scene.room, scene.turn, errand).map(witness => {
     Story { scene, witness, retellings: [], holder: witness, since: scene.turn }
   }))
 }
 
 // Courtiers who share a room tell each other everything, unless they're discreet.
-pub fn Cover.gossip(edit self, turn: Turn) {
-  proved require turn > 0 and @is_dated_by(turn - 1)
-  claim @is_dated_by(turn) and @only_retells(old self)
+pub fn Cover.gossip(edit self, turn: Turn, errand: Errand?) {
+  proved require turn > 0 and @is_dated_by(turn - 1) and @fits(errand)
+  claim @is_dated_by(turn) and @fits(errand) and @only_retells(old self)
   claim every told in old @stories {
     every listener: Courtier {
-      if overhears(listener, told.holder, turn) { @holds(listener, told.scene.pretext) }
+      if overhears(listener, told.holder, turn, errand) { @holds(listener, told.scene.pretext) }
     }
   }
 
   claim every story in @stories {
     (old @stories).has(story) or any told in old @stories {
-      told.scene == story.scene and overhears(story.holder, told.holder, turn)
+      told.scene == story.scene and overhears(story.holder, told.holder, turn, errand)
     }
   }
 
@@ -247,17 +277,19 @@ pub fn Cover.gossip(edit self, turn: Turn) {
   for at, source in @stories {
     invariant every told in @stories[..at] {
       every listener: Courtier {
-        if overhears(listener, told.holder, turn) { tells(news, listener, told.scene.pretext) }
+        if overhears(listener, told.holder, turn, errand) {
+          tells(news, listener, told.scene.pretext)
+        }
       }
     }
 
     invariant every story in news {
-      story.since == turn and any told in @stories {
-        told.scene == story.scene and overhears(story.holder, told.holder, turn)
+      story.since == turn and story.fits(errand) and any told in @stories {
+        told.scene == story.scene and overhears(story.holder, told.holder, turn, errand)
       }
     }
 
-    news.append(source.gossiped(turn))
+    news.append(source.gossiped(turn, errand))
   }
 
   @keep(news)
@@ -268,6 +300,10 @@ pub fn Cover.deliver(edit self, signed: Story, listeners: [Courtier], turn: Turn
   proved require @is_dated_by(turn) and @stories.has(signed)
   proved require not signed.holder.is_discreet and signed.since + note_turns <= turn
   claim @is_dated_by(turn) and @only_retells(old self)
+  claim every errand: Errand? {
+    if (old self).fits(errand) { @fits(errand) }
+  }
+
   claim every courtier: Courtier {
     every pretext: Pretext {
       reads = pretext == signed.scene.pretext and listeners.has(courtier)

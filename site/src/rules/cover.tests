@@ -4,8 +4,8 @@ fn holders(cover: Cover, fact: Fact) -> List<Courtier> {
 
 fn spread(scene: Scene, until: Turn) -> Cover {
   var cover = Cover()
-  cover.witness(scene)
-  for turn in scene.turn + 1..=until { cover.gossip(turn) }
+  cover.witness(scene, none)
+  for turn in scene.turn + 1..=until { cover.gossip(turn, none) }
   cover
 }
 

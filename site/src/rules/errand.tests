@@ -34,7 +34,7 @@ test "every errand keeps to its way and its stay, and once it's over they keep t
   servant = servants[each(0, 1)]
   for sent in 0..noon {
     for to in Room.all {
-      if to == servant.room_at(sent) { continue }
+      if to == servant.usual_room_at(sent) { continue }
       errand = Errand { servant, to, sent }
       expected = errand.way() + [to, to]
       expect errand.way().size == errand.arrival() - sent + 1
@@ -45,7 +45,7 @@ test "every errand keeps to its way and its stay, and once it's over they keep t
         if expected.get(turn - sent) is some(due) { expect room == due }
         if not errand.is_under_way(turn) { is_back = true }
         if is_back {
-          expect room == servant.room_at(turn) and turn - sent >= expected.size
+          expect room == servant.usual_room_at(turn) and turn - sent >= expected.size
         }
       }
     }

@@ -9,8 +9,8 @@ fn with_routines(courtiers: [Courtier]) -> Notebook {
 // When each courtier really hears of a scene, leaving out those who saw it.
 fn really_heard(room: Room, from: Turn) -> Map<Courtier, Turn> {
   var cover = Cover()
-  cover.witness(Scene { pretext: :menu, room, turn: from })
-  for turn in from + 1..noon { cover.gossip(turn) }
+  cover.witness(Scene { pretext: :menu, room, turn: from }, none)
+  for turn in from + 1..noon { cover.gossip(turn, none) }
   Map.of(cover.stories.filter(story => story.since > from), story => (story.holder, story.since))
 }
 
@@ -18,7 +18,7 @@ test "with every routine, the forecast is exactly what happens" {
   notebook = with_routines(Courtier.all)
   for room in Room.all {
     for from in 0..noon {
-      expected = spread(notebook, known_in(notebook, room, from), from)
+      expected = spread(notebook, known_in(notebook, room, from, none), from, none)
       expect Map.of(expected, step => (step.listener, step.turn)) == really_heard(room, from)
     }
   }
@@ -32,9 +32,9 @@ test "with gaps in the notebook, word is never later than forecast" (
 ) {
   var notebook = with_routines(known)
   for gap in gaps { _ = notebook.sightings.swap_remove(gap) }
-  room = witness.room_at(from)
-  for step in spread(notebook, known_in(notebook, room, from), from) {
-    expect step.listener.room_at(from) == room
+  room = witness.usual_room_at(from)
+  for step in spread(notebook, known_in(notebook, room, from, none), from, none) {
+    expect step.listener.usual_room_at(from) == room
       or (really_heard(room, from).get(step.listener) else 99) <= step.turn
   }
 }
@@ -44,7 +44,7 @@ test "a gap in the sightings splits a stay" {
     sightings: Set.of([(Courtier.maid, 0), (:maid, 1), (:maid, 4), (:maid, 5)]),
   }
 
-  expect stays(notebook, :maid) == [
+  expect stays(notebook, :maid, none) == [
     Stay { room: :kitchen, from: 0, until: 2 },
     Stay { room: :kitchen, from: 4, until: 5 },
     Stay { room: :back_stairs, from: 5, until: 6 },

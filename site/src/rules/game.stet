@@ -3,6 +3,7 @@ import json { Json }
 import ./clock { Turn, minutes_per_turn, noon }
 import ./court { Courtier }
 import ./cover { Cover, word_reaches }
+import ./errand { Errand }
 import ./hour { Deed, Hour }
 import ./notebook { Notebook, is_in_sight }
 import ./palace { Room }
@@ -22,11 +23,11 @@ spec fn entry_for(deed: Deed) -> Entry {
 }
 
 // Whether a move gave a courtier a story at first hand, by what they saw or by a witness's note.
-spec fn Entry.shows(self, courtier: Courtier, pretext: Pretext) -> Bool {
+spec fn Entry.shows(self, courtier: Courtier, pretext: Pretext, errand: Errand?) -> Bool {
   match @move {
-    :consult(seen) => seen == pretext and courtier.room_at(@turn) == @room
+    :consult(seen) => seen == pretext and courtier.room_at(@turn, errand) == @room
     :plead(:cite(cited, _)) =>
-      cited == pretext and secrets.sees_use(courtier, cited.fact, @room, @turn)
+      cited == pretext and secrets.sees_use(courtier, cited.fact, @room, @turn, errand)
     else => false
   }
 }
@@ -43,33 +44,40 @@ spec fn Entry.informs(
   listener: Courtier,
   pretext: Pretext,
   turn: Turn,
+  errand: Errand?,
 ) -> Bool {
   @turn < turn
     and @arrival() <= turn
-    and @shows(source, pretext)
-    and word_reaches(source, @arrival(), listener, turn)
+    and @shows(source, pretext, errand)
+    and word_reaches(source, @arrival(), listener, turn, errand)
 }
 
 // Whether a courtier has seen or been told of a pretext by `turn`, going by your moves alone.
-spec fn has_heard(diary: [Entry], courtier: Courtier, pretext: Pretext, turn: Turn) -> Bool {
+spec fn has_heard(
+  diary: [Entry],
+  courtier: Courtier,
+  pretext: Pretext,
+  turn: Turn,
+  errand: Errand?,
+) -> Bool {
   any entry in diary {
-    any source: Courtier { entry.informs(source, courtier, pretext, turn) }
+    any source: Courtier { entry.informs(source, courtier, pretext, turn, errand) }
   }
 }
 
 // Whether any courtier at all had a story for a fact at `turn`.
-spec fn had_story(diary: [Entry], fact: Fact, turn: Turn) -> Bool {
+spec fn had_story(diary: [Entry], fact: Fact, turn: Turn, errand: Errand?) -> Bool {
   any courtier: Courtier {
     any pretext: Pretext {
-      pretext.fact == fact and has_heard(diary, courtier, pretext, turn)
+      pretext.fact == fact and has_heard(diary, courtier, pretext, turn, errand)
     }
   }
 }
 
-spec fn is_what_was_heard(stories: Cover, diary: [Entry], turn: Turn) -> Bool {
+spec fn is_what_was_heard(stories: Cover, diary: [Entry], turn: Turn, errand: Errand?) -> Bool {
   every courtier: Courtier {
     every pretext: Pretext {
-      stories.holds(courtier, pretext) == has_heard(diary, courtier, pretext, turn)
+      stories.holds(courtier, pretext) == has_heard(diary, courtier, pretext, turn, errand)
     }
   }
 }
@@ -98,7 +106,7 @@ pub type Game {
   // You were alone whenever you pried.
   claim every entry in @diary {
     every courtier: Courtier {
-      if entry.move == :pry { courtier.room_at(entry.turn) != entry.room }
+      if entry.move == :pry { courtier.room_at(entry.turn, @hour.errand) != entry.room }
     }
   }
   // No move gives away how the Duke will die.
@@ -108,13 +116,14 @@ pub type Game {
   // Whoever was there when you read a notice or had a chat still knows of it.
   claim every entry in @diary {
     every courtier: Courtier {
-      if entry.move is :consult(pretext) and courtier.room_at(entry.turn) == entry.room {
+      if entry.move is :consult(pretext)
+          and courtier.room_at(entry.turn, @hour.errand) == entry.room {
         @hour.cover.holds(courtier, pretext)
       }
     }
   }
   // A courtier has a story exactly when they saw it or word of it has reached them.
-  claim is_what_was_heard(@hour.cover, @diary, @hour.turn)
+  claim is_what_was_heard(@hour.cover, @diary, @hour.turn, @hour.errand)
   claim is_in_order(@diary) and (@diary.first()?.turn else @hour.turn) == 0
   // Every move takes time, and every note has come, unless it gets you challenged or arrested.
   claim every entry in @diary {
@@ -135,7 +144,7 @@ pub type Game {
   claim every miracle in @hour.miracles { @diary.has(entry_for(miracle.deed)) }
   // The inquiry has something to quote for just those deeds that somebody had a story for by then.
   claim every miracle in @hour.miracles {
-    miracle.is_explained() == had_story(@diary, miracle.deed.fact, miracle.deed.turn)
+    miracle.is_explained() == had_story(@diary, miracle.deed.fact, miracle.deed.turn, @hour.errand)
   }
   claim if @hour.is_won() { @hour.standing is :free }
   // A deed is let pass on the spot, or else when the note that you sent for arrives.
@@ -155,10 +164,10 @@ pub type Game {
   claim if @hour.charge() is some(deed) { @diary.has(entry_for(deed)) }
   // A warning counts only if the Duke was there to hear it.
   claim every miracle in @hour.miracles {
-    if secrets.dangers.has(miracle.deed.fact) { miracle.deed.is_seen_by(:duke) }
+    if secrets.dangers.has(miracle.deed.fact) { miracle.deed.is_seen_by(:duke, @hour.errand) }
   }
   claim if @hour.standing is :questioned(challenge) and secrets.dangers.has(challenge.deed.fact) {
-    challenge.deed.is_seen_by(:duke)
+    challenge.deed.is_seen_by(:duke, @hour.errand)
   }
 
 pub fn Game.new(remembered: Notebook = Notebook {}, bells: u32 = 0) -> Game {
@@ -171,7 +180,7 @@ pub fn Game.new(remembered: Notebook = Notebook {}, bells: u32 = 0) -> Game {
 
   hour = Hour()
   var notebook = copy remembered
-  notebook.look_around(hour.room, hour.turn)
+  notebook.look_around(hour.room, hour.turn, hour.errand)
   Game { bells, remembered, notebook, hour, diary: [] }
 }
 
@@ -183,17 +192,17 @@ spec fn Game.is_possible(self, move: Move) -> Bool {
     :wait => true
     :consult(pretext) => match pretext.origin {
       :notice(place) => room == place
-      :chat(speaker, from) => speaker.room_at(turn) == room and turn >= from
+      :chat(speaker, from) => speaker.room_at(turn, @hour.errand) == room and turn >= from
     }
     :pry => room is :guardroom | :chapel | :tower
-      and every courtier: Courtier { courtier.room_at(turn) != room }
-    :ask(courtier) => courtier.room_at(turn) == room
+      and every courtier: Courtier { courtier.room_at(turn, @hour.errand) != room }
+    :ask(courtier) => courtier.room_at(turn, @hour.errand) == room
     :use(fact) => @notebook.facts.has(fact) and match fact {
       :watchword => room == :antechamber
       :tunnel => room is :cellar | :stables
       :bookcase => room is :library | :study
       :poison | :chandelier | :traitor =>
-        Courtier.duke.room_at(turn) == room and not @has_warned_of(fact)
+        Courtier.duke.room_at(turn, @hour.errand) == room and not @has_warned_of(fact)
     }
     :plead(_) => false
   }
@@ -203,7 +212,7 @@ spec fn Game.is_possible(self, move: Move) -> Bool {
 spec fn Game.has_warned_of(self, danger: Fact) -> Bool {
   any entry in @diary {
     entry.move == :use(danger)
-      and Courtier.duke.room_at(entry.turn) == entry.room
+      and Courtier.duke.room_at(entry.turn, @hour.errand) == entry.room
       and @hour.charge() != Deed { fact: danger, room: entry.room, turn: entry.turn }
   }
 }
@@ -227,16 +236,16 @@ pub fn Game.allows(self, move: Move) -> Bool {
   @hour.can_act() and match move {
     :walk(to) => palace.can_walk(room, to)
     :wait | :plead(_) => true
-    :consult(pretext) => pretext.is_at(room, turn)
+    :consult(pretext) => pretext.is_at(room, turn, @hour.errand)
     :pry => secrets.hidden_in(room) is not none and @hour.company().is_empty()
-    :ask(courtier) => courtier.room_at(turn) == room
+    :ask(courtier) => courtier.room_at(turn, @hour.errand) == room
     :use(fact) => @notebook.facts.has(fact) and @hour.has_use_for(fact)
   }
 }
 
 spec fn Game.could_explain(self, courtier: Courtier, fact: Fact) -> Bool {
   any pretext: Pretext {
-    pretext.fact == fact and has_heard(@diary, courtier, pretext, @hour.turn)
+    pretext.fact == fact and has_heard(@diary, courtier, pretext, @hour.turn, @hour.errand)
   }
 }
 
@@ -250,7 +259,7 @@ pub fn Game.play(edit self, move: Move) -> ignorable Bool {
   // of anything that would explain it.
   claim if result and move is :use(fact) {
     (@hour.standing is :questioned(_)) == any courtier: Courtier {
-      secrets.sees_use(courtier, fact, old @hour.room, old @hour.turn)
+      secrets.sees_use(courtier, fact, old @hour.room, old @hour.turn, @hour.errand)
         and not (old self).could_explain(courtier, fact)
     }
   }
@@ -258,7 +267,7 @@ pub fn Game.play(edit self, move: Move) -> ignorable Bool {
   // The challenger is such a person, and names what you've just done.
   claim if result and @hour.standing is :questioned(challenge) {
     challenge.deed.room == old @hour.room
-      and challenge.deed.is_seen_by(challenge.courtier)
+      and challenge.deed.is_seen_by(challenge.courtier, @hour.errand)
       and not (old self).could_explain(challenge.courtier, challenge.deed.fact)
   }
 
@@ -268,7 +277,7 @@ pub fn Game.play(edit self, move: Move) -> ignorable Bool {
   claim if move is :plead(answer) and old @hour.standing is :questioned(challenge) {
     is_borne_out = answer is :cite(pretext, witness)
       and pretext.fact == challenge.deed.fact
-      and has_heard(old @diary, witness, pretext, old @hour.turn)
+      and has_heard(old @diary, witness, pretext, old @hour.turn, @hour.errand)
       and witness is not :chaplain | :count
       and (noon - old @hour.turn) * minutes_per_turn >= 10
     if is_borne_out {
@@ -331,12 +340,20 @@ pub fn Game.play(edit self, move: Move) -> ignorable Bool {
       and move is :plead(:cite(pretext, _))
       and old @hour.charge() is some(deed) {
     every source: Courtier {
-      entry.shows(source, pretext) == deed.audience().has(source) and entry.arrival() == @hour.turn
+      entry.shows(source, pretext, @hour.errand) == deed.audience(@hour.errand).has(source)
+        and entry.arrival() == @hour.turn
     }
   }
 
-  proof keeps_up_with_diary(old @diary, entry, old @hour.cover, @hour.cover, @hour.turn)
-  proof leaves_the_past_alone(old @diary, entry)
+  proof keeps_up_with_diary(
+    old @diary,
+    entry,
+    old @hour.cover,
+    @hour.cover,
+    @hour.turn,
+    @hour.errand,
+  )
+  proof leaves_the_past_alone(old @diary, entry, @hour.errand)
   write_up(edit @notebook, move, @hour)
   true
 }
@@ -354,7 +371,7 @@ spec fn is_written_up(notebook: Notebook, before: Notebook, move: Move, hour: Ho
     })
     and (every courtier: Courtier {
       every turn: Turn {
-        is_seen = (is_free and is_in_sight(courtier.room_at(turn), hour.room))
+        is_seen = (is_free and is_in_sight(courtier.room_at(turn, hour.errand), hour.room))
           or (hour.standing is :questioned(challenge) and challenge.courtier == courtier)
         notebook.sightings.has((courtier, turn))
           == (before.sightings.has((courtier, turn))
@@ -380,7 +397,7 @@ fn write_up(edit notebook: Notebook, move: Move, hour: Hour) {
   }
 
   match hour.standing {
-    :free => notebook.look_around(hour.room, hour.turn)
+    :free => notebook.look_around(hour.room, hour.turn, hour.errand)
     :questioned(challenge) => notebook.sightings.add((challenge.courtier, hour.turn))
     // Whoever arrests you can't resist saying how an honest person would have known.
     :arrested(challenge, _, _) => notebook.note_leads(challenge.deed.fact)
@@ -403,7 +420,7 @@ pub type Verdict = above_suspicion | note_on_file | file_stays_open
 pub fn Game.verdict(self) -> Verdict? {
   spec was_challenged = any entry in @diary { entry.move is :plead(_) }
   spec is_all_explained = every entry in @diary {
-    if entry.move is :use(fact) { had_story(@diary, fact, entry.turn) }
+    if entry.move is :use(fact) { had_story(@diary, fact, entry.turn, @hour.errand) }
   }
 
   claim (result is not none) == @hour.is_won()

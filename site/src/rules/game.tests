@@ -47,11 +47,11 @@ test "you can't pry while you're watched" {
 
 test "you see through open doors, but not through the Duke's" {
   game = played(Game(), first_warning[..7])
-  expect game.notebook.whereabouts(:cook, 0) == Room.kitchen
-  expect game.notebook.whereabouts(:cook, 6) is none
+  expect game.notebook.whereabouts(:cook, 0, none) == Room.kitchen
+  expect game.notebook.whereabouts(:cook, 6, none) is none
   expect not game.notebook.has_met(:duke)
 
   inside = played(veteran(), first_warning)
-  expect inside.notebook.whereabouts(:maid, 9) == Room.throne_room
-  expect inside.notebook.whereabouts(:captain, 9) is none
+  expect inside.notebook.whereabouts(:maid, 9, none) == Room.throne_room
+  expect inside.notebook.whereabouts(:captain, 9, none) is none
 }

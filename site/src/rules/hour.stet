@@ -2,6 +2,7 @@
 import ./clock { Turn, noon }
 import ./court { Courtier }
 import ./cover { Cover, Scene, Story }
+import ./errand { Errand }
 import ./palace { Room }
 import ./plea { Flaw, Plea, note_turns }
 import ./secrets { Fact, Pretext, dangers }
@@ -9,14 +10,14 @@ import ./secrets { Fact, Pretext, dangers }
 // You, acting on a fact.
 pub data Deed { fact: Fact, room: Room, turn: Turn }
 
-pub fn Deed.is_seen_by(self, courtier: Courtier) -> Bool {
-  secrets.sees_use(courtier, @fact, @room, @turn)
+pub fn Deed.is_seen_by(self, courtier: Courtier, errand: Errand?) -> Bool {
+  secrets.sees_use(courtier, @fact, @room, @turn, errand)
 }
 
-pub fn Deed.audience(self) -> List<Courtier> {
-  claim every courtier: Courtier { result.has(courtier) == @is_seen_by(courtier) }
+pub fn Deed.audience(self, errand: Errand?) -> List<Courtier> {
+  claim every courtier: Courtier { result.has(courtier) == @is_seen_by(courtier, errand) }
 
-  Courtier.all.filter(courtier => @is_seen_by(courtier))
+  Courtier.all.filter(courtier => @is_seen_by(courtier, errand))
 }
 
 // A deed that you got away with. Everyone who saw it has a story that explains it. If nobody saw
@@ -27,18 +28,19 @@ pub type Miracle {
   pub readonly cleared: Turn,
   pub readonly explanations: List<Story>,
 }
-  claim every courtier: Courtier {
-    if @deed.is_seen_by(courtier) {
-      @explanations.any(story => story.holder == courtier and story.fact() == @deed.fact)
-    }
-  }
   // The inquiry may quote any of these, so each is about this fact, and was known by the time that
-  // the deed was let pass. If the deed was seen, each is the story of someone who saw it.
-  claim every story in @explanations {
-    story.fact() == @deed.fact
-      and story.since <= @cleared
-      and (@deed.is_seen_by(story.holder) or @deed.audience().is_empty())
-  }
+  // the deed was let pass.
+  claim every story in @explanations { story.fact() == @deed.fact and story.since <= @cleared }
+
+// Everyone who saw the deed has a story here, and if anyone did, there are no other stories.
+spec fn Miracle.fits(self, errand: Errand?) -> Bool {
+  (every courtier: Courtier {
+    if @deed.is_seen_by(courtier, errand) {
+      @explanations.any(story => story.holder == courtier and story.fact() == @deed.fact)
+        and every story in @explanations { @deed.is_seen_by(story.holder, errand) }
+    }
+  })
+}
 
 pub fn Miracle.is_explained(self) -> Bool { not @explanations.is_empty() }
 
@@ -52,8 +54,12 @@ pub type Hour {
   pub readonly cover: Cover,
   pub readonly miracles: List<Miracle>,
   pub readonly standing: Standing,
+  pub readonly errand: Errand?,
 }
   claim @cover.is_dated_by(@turn)
+  // Stories and miracles go by where everyone really was.
+  claim @cover.fits(@errand)
+  claim every miracle in @miracles { miracle.deed.turn <= @turn and miracle.fits(@errand) }
   // A miracle is explained only by stories from this hour.
   claim every miracle in @miracles {
     every story in miracle.explanations { @cover.stories.has(story) }
@@ -61,7 +67,7 @@ pub type Hour {
   // A challenge comes only from someone who saw the deed and has no story for it, and it names the
   // present moment.
   claim if @standing is :questioned(challenge) | :arrested(challenge, _, _) {
-    challenge.deed.is_seen_by(challenge.courtier)
+    challenge.deed.is_seen_by(challenge.courtier, @errand)
       and not @cover.explains(challenge.courtier, challenge.deed.fact)
       and challenge.deed.turn == @turn
       and challenge.deed.room == @room
@@ -69,10 +75,10 @@ pub type Hour {
   }
 
 pub fn Hour.new() -> Hour {
-  Hour { turn: 0, room: :courtyard, cover: Cover(), miracles: [], standing: :free }
+  Hour { turn: 0, room: :courtyard, cover: Cover(), miracles: [], standing: :free, errand: none }
 }
 
-pub fn Hour.company(self) -> List<Courtier> { court.present(@room, @turn) }
+pub fn Hour.company(self) -> List<Courtier> { court.present(@room, @turn, @errand) }
 
 pub fn Hour.has_used(self, fact: Fact) -> Bool {
   @miracles.any(miracle => miracle.deed.fact == fact)
@@ -115,7 +121,7 @@ pub fn Hour.can_act(self) -> Bool { @standing is :free and @turn < noon and not 
 // Whether this is a place to use a fact, for someone who knows it.
 pub fn Hour.has_use_for(self, fact: Fact) -> Bool {
   if not dangers.has(fact) { return secrets.way_through(fact, @room) is not none }
-  Courtier.duke.room_at(@turn) == @room and not @has_used(fact)
+  Courtier.duke.room_at(@turn, @errand) == @room and not @has_used(fact)
 }
 
 // Since `earlier`, you've got away with this deed and no other, and come out where it leads.
@@ -132,15 +138,15 @@ pub fn Hour.wait(edit self) {
   proved require @standing is :free and @turn < noon
   claim identical(self, Hour { ..old self, turn: old @turn + 1, cover: @cover })
   claim @cover.only_retells(old @cover)
-  claim @cover.has_spread(old @cover, old @turn, @turn)
+  claim @cover.has_spread(old @cover, old @turn, @turn, @errand)
 
   @turn += 1
-  @cover.gossip(@turn)
+  @cover.gossip(@turn, @errand)
 }
 
 pub fn Hour.walk(edit self, to: Room) {
   proved require @standing is :free and @turn < noon
-  claim @cover.only_retells(old @cover) and @cover.has_spread(old @cover, old @turn, @turn)
+  claim @cover.only_retells(old @cover) and @cover.has_spread(old @cover, old @turn, @turn, @errand)
   claim identical(self, Hour { ..old self, turn: old @turn + 1, room: to, cover: @cover })
 
   @room = to
@@ -156,7 +162,7 @@ pub fn Hour.consult(edit self, pretext: Pretext) {
   }
 
   claim every courtier: Courtier {
-    if courtier.room_at(old @turn) == old @room { @cover.holds(courtier, pretext) }
+    if courtier.room_at(old @turn, @errand) == old @room { @cover.holds(courtier, pretext) }
   }
 
   claim @cover.has_spread_with(
@@ -166,22 +172,23 @@ pub fn Hour.consult(edit self, pretext: Pretext) {
     old @turn,
     old @turn,
     @turn,
+    @errand,
   )
   claim identical(self, Hour { ..old self, turn: old @turn + 1, cover: @cover })
 
-  @cover.witness(Scene { pretext, room: @room, turn: @turn })
+  @cover.witness(Scene { pretext, room: @room, turn: @turn }, @errand)
   @wait()
 }
 
 pub fn Hour.use(edit self, fact: Fact) {
   proved require @standing is :free and @turn < noon
-  claim @cover.only_retells(old @cover)
-  claim @cover.has_spread(old @cover, old @turn, @turn)
+  claim @cover.only_retells(old @cover) and @errand == old @errand
+  claim @cover.has_spread(old @cover, old @turn, @turn, @errand)
   spec attempt = Deed { fact, room: old @room, turn: old @turn }
 
   // You're challenged exactly when someone is watching who can't explain it.
   claim (@standing is :questioned(_)) == any courtier: Courtier {
-    attempt.is_seen_by(courtier) and not (old @cover).explains(courtier, fact)
+    attempt.is_seen_by(courtier, @errand) and not (old @cover).explains(courtier, fact)
   }
 
   claim if @standing is :questioned(challenge) {
@@ -194,7 +201,7 @@ pub fn Hour.use(edit self, fact: Fact) {
   }
 
   // Nothing that's quoted for an unseen deed is later than another story for it.
-  claim if attempt.audience().is_empty() {
+  claim if attempt.audience(@errand).is_empty() {
     @standing is :free
       and @miracles.last() is some(miracle)
       and every quoted in miracle.explanations {
@@ -205,7 +212,7 @@ pub fn Hour.use(edit self, fact: Fact) {
   }
 
   deed = Deed { fact, room: @room, turn: @turn }
-  if deed.audience().first_where(courtier => not @cover.explains(courtier, fact))
+  if deed.audience(@errand).first_where(courtier => not @cover.explains(courtier, fact))
       is some(courtier) {
     @standing = :questioned(Challenge { courtier, deed })
   } else {
@@ -218,7 +225,7 @@ pub fn Hour.use(edit self, fact: Fact) {
 pub fn Hour.plead(edit self, plea: Plea) {
   proved require @standing is :questioned(_)
 
-  claim @cover.only_retells(old @cover)
+  claim @cover.only_retells(old @cover) and @errand == old @errand
 
   // You go free exactly when you name a fitting pretext, and someone who knows of it and will say
   // so.
@@ -241,7 +248,15 @@ pub fn Hour.plead(edit self, plea: Plea) {
   claim if @standing is :free
       and old @standing is :questioned(challenge)
       and plea is :cite(pretext, _) {
-    @cover.has_spread_with(old @cover, pretext, challenge.deed.audience(), @turn, old @turn, @turn)
+    @cover.has_spread_with(
+      old @cover,
+      pretext,
+      challenge.deed.audience(@errand),
+      @turn,
+      old @turn,
+      @turn,
+      @errand,
+    )
   }
 
   claim if @standing is not :free { identical(self, Hour { ..old self, standing: @standing }) }
@@ -257,40 +272,41 @@ pub fn Hour.plead(edit self, plea: Plea) {
   signed = @cover.account(witness, pretext) else never
   @standing = :free
   @wait_until(deed.turn + note_turns)
-  @cover.deliver(signed, deed.audience(), @turn)
+  @cover.deliver(signed, deed.audience(@errand), @turn)
   @get_away_with(deed)
 }
 
 fn Hour.wait_until(edit self, until: Turn) {
   proved require @standing is :free and @turn <= until
   claim identical(self, Hour { ..old self, turn: until, cover: @cover })
-  claim @cover.only_retells(old @cover) and @cover.has_spread(old @cover, old @turn, until)
+  claim @cover.only_retells(old @cover) and @cover.has_spread(old @cover, old @turn, until, @errand)
 
   while @turn < until {
     // The rounds so far add up to one stretch of gossip.
-    invariant old @turn <= @turn <= until and @cover.has_spread(old @cover, old @turn, @turn)
+    invariant old @turn <= @turn <= until
+      and @cover.has_spread(old @cover, old @turn, @turn, @errand)
 
     spec before = @cover
     @wait()
-    proof cover.spreads_on(old @cover, before, @cover, old @turn, @turn - 1, @turn)
+    proof cover.spreads_on(old @cover, before, @cover, old @turn, @turn - 1, @turn, @errand)
   }
 }
 
 fn Hour.get_away_with(edit self, deed: Deed) {
   proved require @standing is :free and deed.room == @room
   proved require every courtier: Courtier {
-    if deed.is_seen_by(courtier) { @cover.explains(courtier, deed.fact) }
+    if deed.is_seen_by(courtier, @errand) { @cover.explains(courtier, deed.fact) }
   }
 
   claim @follows_deed(old self, deed, @turn)
   claim identical(self, Hour { ..old self, room: @room, miracles: @miracles })
 
   stories = @cover.stories.filter(story => story.fact() == deed.fact)
-  explanations: List<Story> = if deed.audience().is_empty()
+  explanations: List<Story> = if deed.audience(@errand).is_empty()
       and stories.min_by(story => story.since) is some(earliest) {
     [earliest]
   } else {
-    stories.filter(story => deed.is_seen_by(story.holder))
+    stories.filter(story => deed.is_seen_by(story.holder, @errand))
   }
 
   @miracles.push(Miracle { deed, cleared: @turn, explanations })

@@ -17,7 +17,7 @@ data Model {
 }
 
 fn Model.people_in(self, room: Room) -> List<Courtier> {
-  Courtier.all.filter(courtier => courtier.room_at(@turn) == room)
+  Courtier.all.filter(courtier => courtier.usual_room_at(@turn) == room)
 }
 
 fn Model.pass(edit self, turns: Int) {
@@ -25,7 +25,7 @@ fn Model.pass(edit self, turns: Int) {
     @turn += 1
     for (teller, pretext) in copy @knows {
       if teller is :chaplain | :count { continue }
-      for listener in @people_in(teller.room_at(@turn)) { @knows.add((listener, pretext)) }
+      for listener in @people_in(teller.usual_room_at(@turn)) { @knows.add((listener, pretext)) }
     }
   }
 }

@@ -2,6 +2,7 @@
 import json { Json }
 import ./clock { Turn, noon }
 import ./court { Courtier }
+import ./errand { Errand }
 import ./palace { Room }
 import ./secrets { Fact, Pretext }
 
@@ -10,7 +11,7 @@ pub data Notebook {
   // The pretexts that you've tried, or been told of.
   leads: Set<Pretext> = Set(),
   rooms: Set<Room> = Set(),
-  // The turns at which you know where someone is.
+  // The turns at which you know where someone is. It holds no rooms, so no errand can spoil it.
   sightings: Set<(Courtier, Turn)> = Set(),
 }
 
@@ -28,7 +29,7 @@ pub fn is_in_sight(place: Room, from: Room) -> Bool {
   place == from or palace.has_open_door(from, place)
 }
 
-pub fn Notebook.look_around(edit self, room: Room, turn: Turn) {
+pub fn Notebook.look_around(edit self, room: Room, turn: Turn, errand: Errand?) {
   claim @includes(old self)
   claim identical(self, Notebook { ..old self, rooms: @rooms, sightings: @sightings })
   claim every other: Room {
@@ -37,14 +38,14 @@ pub fn Notebook.look_around(edit self, room: Room, turn: Turn) {
 
   claim every courtier: Courtier {
     every when: Turn {
-      is_seen = when == turn and is_in_sight(courtier.room_at(turn), room)
+      is_seen = when == turn and is_in_sight(courtier.room_at(turn, errand), room)
       @sightings.has((courtier, when)) == ((old @sightings).has((courtier, when)) or is_seen)
     }
   }
 
   @rooms.add(room)
   for courtier in Courtier.all {
-    if is_in_sight(courtier.room_at(turn), room) { @sightings.add((courtier, turn)) }
+    if is_in_sight(courtier.room_at(turn, errand), room) { @sightings.add((courtier, turn)) }
   }
 }
 
@@ -72,12 +73,12 @@ pub fn Notebook.note_leads(edit self, fact: Fact) {
   }
 }
 
-pub fn Notebook.whereabouts(self, courtier: Courtier, turn: Turn) -> Room? {
-  if @sightings.has((courtier, turn)) { some(courtier.room_at(turn)) } else { none }
+pub fn Notebook.whereabouts(self, courtier: Courtier, turn: Turn, errand: Errand?) -> Room? {
+  if @sightings.has((courtier, turn)) { some(courtier.room_at(turn, errand)) } else { none }
 }
 
 pub fn Notebook.has_met(self, courtier: Courtier) -> Bool {
-  claim result == any turn: Turn { @whereabouts(courtier, turn) is not none }
+  claim result == any turn: Turn { @whereabouts(courtier, turn, none) is not none }
 
   @sightings.any(((seen, _)) => seen == courtier)
 }

@@ -24,7 +24,7 @@ fn after(take hour: Hour, step: fn(edit Hour)) -> Hour {
 }
 
 fn next_hours(hour: Hour, facts: [Fact]) -> List<Hour> {
-  pretexts = Pretext.all.filter(pretext => pretext.is_at(hour.room, hour.turn))
+  pretexts = Pretext.all.filter(pretext => pretext.is_at(hour.room, hour.turn, hour.errand))
   uses = facts.filter(fact => hour.has_use_for(fact))
   next = [after(hour, it => if it.can_act() { it.wait() })]
     + palace.exits(hour.room).map(room => after(hour, it => if it.can_act() { it.walk(room) }))

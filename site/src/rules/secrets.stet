@@ -2,6 +2,7 @@
 import json { Json }
 import ./clock { Turn }
 import ./court { Courtier }
+import ./errand { Errand }
 import ./palace { Room }
 
 pub table Fact | title: Str {
@@ -57,24 +58,24 @@ pub table Pretext | fact: Fact  | origin: Origin {
 
 pub Pretext is Json
 
-pub fn Pretext.is_at(self, room: Room, turn: Turn) -> Bool {
+pub fn Pretext.is_at(self, room: Room, turn: Turn, errand: Errand?) -> Bool {
   match @origin {
     :notice(place) => place == room
-    :chat(speaker, from) => turn >= from and speaker.room_at(turn) == room
+    :chat(speaker, from) => turn >= from and speaker.room_at(turn, errand) == room
   }
 }
 
 // Whether a courtier sees a fact being used. The Duke's door opens only after the watchword has
 // been said, but a hidden way opens at both ends at once.
-pub fn sees_use(courtier: Courtier, fact: Fact, room: Room, turn: Turn) -> Bool {
-  spec ends = (room, courtier.room_at(turn))
+pub fn sees_use(courtier: Courtier, fact: Fact, room: Room, turn: Turn, errand: Errand?) -> Bool {
+  spec ends = (room, courtier.room_at(turn, errand))
   claim result
-    == (courtier.room_at(turn) == room or match fact {
+    == (courtier.room_at(turn, errand) == room or match fact {
       :tunnel => ends is (:cellar, :stables) | (:stables, :cellar)
       :bookcase => ends is (:library, :study) | (:study, :library)
       else => false
     })
 
-  place = courtier.room_at(turn)
+  place = courtier.room_at(turn, errand)
   place == room or (fact != :watchword and way_through(fact, room) == some(place))
 }

@@ -6,14 +6,15 @@ test "every fact can be found out, and has two pretexts" {
 }
 
 test "the maid has nothing to say of the throne until she has dusted it" {
-  expect not Pretext.dusting.is_at(:study, 8)
-  expect Pretext.dusting.is_at(:throne_room, 9)
-  expect not Pretext.dusting.is_at(:study, 9)
+  expect not Pretext.dusting.is_at(:study, 8, none)
+  expect Pretext.dusting.is_at(:throne_room, 9, none)
+  expect not Pretext.dusting.is_at(:study, 9, none)
 }
 
 test "a hidden way is seen from both ends, and the watchword is heard on one side" {
-  expect sees_use(:duke, :bookcase, :library, 14) and sees_use(:chaplain, :bookcase, :library, 14)
-  expect not sees_use(:duke, :bookcase, :library, 22)
-  expect sees_use(:captain, :watchword, :antechamber, 14)
-  expect not sees_use(:duke, :watchword, :antechamber, 14)
+  expect sees_use(:duke, :bookcase, :library, 14, none)
+    and sees_use(:chaplain, :bookcase, :library, 14, none)
+  expect not sees_use(:duke, :bookcase, :library, 22, none)
+  expect sees_use(:captain, :watchword, :antechamber, 14, none)
+  expect not sees_use(:duke, :watchword, :antechamber, 14, none)
 }

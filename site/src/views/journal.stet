@@ -112,7 +112,7 @@ view CoverStories(fact: Fact) {
 // Whether the story is on its way to the one courtier who's sure to need it.
 view Outlook(fact: Fact, holders: List<Courtier>) {
   live needs_it = if fact == :watchword { Courtier.captain } else { Courtier.duke }
-  live arrival = forecast.spread(session.notebook, holders, session.hour.turn)
+  live arrival = forecast.spread(session.notebook, holders, session.hour.turn, session.errand)
     .first_where(step => step.listener == @needs_it)
   live to_ask = forecast.plans_to_ask(session.notebook, holders, @needs_it, session.hour.turn)
     .map(courtier => "{courtier.short_title}’s")
@@ -132,7 +132,7 @@ view Outlook(fact: Fact, holders: List<Courtier>) {
 view Diary() {
   <ol class="diary">
     for i, entry in session.game.diary key i {
-      line = narration.summary(entry) else continue
+      line = narration.summary(entry, session.errand) else continue
       <li><time>{time_of(entry.turn)}</time><span>{line}</span></li>
     }
   </ol>

@@ -15,7 +15,7 @@ pub view People(turn: Turn) {
   live you = place(none, session.game.room_at(turn), turn)
 
   for courtier in Courtier.all {
-    room = session.notebook.whereabouts(courtier, turn) else continue
+    room = session.notebook.whereabouts(courtier, turn, session.errand) else continue
     <Token courtier={courtier} room={room} turn={turn}/>
   }
   <g class="token you" style.translate="{@you.x}px {@you.y}px">
@@ -27,7 +27,10 @@ pub view People(turn: Turn) {
 // Who stands in a room, from left to right. You come first, as none.
 fn row_in(room: Room, turn: Turn) -> List<Courtier?> {
   var row: List<Courtier?> = if room == session.game.room_at(turn) { [none] } else { [] }
-  for courtier in forecast.known_in(session.notebook, room, turn) { row.push(courtier) }
+  for courtier in forecast.known_in(session.notebook, room, turn, session.errand) {
+    row.push(courtier)
+  }
+
   row
 }
 

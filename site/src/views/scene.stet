@@ -86,7 +86,7 @@ view Choices() {
       </Choice>
     }
     for pretext in Pretext.all {
-      if not pretext.is_at(@hour.room, @hour.turn) { continue }
+      if not pretext.is_at(@hour.room, @hour.turn, @hour.errand) { continue }
       <Choice
         move={:consult(pretext)}
         label={clues.invitation(pretext)}

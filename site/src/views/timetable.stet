@@ -25,13 +25,14 @@ pub view Timetable() {
 
   live turn = session.shown_turn
   live room = if @witness is some(courtier) {
-    session.notebook.whereabouts(courtier, @turn)
+    session.notebook.whereabouts(courtier, @turn, session.errand)
   } else {
     none
   }
 
-  live watchers = @room.map(room => forecast.known_in(session.notebook, room, @turn)) else []
-  live retellings = forecast.spread(session.notebook, @watchers, @turn)
+  live watchers =
+    @room.map(room => forecast.known_in(session.notebook, room, @turn, session.errand)) else []
+  live retellings = forecast.spread(session.notebook, @watchers, @turn, session.errand)
 
   task forget_witness {
     restart on session.game
@@ -130,7 +131,7 @@ view Lane(courtier: Courtier, on.pick: Turn) {
     if not session.notebook.has_met(courtier) {
       <text class="stranger" x={left + 6} y="15">"Not met"</text>
     }
-    for stay in forecast.stays(session.notebook, courtier) key stay.from {
+    for stay in forecast.stays(session.notebook, courtier, session.errand) key stay.from {
       <Block stay={stay} on.pick={on.pick(value)}/>
     }
   </g>
@@ -190,7 +191,8 @@ table code(room: Room) -> Str {
 
 // Only the codes that are on the chart, so that it gives no other room away.
 view Key() {
-  live stays = Courtier.all.flat_map(courtier => forecast.stays(session.notebook, courtier))
+  live stays =
+    Courtier.all.flat_map(courtier => forecast.stays(session.notebook, courtier, session.errand))
   live rooms =
     Room.all.filter(room => @stays.any(stay => stay.room == room and not fits_name(stay)))
 

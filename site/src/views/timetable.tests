@@ -93,7 +93,8 @@ test "every label fits its stay, and names that room as the plan does, or else b
 
   tab = steps.open_muted()
   steps.load(tab, Game(remembered: notebook))
-  rooms = Courtier.all.flat_map(courtier => forecast.stays(notebook, courtier)).map(it => it.room)
+  rooms =
+    Courtier.all.flat_map(courtier => forecast.stays(notebook, courtier, none)).map(it => it.room)
   labels = tab.texts(css(".stay text"))
   on_plan = tab.texts(css(".nameplate .long"))
   expect labels.size == rooms.size

@@ -5,9 +5,9 @@ import ../rules/secrets { Fact, dangers }
 import ../rules/solutions { first_warning, played, veteran, waits }
 
 test "the times in the hints are those of the routines" {
-  expect [4, 5, 7, 8, 9, 12].map(turn => Courtier.maid.room_at(turn).name)
+  expect [4, 5, 7, 8, 9, 12].map(turn => Courtier.maid.usual_room_at(turn).name)
     == ["kitchen", "back_stairs", "antechamber", "study", "throne_room", "study"]
-  expect [3, 4, 6, 7].map(turn => Courtier.page.room_at(turn) == :stables)
+  expect [3, 4, 6, 7].map(turn => Courtier.page.usual_room_at(turn) == :stables)
     == [false, true, true, false]
 }
 

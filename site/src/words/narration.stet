@@ -2,6 +2,7 @@
 import ../rules/clock { Turn, time_of }
 import ../rules/court { Courtier }
 import ../rules/cover { Retelling, Story }
+import ../rules/errand { Errand }
 import ../rules/game { Entry, Game }
 import ../rules/hour { Deed }
 import ../rules/palace { Room }
@@ -37,7 +38,8 @@ pub data Report { text: Text, remark: Text = "", is_warning: Bool = false }
 pub fn report(entry: Entry, game: Game) -> Report? {
   match entry.move {
     :walk(_) | :wait | :plead(_) => none
-    :consult(pretext) => report_pretext(pretext, court.present(entry.room, entry.turn), game)
+    :consult(pretext) =>
+      report_pretext(pretext, court.present(entry.room, entry.turn, game.hour.errand), game)
     :pry => Report {
       text: clues.discovery(try secrets.hidden_in(entry.room)),
       remark: "It goes in your notebook. You could hardly tell anyone how you found out.",
@@ -64,14 +66,15 @@ fn report_pretext(pretext: Pretext, witnesses: [Courtier], game: Game) -> Report
 // A deed that was challenged has no report unless a witness bore you out.
 fn report_deed(deed: Deed, game: Game) -> Report? {
   miracle = try game.hour.miracles.first_where(miracle => miracle.deed == deed)
+  watchers = deed.audience(game.hour.errand)
   remark = if game.diary.last()?.move is some(:plead(:cite(_, witness))) {
     "{witness.title} bears you out, but you’re kept waiting until {time_of(game.hour.turn)}."
   } else if not miracle.is_explained() {
     "Nobody saw you, but nobody could explain it to an inquiry."
-  } else if deed.audience().is_empty() {
+  } else if watchers.is_empty() {
     "Nobody saw you."
   } else {
-    "{names(deed.audience())} can explain it."
+    "{names(watchers)} can explain it."
   }
 
   Report { text: clues.success(deed.fact), remark, is_warning: not miracle.is_explained() }
@@ -108,12 +111,12 @@ pub fn provenance(story: Story) -> Text {
 }
 
 // A line of the diary. Waiting doesn't get one.
-pub fn summary(entry: Entry) -> Text? {
+pub fn summary(entry: Entry, errand: Errand?) -> Text? {
   match entry.move {
     :wait => none
     :walk(to) => "Set off for the {to.title}."
     :consult(pretext) =>
-      "{capitalized(activity(pretext))}. {audience(court.present(entry.room, entry.turn))}."
+      "{capitalized(activity(pretext))}. {audience(court.present(entry.room, entry.turn, errand))}."
     :pry => "Pried about in the {entry.room.title}."
     :ask(courtier) => "Asked {courtier.title} about the morning."
     :use(fact) => "{capitalized(clues.deed(fact))}."

@@ -9,16 +9,17 @@ proof fn explains_what_was_heard(game: Game) {
   }
 
   claim every fact: Fact {
-    game.hour.cover.has_story_for(fact) == had_story(game.diary, fact, game.hour.turn)
+    game.hour.cover.has_story_for(fact)
+      == had_story(game.diary, fact, game.hour.turn, game.hour.errand)
   }
 }
 
 // A move makes no difference to who had a story before it was made.
-proof fn leaves_the_past_alone(diary: [Entry], entry: Entry) {
+proof fn leaves_the_past_alone(diary: [Entry], entry: Entry, errand: Errand?) {
   claim every fact: Fact {
     every turn: Turn {
       if turn <= entry.turn {
-        had_story(diary + [entry], fact, turn) == had_story(diary, fact, turn)
+        had_story(diary + [entry], fact, turn, errand) == had_story(diary, fact, turn, errand)
       }
     }
   }
@@ -31,29 +32,30 @@ proof fn word_goes_on(
   turn: Turn,
   listener: Courtier,
   pretext: Pretext,
+  errand: Errand?,
 ) {
   require entry.turn <= turn
   require every earlier in diary {
     (earlier.turn < entry.turn and earlier.arrival() <= entry.turn) or earlier.move is :use(_)
   }
 
-  claim has_heard(diary + [entry], listener, pretext, turn) == any source: Courtier {
-    (has_heard(diary, source, pretext, entry.turn)
-        and word_reaches(source, entry.turn, listener, turn))
-      or entry.informs(source, listener, pretext, turn)
+  claim has_heard(diary + [entry], listener, pretext, turn, errand) == any source: Courtier {
+    (has_heard(diary, source, pretext, entry.turn, errand)
+        and word_reaches(source, entry.turn, listener, turn, errand))
+      or entry.informs(source, listener, pretext, turn, errand)
   }
 
   prove every earlier in diary {
     every source: Courtier {
       if earlier.arrival() <= entry.turn {
-        word_reaches(source, earlier.arrival(), listener, turn) == any relay: Courtier {
-          word_reaches(source, earlier.arrival(), relay, entry.turn)
-            and word_reaches(relay, entry.turn, listener, turn)
+        word_reaches(source, earlier.arrival(), listener, turn, errand) == any relay: Courtier {
+          word_reaches(source, earlier.arrival(), relay, entry.turn, errand)
+            and word_reaches(relay, entry.turn, listener, turn, errand)
         }
       }
     }
   } by {
-    cover.word_is_relayed(earlier.arrival(), entry.turn, turn)
+    cover.word_is_relayed(earlier.arrival(), entry.turn, turn, errand)
   }
 }
 
@@ -64,8 +66,9 @@ proof fn keeps_up_with_diary(
   before: Cover,
   after: Cover,
   turn: Turn,
+  errand: Errand?,
 ) {
-  require entry.turn <= turn and is_what_was_heard(before, diary, entry.turn)
+  require entry.turn <= turn and is_what_was_heard(before, diary, entry.turn, errand)
   require every earlier in diary {
     (earlier.turn < entry.turn and earlier.arrival() <= entry.turn) or earlier.move is :use(_)
   }
@@ -73,20 +76,20 @@ proof fn keeps_up_with_diary(
   require every listener: Courtier {
     every pretext: Pretext {
       after.holds(listener, pretext) == any source: Courtier {
-        (before.holds(source, pretext) and word_reaches(source, entry.turn, listener, turn))
-          or entry.informs(source, listener, pretext, turn)
+        (before.holds(source, pretext) and word_reaches(source, entry.turn, listener, turn, errand))
+          or entry.informs(source, listener, pretext, turn, errand)
       }
     }
   }
 
-  claim is_what_was_heard(after, diary + [entry], turn)
+  claim is_what_was_heard(after, diary + [entry], turn, errand)
 
   prove every listener: Courtier {
     every pretext: Pretext {
-      after.holds(listener, pretext) == has_heard(diary + [entry], listener, pretext, turn)
+      after.holds(listener, pretext) == has_heard(diary + [entry], listener, pretext, turn, errand)
     }
   } by {
-    word_goes_on(diary, entry, turn, listener, pretext)
+    word_goes_on(diary, entry, turn, listener, pretext, errand)
   }
 }
 
