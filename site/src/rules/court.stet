@@ -63,6 +63,16 @@ pub fn Courtier.room_at(self, turn: Turn, errand: Errand?) -> Room {
   if errand is some(it) and it.servant == self { it.room_at(turn) } else { @usual_room_at(turn) }
 }
 
+pub fn Courtier.has_reached(self, room: Room, turn: Turn, errand: Errand?) -> Bool {
+  claim result == any when in 0..=turn { @room_at(when, errand) == room }
+
+  for when in 0..=turn {
+    if @room_at(when, errand) == room { return true }
+  }
+
+  false
+}
+
 pub fn present(room: Room, turn: Turn, errand: Errand?) -> List<Courtier> {
   claim every courtier: Courtier {
     result.has(courtier) == (courtier.room_at(turn, errand) == room)

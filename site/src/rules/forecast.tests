@@ -7,10 +7,10 @@ fn with_routines(courtiers: [Courtier]) -> Notebook {
 }
 
 // When each courtier really hears of a scene, leaving out those who saw it.
-fn really_heard(room: Room, from: Turn) -> Map<Courtier, Turn> {
+fn really_heard(room: Room, from: Turn, errand: Errand? = none) -> Map<Courtier, Turn> {
   var cover = Cover()
-  cover.witness(Scene { pretext: :menu, room, turn: from }, none)
-  for turn in from + 1..noon { cover.gossip(turn, none) }
+  cover.witness(Scene { pretext: :menu, room, turn: from }, errand)
+  for turn in from + 1..noon { cover.gossip(turn, errand) }
   Map.of(cover.stories.filter(story => story.since > from), story => (story.holder, story.since))
 }
 
@@ -21,6 +21,21 @@ test "with every routine, the forecast is exactly what happens" {
       expected = spread(notebook, known_in(notebook, room, from, none), from, none)
       expect Map.of(expected, step => (step.listener, step.turn)) == really_heard(room, from)
     }
+  }
+}
+
+test "the forecast follows an errand, from before it or after" (
+  is_maid: Bool,
+  to: Room,
+  sent: Turn,
+  from: Turn,
+) {
+  notebook = with_routines(Courtier.all)
+  errand = Errand { servant: if is_maid { :maid } else { :page }, to, sent }
+  for witness in Courtier.all {
+    room = witness.room_at(from, errand)
+    expected = spread(notebook, known_in(notebook, room, from, errand), from, errand)
+    expect Map.of(expected, step => (step.listener, step.turn)) == really_heard(room, from, errand)
   }
 }
 

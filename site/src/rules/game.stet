@@ -3,7 +3,7 @@ import json { Json }
 import ./clock { Turn, minutes_per_turn, noon }
 import ./court { Courtier }
 import ./cover { Cover, word_reaches }
-import ./errand { Errand }
+import ./errand { Errand, servants }
 import ./hour { Deed, Hour }
 import ./notebook { Notebook, is_in_sight }
 import ./palace { Room }
@@ -12,7 +12,16 @@ import ./secrets { Fact, Pretext }
 
 part proofs/game
 
-pub type Move = walk(Room) | wait | consult(Pretext) | pry | ask(Courtier) | use(Fact) | plead(Plea)
+pub type Move =
+  | walk(Room)
+  | wait
+  | consult(Pretext)
+  | pry
+  | ask(Courtier)
+  | use(Fact)
+  | plead(Plea)
+  | send(Courtier, to: Room)
+
 pub Move is Json
 
 // A move, with when and where it was made.
@@ -162,6 +171,13 @@ pub type Game {
     }
   }
   claim if @hour.charge() is some(deed) { @diary.has(entry_for(deed)) }
+  // The hour's errand is the one that you sent in it, if you did.
+  claim every entry in @diary {
+    if entry.move is :send(servant, to) { @hour.errand == Errand { servant, to, sent: entry.turn } }
+  }
+  claim if @hour.errand is some(errand) {
+    any entry in @diary { entry.move == :send(errand.servant, errand.to) }
+  }
   // A warning counts only if the Duke was there to hear it.
   claim every miracle in @hour.miracles {
     if secrets.dangers.has(miracle.deed.fact) { miracle.deed.is_seen_by(:duke, @hour.errand) }
@@ -192,7 +208,9 @@ spec fn Game.is_possible(self, move: Move) -> Bool {
     :wait => true
     :consult(pretext) => match pretext.origin {
       :notice(place) => room == place
-      :chat(speaker, from) => speaker.room_at(turn, @hour.errand) == room and turn >= from
+      :chat(speaker, _) => speaker.room_at(turn, @hour.errand) == room
+        and (pretext != :dusting
+          or any when in 0..=turn { Courtier.maid.room_at(when, @hour.errand) == :throne_room })
     }
     :pry => room is :guardroom | :chapel | :tower
       and every courtier: Courtier { courtier.room_at(turn, @hour.errand) != room }
@@ -205,6 +223,12 @@ spec fn Game.is_possible(self, move: Move) -> Bool {
         Courtier.duke.room_at(turn, @hour.errand) == room and not @has_warned_of(fact)
     }
     :plead(_) => false
+    :send(servant, to) => servant is :maid | :page
+      and servant.usual_room_at(turn) == room
+      and (every when in 0..noon { @notebook.sightings.has((servant, when)) })
+      and to != room
+      and @notebook.rooms.has(to)
+      and every entry in @diary { entry.move is not :send(_, _) }
   }
 }
 
@@ -240,6 +264,12 @@ pub fn Game.allows(self, move: Move) -> Bool {
     :pry => secrets.hidden_in(room) is not none and @hour.company().is_empty()
     :ask(courtier) => courtier.room_at(turn, @hour.errand) == room
     :use(fact) => @notebook.facts.has(fact) and @hour.has_use_for(fact)
+    :send(servant, to) => @hour.errand is none
+      and servants.has(servant)
+      and servant.usual_room_at(turn) == room
+      and @notebook.has_routine(servant)
+      and to != room
+      and @notebook.rooms.has(to)
   }
 }
 
@@ -333,6 +363,7 @@ pub fn Game.play(edit self, move: Move) -> ignorable Bool {
     :consult(pretext) => @hour.consult(pretext)
     :use(fact) => @hour.use(fact)
     :plead(plea) => @hour.plead(plea)
+    :send(servant, to) => @hour.send(servant, to)
   }
 
   // A note's readers are those whom the diary says that it reached.
@@ -447,6 +478,7 @@ pub fn Game.verdict(self) -> Verdict? {
 pub fn Game.after_bell(self) -> Game {
   claim result.notebook.includes(@notebook)
   claim result.hour.cover.stories.is_empty() and result.hour.miracles.is_empty()
+  claim result.hour.errand is none
   claim result.hour.turn == 0 and result.hour.room == :courtyard and result.hour.standing is :free
 
   // The bell teaches you one thing, which is what killed the Duke.

@@ -1,4 +1,4 @@
-import ./solutions { first_warning, played, veteran, waits }
+import ./solutions { first_warning, insider, played, veteran, waits }
 
 test "the Duke can be saved by the tunnel, by the bookcase, or with a witness's help" {
   for moves in [solutions.by_the_tunnel(), solutions.by_the_bookcase(), solutions.by_a_witness()] {
@@ -54,4 +54,31 @@ test "you see through open doors, but not through the Duke's" {
   inside = played(veteran(), first_warning)
   expect inside.notebook.whereabouts(:maid, 9, none) == Room.throne_room
   expect inside.notebook.whereabouts(:captain, 9, none) is none
+}
+
+test "an errand can win the hour by 11:30" {
+  game = played(insider(), solutions.by_an_errand)
+  expect game.verdict() == Verdict.above_suspicion and game.hour.turn == 15
+}
+
+test "you can send only a servant who's here and whose hour you know, to another room you know" {
+  kitchen = played(insider(), [:walk(:kitchen)])
+  expect Courtier.all.filter(it => kitchen.allows(:send(it, :study))) == [Courtier.maid]
+  expect Room.all.filter(room => not kitchen.allows(:send(:maid, room))) == [Room.kitchen]
+
+  var notebook = Notebook { rooms: Set.of([Room.chapel]) }
+  notebook.note_routine(:page)
+  expect Room.all.filter(room => Game(remembered: notebook).allows(:send(:page, room)))
+    == [Room.chapel]
+  _ = notebook.sightings.swap_remove((:page, each(1, 29)))
+  expect not Game(remembered: notebook).allows(:send(:page, :chapel))
+}
+
+test "there's one errand in an hour, and it leaves no story, no miracle and no trace" {
+  sent = played(insider(), [:send(:page, :kitchen), :walk(:kitchen)])
+  expect not sent.allows(:send(:page, :study)) and not sent.allows(:send(:maid, :study))
+  expect sent.hour.turn == 2
+    and sent.hour.cover.stories.is_empty()
+    and sent.hour.miracles.is_empty()
+  expect played(sent, waits(28)).after_bell() == played(insider(), waits(30)).after_bell()
 }

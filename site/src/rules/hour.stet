@@ -153,6 +153,16 @@ pub fn Hour.walk(edit self, to: Room) {
   @wait()
 }
 
+pub fn Hour.send(edit self, servant: Courtier, to: Room) {
+  proved require @standing is :free and @turn < noon and @errand is none
+  claim @errand == Errand { servant, to, sent: old @turn }
+  claim @cover.only_retells(old @cover) and @cover.has_spread(old @cover, old @turn, @turn, @errand)
+  claim identical(self, Hour { ..old self, turn: old @turn + 1, cover: @cover, errand: @errand })
+
+  @errand = Errand { servant, to, sent: @turn }
+  @wait()
+}
+
 pub fn Hour.consult(edit self, pretext: Pretext) {
   proved require @standing is :free and @turn < noon
   spec scene = Scene { pretext, room: old @room, turn: old @turn }

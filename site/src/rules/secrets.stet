@@ -37,20 +37,21 @@ pub table hidden_in(room: Room) -> Fact? {
   else       => none
 }
 
-pub type Origin = notice(Room) | chat(Courtier, from: Turn)
+// Someone may have nothing to say until they've been in a certain room.
+pub type Origin = notice(Room) | chat(Courtier, after: Room?)
 
 // A pretext doesn't teach its fact. It's something from which a clever person might have guessed
 // it.
 pub table Pretext | fact: Fact  | origin: Origin {
   menu            | :watchword  | :notice(:kitchen)
   orders          | :watchword  | :notice(:guardroom)
-  boots           | :tunnel     | :chat(:page, 0)
-  romance         | :tunnel     | :chat(:dowager, 0)
-  draught         | :bookcase   | :chat(:chaplain, 0)
+  boots           | :tunnel     | :chat(:page, none)
+  romance         | :tunnel     | :chat(:dowager, none)
+  draught         | :bookcase   | :chat(:chaplain, none)
   bill            | :bookcase   | :notice(:gallery)
-  mouse           | :poison     | :chat(:cook, 0)
+  mouse           | :poison     | :chat(:cook, none)
   cellar_book     | :poison     | :notice(:cellar)
-  dusting         | :chandelier | :chat(:maid, 9)
+  dusting         | :chandelier | :chat(:maid, some(:throne_room))
   lost_saw        | :chandelier | :notice(:mirror_hall)
   slate           | :traitor    | :notice(:stables)
   laundry_list    | :traitor    | :notice(:laundry)
@@ -61,7 +62,8 @@ pub Pretext is Json
 pub fn Pretext.is_at(self, room: Room, turn: Turn, errand: Errand?) -> Bool {
   match @origin {
     :notice(place) => place == room
-    :chat(speaker, from) => turn >= from and speaker.room_at(turn, errand) == room
+    :chat(speaker, after) => speaker.room_at(turn, errand) == room
+      and (after.map(place => speaker.has_reached(place, turn, errand)) else true)
   }
 }
 

@@ -1,3 +1,5 @@
+import ./clock
+
 test "every fact can be found out, and has two pretexts" {
   for fact in Fact.all {
     expect dangers.has(fact) != Room.all.any(room => hidden_in(room) == fact)
@@ -17,4 +19,15 @@ test "a hidden way is seen from both ends, and the watchword is heard on one sid
   expect not sees_use(:duke, :bookcase, :library, 22, none)
   expect sees_use(:captain, :watchword, :antechamber, 14, none)
   expect not sees_use(:duke, :watchword, :antechamber, 14, none)
+}
+
+test "an errand can bring the maid to the throne early, or never" {
+  early = Errand { servant: :maid, to: :throne_room, sent: 2 }
+  expect not Pretext.dusting.is_at(:study, 6, early)
+    and Pretext.dusting.is_at(:throne_room, 7, early)
+
+  astray = Errand { servant: :maid, to: :stables, sent: 2 }
+  for turn in 0..=clock.noon {
+    expect not Room.all.any(room => Pretext.dusting.is_at(room, turn, astray))
+  }
 }

@@ -1,4 +1,5 @@
 // Ways to play an hour, for the other tests to share.
+import ./court { Courtier }
 import ./game { Game, Move }
 import ./notebook { Notebook }
 import ./palace { Room }
@@ -7,6 +8,13 @@ import ./secrets { Fact }
 // Someone who has found every secret and every room.
 pub fn veteran() -> Game {
   Game(remembered: Notebook { facts: Set.of(Fact.all), rooms: Set.of(Room.all) }, bells: 3)
+}
+
+// Someone who has asked everyone's plans as well.
+pub fn insider() -> Game {
+  var notebook = veteran().remembered
+  for courtier in Courtier.all { notebook.note_routine(courtier) }
+  Game(remembered: notebook, bells: 3)
 }
 
 // Someone with all six secrets in their notebook, and nothing else.
@@ -72,3 +80,10 @@ pub fn by_a_witness() -> List<Move> {
   ]
   first_warning + rest
 }
+
+// The maid sees you read the laundry list, and is in the Study when you come through the bookcase.
+pub const by_an_errand: List<Move> = [
+  :walk(:kitchen), :consult(:mouse), :send(:maid, :laundry), :walk(:back_stairs), :walk(:laundry),
+  :consult(:laundry_list), :walk(:back_stairs), :walk(:gallery), :consult(:bill), :walk(:library),
+  :use(:bookcase), :use(:poison), :consult(:dusting), :use(:chandelier), :use(:traitor),
+]

@@ -155,7 +155,7 @@ test "an arrest says how you might have known the fact that gave you away" {
       to_study(),
       :chandelier,
       [
-        "Chat about Pia’s dusting, with Pia the maid, from 11:18.",
+        "Chat about Pia’s dusting, with Pia the maid, once she has reached the Throne Room, usually at 11:18.",
         "Read the steward’s notice, in the Hall of Mirrors.",
       ],
     ),

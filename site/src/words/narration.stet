@@ -1,5 +1,5 @@
 // Sentences about what has happened in the hour.
-import ../rules/clock { Turn, time_of }
+import ../rules/clock { Turn, noon, time_of }
 import ../rules/court { Courtier }
 import ../rules/cover { Retelling, Story }
 import ../rules/errand { Errand }
@@ -48,8 +48,19 @@ pub fn report(entry: Entry, game: Game) -> Report? {
       text: setting.account_of_morning(courtier),
       remark: "{courtier.short_title}’s whole hour goes in your timetable.",
     }
+    :send(servant, to) => Report {
+      text: "{servant.short_title} sets off for the {to.title}.",
+      remark: arrival(Errand { servant, to, sent: entry.turn }),
+    }
     :use(fact) => report_deed(Deed { fact, room: entry.room, turn: entry.turn }, game)
   }
+}
+
+fn arrival(errand: Errand) -> Text {
+  name = errand.servant.short_title
+  turn = errand.arrival()
+  if turn >= noon { return "The bell will ring before {name} gets there." }
+  "{name} will get there at {time_of(turn)}."
 }
 
 fn report_pretext(pretext: Pretext, witnesses: [Courtier], game: Game) -> Report {
@@ -122,6 +133,7 @@ pub fn summary(entry: Entry, errand: Errand?) -> Text? {
     :use(fact) => "{capitalized(clues.deed(fact))}."
     :plead(:cite(_, witness)) => "Was challenged, and named {witness.title} as a witness."
     :plead(_) => "Was challenged, and had no witness."
+    :send(servant, to) => "Sent {servant.title} on an errand to the {to.title}."
   }
 }
 

@@ -1,7 +1,8 @@
 // What's said in an interrogation.
-import ../rules/clock { time_of }
+import ../rules/clock { Turn, noon, time_of }
 import ../rules/court { Courtier }
 import ../rules/hour { Challenge }
+import ../rules/palace { Room }
 import ../rules/plea { Flaw, Plea }
 import ../rules/secrets { Pretext }
 import ./clues
@@ -66,7 +67,15 @@ pub fn retort(plea: Plea, flaw: Flaw) -> Text {
 pub fn directions(pretext: Pretext) -> Text {
   match pretext.origin {
     :notice(room) => "in the {room.title}"
-    :chat(speaker, 0) => "with {speaker.title}"
-    :chat(speaker, from) => "with {speaker.title}, from {time_of(from)}"
+    :chat(speaker, none) => "with {speaker.title}"
+    :chat(speaker, some(room)) => "with {speaker.title}, once she has reached the {room.title}, usually at {time_of(usual_arrival(speaker, room))}"
   }
+}
+
+fn usual_arrival(courtier: Courtier, room: Room) -> Turn {
+  for turn in 0..noon {
+    if courtier.usual_room_at(turn) == room { return turn }
+  }
+
+  panic("a chat waits only on a room in the speaker's round")
 }
