@@ -15,6 +15,7 @@
   --ink: #2d2218;
   --faded-ink: #6a5843;
   --wax: #a32f36;
+  --errand: #ff8fc7;
 }
 
 html, body { background: var(--night); }

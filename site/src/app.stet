@@ -4,6 +4,7 @@ import widgets/tooltips
 import ./keys
 import ./session
 import ./sound
+import ./views/dispatch
 import ./views/guide { Help }
 import ./views/interruption { Interruption }
 import ./views/journal { Journal }
@@ -30,7 +31,7 @@ claim before session.start_over() { dialog.confirm returned true }
 view Page() {
   var shows_help = false
 
-  <div class="page dark" on.keydown={keys.press(event)}>
+  <div class="page dark" on.keydown={keys.press(event)} on.keydown.escape={dispatch.cancel()}>
     <Masthead>
       <button
         class="ghost icon"

@@ -1,6 +1,8 @@
 // The game that's being played, and the only code that changes it.
 import storage
 import ./rules/clock { Turn }
+import ./rules/court { Courtier }
+import ./rules/errand { Errand }
 import ./rules/game { Move }
 import ./rules/palace { Room }
 import ./rules/save { Save }
@@ -22,10 +24,32 @@ pub live shown_turn = @other_turn else @hour.turn
 
 pub fn look_at(turn: Turn) { @other_turn = turn }
 
-// Doing anything else cuts a long walk short.
+// Whom you're thinking of sending, and where. Nothing is saved until you confirm it.
+pub var chosen_servant: Courtier? = none
+pub var chosen_room: Room? = none
+pub live proposal: Errand? = if @chosen_servant is some(servant) and @chosen_room is some(to) {
+  Errand { servant, to, sent: @hour.turn }
+} else {
+  none
+}
+
+pub fn choose_servant(servant: Courtier) {
+  interrupt()
+  @chosen_servant = servant
+}
+
+pub fn choose_room(room: Room?) { @chosen_room = room }
+
+pub fn drop_proposal() {
+  @chosen_servant = none
+  @chosen_room = none
+}
+
+// Doing anything else cuts a long walk short, and drops an errand that you haven't sent.
 fn interrupt() {
   travel.stop()
   @other_turn = none
+  drop_proposal()
 }
 
 // A choice is about the game that's on the screen. If this tab has missed what another did, the

@@ -27,6 +27,23 @@ pub fn open_with_secrets() -> BrowserTab {
   tab
 }
 
+// For someone who has every secret, every room and everyone's plans.
+pub fn open_as_insider() -> BrowserTab {
+  tab = open_muted()
+  load(tab, solutions.insider())
+  tab
+}
+
+pub fn propose(tab: BrowserTab, servant: Str, room: Str) {
+  tab.click("Send {servant} on an errand")
+  tab.type("Where should {servant} go?", room)
+}
+
+pub fn send(tab: BrowserTab, servant: Str, room: Str) {
+  propose(tab, servant, room)
+  tab.click("Send {servant}")
+}
+
 pub fn sleep_through(tab: BrowserTab) { click_each(tab, ["Wait for the bell", "Wake at eleven"]) }
 
 // The start of a second hour, for someone who knows the watchword and about the poison.

@@ -97,6 +97,20 @@ pub fn plans_to_ask(
   })
 }
 
+// Whom the notebook says that a servant would meet before they're back on their round, in the order
+// of meeting.
+pub fn meetings(notebook: Notebook, errand: Errand) -> List<Courtier> {
+  var met = List<Courtier>()
+  for turn in 0..noon {
+    if not errand.is_under_way(turn) { continue }
+    for courtier in known_in(notebook, errand.room_at(turn), turn, errand) {
+      if courtier != errand.servant and not met.has(courtier) { met.push(courtier) }
+    }
+  }
+
+  met
+}
+
 // A run of turns that someone is known to spend in one room. `until` is the turn after its last.
 pub data Stay { room: Room, from: Turn, until: Turn }
 

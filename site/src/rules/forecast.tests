@@ -65,3 +65,17 @@ test "a gap in the sightings splits a stay" {
     Stay { room: :back_stairs, from: 5, until: 6 },
   ]
 }
+
+test "a servant's meetings are those in the notebook, from setting off until they're back" {
+  everyone = with_routines(Courtier.all)
+  tam = Errand { servant: :page, to: :antechamber, sent: 0 }
+  expect meetings(everyone, tam) == [Courtier.dowager, :captain]
+  expect meetings(with_routines([:page, :captain]), tam) == [Courtier.captain]
+
+  // Pia leaves the cook behind, and passes the Captain and the Duke only on her way back.
+  pia = Errand { servant: :maid, to: :laundry, sent: 2 }
+  expect meetings(everyone, pia) == [Courtier.count, :captain, :duke]
+
+  // Tam is back on his round at 11:16, which is when he next sees Lady Vesper.
+  expect meetings(everyone, Errand { servant: :page, to: :hedge_maze, sent: 4 }).is_empty()
+}

@@ -273,6 +273,10 @@ pub fn Game.allows(self, move: Move) -> Bool {
   }
 }
 
+pub fn Game.destinations(self, servant: Courtier) -> List<Room> {
+  Room.all.filter(room => @allows(:send(servant, room)))
+}
+
 spec fn Game.could_explain(self, courtier: Courtier, fact: Fact) -> Bool {
   any pretext: Pretext {
     pretext.fact == fact and has_heard(@diary, courtier, pretext, @hour.turn, @hour.errand)

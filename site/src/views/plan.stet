@@ -6,7 +6,7 @@ import ./building { Floor, Outline, Patterns, Roof }
 import ./furniture { Furniture }
 import ./layout { plan_height, plan_width, room_width }
 import ./people { People }
-import ./ways { Ways }
+import ./ways { Route, Ways }
 
 fn is_known(room: Room) -> Bool { session.notebook.rooms.has(room) }
 
@@ -18,7 +18,7 @@ fn is_named(room: Room) -> Bool {
 }
 
 pub view Plan() {
-  <div class="frame" class.elsewhen={session.shown_turn != session.hour.turn}>
+  <div id="plan" class="frame" class.elsewhen={session.shown_turn != session.hour.turn}>
     <Drawing/>
     if session.shown_turn != session.hour.turn {
       <p class="banner">"{time_of(session.shown_turn)}, from your notebook"</p>
@@ -36,6 +36,7 @@ view Drawing() {
     <Patterns/>
     for room in Room.all { <Chamber room={room}/> }
     <Ways/>
+    if session.proposal is some(errand) { <Route rooms={errand.way()}/> }
     <People turn={session.shown_turn}/>
   </svg>
 }
@@ -45,9 +46,21 @@ fn travel_tip(steps: Size) -> Text {
   if arrival >= noon { "The bell will ring first" } else { "Arrive at {time_of(arrival)}" }
 }
 
+// Picking a room walks you there, unless you're choosing where to send someone.
 view Chamber(room: Room) {
-  live steps = session.route_to(room)?.size
-  live is_open = @steps is not none
+  live steps = if session.chosen_servant is none { session.route_to(room)?.size } else { none }
+  live label: Text? = match session.chosen_servant {
+    some(servant) if session.game.allows(:send(servant, room)) => "Choose the {room.title}"
+    none if @steps is not none => "Go to the {room.title}"
+    else => none
+  }
+
+  live is_open = @label is not none
+
+  fn pick() {
+    if not @is_open { return }
+    if session.chosen_servant is none { session.travel(room) } else { session.choose_room(room) }
+  }
 
   <g
     class="room"
@@ -56,11 +69,11 @@ view Chamber(room: Room) {
     transform={layout.corner(room).as_transform()}
     role={if @is_open { some("button") } else { none }}
     tabindex={if @is_open { 0 } else { -1 }}
-    aria-label={if @is_open { some("Go to the {room.title}") } else { none }}
+    aria-label={@label}
     data-tip={@steps.map(steps => travel_tip(steps))}
-    on.click={if @is_open { session.travel(room) }}
-    on.keydown.enter={session.travel(room)}
-    on.keydown.space.prevent={session.travel(room)}
+    on.click={pick()}
+    on.keydown.enter={pick()}
+    on.keydown.space.prevent={pick()}
   >
     if is_known(room) { <Floor room={room}/> <Furniture room={room}/> }
     <Roof room={room} is_lifted={is_known(room)}/>

@@ -39,6 +39,7 @@ blockquote .warning { color: var(--wax); font-weight: 600; }
 
 .company { margin: 0; padding: 0; list-style: none; }
 .company li { display: grid; grid-template-columns: auto 1fr auto; align-items: center; gap: 0.6rem; margin: 0; line-height: 1.25; }
+.obstacle { grid-column: 2 / -1; margin-top: -0.5rem; font-style: italic; }
 
 button { border-color: var(--rule); background: #252d41; }
 button:hover:enabled { border-color: var(--gold); }

@@ -2,6 +2,7 @@
 import icons { Icon }
 import ../rules/clock
 import ../rules/court { Courtier }
+import ../rules/errand { servants }
 import ../rules/game { Move }
 import ../rules/hour { Deed }
 import ../rules/palace { Room }
@@ -9,8 +10,10 @@ import ../rules/secrets { Fact, Pretext }
 import ../session
 import ../words/clues
 import ../words/endings
+import ../words/errands
 import ../words/narration { audience, names }
 import ../words/setting
+import ./dispatch { Dispatch }
 import ./portrait { Portrait }
 import ./setback { Setback }
 
@@ -18,6 +21,7 @@ pub view Scene() {
   live room = session.hour.room
 
   <section class="scene" aria-label="This room" tabindex="-1">
+    if session.chosen_servant is some(servant) { <Dispatch key={servant} servant={servant}/> }
     <header>
       <h2>{@room.title}</h2>
       <p>{setting.description(@room)}</p>
@@ -57,6 +61,8 @@ view News() {
 }
 
 view Companion(courtier: Courtier) {
+  live can_be_sent = not session.game.destinations(courtier).is_empty()
+
   <li>
     <Portrait courtier={courtier} width="46"/>
     <div><strong>{courtier.title}</strong><small>{setting.character(courtier)}</small></div>
@@ -69,6 +75,18 @@ view Companion(courtier: Courtier) {
       >
         "Ask plans"
       </button>
+    }
+    if @can_be_sent {
+      <button
+        id="send-{courtier.name}"
+        class="small"
+        aria-label="Send {courtier.short_title} on an errand"
+        on.click={session.choose_servant(courtier)}
+      >
+        "Send…"
+      </button>
+    } else if servants.has(courtier) and session.hour.can_act() {
+      <small class="obstacle">{errands.obstacle(courtier, session.game)}</small>
     }
   </li>
 }

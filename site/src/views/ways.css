@@ -12,6 +12,16 @@
   filter: drop-shadow(0 0 3px #000);
 }
 
+.route {
+  fill: none;
+  stroke: var(--errand);
+  stroke-width: 9;
+  stroke-linecap: round;
+  stroke-linejoin: round;
+  filter: drop-shadow(0 0 2px #000) drop-shadow(0 0 1px #000);
+  pointer-events: none;
+}
+
 .notice { fill: #fffaf0; stroke: var(--ink); stroke-width: 1.3; }
 .notice circle { fill: var(--wax); stroke: none; }
 .keyhole { fill: var(--ink); }

@@ -38,6 +38,14 @@ pub view Ways() {
   </g>
 }
 
+// The way that a servant would take, with a ring round its end.
+pub view Route(rooms: List<Room>) {
+  <g class="route">
+    <polyline points={rooms.map(room => "{center(room).x},{center(room).y}").join(" ")}/>
+    if rooms.last() is some(end) { <circle cx={center(end).x} cy={center(end).y} r="24"/> }
+  </g>
+}
+
 // A transform to the gap between two rooms, with its x axis running from one to the other.
 fn threshold(a: Room, b: Room) -> Text {
   (x, y) = ((center(a).x + center(b).x) / 2, (center(a).y + center(b).y) / 2)

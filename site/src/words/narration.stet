@@ -1,5 +1,5 @@
 // Sentences about what has happened in the hour.
-import ../rules/clock { Turn, noon, time_of }
+import ../rules/clock { Turn, time_of }
 import ../rules/court { Courtier }
 import ../rules/cover { Retelling, Story }
 import ../rules/errand { Errand }
@@ -8,6 +8,7 @@ import ../rules/hour { Deed }
 import ../rules/palace { Room }
 import ../rules/secrets { Pretext }
 import ./clues
+import ./errands
 import ./setting
 
 pub fn capitalized(text: Str) -> Text { text[..1].upper_ascii() + text[1..] }
@@ -50,17 +51,10 @@ pub fn report(entry: Entry, game: Game) -> Report? {
     }
     :send(servant, to) => Report {
       text: "{servant.short_title} sets off for the {to.title}.",
-      remark: arrival(Errand { servant, to, sent: entry.turn }),
+      remark: errands.arrival(Errand { servant, to, sent: entry.turn }),
     }
     :use(fact) => report_deed(Deed { fact, room: entry.room, turn: entry.turn }, game)
   }
-}
-
-fn arrival(errand: Errand) -> Text {
-  name = errand.servant.short_title
-  turn = errand.arrival()
-  if turn >= noon { return "The bell will ring before {name} gets there." }
-  "{name} will get there at {time_of(turn)}."
 }
 
 fn report_pretext(pretext: Pretext, witnesses: [Courtier], game: Game) -> Report {
