@@ -63,6 +63,10 @@ pub fn Courtier.room_at(self, turn: Turn, errand: Errand?) -> Room {
   if errand is some(it) and it.servant == self { it.room_at(turn) } else { @usual_room_at(turn) }
 }
 
+pub fn Courtier.is_off_round(self, turn: Turn, errand: Errand?) -> Bool {
+  @room_at(turn, errand) != @usual_room_at(turn)
+}
+
 pub fn Courtier.has_reached(self, room: Room, turn: Turn, errand: Errand?) -> Bool {
   claim result == any when in 0..=turn { @room_at(when, errand) == room }
 

@@ -7,6 +7,7 @@ import ../rules/game { Verdict }
 import ../rules/hour { Deed, Miracle }
 import ../session
 import ../words/clues
+import ../words/errands
 import ../words/narration
 import ../words/questioning
 import ./portrait { Portrait }
@@ -42,6 +43,7 @@ pub view Finale(verdict: Verdict) {
         }
       }
     </p>
+    if session.errand is some(errand) { <p class="errand">{errands.finding(errand)}</p> }
     <ol>
       for miracle in session.hour.miracles key miracle.deed.turn { <Finding miracle={miracle}/> }
     </ol>

@@ -4,6 +4,7 @@ import widgets/shortcuts
 import ../keys
 import ../rules/clock { minutes_per_turn }
 import ../rules/court { Courtier }
+import ../rules/errand { stay_turns }
 import ../rules/plea { note_turns }
 import ../session
 import ../words/guidance { Goal }
@@ -85,6 +86,9 @@ pub view Help(on.close) {
     </p>
     <p>
       "Nobody challenges a deed that nobody sees, but if you save the Duke, an inquiry will ask about it. Unless some courtier had a story for that secret when you used it, the file stays open."
+    </p>
+    <p>
+      "Once in an hour, you can send Pia or Tam on an errand, from your room to any other that you’ve been in, if their whole hour is in your timetable. They go by the fewest doors, stay {stay_turns * minutes_per_turn} minutes, and then catch up with their round, watching and gossiping all the way. Pink marks them while they’re away from it."
     </p>
     <p>
       "The clock moves only when you do. Pick a room on the plan to walk there. Faded faces are from your notebook, a gold dot marks someone with a story about you, a pinned paper marks a notice, and a keyhole marks somewhere to pry."

@@ -60,6 +60,13 @@ test "the help gives the rule for an unseen deed" {
   )
 }
 
+test "the help explains errands" {
+  tab = open_tab("/")
+  tab.click("How to play")
+  expect tab.has_text(css("dialog"), "Once in an hour, you can send Pia or Tam on an errand")
+  expect tab.has_text(css("dialog"), "stay 4 minutes")
+}
+
 test "behind the inquiry, the notebook says that you've given the warnings" {
   tab = steps.open_with_secrets()
   steps.win_by_the_tunnel(tab)

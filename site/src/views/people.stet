@@ -41,6 +41,7 @@ fn place(who: Courtier?, room: Room, turn: Turn) -> Point {
 
 view Token(courtier: Courtier, room: Room, turn: Turn) {
   live is_faint = turn == session.hour.turn and not is_in_sight(room, session.hour.room)
+  live is_away = courtier.is_off_round(turn, session.errand)
   live spot = place(courtier, room, turn)
 
   <g
@@ -48,8 +49,10 @@ view Token(courtier: Courtier, room: Room, turn: Turn) {
     class.remembered={@is_faint}
     role="img"
     aria-label="{courtier.title}, in the {room.title}"
+    aria-description={if @is_away { some("Away from the usual round") } else { none }}
     style.translate="{@spot.x}px {@spot.y}px"
   >
+    if @is_away { <circle class="away" r="24"/> }
     <g transform="scale(0.42)"><Cameo courtier={courtier}/></g>
     if row_in(room, turn).size <= most_names { <text y="35">{courtier.short_title}</text> }
     if session.hour.cover.stories.any(story => story.holder == courtier and story.since <= turn) {

@@ -16,12 +16,14 @@ text { fill: var(--paper); font-size: 11.5px; }
 .stay text { text-anchor: middle; }
 .stay .spot { fill: transparent; cursor: pointer; }
 .stay .spot:hover { fill: #fff3; }
+.away { stroke: var(--errand); stroke-width: 4; }
 .past { fill: #11151f80; pointer-events: none; }
 .cursor { fill: none; stroke: var(--paper); pointer-events: none; }
 
 .key { display: flex; flex-wrap: wrap; gap: 0 0.7rem; margin: 0.3rem 0 0; padding: 0; list-style: none; font-size: 0.8rem; line-height: 1.3; color: #b4b2ad; }
 .key li { margin: 0; }
 .key b { color: var(--paper); }
+.away-key::before { content: ""; display: inline-block; width: 1rem; height: 4px; margin-inline-end: 0.3rem; background: var(--errand); vertical-align: middle; }
 
 .rumor { fill: var(--gold); stroke: var(--gold); stroke-width: 2; pointer-events: none; }
 .sealed { stroke-dasharray: 2 4; }

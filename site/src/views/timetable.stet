@@ -132,26 +132,28 @@ view Lane(courtier: Courtier, on.pick: Turn) {
       <text class="stranger" x={left + 6} y="15">"Not met"</text>
     }
     for stay in forecast.stays(session.notebook, courtier, session.errand) key stay.from {
-      <Block stay={stay} on.pick={on.pick(value)}/>
+      <Block courtier={courtier} stay={stay} on.pick={on.pick(value)}/>
     }
   </g>
 }
 
 // The spots are for the pointer. From the keyboard, the list and the slider do the same job.
-view Block(stay: Stay, on.pick: Turn) {
+view Block(courtier: Courtier, stay: Stay, on.pick: Turn) {
   live width = (stay.until - stay.from) * turn_width
 
   <g class="stay">
     <rect x={x_of(stay.from) + 1} y="1" width={@width - 2} height={lane_height - 2} rx="2"/>
     <text x={x_of(stay.from) + @width / 2} y="15">{caption(stay)}</text>
     for turn in stay.from..stay.until {
+      is_away = courtier.is_off_round(turn, session.errand)
+      if is_away { <path class="away" d="M{x_of(turn) + 2} 3 h{turn_width - 4}"/> }
       <rect
         class="spot"
         role="presentation"
         x={x_of(turn)}
         width={turn_width}
         height={lane_height}
-        data-tip="{time_of(turn)}, {stay.room.title}"
+        data-tip="{time_of(turn)}, {stay.room.title}{if is_away { ", away from the usual round" } else { "" }}"
         on.click={on.pick(turn)}
       />
     }
@@ -200,6 +202,7 @@ view Key() {
     for room in @rooms.sorted_by(room => code(room).lower_ascii()) {
       <li><b>{code(room)}</b>" {room.title}"</li>
     }
+    if session.errand is not none { <li class="away-key">"Away from the usual round"</li> }
   </ul>
 }
 

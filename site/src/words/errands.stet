@@ -36,3 +36,8 @@ pub fn meetings(servant: Courtier, met: [Courtier]) -> Text {
   names = if met.is_empty() { "nobody" } else { listed(met.map(it => "{it.short_title}")) }
   "Your notebook says that {words.he}’d meet {names} before {words.he}’s back on {words.his} round."
 }
+
+// What the inquiry makes of it.
+pub fn finding(errand: Errand) -> Text {
+  "At {time_of(errand.sent)} you sent {errand.servant.title} on an errand to the {errand.to.title}. Nobody thinks anything of it."
+}
