@@ -10,7 +10,7 @@ svg { display: block; width: 100%; min-width: 34rem; max-height: 30vh; user-sele
 text { fill: var(--paper); font-size: 11.5px; }
 .name { font-size: 13px; }
 .tick { fill: #b4b2ad; text-anchor: middle; }
-.stranger { fill: #8b92a3; font-style: italic; }
+.stranger { fill: #8b92a3; font-style: italic; text-anchor: middle; }
 .track { fill: #141926; }
 .stay rect { fill: #3a4766; }
 .stay text { text-anchor: middle; }

@@ -129,7 +129,7 @@ view Lane(courtier: Courtier, on.pick: Turn) {
     <g transform="translate(11 11) scale(0.2)"><Cameo courtier={courtier}/></g>
     <text class="name" x="26" y="15">{courtier.short_title}</text>
     if not session.notebook.has_met(courtier) {
-      <text class="stranger" x={left + 6} y="15">"Not met"</text>
+      <text class="stranger" x={x_of(noon / 2)} y="15">"Not met"</text>
     }
     for stay in forecast.stays(session.notebook, courtier, session.errand) key stay.from {
       <Block courtier={courtier} stay={stay} on.pick={on.pick(value)}/>
@@ -146,7 +146,9 @@ view Block(courtier: Courtier, stay: Stay, on.pick: Turn) {
     <text x={x_of(stay.from) + @width / 2} y="15">{caption(stay)}</text>
     for turn in stay.from..stay.until {
       is_away = courtier.is_off_round(turn, session.errand)
-      if is_away { <path class="away" d="M{x_of(turn) + 2} 3 h{turn_width - 4}"/> }
+      if is_away {
+        <path class="away" d="M{x_of(turn) + 2} 3 h{turn_width - 4}"/>
+      }
       <rect
         class="spot"
         role="presentation"

@@ -27,7 +27,7 @@ test "all eight are named, even someone who has a story but whom you haven't met
   expect tab.texts(css(".timetable .name"))
     == ["Ottavio", "Brandt", "Pia", "Tam", "Roux", "Vesper", "Anselm", "Sabato"]
   expect tab.texts(css("#lane-chaplain text")) == ["Anselm", "Not met"]
-  expect tab.attribute(css("#lane-chaplain .stranger"), "x") == "86"
+  expect tab.attribute(css("#lane-chaplain .stranger"), "x") == "410"
   expect tab.count(css("#lane-cook .stranger")) == 0
 }
 

@@ -42,7 +42,7 @@ pub view Ways() {
 pub view Route(rooms: List<Room>) {
   <g class="route">
     <polyline points={rooms.map(room => "{center(room).x},{center(room).y}").join(" ")}/>
-    if rooms.last() is some(end) { <circle cx={center(end).x} cy={center(end).y} r="24"/> }
+    if rooms.last() is some(end) { <circle cx={center(end).x} cy={center(end).y} r="34"/> }
   </g>
 }
 
