@@ -112,6 +112,14 @@ pub type Game {
       == (@remembered.facts.has(fact)
         or any entry in @diary { entry.move == :pry and secrets.hidden_in(entry.room) == fact })
   }
+  // Your best time is the one that you woke with, unless this hour has been won above suspicion,
+  // and sooner.
+  claim @notebook.best_time
+    == if verdict_on(@hour, @diary) == Verdict.above_suspicion {
+      some(min(@hour.turn, @remembered.best_time else noon))
+    } else {
+      @remembered.best_time
+    }
   // You were alone whenever you pried.
   claim every entry in @diary {
     every courtier: Courtier {
@@ -390,6 +398,7 @@ pub fn Game.play(edit self, move: Move) -> ignorable Bool {
   )
   proof leaves_the_past_alone(old @diary, entry, @hour.errand)
   write_up(edit @notebook, move, @hour)
+  if verdict_on(@hour, @diary) == Verdict.above_suspicion { @notebook.note_win(@hour.turn) }
   true
 }
 
@@ -419,6 +428,7 @@ spec fn is_written_up(notebook: Notebook, before: Notebook, move: Move, hour: Ho
 // Writes down what a move taught you. `hour` is as the move left it.
 fn write_up(edit notebook: Notebook, move: Move, hour: Hour) {
   claim notebook.includes(old notebook) and is_written_up(notebook, old notebook, move, hour)
+  claim notebook.best_time == (old notebook).best_time
   claim every fact: Fact {
     is_found = move == :pry and secrets.hidden_in(hour.room) == fact
     notebook.facts.has(fact) == ((old notebook).facts.has(fact) or is_found)
@@ -449,6 +459,9 @@ pub fn Game.is_over(self) -> Bool {
 
 pub fn Game.challenges_answered(self) -> Size { @diary.count(entry => entry.move is :plead(_)) }
 
+// No hour can be won above suspicion before this turn. puzzle.tests searches them all.
+pub const earliest_win = 15
+
 pub type Verdict = above_suspicion | note_on_file | file_stays_open
 
 // What the inquiry makes of a winning hour.
@@ -473,9 +486,27 @@ pub fn Game.verdict(self) -> Verdict? {
     }
   }
 
-  if not @hour.is_won() { return none }
-  if not @hour.unexplained().is_empty() { return some(:file_stays_open) }
-  if @challenges_answered() == 0 { some(:above_suspicion) } else { some(:note_on_file) }
+  verdict_on(@hour, @diary)
+}
+
+fn verdict_on(hour: Hour, diary: [Entry]) -> Verdict? {
+  if not hour.is_won() { return none }
+  if not hour.unexplained().is_empty() { return some(:file_stays_open) }
+  if diary.any(entry => entry.move is :plead(_)) {
+    some(:note_on_file)
+  } else {
+    some(:above_suspicion)
+  }
+}
+
+pub fn Game.has_set_best_time(self) -> Bool {
+  // A tie is no new best, and nor is any other verdict.
+  claim result
+    == (@verdict() == Verdict.above_suspicion
+      and (if @remembered.best_time is some(before) { @hour.turn < before }))
+  claim if result { @notebook.best_time == @hour.turn }
+
+  @notebook.best_time != @remembered.best_time
 }
 
 // The next hour. How the Duke died is cried all over the palace, so it goes in the notebook.

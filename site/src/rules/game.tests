@@ -82,3 +82,12 @@ test "there's one errand in an hour, and it leaves no story, no miracle and no t
     and sent.hour.miracles.is_empty()
   expect played(sent, waits(28)).after_bell() == played(insider(), waits(30)).after_bell()
 }
+
+test "a win that leaves the file open sets no best time, and one that ends at noon does" {
+  unseen: List<Move> = [:walk(:kitchen), :walk(:cellar), :wait, :use(:tunnel)]
+  open = played(veteran(), unseen + solutions.by_the_bookcase()[4..])
+  expect open.verdict() == Verdict.file_stays_open and open.notebook.best_time is none
+
+  last_minute = played(veteran(), solutions.by_the_bookcase()[..28] + [Move.wait, :use(:poison)])
+  expect last_minute.has_set_best_time() and last_minute.after_bell().notebook.best_time == noon
+}

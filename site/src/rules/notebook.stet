@@ -13,6 +13,8 @@ pub data Notebook {
   rooms: Set<Room> = Set(),
   // The turns at which you know where someone is. It holds no rooms, so no errand can spoil it.
   sightings: Set<(Courtier, Turn)> = Set(),
+  // Your earliest win above suspicion.
+  best_time: Turn? = none,
 }
 
 pub Notebook is Json
@@ -22,6 +24,7 @@ pub spec fn Notebook.includes(self, other: Notebook) -> Bool {
     and (every lead in other.leads { @leads.has(lead) })
     and (every room in other.rooms { @rooms.has(room) })
     and (every sighting in other.sightings { @sightings.has(sighting) })
+    and (if other.best_time is some(before) { @best_time is some(best) and best <= before })
 }
 
 // From a room, you can see into it and through its open doors.
@@ -71,6 +74,10 @@ pub fn Notebook.note_leads(edit self, fact: Fact) {
   for pretext in Pretext.all {
     if pretext.fact == fact { @leads.add(pretext) }
   }
+}
+
+pub fn Notebook.note_win(edit self, turn: Turn) {
+  @best_time = min(turn, @best_time else turn)
 }
 
 pub fn Notebook.whereabouts(self, courtier: Courtier, turn: Turn, errand: Errand?) -> Room? {

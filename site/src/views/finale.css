@@ -13,3 +13,4 @@ details, summary { min-height: 0; margin: 0; padding: 0; border: 0; font-weight:
 
 .verdict { padding: 0.8rem 1rem; border: 3px double var(--wax); text-align: center; }
 .verdict strong { display: block; color: var(--wax); font-size: 1.3rem; letter-spacing: 0.06em; text-transform: uppercase; }
+.best { text-align: center; }

@@ -7,6 +7,7 @@ import ../rules/game { Verdict }
 import ../rules/hour { Deed, Miracle }
 import ../session
 import ../words/clues
+import ../words/endings
 import ../words/errands
 import ../words/narration
 import ../words/questioning
@@ -43,6 +44,11 @@ pub view Finale(verdict: Verdict) {
         }
       }
     </p>
+    if session.notebook.best_time is some(best) {
+      <p class="best">
+        if session.game.has_set_best_time() { <strong>{endings.new_best_time(best)}</strong> } else { {endings.best_time(best)} }
+      </p>
+    }
     if session.errand is some(errand) { <p class="errand">{errands.finding(errand)}</p> }
     <ol>
       for miracle in session.hour.miracles key miracle.deed.turn { <Finding miracle={miracle}/> }

@@ -63,7 +63,7 @@ pub view Rules() {
 
 pub view Help(on.close) {
   fn start_over() {
-    detail = "You’ll forget every secret, room and timetable, and go back to the first loop."
+    detail = "You’ll forget every secret, room and timetable, and your best time, and go back to the first loop."
     if await dialog.confirm(
       "Burn your notebook?",
       detail: detail,

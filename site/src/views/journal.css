@@ -13,7 +13,7 @@ h3 { display: flex; justify-content: space-between; margin: 0 0 0.15rem; font-si
 p { margin: 0; font-size: 0.94rem; }
 small { display: block; color: var(--faded-ink); }
 section { margin-top: 0.7rem; padding-top: 0.7rem; border-top: 1px solid #d9c9a5; }
-.tally { font-style: italic; color: var(--faded-ink); }
+.best, .tally { font-style: italic; color: var(--faded-ink); }
 
 .stamp { padding: 0 0.4rem; border: 2px solid; border-radius: 3px; color: var(--wax); font-size: 0.8rem; text-transform: uppercase; rotate: -5deg; }
 

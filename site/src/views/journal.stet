@@ -6,6 +6,7 @@ import ../rules/forecast
 import ../rules/secrets { Fact, Pretext }
 import ../session
 import ../words/clues
+import ../words/endings
 import ../words/narration { capitalized }
 import ../words/questioning { directions }
 import ./guide { NextGoal, Rules }
@@ -21,6 +22,7 @@ pub view Journal() {
 
   <aside class="journal light" aria-label="Notebook">
     <h2>"Notebook"</h2>
+    if session.notebook.best_time is some(best) { <p class="best">{endings.best_time(best)}</p> }
     <NextGoal/>
     <tabs.Tabs
       id="leaves"

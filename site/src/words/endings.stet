@@ -1,4 +1,6 @@
 // How the hour begins and ends.
+import ../rules/clock { Turn, time_of }
+import ../rules/game { earliest_win }
 import ../rules/secrets { Fact }
 
 pub table waking(bells: u32) -> Str {
@@ -19,3 +21,9 @@ pub table death(doom: Fact) -> Str {
   :chandelier => "At noon he waves away the cup, and sits back on his throne, delighted to be alive. The crash is heard in every room. The chandelier’s rope was cut."
   else        => "At noon he neither drinks nor sits. “Oh, must I do everything myself?” cries Count Sabato, loudly enough for the whole palace, and draws a dagger."
 }
+
+pub fn best_time(best: Turn) -> Text { "Your best time is {time_of(best)}.{limit(best)}" }
+
+pub fn new_best_time(best: Turn) -> Text { "{time_of(best)} is a new best time.{limit(best)}" }
+
+fn limit(best: Turn) -> Str { if best == earliest_win { " That’s the earliest possible." } else { "" } }
