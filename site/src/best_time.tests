@@ -30,11 +30,13 @@ test "only an earlier win above suspicion is a new best time" {
 
   tab.click("Live it once more")
   expect tab.count(in_notebook) == 0
+  expect tab.texts(css(".aim")) == ["Give him all three warnings in one hour."]
   steps.win_by_the_tunnel(tab)
   expect tab.texts(in_inquiry) == ["Above suspicion", "11:44 is a new best time."]
   expect tab.texts(in_notebook) == ["Your best time is 11:44."]
 
   tab.click("Live it once more")
+  expect tab.texts(css(".aim")) == ["Beat 11:44, and stay above suspicion."]
   come_by_the_tunnel(tab)
   expect tab.texts(css(".clock time")) == ["11:18"]
   steps.send(tab, "Tam", "Duke’s Study")
@@ -60,6 +62,7 @@ test "11:30 is the earliest possible, a tie is no new best, and starting over fo
   expect tab.texts(in_notebook) == [best]
 
   tab.click("Live it once more")
+  expect tab.has_text(css(".aim"), "no time left to beat") and tab.count(css(".goal button")) == 0
   steps.win_by_an_errand(tab)
   expect tab.texts(in_inquiry) == ["Above suspicion", best]
 

@@ -61,6 +61,19 @@ test "an errand can win the hour by 11:30" {
   expect game.verdict() == Verdict.above_suspicion and game.hour.turn == 15
 }
 
+test "an errand can stand in for a hidden way" {
+  with_the_maid: List<Move> = [
+    :walk(:kitchen), :consult(:menu), :consult(:mouse), :send(:maid, :laundry), :walk(:back_stairs),
+    :walk(:laundry), :consult(:laundry_list), :walk(:back_stairs), :walk(:gallery),
+    :walk(:antechamber), :use(:watchword), :use(:poison), :use(:traitor),
+  ]
+  with_the_dowager: List<Move> = [
+    :walk(:antechamber), :walk(:mirror_hall), :consult(:lost_saw), :walk(:antechamber),
+    :use(:watchword), :wait, :wait, :wait, :use(:chandelier),
+  ]
+  expect played(insider(), with_the_maid + with_the_dowager).verdict() == Verdict.above_suspicion
+}
+
 test "you can send only a servant who's here and whose hour you know, to another room you know" {
   kitchen = played(insider(), [:walk(:kitchen)])
   expect Courtier.all.filter(it => kitchen.allows(:send(it, :study))) == [Courtier.maid]

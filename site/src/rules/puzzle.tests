@@ -1,7 +1,9 @@
 // Searches every way of spending the hour above suspicion, to pin down how hard it is.
 import ./clock { Turn, noon }
+import ./errand { servants }
+import ./game
 import ./hour { Hour }
-import ./palace
+import ./palace { Room }
 import ./secrets { Fact, Pretext, dangers }
 
 // A bit for each courtier who can explain each fact, and one for each warning that's been given.
@@ -59,9 +61,54 @@ fn earliest_win(ways: List<Fact>) -> Turn? {
   none
 }
 
-test "a spotless hour needs one of the hidden ways, and either will do" {
+test "with no errand, a spotless hour needs one of the hidden ways, and either will do" {
   set_time_limit(120s)
   expect earliest_win([:watchword]) is none
   expect earliest_win([:watchword, :tunnel]) == 22
   expect earliest_win([:bookcase]) == 29
+}
+
+// Each warning takes a move, and so does arranging its story if nobody has one yet.
+fn could_win_by(hour: Hour, deadline: Turn) -> Bool {
+  unwarned = dangers.filter(danger => not hour.has_used(danger))
+  unarranged = unwarned.count(danger => not hour.cover.stories.any(story => story.fact() == danger))
+  hour.turn + unwarned.size + unarranged <= deadline
+}
+
+fn hours_after(hours: List<Hour>, facts: [Fact], deadline: Turn) -> List<Hour> {
+  next = hours.flat_map(hour => next_hours(hour, facts))
+  best_of(next.filter(hour => could_win_by(hour, deadline)))
+}
+
+// Hours are compared only with others that have the same errand, so each errand has its own search.
+fn can_win_by(deadline: Turn, ways: List<Fact>) -> Bool {
+  facts = ways + dangers
+  var unsent: List<Hour> = [Hour()]
+  while not unsent.is_empty() {
+    if unsent.any(hour => hour.is_won()) { return true }
+    for servant in servants {
+      beside = unsent.filter(hour => hour.company().has(servant))
+      for to in Room.all {
+        var hours = beside.filter(hour => hour.room != to).map(hour => {
+          after(hour, it => if it.can_act() and it.errand is none { it.send(servant, to) })
+        })
+
+        while not hours.is_empty() {
+          if hours.any(hour => hour.is_won()) { return true }
+          hours = hours_after(hours, facts, deadline)
+        }
+      }
+    }
+
+    unsent = hours_after(unsent, facts, deadline)
+  }
+
+  false
+}
+
+test "with any errand or none, 11:30 is the earliest win above suspicion" {
+  set_time_limit(120s)
+  ways: List<Fact> = [:watchword, :tunnel, :bookcase]
+  expect not can_win_by(game.earliest_win - 1, ways)
+  expect can_win_by(game.earliest_win, ways)
 }

@@ -19,7 +19,7 @@ pub view NextGoal() {
 view Hints(goal: Goal) {
   var shown = 0
 
-  live hints = guidance.hints(goal, session.notebook.facts.has(:watchword))
+  live hints = guidance.hints(goal, session.notebook)
 
   <div class="goal" tabindex="-1">
     <p class="aim">{guidance.aim(goal)}</p>

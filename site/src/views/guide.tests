@@ -73,5 +73,7 @@ test "behind the inquiry, the notebook says that you've given the warnings" {
   expect tab.texts(css(".aim")) == ["You’ve given him all three warnings."]
   expect tab.count(css(".goal button")) == 0
   tab.click("Live it once more")
-  expect tab.texts(css(".aim")) == ["Give him all three warnings in one hour."]
+  expect tab.texts(css(".aim")) == ["Beat 11:44, and stay above suspicion."]
+  click_each(tab, ["Give me a hint", "Another hint", "Another hint", "Spell it out"])
+  expect tab.has_text(css(".hint"), "In an earlier hour, ask Pia’s plans and visit the Laundry.")
 }
