@@ -52,3 +52,10 @@ test "random clicking, typing and reloading never breaks the page" {
   set_time_limit(120s)
   steps.open_fourth_loop().run_random_steps(150)
 }
+
+test "random steps never break the page, starting from an errand that's half chosen" {
+  set_time_limit(120s)
+  tab = steps.open_as_insider()
+  steps.propose(tab, "Tam", "Chapel")
+  tab.run_random_steps(60)
+}

@@ -1,7 +1,7 @@
 // No claim says what a view draws, or what a button does. So this plays at random by the page's own
 // controls, beside a Game that's never saved, and reads the page back after every step.
 import random
-import test_tabs { BrowserTab, css }
+import test_tabs { BrowserTab, css, role }
 import ./rules/clock { time_of }
 import ./rules/court { Courtier }
 import ./rules/game { Game, Move }
@@ -44,6 +44,7 @@ fn outcome(move: Move, game: Game) -> Text? {
     :pry => "{clues.discovery(try secrets.hidden_in(game.hour.room))}"
     :ask(courtier) => "{setting.account_of_morning(courtier)}"
     :use(fact) if game.hour.standing is :free => "{clues.success(fact)}"
+    :send(servant, to) => "{servant.short_title} sets off for the {to.title}."
     else => none
   }
 }
@@ -51,8 +52,16 @@ fn outcome(move: Move, game: Game) -> Text? {
 fn make_move(tab: BrowserTab, game: Game, pick: Int) -> Game {
   expect tab.count(css("dialog")) == 0
   expect tab.texts(css(".choice:not([disabled]) strong")) == choices(game).map(it => it.1)
-  moves = choices(game) + choices(game) + other_moves(game)
+  errands = Courtier.all.filter_map(servant => {
+    rooms = game.destinations(servant)
+    room = try rooms.get(pick % max(1, rooms.size))
+    (Move.send(servant, room), "Send {servant.short_title}")
+  })
+
+  expect tab.count(css("[id^=send-]")) == errands.size
+  moves = choices(game) + choices(game) + other_moves(game) + errands + errands
   (move, label) = moves[pick % moves.size]
+  if move is :send(servant, to) { steps.propose(tab, servant.short_title, to.title) }
   tab.click(label)
   next = played(game, [move])
   expect tab.texts(css(".news blockquote p")).first() == outcome(move, next)
@@ -117,6 +126,22 @@ fn read_back(tab: BrowserTab, game: Game) {
   expect tab.count(css(".nameplate:not(.unvisited)")) == notebook.rooms.size
   expect tab.count(css(".spot")) == notebook.sightings.count(((_, turn)) => turn < clock.noon)
 
+  expect tab.count(css(".journal .best")) == if notebook.best_time is none { 0 } else { 1 }
+  if hour.errand is some(errand) {
+    servant = errand.servant
+    var away = 0
+    for turn in 0..clock.noon {
+      if errand.room_at(turn) != servant.usual_room_at(turn) { away += 1 }
+    }
+
+    expect tab.count(css("#lane-{servant.name} .away")) == away
+    if hour.can_act() {
+      expect tab.is_visible(role(:img, "{servant.title}, in the {errand.room_at(hour.turn).title}"))
+    }
+  } else {
+    expect tab.count(css(".away")) == 0
+  }
+
   if hour.standing is :questioned(challenge) | :arrested(challenge, _, _) {
     expect tab.texts(css(".charge")) == [questioning.charge(challenge)]
   } else {
@@ -128,10 +153,12 @@ fn read_back(tab: BrowserTab, game: Game) {
 // Most games start partway through a good hour, since random play seldom gets far into the palace.
 test "the page does and shows what the rules say" {
   set_time_limit(120s)
-  seed = each(0..12)
+  seed = each(0..15)
   var rng = random.new(seed)
   openings = [solutions.by_the_tunnel(), solutions.by_the_bookcase(), solutions.by_a_witness()]
-  var game = if openings.get(seed % 4) is some(opening) {
+  var game = if seed >= 12 {
+    played(solutions.insider(), solutions.by_an_errand[..[1, 3, 15][seed - 12]])
+  } else if openings.get(seed % 4) is some(opening) {
     played(solutions.veteran(), opening[..opening.size * (seed / 4 + 1) / 3])
   } else {
     Game()
