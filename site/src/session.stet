@@ -27,6 +27,7 @@ pub fn look_at(turn: Turn) { @other_turn = turn }
 // Whom you're thinking of sending, and where. Nothing is saved until you confirm it.
 pub var chosen_servant: Courtier? = none
 pub var chosen_room: Room? = none
+
 pub live proposal: Errand? = if @chosen_servant is some(servant) and @chosen_room is some(to) {
   Errand { servant, to, sent: @hour.turn }
 } else {

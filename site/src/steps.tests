@@ -140,7 +140,13 @@ pub fn send_pia_to_the_laundry(tab: BrowserTab) {
 
 pub fn win_by_an_errand(tab: BrowserTab) {
   send_pia_to_the_laundry(tab)
-  click_each(tab, ["Back Stairs", "Laundry", "Read the laundry list", "Back Stairs", "Long Gallery"])
+  click_each(tab, [
+    "Back Stairs",
+    "Laundry",
+    "Read the laundry list",
+    "Back Stairs",
+    "Long Gallery",
+  ])
   click_each(tab, ["Read the joiner’s bill", "Library", "Go through the bookcase"])
   click_each(tab, ["Warn him of the poison", "Chat about Pia’s dusting"])
   click_each(tab, ["Warn him of the chandelier", "Denounce the Count"])

@@ -1,6 +1,6 @@
 // The courtiers, who do exactly the same thing in every hour, unless you send one on an errand.
 import json { Json }
-import ./clock { Turn }
+import ./clock { Turn, noon }
 import ./errand { Errand }
 import ./palace { Room }
 
@@ -61,6 +61,26 @@ pub fn Courtier.usual_room_at(self, turn: Turn) -> Room {
 // Where someone really is, in an hour that has this errand. Every rule and every view goes by it.
 pub fn Courtier.room_at(self, turn: Turn, errand: Errand?) -> Room {
   if errand is some(it) and it.servant == self { it.room_at(turn) } else { @usual_room_at(turn) }
+}
+
+// Errand or no errand, nobody gets further than the next room in two minutes.
+pub proof fn moves_by_one_door(courtier: Courtier, turn: Turn, errand: Errand?) {
+  require turn < noon
+
+  spec from = courtier.room_at(turn, errand)
+  spec to = courtier.room_at(turn + 1, errand)
+  claim from == to or palace.has_door(from, to)
+}
+
+// An errand moves nobody but the servant, and not before they're sent.
+pub proof fn changes_nothing_else(errand: Errand) {
+  claim every courtier: Courtier {
+    every turn: Turn {
+      if courtier != errand.servant or turn <= errand.sent {
+        courtier.room_at(turn, errand) == courtier.usual_room_at(turn)
+      }
+    }
+  }
 }
 
 pub fn Courtier.is_off_round(self, turn: Turn, errand: Errand?) -> Bool {

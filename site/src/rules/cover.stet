@@ -47,6 +47,19 @@ pub proof fn word_is_relayed(since: Turn, midway: Turn, turn: Turn, errand: Erra
   if turn > midway { word_is_relayed(since, midway, turn - 1, errand) }
 }
 
+// An errand makes no difference to where word had got to when it was sent.
+pub proof fn word_went_as_usual(errand: Errand, since: Turn, turn: Turn) {
+  require turn <= errand.sent
+  claim every source: Courtier {
+    every listener: Courtier {
+      word_reaches(source, since, listener, turn, errand)
+        == word_reaches(source, since, listener, turn, none)
+    }
+  }
+
+  if turn > since { word_went_as_usual(errand, since, turn - 1) }
+}
+
 spec fn is_in_earshot(retelling: Retelling, errand: Errand?) -> Bool {
   retelling.channel == :signed_note
     or retelling.teller.room_at(retelling.turn, errand)

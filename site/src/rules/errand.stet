@@ -32,6 +32,8 @@ fn Errand.aim(self, turn: Turn) -> Room {
 }
 
 pub fn Errand.room_at(self, turn: Turn) -> Room {
+  claim if turn <= @sent { result == @servant.usual_room_at(turn) }
+
   if turn <= @sent { return @servant.usual_room_at(turn) }
   palace.step_toward(@room_at(turn - 1), @aim(turn))
 }

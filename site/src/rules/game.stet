@@ -358,6 +358,14 @@ pub fn Game.play(edit self, move: Move) -> ignorable Bool {
 
   claim identical(@remembered, old @remembered) and @bells == old @bells
 
+  // Sending is no miracle, and no other move starts an errand or ends one.
+  claim if result and move is :send(servant, to) {
+    @hour.errand == Errand { servant, to, sent: old @hour.turn }
+      and @hour.miracles == old @hour.miracles
+  } else {
+    @hour.errand == old @hour.errand
+  }
+
   // Nothing but using a fact can get you challenged.
   claim if result and @hour.standing is :questioned(challenge) {
     move == :use(challenge.deed.fact) and challenge.deed.turn == old @hour.turn
@@ -378,6 +386,10 @@ pub fn Game.play(edit self, move: Move) -> ignorable Bool {
     :send(servant, to) => @hour.send(servant, to)
   }
 
+  proof if move is :send(servant, to) {
+    heard_as_usual(old @diary, Errand { servant, to, sent: entry.turn })
+  }
+
   // A note's readers are those whom the diary says that it reached.
   prove if @hour.standing is :free
       and move is :plead(:cite(pretext, _))
@@ -385,6 +397,12 @@ pub fn Game.play(edit self, move: Move) -> ignorable Bool {
     every source: Courtier {
       entry.shows(source, pretext, @hour.errand) == deed.audience(@hour.errand).has(source)
         and entry.arrival() == @hour.turn
+    }
+  }
+
+  prove if move is :consult(pretext) {
+    every source: Courtier {
+      entry.shows(source, pretext, @hour.errand) == (old @hour).company().has(source)
     }
   }
 
@@ -558,6 +576,8 @@ fn Game.after(self, move: Move) -> Game? {
 
 // Where some moves lead, or none if one of them can't be made.
 pub spec fn Game.after_each(self, moves: [Move]) -> Game? {
+  claim if result is some(end) { end.notebook.includes(@notebook) }
+
   last = moves.last() else return some(self)
   (try @after_each(moves[..moves.size - 1])).after(last)
 }

@@ -37,9 +37,10 @@ spec fn Miracle.fits(self, errand: Errand?) -> Bool {
   (every courtier: Courtier {
     if @deed.is_seen_by(courtier, errand) {
       @explanations.any(story => story.holder == courtier and story.fact() == @deed.fact)
-        and every story in @explanations { @deed.is_seen_by(story.holder, errand) }
     }
   })
+    and ((every story in @explanations { @deed.is_seen_by(story.holder, errand) })
+      or every courtier: Courtier { not @deed.is_seen_by(courtier, errand) })
 }
 
 pub fn Miracle.is_explained(self) -> Bool { not @explanations.is_empty() }
@@ -283,6 +284,15 @@ pub fn Hour.plead(edit self, plea: Plea) {
   @standing = :free
   @wait_until(deed.turn + note_turns)
   @cover.deliver(signed, deed.audience(@errand), @turn)
+  prove @cover.has_spread_with(
+    old @cover,
+    pretext,
+    deed.audience(@errand),
+    @turn,
+    old @turn,
+    @turn,
+    @errand,
+  )
   @get_away_with(deed)
 }
 
@@ -303,7 +313,7 @@ fn Hour.wait_until(edit self, until: Turn) {
 }
 
 fn Hour.get_away_with(edit self, deed: Deed) {
-  proved require @standing is :free and deed.room == @room
+  proved require @standing is :free and deed.room == @room and deed.turn <= @turn
   proved require every courtier: Courtier {
     if deed.is_seen_by(courtier, @errand) { @cover.explains(courtier, deed.fact) }
   }
@@ -319,6 +329,8 @@ fn Hour.get_away_with(edit self, deed: Deed) {
     stories.filter(story => deed.is_seen_by(story.holder, @errand))
   }
 
-  @miracles.push(Miracle { deed, cleared: @turn, explanations })
+  miracle = Miracle { deed, cleared: @turn, explanations }
+  prove miracle.fits(@errand)
+  @miracles.push(miracle)
   @room = secrets.way_through(deed.fact, @room) else @room
 }

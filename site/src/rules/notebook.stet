@@ -77,7 +77,13 @@ pub fn Notebook.note_leads(edit self, fact: Fact) {
 }
 
 pub fn Notebook.note_win(edit self, turn: Turn) {
-  @best_time = min(turn, @best_time else turn)
+  claim @includes(old self)
+  claim identical(self, Notebook {
+    ..old self,
+    best_time: some(min(turn, old @best_time else noon)),
+  })
+
+  @best_time = min(turn, @best_time else noon)
 }
 
 pub fn Notebook.whereabouts(self, courtier: Courtier, turn: Turn, errand: Errand?) -> Room? {
@@ -91,6 +97,8 @@ pub fn Notebook.has_met(self, courtier: Courtier) -> Bool {
 }
 
 pub fn Notebook.has_routine(self, courtier: Courtier, from: Size = 0) -> Bool {
+  claim result == every turn in from..noon { @sightings.has((courtier, turn)) }
+
   for turn in from..noon {
     if not @sightings.has((courtier, turn)) { return false }
   }

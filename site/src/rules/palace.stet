@@ -83,7 +83,7 @@ const alphabetical: List<Room> = Room.all.sorted_by(room => room.title)
 
 // The next room on a courtier's shortest way. Of two, it's the first in the alphabet.
 pub fn step_toward(from: Room, to: Room) -> Room {
-  claim result == from or has_door(from, result)
+  claim if from == to { result == from } else { has_door(from, result) }
 
   if from == to { return from }
   alphabetical.first_where(next => {

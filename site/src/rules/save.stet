@@ -8,14 +8,16 @@ import ./notebook { Notebook }
 // The fields are private, so the page can change a save only by the methods here.
 pub type Save { bells: u32 = 0, remembered: Notebook = Notebook {}, moves: List<Move> = [] }
   // Whatever is done to a save, the game that the page shows keeps all of its notebook.
-  claim every method { @restore().notebook.includes((old self).restore().notebook) }
+  claim every method {
+    if @restore() returns restored { restored.notebook.includes((old self).restore().notebook) }
+  }
 
 pub Save is Json
 
 pub fn Save.new() -> Save { Save {} }
 
 fn Save.of(game: Game) -> Save {
-  claim if game.is_replayable() { identical(result.restore(), game) }
+  claim if game.is_replayable() and result.restore() returns restored { identical(restored, game) }
 
   Save { bells: game.bells, remembered: game.remembered, moves: game.moves() }
 }
@@ -37,7 +39,7 @@ pub fn Save.is_cut_short(self) -> Bool { @restore().moves() != @moves }
 
 // Makes moves in the saved game, and stops at the first that can't be made.
 pub fn Save.play(edit self, moves: [Move]) {
-  claim @restore().is_retraced((old self).restore(), moves)
+  claim if @restore() returns restored { restored.is_retraced((old self).restore(), moves) }
 
   // Saved moves that can't be repeated are given up only for a move that's really made.
   claim identical(self, old self)

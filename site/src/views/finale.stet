@@ -46,7 +46,11 @@ pub view Finale(verdict: Verdict) {
     </p>
     if session.notebook.best_time is some(best) {
       <p class="best">
-        if session.game.has_set_best_time() { <strong>{endings.new_best_time(best)}</strong> } else { {endings.best_time(best)} }
+        if session.game.has_set_best_time() {
+          <strong>{endings.new_best_time(best)}</strong>
+        } else {
+          {endings.best_time(best)}
+        }
       </p>
     }
     if session.errand is some(errand) { <p class="errand">{errands.finding(errand)}</p> }

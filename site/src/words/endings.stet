@@ -26,4 +26,6 @@ pub fn best_time(best: Turn) -> Text { "Your best time is {time_of(best)}.{limit
 
 pub fn new_best_time(best: Turn) -> Text { "{time_of(best)} is a new best time.{limit(best)}" }
 
-fn limit(best: Turn) -> Str { if best == earliest_win { " That’s the earliest possible." } else { "" } }
+fn limit(best: Turn) -> Str {
+  if best == earliest_win { " That’s the earliest possible." } else { "" }
+}

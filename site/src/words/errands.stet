@@ -28,7 +28,11 @@ pub fn way(errand: Errand) -> Text { errand.way()[1..].map(room => "{room.title}
 pub fn arrival(errand: Errand) -> Text {
   name = errand.servant.short_title
   turn = errand.arrival()
-  if turn > noon { "The bell rings before {name} arrives." } else { "{name} arrives at {time_of(turn)}." }
+  if turn > noon {
+    "The bell rings before {name} arrives."
+  } else {
+    "{name} arrives at {time_of(turn)}."
+  }
 }
 
 pub fn meetings(servant: Courtier, met: [Courtier]) -> Text {

@@ -25,6 +25,43 @@ proof fn leaves_the_past_alone(diary: [Entry], entry: Entry, errand: Errand?) {
   }
 }
 
+// Nor does an errand, up to when it's sent.
+proof fn heard_as_usual(diary: [Entry], errand: Errand) {
+  claim every courtier: Courtier {
+    every pretext: Pretext {
+      every turn: Turn {
+        if turn <= errand.sent {
+          has_heard(diary, courtier, pretext, turn, errand)
+            == has_heard(diary, courtier, pretext, turn, none)
+        }
+      }
+    }
+  }
+
+  claim every fact: Fact {
+    every turn: Turn {
+      if turn <= errand.sent {
+        had_story(diary, fact, turn, errand) == had_story(diary, fact, turn, none)
+      }
+    }
+  }
+
+  prove every entry in diary {
+    every turn: Turn {
+      every source: Courtier {
+        every listener: Courtier {
+          if entry.arrival() <= turn <= errand.sent {
+            word_reaches(source, entry.arrival(), listener, turn, errand)
+              == word_reaches(source, entry.arrival(), listener, turn, none)
+          }
+        }
+      }
+    }
+  } by {
+    cover.word_went_as_usual(errand, entry.arrival(), turn)
+  }
+}
+
 // What's been heard after one more move comes from those who had heard before it, or who saw it.
 proof fn word_goes_on(
   diary: [Entry],
@@ -114,7 +151,17 @@ proof fn earlier_entries_come_first(diary: [Entry], turn: Turn) {
 spec fn is_in_step(first: Game, second: Game) -> Bool {
   identical(first.hour, second.hour)
     and first.diary == second.diary
-    and every fact in first.notebook.facts { second.notebook.facts.has(fact) }
+    and (every fact in first.notebook.facts { second.notebook.facts.has(fact) })
+    and (every room: Room {
+      if first.notebook.rooms.has(room) { second.notebook.rooms.has(room) }
+    })
+    and every courtier: Courtier {
+      every turn: Turn {
+        if first.notebook.sightings.has((courtier, turn)) {
+          second.notebook.sightings.has((courtier, turn))
+        }
+      }
+    }
 }
 
 proof fn takes_a_step(first: Game, second: Game, move: Move) {
@@ -122,6 +169,11 @@ proof fn takes_a_step(first: Game, second: Game, move: Move) {
   claim if first.after(move) is some(one) and second.after(move) is some(other) {
     is_in_step(one, other)
   }
+}
+
+proof fn allows_no_less(first: Game, second: Game, move: Move) {
+  require is_in_step(first, second) and first.allows(move)
+  claim second.allows(move)
 }
 
 proof fn stays_in_step(first: Game, second: Game, moves: [Move]) {
@@ -171,7 +223,9 @@ proof fn retraces_in_full(
   stays_in_step(start, woken, moves[..made])
   if made < count {
     needs_every_move(start, moves, made + 1)
-    prove retraced.allows(moves[made])
+    if start.after_each(moves[..made]) is some(midway) {
+      allows_no_less(midway, retraced, moves[made])
+    }
   }
 }
 
@@ -180,7 +234,7 @@ proof fn repeats_the_diary(ended: Game, turn: Turn, woken: Game, retraced: Game)
 
   require woken.diary.is_empty()
     and identical(woken.hour, Hour())
-    and woken.notebook.includes(ended.remembered)
+    and woken.notebook.includes(ended.notebook)
   require retraced.is_retraced(woken, repeated.map(entry => entry.move))
 
   claim if ended.is_replayable() { retraced.diary == repeated }
