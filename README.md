@@ -2,7 +2,7 @@
 
 A time loop puzzle, as a web page. The Duke dies at noon, the bell resets the palace, and only you remember. But the courtiers arrest anyone who knows too much, so before you use a secret, you have to be seen finding it out some innocent way, by someone who'll pass that on in time.
 
-Pick a room on the plan to walk there, and choose what to do from the panel beside it. Each move takes two minutes, and the clock waits for you. The notebook has your secrets, who can explain each one, and hints if you want them. The timetable shows where gossip would travel. After a bell, you can retrace any part of the last hour. The game is saved in your browser.
+Pick a room on the plan to walk there, and choose what to do from the panel beside it. Each move takes two minutes, and the clock waits for you. The notebook has your secrets, who can explain each one, and hints if you want them. The timetable shows where gossip would travel. Once in an hour, you can send a servant on an errand, with all their gossip. After a bell, you can retrace any part of the last hour. Once you've won, there's a best time to beat. The game is saved in your browser.
 
     stet run --watch    # serves it at http://127.0.0.1:8080
     stet test           # runs the tests, a few of them in Chromium
@@ -57,11 +57,24 @@ These hold for every sequence of moves. Most are claims on `Game` and `Game.play
 - An answer frees you exactly when it fits the fact, the witness has that story and will talk, and there are ten minutes left. Any other answer gets you arrested, and nothing else does.
 - For each deed that you get away with, everyone who saw it had a story for it from this hour, at the time or, if you sent for a witness, by the time that the note came. If anyone saw it, the inquiry is given no other stories to quote.
 
+**Errands**
+
+- Every courtier moves by one door at most in two minutes, and never by a hidden way, whatever the errand.
+- You can send someone exactly when they're Pia or Tam, they're in your room, their whole hour is in your notebook, you've been in the other room, and you've sent nobody in this hour. Sending is no miracle, and gives nobody a story.
+- An errand moves nobody but the servant, and not before they're sent. No other move starts or ends one, and there's none after the bell, unless retracing repeats it.
+- All that's said here of seeing, gossip, chatting and prying goes by where people really are in this hour. Pia can chat about her dusting exactly when she's in your room and has been in the Throne Room. Which rooms an errand takes her or Tam through is only tested.
+
 **The inquiry**
 
 - There's a verdict exactly when you've won. It's "The file stays open" exactly when you used a secret for which no courtier had a story at that time. It's "Above suspicion" exactly when you did no such thing, and answered no challenge.
 - A deed has a story to quote exactly when some courtier had one at the time. For an unseen deed, no story for that fact is earlier than the one quoted.
 - When you're above suspicion, every story that can be quoted was known by the time of its deed.
+
+**Best time**
+
+- Your best time is the one that you woke with, unless this hour has been won above suspicion and sooner, when it's the time of that win. No move, bell or retracing makes it later or erases it, in the game or in its save.
+- It's a new best exactly when you've won above suspicion, and had no best time or a later one.
+- Until you win a later hour, your goal is to beat it, unless it's 11:30 or you know of no way into the Study.
 
 **Gossip**
 
@@ -93,15 +106,17 @@ These hold for every sequence of moves. Most are claims on `Game` and `Game.play
 
 The proofs stop at the palace's tables, and at the page.
 
-- The palace itself: its doors, its routines, who is discreet, what can be seen through a door, where each secret is hidden, and which notice explains which secret. The proofs take those as given. Random games are also compared with a separate, plain model of gossip and challenges.
-- That the game can be won. A search of every hour above suspicion finds that one needs a hidden way, and that either will do.
-- That the forecast leaves nobody out, once you know every routine, and whose plans the notebook says to ask until then.
-- That each button makes the right move, that session.stet hands it to the save, and that the page draws the saved game. Twelve random games are played by the page's own controls, through a bell, and read back after every step. Other tests cover reloads, two tabs, a tab that has missed some moves, damaged saves, full storage, and the notice about dropped moves, wherever the hour stops.
-- What the page says and draws. That includes the names of times, rooms and facts, the rest of a challenge's wording, the reason given for an arrest, who is said to be watching, the warning about an unexplained deed, the verdict's wording and the deeds that it lists, where the plan draws you, and the timetable's labels. A challenge is read back for every fact, and from the far end of each hidden way. Most of the palace's descriptions and jokes aren't read back. A test counts the bell's tolls, but none hears how it sounds.
-- That the hints' answers work, and say where to find any secret that they need.
+- The palace itself: its doors, its routines, who is discreet, what can be seen through a door, where each secret is hidden, and which notice explains which secret. The proofs take those as given. Random games are also compared with a separate, plain model of gossip, challenges and errands.
+- Where an errand takes a servant: the shortest way, the alphabet, the stay and the catching up. Every possible errand is compared with the model, turn by turn.
+- That the game can be won. A search of every hour above suspicion finds that with no errand it needs a hidden way, and that either will do. With every errand as well, it finds a win at 11:30 and none sooner. One hour is played in which an errand stands in for a hidden way.
+- That the forecast leaves nobody out, once you know every routine, whose plans the notebook says to ask until then, and whom it says a servant would meet.
+- That each button makes the right move, that session.stet hands it to the save, and that the page draws the saved game. Fifteen random games are played by the page's own controls, through a bell, and read back after every step. Other tests cover reloads, two tabs, a tab that has missed some moves, damaged saves, full storage, and the notice about dropped moves, wherever the hour stops.
+- What the page says and draws. That includes the names of times, rooms and facts, the rest of a challenge's wording, the reason given for an arrest, who is said to be watching, the warning about an unexplained deed, the verdict's wording and the deeds that it lists, where the plan draws you and a servant, an errand's preview and its marks, the best time's wording, and the timetable's labels. A challenge is read back for every fact, and from the far end of each hidden way. Most of the palace's descriptions and jokes aren't read back. A test counts the bell's tolls, but none hears how it sounds.
+- That the hints' answers work, and say where to find any secret, room or plans that they need.
+- That an errand can be sent by the keyboard, and on a phone with its way in view.
 - That each control of the main screen is in view when Tab reaches it, in a crowded room and at three sizes of window.
 
-A save that's been edited by hand can start an hour with any notebook, but can't hold a cover story that wasn't earned.
+A save that's been edited by hand can start an hour with any notebook, and so with any best time, but can't hold a cover story that wasn't earned.
 
 ## The code
 
@@ -111,5 +126,7 @@ The page uses Stet's look, icons, dialogs, tabs, tooltips and shortcuts. It leav
 
 - extra/data_table, since the timetable is a chart with gossip drawn across its lanes, and has nothing to sort or filter.
 - extra/zoomable, since the whole plan fits on a phone, and a click on it is a move.
+- A dialog for choosing an errand, since it would cover the way that's drawn on the plan.
+- A combobox for an errand's room, since there are nineteen at most, and a plain list brings up no keyboard on a phone.
 - extra/undo, since the only way back is the bell.
 - Toasts, since what happens has to stay on the screen until your next move.

@@ -62,7 +62,7 @@ test "11:30 is the earliest possible, a tie is no new best, and starting over fo
   expect tab.texts(in_notebook) == [best]
 
   tab.click("Live it once more")
-  expect tab.has_text(css(".aim"), "no time left to beat") and tab.count(css(".goal button")) == 0
+  expect tab.has_text(css(".aim"), "can’t be beaten") and tab.count(css(".goal button")) == 0
   steps.win_by_an_errand(tab)
   expect tab.texts(in_inquiry) == ["Above suspicion", best]
 

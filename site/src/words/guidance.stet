@@ -54,7 +54,7 @@ pub table aim(goal: Goal) -> Text {
   :last_warning   => "Give him all three warnings in one hour."
   :all_warned     => "You’ve given him all three warnings."
   :beat(best)     => "Beat {time_of(best)}, and stay above suspicion."
-  :unbeatable     => "There’s no time left to beat. Spend the hour as you like."
+  :unbeatable     => "Your best time can’t be beaten. Spend the hour as you like."
 }
 
 pub fn hints(goal: Goal, notebook: Notebook) -> List<Text> {
