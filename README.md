@@ -2,7 +2,7 @@
 
 A time loop puzzle, as a web page. The Duke dies at noon, the bell resets the palace, and only you remember. But the courtiers arrest anyone who knows too much, so before you use a secret, you have to be seen finding it out some innocent way, by someone who'll pass that on in time.
 
-Pick a room on the plan to walk there, and choose what to do from the panel beside it. Each move takes two minutes, and the clock waits for you. The notebook has your secrets, who can explain each one, and hints if you want them. The timetable shows where gossip would travel. Once in an hour, you can send a servant on an errand, with all their gossip. After a bell, you can retrace any part of the last hour. Once you've won, there's a best time to beat. The game is saved in your browser.
+Pick a room on the plan to walk there, and choose what to do from the panel beside it. Each move takes two minutes, and the clock waits for you. The notebook has your secrets, who can explain each one, and hints if you want them. The timetable shows where gossip would travel. Once in an hour, you can send a servant on an errand, with all their gossip. If you make a wrong move, you can take it back. After a bell, you can retrace any part of the last hour. Once you've won, there's a best time to beat. The game is saved in your browser.
 
     stet run --watch    # serves it at http://127.0.0.1:8080
     stet test           # runs the tests, a few of them in Chromium
@@ -24,10 +24,10 @@ It's written in Stet, whose pages are experimental. It has been tried only in Ch
 - The inquiry then asks about every miracle. An unseen one is explained if any courtier, even one who only listens, had a story for that fact when you did it, and the earliest such story is quoted. If nobody had, the page warns you on the spot, and the verdict is "The file stays open". Otherwise you're "Above suspicion" if you were never challenged, and "Cleared, with a note on file" if you were.
 - When you look at an earlier time, the plan draws you, and lights your room, where you were then. While you waited for a note, that's where you were challenged. For a later time you stay where you are, and a walk always starts from there.
 - If the timetable doesn't show a story reaching the Captain or the Duke, the notebook says whose plans to ask: his own, and those of each talker who has the story, if any of their turns to come is unknown.
-- The timetable names all eight courtiers, and says "Not met" in the lane of one whom you've never seen. It gives a room's full name where it fits, and otherwise two letters, which are in a key below it.
+- The timetable names all eight courtiers, and says "Not met" in the lane of one whom you've never seen. It gives a room's full name where it fits, and otherwise two letters, which are in a key below it. The past is shaded, but the names in it are as bright as the rest.
 - Retracing isn't offered after an hour of nothing but waiting.
 - Every tab plays the same game. If a tab has missed what you did in another, your next choice there only brings it up to date.
-- An hour is saved as its moves. If they can't all be repeated, it goes back to the first that can't, and loses what the rest had taught you. The page says so, with the time, in the room's panel and in any dialog that has stopped the hour, until your next move, answer or bell.
+- An hour is saved as its moves. If they can't all be repeated, it goes back to the first that can't, and loses what the rest had taught you. The page says so, with the time, in the room's panel and in any dialog that has stopped the hour, until your next move, answer or bell, or until you take a move back.
 - A save that can't be read starts a new game, with a notice. Its text is kept in the browser, but the page can't bring it back.
 
 **Errands**
@@ -38,6 +38,15 @@ It's written in Stet, whose pages are experimental. It has been tried only in Ch
 - While you're choosing where to send someone, a room on the plan picks that room, and doesn't walk you there. Cancelling costs nothing, and any move cancels too.
 - Before you confirm, the page draws their way, and says when they'd arrive and whom the notebook says they'd meet, in the order of meeting. That covers the way there, the whole stay, and each later turn before they're back on their round. It leaves out the turn in which you send them, and noon.
 - The plan, the timetable and the forecasts show this hour as it really is. A turn is marked if the servant is in another room than usual.
+
+**Taking back**
+
+- "Take back", or Z, undoes your last move, whatever it was. The clock goes back two minutes, everyone is where they were, and the courtiers have just the stories that they had then. The move leaves no warning, no errand, and no line in "This hour" or the inquiry.
+- You can go on as far as 11:00, in the same loop, at no cost to your verdict or your best time. Each step of a long walk or wait is one move, and so is each retraced move. There's no redo.
+- Your notebook keeps whatever the move taught you, as it does at a bell: a secret, a lead, a room, a sighting or someone's plans. The ticket doesn't say, and nothing has ever erased a line of it.
+- A slip stands. Nothing can be taken back in an interrogation, or from before a witness's note arrived, even in a retraced hour. Nor can anything once the hour is over.
+- A press also stops a long walk, cancels an errand that you're choosing, and brings the plan back to the present. With nothing to take back, the button is disabled and Z does none of this.
+- Like the other keys, Z does nothing in a dialog or the timetable's list of names. It does work in an errand's list of rooms, which has the focus while you choose.
 
 **Best time**
 
