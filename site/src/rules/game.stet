@@ -99,7 +99,7 @@ spec fn is_in_order(diary: [Entry]) -> Bool {
 
 pub type Game {
   pub readonly bells: u32,
-  // The notebook as it was when this hour began.
+  // The notebook as it was when this hour began, or when you last took a move back.
   pub readonly remembered: Notebook,
   pub readonly notebook: Notebook,
   pub readonly hour: Hour,
@@ -641,4 +641,19 @@ pub fn Game.relived_to(self, turn: Turn) -> Game {
 
   proof finds_nothing_new(self, next)
   next
+}
+
+// A slip stands, so there's no way back out of an interrogation, or to before a witness's note.
+pub fn Game.can_take_back(self) -> Bool {
+  @hour.can_act() and @diary.last() is some(entry) and entry.move is not :plead(_)
+}
+
+// This hour as it was before your last move. It's played again without that move, so that nobody
+// else can keep anything from it, but your notebook does.
+pub fn Game.taken_back(self) -> Game {
+  proved require @can_take_back()
+
+  var earlier = Game(remembered: @notebook, bells: @bells)
+  earlier.retrace(@moves()[..@diary.size - 1])
+  earlier
 }

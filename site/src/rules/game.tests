@@ -104,3 +104,40 @@ test "a win that leaves the file open sets no best time, and one that ends at no
   last_minute = played(veteran(), solutions.by_the_bookcase()[..28] + [Move.wait, :use(:poison)])
   expect last_minute.has_set_best_time() and last_minute.after_bell().notebook.best_time == noon
 }
+
+test "taking back retreads an hour as far as eleven, with the notebook as it is" {
+  moves = each(solutions.by_an_errand[..14].list(), solutions.by_a_witness()[..23].list())
+  last = played(insider(), moves)
+  var game = copy last
+  for count in reverse 0..moves.size {
+    expect game.can_take_back()
+    game = game.taken_back()
+    before = played(insider(), moves[..count])
+    expect game.hour == before.hour and game.diary == before.diary
+    expect game.notebook == last.notebook and game.bells == 3
+  }
+
+  expect not game.can_take_back()
+}
+
+test "the notebook keeps the secret, lead, room and plans of moves that are taken back" {
+  last = played(Game(), [:ask(:page), :walk(:guardroom), :consult(:orders), :pry])
+  var game = copy last
+  while game.can_take_back() { game = game.taken_back() }
+  expect game.hour == Game().hour and game.notebook == last.notebook
+  expect game.notebook.facts == Set.of([Fact.watchword])
+    and game.notebook.leads == Set.of([Pretext.orders])
+  expect game.allows(:send(:page, :guardroom))
+}
+
+test "a challenge, a note and the end of the hour can't be taken back" {
+  slip = first_warning[..6] + [Move.use(:watchword)]
+  noted = slip + [Move.plead(:cite(:menu, :cook))]
+  for moves in [slip, noted, slip + [Move.plead(:lucky_guess)], waits(30), solutions.by_an_errand] {
+    expect not played(insider(), moves).can_take_back()
+  }
+
+  retraced = played(insider(), noted + waits(19)).relived_to(12).taken_back()
+  expect retraced.moves() == noted and not retraced.can_take_back()
+  expect played(insider(), waits(29)).can_take_back()
+}

@@ -138,6 +138,10 @@ fn choices(game: Game, destination: Room) -> List<Move> {
 fn play_both(edit game: Game, edit model: Model, move: Move) {
   expect game.play(move)
   model.play(move)
+  compare(game, model)
+}
+
+fn compare(game: Game, model: Model) {
   hour = game.hour
   expect (hour.turn, hour.room) == (model.turn, model.room)
   expect hour.company() == model.people_in(model.room)
@@ -172,6 +176,42 @@ test "the game agrees with the model" (plan: u8, length: u8, picks: [u8; 34]) {
     expect moves.is_empty() == game.is_over()
     if moves.is_empty() { return }
     play_both(edit game, edit model, moves[pick % moves.size])
+  }
+}
+
+// The model goes back by keeping a copy of itself from before each move since your last slip.
+fn play_and_keep(edit game: Game, edit model: Model, edit earlier: List<Model>, move: Move) {
+  earlier.push(model)
+  play_both(edit game, edit model, move)
+  if model.slip is not none or move is :plead(_) { earlier.clear() }
+}
+
+test "the game agrees with the model when moves are taken back" (
+  plan: u8,
+  length: u8,
+  picks: [u8; 24],
+) {
+  var game = insider(), model = Model {}, earlier = List<Model>()
+  plans = [solutions.by_a_witness(), solutions.by_an_errand]
+  opening = plans[plan % 2]
+  for move in opening[..length % opening.size] {
+    play_and_keep(edit game, edit model, edit earlier, move)
+  }
+
+  for pick in picks {
+    expect game.can_take_back() == (not earlier.is_empty() and not game.is_over())
+    if game.is_over() { return }
+    if pick % 3 == 0 and earlier.pop() is some(before) {
+      notebook = copy game.notebook
+      game = game.taken_back()
+      model = before
+      compare(game, model)
+      expect game.notebook == notebook
+      continue
+    }
+
+    moves = choices(game, Room.all[pick % Room.all.size])
+    play_and_keep(edit game, edit model, edit earlier, moves[pick / 3 % moves.size])
   }
 }
 

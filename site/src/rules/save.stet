@@ -54,6 +54,12 @@ pub fn Save.play(edit self, moves: [Move]) {
   }
 }
 
+// Undoes the last move of the saved game, if it can be undone.
+pub fn Save.take_back(edit self) {
+  game = @restore()
+  if game.can_take_back() { self = Save.of(game.taken_back()) }
+}
+
 // Starts the next hour, and repeats what you did in this one before `retraced_to`.
 pub fn Save.ring_bell(edit self, retraced_to: Turn) {
   spec ended = (old self).restore()

@@ -36,3 +36,13 @@ test "the bell does nothing until the hour is over" {
   rung.ring_bell(0)
   expect rung == save
 }
+
+test "taking back drops the moves that couldn't be repeated, unless there's nothing to take back" {
+  var save = Save { moves: [:walk(:kitchen), :wait, :walk(:study), :wait] }
+  save.take_back()
+  expect save.moves == [Move.walk(:kitchen)]
+
+  save = Save { moves: [:walk(:study), :wait] }
+  save.take_back()
+  expect save == Save { moves: [:walk(:study), :wait] }
+}
