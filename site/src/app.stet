@@ -15,15 +15,17 @@ import ./views/timetable { Timetable }
 
 with sound.Speaker = sound.WebAudio {}
 
-// The saved game changes only by a move, by the bell, or by starting over once you've agreed to.
+// The saved game changes only by a move, by taking one back, by the bell, or by starting over once
+// you've agreed to.
 claim never uses Storage.set except [
   session.make,
+  session.take_back,
   session.ring_bell,
   session.start_over,
   sound.toggle,
 ]
 
-// Moves and bells have no way round the check that the save is the game on the screen.
+// Moves, taking back and bells have no way round the check that the save is the game on the screen.
 claim never uses Storage.set except [session.change_shown_game, session.start_over, sound.toggle]
 
 claim before session.start_over() { dialog.confirm returned true }

@@ -3,7 +3,9 @@ import widgets/shortcuts { Command }
 import ./rules/palace
 import ./session
 
-pub type Key = step(across: Int, down: Int) | wait
+pub type Key = step(across: Int, down: Int) | wait | take_back
+
+const take_back_key = "z"
 
 pub const commands: List<Command<Key>> = [
   Command { id: :step(0, -1), label: "Walk up", keys: "w" },
@@ -11,6 +13,7 @@ pub const commands: List<Command<Key>> = [
   Command { id: :step(0, 1), label: "Walk down", keys: "s" },
   Command { id: :step(1, 0), label: "Walk right", keys: "d" },
   Command { id: :wait, label: "Wait", keys: "x" },
+  Command { id: :take_back, label: "Take back", keys: take_back_key },
 ]
 
 var listener = shortcuts.Listener()
@@ -18,6 +21,7 @@ var listener = shortcuts.Listener()
 pub fn press(event: KeyEvent) {
   match @listener.press(event, commands) else return {
     :wait => session.play(:wait)
+    :take_back => session.take_back()
     :step(across, down) => {
       here = session.hour.room
       for room in palace.exits(here) {
@@ -27,4 +31,10 @@ pub fn press(event: KeyEvent) {
       }
     }
   }
+}
+
+// A list keeps the letters for itself, so `press` doesn't hear them. An errand's has the focus for
+// as long as you're choosing, and no room starts with Z.
+pub fn press_in_room_list(event: KeyEvent) {
+  if shortcuts.keys_of(event) == take_back_key { session.take_back() }
 }

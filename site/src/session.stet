@@ -72,6 +72,13 @@ pub fn wait_until(turn: Turn) {
   make(List.filled(max(0, turn - @hour.turn), Move.wait))
 }
 
+// With nothing to take back, a stray key doesn't even interrupt you.
+pub fn take_back() {
+  if not @game.can_take_back() { return }
+  interrupt()
+  change_shown_game(save => save.take_back())
+}
+
 pub fn route_to(room: Room) -> List<Room>? {
   if not @hour.can_act() or room == @hour.room { return none }
   palace.route(@hour.room, room, @notebook.rooms)

@@ -140,6 +140,10 @@ pub fn send_pia_to_the_laundry(tab: BrowserTab) {
 
 pub fn win_by_an_errand(tab: BrowserTab) {
   send_pia_to_the_laundry(tab)
+  follow_pia_and_win(tab)
+}
+
+pub fn follow_pia_and_win(tab: BrowserTab) {
   click_each(tab, [
     "Back Stairs",
     "Laundry",

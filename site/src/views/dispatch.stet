@@ -1,4 +1,5 @@
 // Choosing where to send a servant. It's no dialog, since the plan has to stay in view.
+import ../keys
 import ../rules/court { Courtier }
 import ../rules/forecast
 import ../session
@@ -21,7 +22,12 @@ pub view Dispatch(servant: Courtier) {
   <form class="dispatch light" aria-label="Errand" on.submit={send()}>
     <label>
       "Where should {servant.short_title} go?"
-      <select autofocus value={session.chosen_room} on.change={session.choose_room(value)}>
+      <select
+        autofocus
+        value={session.chosen_room}
+        on.change={session.choose_room(value)}
+        on.keydown={keys.press_in_room_list(event)}
+      >
         <option value="">"Choose here, or on the plan"</option>
         for room in @rooms { <option value={room.name}>{room.title}</option> }
       </select>

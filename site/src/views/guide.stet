@@ -93,6 +93,9 @@ pub view Help(on.close) {
     <p>
       "The clock moves only when you do. Pick a room on the plan to walk there. Faded faces are from your notebook, a gold dot marks someone with a story about you, a pinned paper marks a notice, and a keyhole marks somewhere to pry."
     </p>
+    <p>
+      "“Take back”, or Z, undoes your last move, and you can go on as far as 11:00. The courtiers keep nothing from it, and your notebook keeps what you learned. But a slip stands: you can’t take back a challenge, go back to before a witness’s note, or undo an hour that’s over."
+    </p>
     <shortcuts.Sheet class="keys" commands={keys.commands}/>
     <footer>
       <button class="burn" on.click={await start_over()}>"Start over"</button>

@@ -67,6 +67,13 @@ test "the help explains errands" {
   expect tab.has_text(css("dialog"), "stay 4 minutes")
 }
 
+test "the help explains taking back, and lists its key" {
+  tab = open_tab("/")
+  tab.click("How to play")
+  expect tab.has_text(css("dialog"), "“Take back”, or Z, undoes your last move")
+  expect tab.has_text(css(".keys"), "Take back")
+}
+
 test "behind the inquiry, the notebook says that you've given the warnings" {
   tab = steps.open_with_secrets()
   steps.win_by_the_tunnel(tab)

@@ -9,7 +9,7 @@
   outline: none;
   overflow-y: auto;
   /* This keeps whatever has the focus clear of the footer. */
-  scroll-padding-bottom: 10rem;
+  scroll-padding-bottom: 12rem;
 }
 
 h2 { margin: 0 0 0.2rem; font-size: 1.55rem; font-weight: 400; color: var(--gold); }
@@ -72,5 +72,6 @@ footer {
 }
 
 footer button { padding-inline: 0.5rem; font-size: 0.88rem; }
+.timing button { gap: 0.25rem; padding-inline: 0.35rem; }
 
 @keyframes unfold { from { opacity: 0; translate: 0 -6px; } }

@@ -167,7 +167,14 @@ view Exits() {
         </button>
       }
     </div>
-    <div class="row">
+    <div class="row timing">
+      <button
+        class="small"
+        disabled={not session.game.can_take_back()}
+        on.click={session.take_back()}
+      >
+        <Icon name={icons.undo_2}/>"Take back"
+      </button>
       <button class="small" on.click={session.play(:wait)}>
         <Icon name={icons.hourglass}/>"Wait"
       </button>
