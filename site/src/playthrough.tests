@@ -105,6 +105,12 @@ fn ring_bell(tab: BrowserTab, game: Game, pick: Int) -> Game {
   played(game.after_bell(), game.moves()[..game.diary.find(stop) else never])
 }
 
+// This plays the hour afresh, and doesn't go by `taken_back`.
+fn take_back(tab: BrowserTab, game: Game) -> Game {
+  tab.click("Take back")
+  played(Game(remembered: game.notebook, bells: game.bells), game.moves()[..game.diary.size - 1])
+}
+
 fn who_can_explain(game: Game, fact: Fact) -> Text {
   holders = Courtier.all.filter(courtier => game.hour.cover.explains(courtier, fact))
   if holders.is_empty() { return "Nobody can explain it in this hour." }
@@ -116,6 +122,7 @@ fn read_back(tab: BrowserTab, game: Game) {
   expect tab.texts(css(".clock time")) == [time_of(hour.turn)]
   expect tab.texts(css(".clock span"))[0] == "Loop {game.bells + 1}"
   expect tab.texts(css(".scene h2")) == [hour.room.title]
+  expect tab.is_enabled("Take back") == game.can_take_back()
   expect tab.texts(css(".company strong")) == hour.company().map(it => "{it.title}")
 
   facts = Fact.all.filter(fact => notebook.facts.has(fact))
@@ -167,7 +174,8 @@ test "the page does and shows what the rules say" {
   bells = game.bells
   tab = steps.open_muted()
   steps.load(tab, game)
-  for _ in 0..36 {
+  var kept = 0
+  while kept < 36 {
     pick = rng.below(1000)
     game = if game.hour.standing is :questioned(challenge) {
       answer(tab, game, challenge, pick)
@@ -178,6 +186,12 @@ test "the page does and shows what the rules say" {
     }
 
     read_back(tab, game)
+    if game.can_take_back() and pick % 7 == 0 {
+      game = take_back(tab, game)
+      read_back(tab, game)
+    } else {
+      kept += 1
+    }
   }
 
   expect game.bells > bells

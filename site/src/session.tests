@@ -66,7 +66,7 @@ test "a tab that has missed some moves doesn't wait past the time that you picke
   expect tab.texts(css(".clock time"))[0] <= "11:24"
 }
 
-// Each newer game is one that would accept the old page's move.
+// Each newer game is one that would accept the old page's move, or has a slip that has to stand.
 test "a control that was drawn for an older game only brings the page up to date" {
   slip = first_warning[..6] + [Move.use(:watchword)]
   other_slip: List<Move> = [:walk(:kitchen), :walk(:cellar), :use(:tunnel)]
@@ -78,6 +78,8 @@ test "a control that was drawn for an older game only brings the page up to date
     ([], "Chat about Tam’s boots", waits(12)),
     ([], "Ask Tam’s plans", waits(12)),
     (first_warning[..7], "Give the watchword", first_warning[..6]),
+    (waits(1), "Take back", waits(3)),
+    (first_warning[..6], "Take back", slip),
     (slip, "A lucky guess", other_slip),
     (waits(30), "Wake at eleven", solutions.by_the_tunnel()),
     (first_warning + waits(21), "Retrace to 11:16, Duke’s Study", solutions.by_the_tunnel()),
@@ -194,6 +196,7 @@ test "the page says when it has dropped saved moves, and only then, wherever the
   stops: List<(List<Move>, List<Text>, Text)> = [
     ([], ["This hour"], "Wait"),
     (first_warning, ["Unmute the bell"], "Go to the Antechamber"),
+    (first_warning, [], "Take back"),
     (slip, ["I was reading the breakfast menu"], "Send for Roux"),
     (slip, [], "A lucky guess"),
     (slip + [Move.plead(:lucky_guess)], ["Sit out the hour"], "Wake at eleven"),

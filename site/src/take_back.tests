@@ -181,3 +181,30 @@ test "the keys still work once the list or the button that had the focus has gon
   tab.press("d")
   expect tab.texts(here_and_now) == ["11:02", "Guardroom"]
 }
+
+test "the notebook keeps what a move taught you, through a reload and a bell" {
+  tab = steps.open_muted()
+  click_each(tab, ["Ask Tam’s plans", "Guardroom", "Force the Captain’s locker"])
+  click_each(tab, ["Take back", "Take back", "Take back"])
+  tab.reload()
+  expect tab.texts(here_and_now) == ["11:00", "Courtyard"] and tab.is_visible("Loop 1")
+  expect tab.texts(css(".secret h3")) == ["The watchword"]
+  expect tab.texts(css(".nameplate:not(.unvisited) .long")) == ["Courtyard", "Guardroom"]
+  expect tab.count(css("#lane-page .spot")) == 30
+  steps.sleep_through(tab)
+  expect tab.texts(css(".secret h3")) == ["The watchword", "The poisoned cup"]
+}
+
+test "a long wait goes back two minutes at a time, in a save from before taking back" {
+  text = `{"bells":1,"remembered":{"facts":["poison"],"leads":[],"rooms":[],"sightings":[],`
+    + `"best_time":22},"moves":[{"walk":"kitchen"},{"consult":"mouse"}]}`
+  tab = open_tab("/")
+  tab.store(:local, "how-did-you-know-that", text)
+  tab.reload()
+  tab.type("Time to look at", "4")
+  click_each(tab, ["Wait until then", "Take back"])
+  expect tab.texts(here_and_now) == ["11:06", "Kitchen"]
+  click_each(tab, ["Take back", "Take back"])
+  expect tab.texts(here_and_now) == ["11:02", "Kitchen"] and who_explains(tab, "poison") == nobody
+  expect tab.texts(css(".journal .best")) == ["Your best time is 11:44."]
+}
