@@ -13,7 +13,7 @@ text { fill: var(--paper); font-size: 11.5px; }
 .stranger { fill: #8b92a3; font-style: italic; text-anchor: middle; }
 .track { fill: #141926; }
 .stay rect { fill: #3a4766; }
-.stay text { text-anchor: middle; }
+.stay text { text-anchor: middle; pointer-events: none; }
 .stay .spot { fill: transparent; cursor: pointer; }
 .stay .spot:hover { fill: #fff3; }
 .away { stroke: var(--errand); stroke-width: 4; }

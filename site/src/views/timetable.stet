@@ -60,13 +60,6 @@ pub view Timetable() {
           <Lane courtier={courtier} on.pick={try_out(courtier, value)}/>
         }
         <Rumor watchers={@watchers} from={@turn} retellings={@retellings}/>
-        <rect
-          class="past"
-          x={left}
-          y={top}
-          width={x_of(session.hour.turn) - left}
-          height={chart_height - top}
-        />
         if @turn < noon {
           <rect
             class="cursor"
@@ -123,16 +116,25 @@ view Controls(edit witness: Courtier?) {
   </header>
 }
 
+// The words are drawn last, so that the shade over the past doesn't dim them.
 view Lane(courtier: Courtier, on.pick: Turn) {
+  live stays = forecast.stays(session.notebook, courtier, session.errand)
+
   <g id="lane-{courtier.name}" transform="translate(0 {y_of(courtier)})">
     <rect class="track" x={left} y="1" width={noon * turn_width} height={lane_height - 2} rx="2"/>
     <g transform="translate(11 11) scale(0.2)"><Cameo courtier={courtier}/></g>
     <text class="name" x="26" y="15">{courtier.short_title}</text>
+    for stay in @stays key stay.from {
+      <Block courtier={courtier} stay={stay} on.pick={on.pick(value)}/>
+    }
+    <rect class="past" x={left} width={x_of(session.hour.turn) - left} height={lane_height}/>
+    for stay in @stays key stay.from {
+      <g class="stay">
+        <text x={(x_of(stay.from) + x_of(stay.until)) / 2} y="15">{caption(stay)}</text>
+      </g>
+    }
     if not session.notebook.has_met(courtier) {
       <text class="stranger" x={x_of(noon / 2)} y="15">"Not met"</text>
-    }
-    for stay in forecast.stays(session.notebook, courtier, session.errand) key stay.from {
-      <Block courtier={courtier} stay={stay} on.pick={on.pick(value)}/>
     }
   </g>
 }
@@ -143,7 +145,6 @@ view Block(courtier: Courtier, stay: Stay, on.pick: Turn) {
 
   <g class="stay">
     <rect x={x_of(stay.from) + 1} y="1" width={@width - 2} height={lane_height - 2} rx="2"/>
-    <text x={x_of(stay.from) + @width / 2} y="15">{caption(stay)}</text>
     for turn in stay.from..stay.until {
       is_away = courtier.is_off_round(turn, session.errand)
       if is_away {

@@ -31,6 +31,17 @@ test "all eight are named, even someone who has a story but whom you haven't met
   expect tab.count(css("#lane-cook .stranger")) == 0
 }
 
+// What comes later in an SVG is drawn on top.
+test "the past is shaded up to the present, over the stays and under their names" {
+  tab = steps.open_as_insider()
+  click_each(tab, ["Wait", "Wait", "Wait"])
+  expect tab.count(css(`.past[x="80"][width="66"]`)) == 8 and tab.count(css(".past")) == 8
+  expect tab.count(css(".past ~ .stay text")) == tab.count(css(".stay text")) > 0
+  expect tab.count(css(".past ~ .stay rect")) == 0
+  tab.click("Take back")
+  expect tab.count(css(`.past[width="44"]`)) == 8
+}
+
 test "picking a spot traces the gossip from it" {
   tab = open_tab("/")
   click_each(tab, ["Ask Tam’s plans", "Great Hall", "Orangery", "Ask Vesper’s plans"])
