@@ -56,6 +56,19 @@ pub fn Save.play(edit self, moves: [Move]) {
 
 // Undoes the last move of the saved game, if it can be undone.
 pub fn Save.take_back(edit self) {
+  spec before = (old self).restore()
+  claim if not before.can_take_back() { identical(self, old self) }
+  claim if before.can_take_back() { identical(@restore(), before.taken_back()) }
+
+  // It's no way out of a challenge, whether you've answered it or not.
+  claim if before.hour.standing is not :free { identical(self, old self) }
+  claim if @restore() returns restored {
+    restored.challenges_answered() == before.challenges_answered()
+  }
+
+  // The move is gone from the save too, so no reload or other tab can bring it back.
+  claim if before.can_take_back() { @moves == before.moves()[..before.diary.size - 1] }
+
   game = @restore()
   if game.can_take_back() { self = Save.of(game.taken_back()) }
 }
