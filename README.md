@@ -28,6 +28,7 @@ It's written in Stet, whose pages are experimental. It has been tried only in Ch
 - Retracing isn't offered after an hour of nothing but waiting.
 - Every tab plays the same game. If a tab has missed what you did in another, your next choice there only brings it up to date.
 - An hour is saved as its moves. If they can't all be repeated, it goes back to the first that can't, and loses what the rest had taught you. The page says so, with the time, in the room's panel and in any dialog that has stopped the hour, until your next move, answer or bell, or until you take a move back.
+- If the browser can't save, the game goes on in that tab, and a reload goes back to what was last saved, even a move that you've since taken back.
 - A save that can't be read starts a new game, with a notice. Its text is kept in the browser, but the page can't bring it back.
 
 **Errands**
@@ -43,7 +44,7 @@ It's written in Stet, whose pages are experimental. It has been tried only in Ch
 
 - "Take back", or Z, undoes your last move, whatever it was. The clock goes back two minutes, everyone is where they were, and the courtiers have just the stories that they had then. The move leaves no warning, no errand, and no line in "This hour" or the inquiry.
 - You can go on as far as 11:00, in the same loop, at no cost to your verdict or your best time. Each step of a long walk or wait is one move, and so is each retraced move. There's no redo.
-- Your notebook keeps whatever the move taught you, as it does at a bell: a secret, a lead, a room, a sighting or someone's plans. The ticket doesn't say, and nothing has ever erased a line of it.
+- Your notebook keeps whatever the move taught you, as it does at a bell: a secret, a lead, a room, a sighting or someone's plans. Only starting over erases any of it.
 - A slip stands. Nothing can be taken back in an interrogation, or from before a witness's note arrived, even in a retraced hour. Nor can anything once the hour is over.
 - A press also stops a long walk, cancels an errand that you're choosing, and brings the plan back to the present. With nothing to take back, the button is disabled and Z does none of this.
 - Like the other keys, Z does nothing in a dialog or the timetable's list of names. It does work in an errand's list of rooms, which has the focus while you choose.
@@ -56,7 +57,7 @@ It's written in Stet, whose pages are experimental. It has been tried only in Ch
 
 ## What's proved
 
-These hold for every sequence of moves. Most are claims on `Game` and `Game.play` in site/src/rules/game.stet, and on `Save` in save.stet, which is what the page changes and shows.
+These hold for every sequence of moves. One that you've taken back counts as never made, except in your notebook. Most are claims on `Game` and `Game.play` in site/src/rules/game.stet, and on `Save` in save.stet, which is what the page changes and shows.
 
 **Challenges**
 
@@ -85,6 +86,14 @@ These hold for every sequence of moves. Most are claims on `Game` and `Game.play
 - It's a new best exactly when you've won above suspicion, and had no best time or a later one.
 - Until you win a later hour, your goal is to beat it, unless it's 11:30 or you know of no way into the Study.
 
+**Taking back**
+
+- You can take back your last move exactly when it wasn't an answer, didn't get you challenged, and didn't end the hour.
+- The hour and its list of moves are then just as they were before that move: the clock, two minutes earlier, your room, every courtier's stories, the warnings, the other deeds and the errand. It's the same loop.
+- The move is gone from the save too, which restores to just that game. That a reload or another tab reads that save is only tested.
+- In an interrogation, under arrest, or whenever there's nothing to take back, the save stays as it was. No answer is ever taken back, so neither is its note, or anything before it.
+- Your notebook neither loses nor gains a line, and your best time stays as it was.
+
 **Gossip**
 
 - A courtier has a story exactly when they saw you read that notice or have that chat in this hour, have read a witness's note about it, which comes ten minutes after the challenge, or have been reached by word of it since. Word goes from every talker to everyone in their room, in every turn, including those spent waiting for a witness.
@@ -109,18 +118,20 @@ These hold for every sequence of moves. Most are claims on `Game` and `Game.play
 - You've won exactly when you've given all three warnings to the Duke's face in this hour, and got away with them.
 - Your goal is to find a way in exactly while you know of no way into the Study. Once you know of one, the notebook says that you've given the warnings exactly when you've won.
 
-**The page** writes to the browser's storage only to make a move, ring the bell, mute it or start over, and starts over only after you've agreed. Moves and bells are saved by one function. These three claims are in site/src/app.stet, and rest on Stet's experimental model of a page.
+**The page** writes to the browser's storage only to make a move, take one back, ring the bell, mute it or start over, and starts over only after you've agreed. Moves, taking back and bells are saved by one function. These three claims are in site/src/app.stet, and rest on Stet's experimental model of a page.
 
 ## What's only tested
 
 The proofs stop at the palace's tables, and at the page.
 
-- The palace itself: its doors, its routines, who is discreet, what can be seen through a door, where each secret is hidden, and which notice explains which secret. The proofs take those as given. Random games are also compared with a separate, plain model of gossip, challenges and errands.
+- The palace itself: its doors, its routines, who is discreet, what can be seen through a door, where each secret is hidden, and which notice explains which secret. The proofs take those as given. Random games are also compared with a separate, plain model of gossip, challenges, errands and taking back.
 - Where an errand takes a servant: the shortest way, the alphabet, the stay and the catching up. Every possible errand is compared with the model, turn by turn.
 - That the game can be won. A search of every hour above suspicion finds that with no errand it needs a hidden way, and that either will do. With every errand as well, it finds a win at 11:30 and none sooner. One hour is played in which an errand stands in for a hidden way.
 - That the forecast leaves nobody out, once you know every routine, whose plans the notebook says to ask until then, and whom it says a servant would meet.
-- That each button makes the right move, that session.stet hands it to the save, and that the page draws the saved game. Fifteen random games are played by the page's own controls, through a bell, and read back after every step. Other tests cover reloads, two tabs, a tab that has missed some moves, damaged saves, full storage, and the notice about dropped moves, wherever the hour stops.
+- That each button makes the right move, that session.stet hands it to the save, and that the page draws the saved game. Fifteen random games are played by the page's own controls, through a bell and with some moves taken back, and read back after every step. Other tests cover reloads, two tabs, a tab that has missed some moves, damaged saves, full storage, and the notice about dropped moves, wherever the hour stops.
 - What the page says and draws. That includes the names of times, rooms and facts, the rest of a challenge's wording, the reason given for an arrest, who is said to be watching, the warning about an unexplained deed, the verdict's wording and the deeds that it lists, where the plan draws you and a servant, an errand's preview and its marks, the best time's wording, and the timetable's labels. A challenge is read back for every fact, and from the far end of each hidden way. Most of the palace's descriptions and jokes aren't read back. A test counts the bell's tolls, but none hears how it sounds.
+- That "Take back" and Z stop a walk, cancel an errand and bring the plan back to the present, and do nothing when there's nothing to take back.
+- That the timetable's names are drawn over the shade on the past. Their contrast was only judged from a picture.
 - That the hints' answers work, and say where to find any secret, room or plans that they need.
 - That an errand can be sent by the keyboard, and on a phone with its way in view.
 - That each control of the main screen is in view when Tab reaches it, in a crowded room and at three sizes of window.
@@ -137,5 +148,5 @@ The page uses Stet's look, icons, dialogs, tabs, tooltips and shortcuts. It leav
 - extra/zoomable, since the whole plan fits on a phone, and a click on it is a move.
 - A dialog for choosing an errand, since it would cover the way that's drawn on the plan.
 - A combobox for an errand's room, since there are nineteen at most, and a plain list brings up no keyboard on a phone.
-- extra/undo, since the only way back is the bell.
+- extra/undo, since its history is one tab's, and would put back the old notebook too. The save already has the hour's moves, for every tab and after a reload.
 - Toasts, since what happens has to stay on the screen until your next move.
