@@ -59,13 +59,15 @@ It's written in Stet, whose pages are experimental. It has been tried only in Ch
 
 These hold for every sequence of moves. One that you've taken back counts as never made, except in your notebook. Most are claims on `Game` and `Game.play` in site/src/rules/game.stet, and on `Save` in save.stet, which is what the page changes and shows.
 
+"The save" here is what the page hands to the browser. That the browser keeps it, and that a reload or another tab gets it back, is only tested. If a save fails, is cut short or can't be read, you can lose moves, lines of your notebook and your best time, and a move that you took back can return.
+
 **Challenges**
 
 - Using a secret gets you challenged exactly when someone sees it who has neither seen nor been told of anything that explains it. Nothing else gets you challenged.
 - A deed is seen by those in your room, by those at the far end of a hidden way, and by nobody else.
-- The challenger is such a person, and the challenge holds the fact that you used, and the time and room in which you used it. Its wording opens with that time and room, and closes with that fact.
+- The challenger saw the deed, and has no story for it. The challenge names the fact that you used, and the time and room in which you used it.
 - An answer frees you exactly when it fits the fact, the witness has that story and will talk, and there are ten minutes left. Any other answer gets you arrested, and nothing else does.
-- For each deed that you get away with, everyone who saw it had a story for it from this hour, at the time or, if you sent for a witness, by the time that the note came. If anyone saw it, the inquiry is given no other stories to quote.
+- You get away with a deed only if everyone who saw it has a story for it from this hour. They had it at the time, or by the time that your witness's note came. If anyone saw the deed, the inquiry can quote only their stories.
 
 **Errands**
 
@@ -90,15 +92,16 @@ These hold for every sequence of moves. One that you've taken back counts as nev
 
 - You can take back your last move exactly when it wasn't an answer, didn't get you challenged, and didn't end the hour.
 - The hour and its list of moves are then just as they were before that move: the clock, two minutes earlier, your room, every courtier's stories, the warnings, the other deeds and the errand. It's the same loop.
-- The move is gone from the save too, which restores to just that game. That a reload or another tab reads that save is only tested.
+- The move is gone from the save too.
 - In an interrogation, under arrest, or whenever there's nothing to take back, the save stays as it was. No answer is ever taken back, so neither is its note, or anything before it.
 - Your notebook neither loses nor gains a line, and your best time stays as it was.
 
 **Gossip**
 
-- A courtier has a story exactly when they saw you read that notice or have that chat in this hour, have read a witness's note about it, which comes ten minutes after the challenge, or have been reached by word of it since. Word goes from every talker to everyone in their room, in every turn, including those spent waiting for a witness.
+- A courtier has a story exactly when, in this hour, they saw you read that notice or have that chat, read a witness's note about it, or were told of it. A note comes ten minutes after the challenge.
+- Every two minutes, each courtier who talks tells everyone in their room, even while you wait for a note.
 - Every story has a chain that starts with someone who was there, and is passed on only by people who talk, either in the same room or by a signed note. Nobody passes it on until two minutes after it reached them, and a note arrives no sooner than ten minutes after its writer knew. A note gives nothing to someone who already has that story.
-- Word is never later than the timetable forecasts, and each teller that it names has the story, talks, and is in the listener's room.
+- Word is never later than the timetable forecasts, unless you then send a servant on an errand, or take a move back. Each teller that it names has the story, talks, and is in the listener's room.
 
 **The notebook and the bell**
 
@@ -107,18 +110,18 @@ These hold for every sequence of moves. One that you've taken back counts as nev
 - No move, bell or retracing takes anything out of the notebook, in the game or in its save.
 - After a bell it's eleven o'clock, you're in the Courtyard, and there are no stories. The bell does nothing until the hour is over.
 - Retracing repeats every move that you made before the chosen time, and no other. It teaches no new secret, and the only stories are those that the repeated moves earn.
-- After each move or bell, the save restores to just the game that was played. It also reads back from its JSON as it was.
-- A move that's refused leaves the save as it was, with any moves that couldn't be repeated. After one that's made, all of its moves can be.
+- After each move or bell, the save holds just the game that was played, and writing it as text and reading it back changes nothing.
+- A move that's refused leaves the save as it was. Saved moves that couldn't be repeated are dropped from it when you next make one.
 
 **Moves**
 
-- You can use a secret only if it's in your notebook, and only where it's of use. Each move is allowed exactly when its conditions are met, and an interrogation takes nothing but an answer.
+- You can use a secret only if it's in your notebook, and only where it's of use. You can walk, wait, read, chat, pry and ask plans exactly when the rules allow it. In an interrogation you can only answer.
 - A move takes two minutes and a witness takes ten. The clock stops for a challenge or an arrest.
-- The room that the plan is given for you at an earlier time is the one in which you made the move that was then under way.
+- When you look at an earlier time, the game gives the room that you were in then. That the plan draws you there is only tested.
 - You've won exactly when you've given all three warnings to the Duke's face in this hour, and got away with them.
-- Your goal is to find a way in exactly while you know of no way into the Study. Once you know of one, the notebook says that you've given the warnings exactly when you've won.
+- Your goal is to find a way in exactly while you know of no way into the Study. Once you know of one, your goal counts as met exactly when you've won.
 
-**The page** writes to the browser's storage only to make a move, take one back, ring the bell, mute it or start over, and starts over only after you've agreed. Moves, taking back and bells are saved by one function. These three claims are in site/src/app.stet, and rest on Stet's experimental model of a page.
+**The page** writes to the browser's storage only to make a move, take one back, ring the bell, mute it or start over, and starts over only after you've agreed. These claims are in site/src/app.stet, and rest on Stet's experimental model of a page.
 
 ## What's only tested
 
