@@ -36,3 +36,40 @@ README.md names each of these, and each could hurt a player.
 - A win by a witness's note, the same win twice, an errand at 11:58, and starting over while another tab is walking.
 - Pictures at three sizes. The names of past rooms are legible.
 - Each thing that README.md calls proved, against its claims. One said too much: "Word is never later than the timetable forecasts". Read the menu at 11:02, and Brandt "will have heard by 11:14". Then send Pia to the Stables, and it's 11:26. The page is right to change its forecast, so it's README.md that needs the correction.
+
+## 2027-01-09, a second review, of 6d70531
+
+Two more bugs in the page, both seen in Chromium, in the released site. None in the rules of the game, and no lost save. The code is the same as in the review above, so its two bugs are still open. Cases start as they do there. Touch and high contrast were emulated.
+
+### Bugs
+
+**1. On a phone or a tablet, tapping "Wait" twice can end the hour, or walk you out of the room.** This is like bug 1 above, but with another button, so try both after a fix.
+
+- Input, on a touch screen of 1024 by 768: chat about Tam's boots, Kitchen, read the menu, chat about the mouse, Wine Cellar, take the tunnel, read the slate, Hedge Maze, Orangery, Hall of Mirrors, Antechamber, give the watchword, chat about Pia's dusting (11:26). Scroll "Wait" to the middle of the screen. Tap its middle, and a second later tap the same spot.
+- Right answer: 11:30 in the Study. Waiting several times is ordinary play, and the hint for this very hour has you wait for Lady Vesper.
+- What it did: after the first tap, the buttons were 44 pixels higher, and the second tap pressed "Wait for the bell". The Duke died, which can't be taken back. With a mouse, the second click missed.
+- At 390 by 800: Kitchen, read the menu, and tap "Wait" twice in the same way. It should be 11:08 in the Kitchen. The second tap walked me to the Wine Cellar.
+- From 58 points in four hours, at 390 by 800, the second tap waited 17 times, made another move 6 times, and missed 35. It was much the same at 390 by 664 and 820 by 1100. At 1280 by 800 and 1366 by 650 the button stays put.
+
+**2. In a light high-contrast theme, the timetable's names can't be read.**
+
+- Input: open the game with `forced-colors: active` and `prefers-color-scheme: light`, as a white contrast theme in Windows sets them.
+- Right answer: eight names that can be read. README.md says "The timetable names all eight courtiers".
+- What it did: the panel turned white and the names stayed cream, so only a tiny face tells one lane from another. The times along the top are faint too, and the key loses its pink mark for "Away from the usual round". The rest of the main screen is legible.
+
+### For the owner to decide
+
+- **A room's tip covers the room below, and takes its click.** At 1366 by 650, rest the mouse on the Laundry, and move it down to the middle of the Wine Cellar. The tip there still says "Arrive at 11:06", though the Cellar is reached at 11:04, and the first click does nothing. At 1280 by 800 that happens on the Cellar's name. A tip in the timetable takes a click from a lane below in the same way.
+- **One more key press after waking can end the new hour.** The focus goes back to "Wait for the bell", if that's how the last hour ended. So Enter twice on "Retrace to 11:04" rings noon again, and costs a loop. So does Space after waking by the mouse, when nothing shows where the focus is.
+- **Holding X for about a second runs from 11:30 to noon,** which can't be taken back. You can retrace.
+- **On a phone held sideways, "Send…" shows only the plan.** At 844 by 390 or 667 by 375, the question, the preview and the button that confirms it are all below the screen, and nothing in view says that you're choosing. They're there if you scroll.
+
+### What else I tried
+
+- A plain model of my own, with the palace's tables and README.md's rules, against the page's own controls for about 10,000 steps and 500 hours. Two of the three runs began with an empty notebook. They had 225 challenges, 97 errands, 637 moves taken back, 167 retracings, 116 reloads, and 101 wins with all three verdicts. The clock, the rooms, who can explain what, the plan's faces, the timetable, arrivals, verdicts and the best time always agreed. Every "will have heard by" was true, and whenever an answer could be borne out, a witness for it was offered.
+- Storage that's blocked altogether, a frozen tab, leaving the page and coming back, and long walks in two tabs at once.
+- The bell ringing over "How to play" and over "Burn your notebook?", keys pressed behind the help, and both sliders by the keyboard.
+- Caps Lock, Ctrl and Alt, and French, German and Russian keys. The shortcuts go by the letter, so Russian keys do nothing.
+- A reload at the bell, before the browser allows sound. The sound starts again at the next bell.
+- Windows from 320 pixels wide, and down to 320 high. None scrolls sideways, and the bell's dialog scrolls when it doesn't fit.
+- An hour with an errand and much gossip. A move at 11:54 took 40 ms, or 170 ms with the processor slowed six times.
