@@ -1,6 +1,8 @@
 // Pressing "Take back" or "Wait" again, in the same spot of the screen.
+import random
 import test_tabs { BoundingBox, BrowserTab, css, open_blank_tab, wait }
-import ./rules/game { Game, Move }
+import ./rules/clock
+import ./rules/game { Move }
 import ./rules/solutions { first_warning, insider, played }
 import ./steps
 
@@ -15,6 +17,7 @@ fn open_screen(width: Int, height: Int, pointer: Pointer, moves: [Move]) -> Brow
   tab = open_blank_tab()
   if pointer == :finger { tab.add_touch_screen() }
   tab.resize(width, height)
+  tab.set_frame_rate(4)
   tab.visit("/")
   tab.click("Mute the bell")
   steps.load(tab, played(insider(), moves))
@@ -84,4 +87,63 @@ test "on a tablet, a second tap on Wait doesn't ring the bell" {
   tab = open_screen(1024, 768, :finger, solutions.by_the_tunnel()[..13])
   press(tab, :finger, bring_to(tab, "Wait", 384.0), times: 2)
   expect tab.texts(here_and_now) == ["11:30", "Duke’s Study"] and tab.count(css("dialog")) == 0
+}
+
+// Each layout at its narrowest and widest, and in windows that are short or tall.
+const windows: List<(Int, Int)> = [
+  (320, 480), (390, 800), (667, 375), (859, 1100), (860, 400), (1024, 768), (1199, 1400),
+  (1200, 450), (1366, 650), (1920, 1080),
+]
+
+// Nothing but the two buttons may be in their places, so no notice or dialog may come there either.
+fn expect_in_place(tab: BrowserTab, spots: [BoundingBox]) {
+  expect [tab.bounding_box("Take back"), tab.bounding_box("Wait")] == spots
+  covers = css("dialog, #notices [role=alert]")
+  if tab.count(covers) > 0 {
+    for cover in tab.bounding_boxes(covers) { expect not spots.any(spot => spot.overlaps(cover)) }
+  }
+}
+
+test "in any window, each press in the same spot is the same move, or else does nothing" {
+  set_time_limit(120s)
+  seed = each(0..2 * windows.size)
+  var rng = random.new(seed)
+  (width, height) = windows[seed / 2]
+  pointer = Pointer.all[seed % 2]
+  hours = [solutions.by_the_tunnel(), solutions.by_the_bookcase(), solutions.by_an_errand]
+  hour = hours[seed % hours.size]
+  moves = hour[..rng.below(hour.size)]
+  var game = played(insider(), moves)
+  tab = open_screen(width, height, pointer, moves)
+  tab.set_storage_full(rng.below(3) == 0)
+
+  // A press also closes an errand's form.
+  if tab.count(css("#send-maid")) == 1 { steps.propose(tab, "Pia", "Chapel") }
+  _ = bring_to(tab, "Wait", F64(100 + rng.below(height - 160)))
+  spots = [tab.bounding_box("Take back"), tab.bounding_box("Wait")]
+
+  backs = 1 + rng.below(5)
+  for i in 0..backs + 5 {
+    if i < backs {
+      press(tab, pointer, spots[0])
+      if game.can_take_back() { game = game.taken_back() }
+    } else {
+      press(tab, pointer, spots[1])
+      _ = game.play(:wait)
+    }
+
+    expect tab.texts(here_and_now) == [clock.time_of(game.hour.turn), game.hour.room.title]
+    expect_in_place(tab, spots)
+    if game.is_over() { break }
+  }
+}
+
+// A test can't press behind a dialog, but nothing happens there.
+test "in any window, the bell's dialog isn't under a finger that was pressing Wait" {
+  set_time_limit(120s)
+  (width, height) = windows[each(0..windows.size)]
+  tab = open_screen(width, height, :finger, first_warning + solutions.waits(20))
+  spot = bring_to(tab, "Wait", F64(height / 2))
+  press(tab, :finger, spot)
+  expect tab.is_visible("Wake at eleven") and not tab.bounding_box(css("dialog")).overlaps(spot)
 }
