@@ -55,6 +55,10 @@ It's written in Stet, whose pages are experimental. It has been tried only in Ch
 - In later hours your goal is to beat it, until you reach 11:30, which is the earliest possible.
 - A save from before best times has none, unless it stopped at a win above suspicion, which then counts.
 
+**Controls**
+
+- "Take back" and "Wait" stay where they are on the screen when they're pressed, so another press there is the same move, or does nothing. In a window under 1200 pixels wide, they're in a bar at its foot, which no dialog or notice covers.
+
 ## What's proved
 
 These hold for every sequence of moves. One that you've taken back counts as never made, except in your notebook. Most are claims on `Game` and `Game.play` in site/src/rules/game.stet, and on `Save` in save.stet, which is what the page changes and shows.
@@ -134,6 +138,7 @@ The proofs stop at the palace's tables, and at the page.
 - That each button makes the right move, that session.stet hands it to the save, and that the page draws the saved game. Fifteen random games are played by the page's own controls, through a bell and with some moves taken back, and read back after every step. Other tests cover reloads, two tabs, a tab that has missed some moves, damaged saves, full storage, and the notice about dropped moves, wherever the hour stops.
 - What the page says and draws. That includes the names of times, rooms and facts, the rest of a challenge's wording, the reason given for an arrest, who is said to be watching, the warning about an unexplained deed, the verdict's wording and the deeds that it lists, where the plan draws you and a servant, an errand's preview and its marks, the best time's wording, and the timetable's labels. A challenge is read back for every fact, and from the far end of each hidden way. Most of the palace's descriptions and jokes aren't read back. A test counts the bell's tolls, but none hears how it sounds.
 - That "Take back" and Z stop a walk, cancel an errand and bring the plan back to the present, and do nothing when there's nothing to take back.
+- That "Take back" and "Wait" keep their places, by finger and by mouse in ten sizes of window, and that the bell's dialog stays clear of them. Touch is emulated.
 - That the timetable's names are drawn over the shade on the past. Their contrast was only judged from a picture.
 - That the hints' answers work, and say where to find any secret, room or plans that they need.
 - That an errand can be sent by the keyboard, and on a phone with its way in view.

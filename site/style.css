@@ -23,6 +23,16 @@ html, body { background: var(--night); }
 /* This keeps whatever has the focus clear of the clock, which stays at the top of a small screen. */
 @media (width < 860px) { html { scroll-padding-top: 4.5rem; } }
 
+/* On a small screen, "Take back" and "Wait" are in a bar at the foot of the window. It mustn't hide
+   the focus or the end of the page, and no notice or dialog may take a press that was meant for it. */
+@media (width < 1200px) {
+  :root { --time-bar-height: 3rem; }
+  html { scroll-padding-bottom: calc(var(--time-bar-height) + 0.5rem); }
+  body { padding-bottom: var(--time-bar-height); }
+  #notices { margin-bottom: var(--time-bar-height); }
+  dialog { bottom: var(--time-bar-height); max-height: calc(100% - var(--time-bar-height) - 1.5rem); }
+}
+
 .page {
   display: grid;
   gap: 0.75rem;

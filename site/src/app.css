@@ -4,6 +4,9 @@ main { display: grid; grid-template-columns: 20.5rem minmax(0, 1fr) 19.5rem; gap
 /* On a large screen, everything is in view at once, and the side panels scroll by themselves. */
 @media (width >= 1200px) {
   main { height: max(36rem, 100dvh - 5.5rem); grid-template-rows: minmax(0, 1fr); }
+
+  /* A short window mustn't scroll to follow what changes in a panel, since that moves the buttons. */
+  main { overflow-anchor: none; }
 }
 
 @media (width < 1200px) {

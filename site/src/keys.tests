@@ -36,7 +36,7 @@ test "every control is in plain view when Tab reaches it, in each layout and eit
     if tab.count(focused) == 1 {
       reached += 1
       box = tab.bounding_box(focused)
-      bars = tab.bounding_boxes(css(":is(.masthead, .scene footer):not(:focus-within)"))
+      bars = tab.bounding_boxes(css(":is(.masthead, .scene footer, .time-bar):not(:focus-within)"))
       is_in_window = box.y.round() >= 0.0 and (box.y + box.height).round() <= F64(height)
       if not is_in_window or bars.any(bar => bar.overlaps(box)) {
         hidden.push(tab.name_of(focused))

@@ -119,9 +119,9 @@ test "on a phone, the way and the button that confirms it are in view together" 
   tab.click("Kitchen")
   tab.tap("Send Pia on an errand")
   tab.tap("Choose the Chapel")
-  top = tab.bounding_box(css(".masthead"))
+  (top, bottom) = (tab.bounding_box(css(".masthead")), tab.bounding_box(css(".time-bar")))
   for box in tab.bounding_boxes(css(".route, .dispatch")) {
-    expect box.y >= top.y + top.height and box.y + box.height <= 640.0
+    expect box.y >= top.y + top.height and box.y + box.height <= bottom.y
   }
 
   expect not tab.overflows_horizontally(css("html"))

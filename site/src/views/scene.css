@@ -7,9 +7,6 @@
   border-radius: 8px;
   background: var(--panel);
   outline: none;
-  overflow-y: auto;
-  /* This keeps whatever has the focus clear of the footer. */
-  scroll-padding-bottom: 12rem;
 }
 
 h2 { margin: 0 0 0.2rem; font-size: 1.55rem; font-weight: 400; color: var(--gold); }
@@ -61,11 +58,8 @@ button:hover:enabled { border-color: var(--gold); }
 
 footer {
   --gap: 0.35rem;
-  position: sticky;
-  bottom: 0;
   display: grid;
   gap: 0.35rem;
-  margin-top: auto;
   padding-block: 0.7rem;
   border-top: 1px solid var(--rule);
   background: var(--panel);
@@ -73,5 +67,39 @@ footer {
 
 footer button { padding-inline: 0.5rem; font-size: 0.88rem; }
 .timing button { gap: 0.25rem; padding-inline: 0.35rem; }
+.time-bar { display: flex; gap: 0.35rem; }
+
+/* The look shrinks a button while it's pressed, which would take its edge from under the pointer. */
+.time-bar button:active { scale: none; }
+
+/* The panel's height is fixed, and its footer stays at the bottom. */
+@media (width >= 1200px) {
+  .scene {
+    overflow-y: auto;
+    /* A scrollbar that came and went could make the footer wrap, and move its buttons. */
+    scrollbar-gutter: stable;
+    /* This keeps whatever has the focus clear of the footer. */
+    scroll-padding-bottom: 12rem;
+  }
+
+  footer { position: sticky; bottom: 0; margin-top: auto; }
+}
+
+/* The panel grows and shrinks with every move, so the bar is at the foot of the window. */
+@media (width < 1200px) {
+  .time-bar {
+    position: fixed;
+    inset: auto 0 0;
+    z-index: 1;
+    align-items: center;
+    gap: 0.75rem;
+    height: var(--time-bar-height);
+    padding-inline: 1rem;
+    border-top: 1px solid var(--rule);
+    background: var(--night);
+  }
+
+  .time-bar button { width: min(50vw - 1.375rem, 12rem); min-height: 2.25rem; }
+}
 
 @keyframes unfold { from { opacity: 0; translate: 0 -6px; } }

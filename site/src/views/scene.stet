@@ -168,20 +168,27 @@ view Exits() {
       }
     </div>
     <div class="row timing">
-      <button
-        class="small"
-        disabled={not session.game.can_take_back()}
-        on.click={session.take_back()}
-      >
-        <Icon name={icons.undo_2}/>"Take back"
-      </button>
-      <button class="small" on.click={session.play(:wait)}>
-        <Icon name={icons.hourglass}/>"Wait"
-      </button>
+      <TimeBar/>
       <button class="small" on.click={session.wait_until(clock.noon)}>
         <Icon name={icons.bell}/>"Wait for the bell"
       </button>
     </div>
     <small>"Each step, word or wait takes two minutes."</small>
   </footer>
+}
+
+// These two are pressed over and over, so they keep their places on the screen whatever happens.
+view TimeBar() {
+  <div class="time-bar">
+    <button
+      class="small"
+      disabled={not session.game.can_take_back()}
+      on.click={session.take_back()}
+    >
+      <Icon name={icons.undo_2}/>"Take back"
+    </button>
+    <button class="small" on.click={session.play(:wait)}>
+      <Icon name={icons.hourglass}/>"Wait"
+    </button>
+  </div>
 }
