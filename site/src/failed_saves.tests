@@ -1,9 +1,16 @@
 // Tabs that go on playing after the browser has failed to save.
-import test_tabs { BrowserTab, css, open_tab }
+import random
+import test_tabs { BrowserTab, css, open_tab, wait }
+import ./rules/clock
+import ./rules/game { Game }
+import ./rules/palace
+import ./rules/save
+import ./rules/solutions { played, waits }
 import ./steps { click_each, open_as_insider }
 
 with test_tabs
 
+const key = "how-did-you-know-that"
 const here_and_now = css(".clock time, .scene h2")
 const dropped = "unsaved moves were dropped"
 const best_time = "Your best time is 11:30. That’s the earliest possible."
@@ -51,4 +58,103 @@ test "a win after catching up is kept" {
   win_from_the_kitchen(first)
   first.reload()
   expect first.texts(css(".journal .best")) == [best_time]
+}
+
+// A game that a tab couldn't save, and the one that the browser had then.
+data Unsaved { game: Game, instead_of: Game }
+
+// The label of some choice that this game offers, and the game that it should lead to.
+fn some_choice(game: Game, pick: Int) -> (Text, Game) {
+  if game.is_over() { return ("Wake at eleven", game.after_bell()) }
+  exits = palace.exits(game.hour.room)
+  room = exits[pick / 8 % exits.size]
+  match pick % 8 {
+    0 => ("Wait for the bell", played(game, waits(clock.noon - game.hour.turn)))
+    1 | 2 if game.can_take_back() => ("Take back", game.taken_back())
+    3 | 4 => ("Wait", played(game, [:wait]))
+    else => ("{room.title}", played(game, [:walk(room)]))
+  }
+}
+
+test "however saves fail, every tab goes back to one game, and keeps what it does from then on" {
+  set_time_limit(120s)
+  var rng = random.new(each(0..10))
+  tabs = [steps.open_muted(), open_tab("/"), open_tab("/")]
+  tabs[0].click("Wait")
+  var saved = played(Game(), [:wait])
+  var unsaved: List<Unsaved?> = [none, none, none]
+  var is_full = false
+  for _ in 0..40 {
+    i = rng.below(tabs.size)
+    tab = tabs[i]
+    if rng.below(3) == 0 {
+      is_full = not is_full
+      tab.set_storage_full(is_full)
+    }
+
+    if rng.below(12) == 0 {
+      tab.reload()
+      unsaved[i] = none
+    }
+
+    (label, next) = some_choice(unsaved[i]?.game else saved, rng.below(1000))
+    tab.click(label)
+    is_overtaken = unsaved[i] is some(own) and own.instead_of != saved
+    unsaved[i] = none
+    if not is_overtaken {
+      if is_full and tab.stored(:local, key) != save.text_of(next) {
+        unsaved[i] = Unsaved { game: next, instead_of: saved }
+      } else {
+        saved = next
+      }
+    }
+
+    expect tab.stored(:local, key) == save.text_of(saved)
+    front = css(if tab.count(css("dialog")) == 0 { ".scene" } else { "dialog" })
+    expect tab.has_text(front, dropped) == is_overtaken
+    for j, each_tab in tabs {
+      hour = (unsaved[j]?.game else saved).hour
+      expect each_tab.texts(here_and_now) == [clock.time_of(hour.turn), hour.room.title]
+    }
+  }
+}
+
+test "storage that was cleared or damaged has no game to catch up with, so the tab saves its own" {
+  text: Text? = each(none, some("not a save"))
+  tab = open_as_insider()
+  fail_to_save(tab)
+  tab.store(:local, key, text)
+  tab.click("Wait")
+  expect not tab.screen().contains(dropped)
+  tab.reload()
+  expect tab.texts(here_and_now) == ["11:04", "Kitchen"] and tab.count(css(".secret")) == 6
+  expect tab.stored(:local, "{key}.unread") == text
+}
+
+test "whatever a tab was about to do, catching up does none of it, heard of or not" {
+  choice: List<Text> = each(
+    ["Go to the Chapel"],
+    ["Wait for the bell"],
+    ["Send Pia on an errand", "Choose the Chapel", "Send Pia"],
+  )
+  tab = open_as_insider()
+  fail_to_save(tab)
+  newest = save.text_of(played(solutions.insider(), solutions.first_warning[..2]))
+  tab.store(:local, key, newest, is_heard: each(true, false))
+  click_each(tab, choice)
+  wait(3s)
+  expect tab.texts(here_and_now) == ["11:04", "Kitchen"] and tab.has_text(css(".news"), dropped)
+  expect tab.stored(:local, key) == newest and tab.count(css(".dispatch")) == 0
+}
+
+test "starting over is saved with the next move, if it couldn't be at the time" {
+  tab = open_as_insider()
+  fail_to_save(tab)
+  tab.store(:local, key, "\{}")
+  tab.set_storage_full(true)
+  click_each(tab, ["How to play", "Start over", "Burn it"])
+  tab.set_storage_full(false)
+  tab.click("Guardroom")
+  tab.reload()
+  expect tab.texts(here_and_now) == ["11:02", "Guardroom"] and tab.count(css(".secret")) == 0
 }
