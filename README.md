@@ -29,6 +29,7 @@ It's written in Stet, whose pages are experimental. It has been tried only in Ch
 - Every tab plays the same game. If a tab has missed what you did in another, your next choice there only brings it up to date.
 - An hour is saved as its moves. If they can't all be repeated, it goes back to the first that can't, and loses what the rest had taught you. The page says so, with the time, in the room's panel and in any dialog that has stopped the hour, until your next move, answer or bell, or until you take a move back.
 - If the browser can't save, the game goes on in that tab, and a reload goes back to what was last saved, even a move that you've since taken back.
+- Once it can save again, that tab's next choice saves all that it has. But if another tab has changed the game meanwhile, the choice only brings it up to date, and the page says that its unsaved moves were dropped, until the choice after that. Storage that's been cleared, or a save that can't be read, doesn't count as such a change.
 - A save that can't be read starts a new game, with a notice. Its text is kept in the browser, but the page can't bring it back.
 
 **Errands**
@@ -136,6 +137,7 @@ The proofs stop at the palace's tables, and at the page.
 - That the game can be won. A search of every hour above suspicion finds that with no errand it needs a hidden way, and that either will do. With every errand as well, it finds a win at 11:30 and none sooner. One hour is played in which an errand stands in for a hidden way.
 - That the forecast leaves nobody out, once you know every routine, whose plans the notebook says to ask until then, and whom it says a servant would meet.
 - That each button makes the right move, that session.stet hands it to the save, and that the page draws the saved game. Fifteen random games are played by the page's own controls, through a bell and with some moves taken back, and read back after every step. Other tests cover reloads, two tabs, a tab that has missed some moves, damaged saves, full storage, and the notice about dropped moves, wherever the hour stops.
+- That a tab saves again after a failed save. Ten random games are played in three tabs, while storage fills and is freed.
 - What the page says and draws. That includes the names of times, rooms and facts, the rest of a challenge's wording, the reason given for an arrest, who is said to be watching, the warning about an unexplained deed, the verdict's wording and the deeds that it lists, where the plan draws you and a servant, an errand's preview and its marks, the best time's wording, and the timetable's labels. A challenge is read back for every fact, and from the far end of each hidden way. Most of the palace's descriptions and jokes aren't read back. A test counts the bell's tolls, but none hears how it sounds.
 - That "Take back" and Z stop a walk, cancel an errand and bring the plan back to the present, and do nothing when there's nothing to take back.
 - That "Take back" and "Wait" keep their places, by finger and by mouse in ten sizes of window, and that the bell's dialog stays clear of them. Touch is emulated.

@@ -1,4 +1,5 @@
 // The game that's being played, and the only code that changes it.
+import json
 import storage
 import ./rules/clock { Turn }
 import ./rules/court { Courtier }
@@ -8,8 +9,16 @@ import ./rules/palace { Room }
 import ./rules/save { Save }
 
 const stride = 260ms
+const save_key = "how-did-you-know-that"
 
-live saved = storage.slot("how-did-you-know-that", Save(), on.outside_change: interrupt())
+live saved = storage.slot(save_key, Save(), on.outside_change: interrupt())
+
+// What the browser held when this tab last tried to save. If that failed and it now holds another
+// game, another tab has saved since.
+var last_stored: Save? = none
+
+// Whether the last choice gave up this tab's unsaved moves for another tab's game.
+pub var has_dropped_moves = false
 
 pub live is_save_unreadable = @saved.is_unreadable
 pub live is_cut_short = @saved.value.is_cut_short()
@@ -53,11 +62,28 @@ fn interrupt() {
   drop_proposal()
 }
 
+fn stored_save() -> Save? { json.try_decode<Save>(try Storage.get(:local, save_key)) }
+
 // A choice is about the game that's on the screen. If this tab has missed what another did, the
 // choice is dropped, and the page catches up.
 fn change_shown_game(step: pure fn(edit Save)) {
   shown = @saved.value
-  @saved.change(save => if save == shown { step(edit save) })
+  stored = stored_save()
+  is_overtaken = stored != replace(edit @last_stored, stored)
+  @has_dropped_moves = false
+
+  // Once a save has failed, the slot hears no other tab, and only `set` is sure to end that.
+  if not @saved.has_failed {
+    @saved.change(save => if save == shown { step(edit save) })
+  } else if is_overtaken and stored is some(newer) {
+    @saved.set(newer)
+    @has_dropped_moves = true
+    interrupt()
+  } else {
+    var save = copy shown
+    step(edit save)
+    @saved.set(save)
+  }
 }
 
 fn make(moves: [Move]) { change_shown_game(save => save.play(moves)) }
@@ -102,5 +128,7 @@ pub fn ring_bell(retraced_to: Turn = 0) {
 
 pub fn start_over() {
   interrupt()
+  @last_stored = stored_save()
+  @has_dropped_moves = false
   @saved.set(Save())
 }
