@@ -59,6 +59,7 @@ It's written in Stet, whose pages are experimental. It has been tried only in Ch
 **Controls**
 
 - "Take back" and "Wait" stay where they are on the screen when they're pressed, so another press there is the same move, or does nothing. In a window under 1200 pixels wide, they're in a bar at its foot, which no dialog or notice covers.
+- However a new hour begins, even from another tab, the focus goes to the room's panel. So Enter and Space do nothing until you choose a control, and the letter keys work at once.
 
 ## What's proved
 
@@ -141,6 +142,7 @@ The proofs stop at the palace's tables, and at the page.
 - What the page says and draws. That includes the names of times, rooms and facts, the rest of a challenge's wording, the reason given for an arrest, who is said to be watching, the warning about an unexplained deed, the verdict's wording and the deeds that it lists, where the plan draws you and a servant, an errand's preview and its marks, the best time's wording, and the timetable's labels. A challenge is read back for every fact, and from the far end of each hidden way. Most of the palace's descriptions and jokes aren't read back. A test counts the bell's tolls, but none hears how it sounds.
 - That "Take back" and Z stop a walk, cancel an errand and bring the plan back to the present, and do nothing when there's nothing to take back.
 - That "Take back" and "Wait" keep their places, by finger and by mouse in ten sizes of window, and that the bell's dialog stays clear of them. Touch is emulated.
+- That Enter and Space make no move in a new hour, for eight ways of beginning one.
 - That the timetable's names are drawn over the shade on the past. Their contrast was only judged from a picture.
 - That the hints' answers work, and say where to find any secret, room or plans that they need.
 - That an errand can be sent by the keyboard, and on a phone with its way in view.

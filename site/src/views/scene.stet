@@ -3,7 +3,7 @@ import icons { Icon }
 import ../rules/clock
 import ../rules/court { Courtier }
 import ../rules/errand { servants }
-import ../rules/game { Move }
+import ../rules/game { Game, Move }
 import ../rules/hour { Deed }
 import ../rules/palace { Room }
 import ../rules/secrets { Fact, Pretext }
@@ -17,10 +17,28 @@ import ./dispatch { Dispatch }
 import ./portrait { Portrait }
 import ./setback { Setback }
 
+// Starting over may leave the loop's number as it was, but then it shortens the notebook.
+fn has_new_hour_begun(before: Game, now: Game) -> Bool {
+  now.bells != before.bells
+    or now.notebook.rooms.size < before.notebook.rooms.size
+    or now.notebook.sightings.size < before.notebook.sightings.size
+}
+
 pub view Scene() {
+  var last_game = session.game
+
   live room = session.hour.room
 
-  <section class="scene" aria-label="This room" tabindex="-1">
+  // The focus may still be on the button that ended the last hour, where a stray Enter would press
+  // it again.
+  task take_focus_in_new_hour {
+    restart on session.game
+
+    if has_new_hour_begun(@last_game, session.game) { Window.focus("scene") }
+    @last_game = session.game
+  }
+
+  <section id="scene" class="scene" aria-label="This room" tabindex="-1">
     if session.chosen_servant is some(servant) { <Dispatch key={servant} servant={servant}/> }
     <header>
       <h2>{@room.title}</h2>
