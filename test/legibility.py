@@ -54,6 +54,15 @@ BOXES = """(selector, scale, widest) => [...document.querySelectorAll(selector)]
   return [box.x - 1, box.y - 1, Math.min(box.width + 2, widest), box.height + 2].map(n => Math.round(n * scale))
 })"""
 
+MARK_WORDS = """selector => {
+  for (const element of document.querySelectorAll(`${selector} :not(option)`)) {
+    const has_words = [...element.childNodes].some(node => node.nodeType == Node.TEXT_NODE && node.data.trim())
+    element.toggleAttribute("data-words", has_words)
+  }
+}"""
+
+PICK_A_SPOT = """() => document.querySelectorAll("#lane-page .spot")[5].dispatchEvent(new MouseEvent("click"))"""
+
 SET_VISIBILITY = """(selector, visibility) => {
   for (const element of document.querySelectorAll(selector)) element.style.visibility = visibility
 }"""
@@ -122,17 +131,30 @@ class Tab:
         self.process.wait()
 
 
-def faint(tab, least, *selectors):
-    for selector in selectors:
-        contrast = min(contrast for contrast, _ in tab.measure(selector))
+def faint(tab, least, selector):
+    texts = tab.run("selector => [...document.querySelectorAll(selector)].map(it => it.textContent)", selector)
+    for text, (contrast, _) in zip(texts, tab.measure(selector)):
         if contrast < least:
-            yield f"{selector} has a contrast of {contrast:.1f}, and needs {least}"
+            yield f"{text or selector} has a contrast of {contrast:.1f}, and needs {least}"
+
+
+def faint_words(tab, within):
+    tab.run(MARK_WORDS, within)
+    yield from faint(tab, WORDS, f"{within} [data-words]")
 
 
 def timetable_faults(tab, address):
-    tab.load(address, KNOWS_EVERYONE, PIAS_ERRAND)
-    yield from faint(tab, WORDS, ".timetable .name", ".tick", ".stay text")
-    yield from faint(tab, SHAPE, ".timetable .away")
+    tab.load(address, {}, [])
+    yield from faint_words(tab, ".timetable")
+
+    # Some of the hour is past, Pia is away, and gossip is being traced.
+    tab.load(address, KNOWS_EVERYONE, PIAS_ERRAND + ["wait"] * 2)
+    tab.run(PICK_A_SPOT)
+    tab.wait_for(".rumor circle")
+    yield from faint_words(tab, ".timetable")
+    for shape in [".stay rect:not(.spot)", ".away", ".rumor > *", ".cursor", "select", "input"]:
+        yield from faint(tab, SHAPE, f".timetable {shape}")
+
     (_, in_lane), (_, in_key) = tab.measure(".timetable .away")[-1], tab.measure(".away-key", widest=12)[0]
     if in_key is None or any(abs(a - b) > 8 for a, b in zip(in_lane, in_key)):
         yield f"a turn away is marked {in_lane}, but the key has {in_key}"
@@ -144,7 +166,7 @@ def faults(tab, address):
     for scheme in ["light", "dark"]:
         media = {"forced-colors": "active", "prefers-color-scheme": scheme, "prefers-reduced-motion": "reduce"}
         tab.call("Emulation.setEmulatedMedia", features=[{"name": k, "value": v} for k, v in media.items()])
-        for fault in timetable_faults(tab, address):
+        for fault in dict.fromkeys(timetable_faults(tab, address)):
             yield f"In a {scheme} high-contrast theme, {fault}."
 
 
