@@ -6,6 +6,7 @@ Pick a room on the plan to walk there, and choose what to do from the panel besi
 
     stet run --watch    # serves it at http://127.0.0.1:8080
     stet test           # runs the tests, a few of them in Chromium
+    stet test --scripts # runs test/legibility.py too, which needs Python
     stet prove          # proves the claims
     stet release        # writes the site to site/dist
 
@@ -24,7 +25,7 @@ It's written in Stet, whose pages are experimental. It has been tried only in Ch
 - The inquiry then asks about every miracle. An unseen one is explained if any courtier, even one who only listens, had a story for that fact when you did it, and the earliest such story is quoted. If nobody had, the page warns you on the spot, and the verdict is "The file stays open". Otherwise you're "Above suspicion" if you were never challenged, and "Cleared, with a note on file" if you were.
 - When you look at an earlier time, the plan draws you, and lights your room, where you were then. While you waited for a note, that's where you were challenged. For a later time you stay where you are, and a walk always starts from there.
 - If the timetable doesn't show a story reaching the Captain or the Duke, the notebook says whose plans to ask: his own, and those of each talker who has the story, if any of their turns to come is unknown.
-- The timetable names all eight courtiers, and says "Not met" in the lane of one whom you've never seen. It gives a room's full name where it fits, and otherwise two letters, which are in a key below it. The past is shaded, but the names in it are as bright as the rest.
+- The timetable names all eight courtiers, and says "Not met" in the lane of one whom you've never seen. It gives a room's full name where it fits, and otherwise two letters, which are in a key below it. The past is shaded, but the names in it are as bright as the rest. In a high-contrast theme the timetable takes the theme's colors, and marks a turn away from the round in its highlight color.
 - Retracing isn't offered after an hour of nothing but waiting.
 - Every tab plays the same game. If a tab has missed what you did in another, your next choice there only brings it up to date.
 - An hour is saved as its moves. If they can't all be repeated, it goes back to the first that can't, and loses what the rest had taught you. The page says so, with the time, in the room's panel and in any dialog that has stopped the hour, until your next move, answer or bell, or until you take a move back.
@@ -143,7 +144,8 @@ The proofs stop at the palace's tables, and at the page.
 - That "Take back" and Z stop a walk, cancel an errand and bring the plan back to the present, and do nothing when there's nothing to take back.
 - That "Take back" and "Wait" keep their places, by finger and by mouse in ten sizes of window, and that the bell's dialog stays clear of them. Touch is emulated.
 - That Enter and Space make no move in a new hour, for eight ways of beginning one.
-- That the timetable's names are drawn over the shade on the past. Their contrast was only judged from a picture.
+- That the timetable's names are drawn over the shade on the past. In the usual look, their contrast was only judged from a picture.
+- That every word and mark of the timetable stands out in a light and a dark high-contrast theme, and that the key's mark matches the lanes'. test/legibility.py measures that, in the two themes that Chromium emulates.
 - That the hints' answers work, and say where to find any secret, room or plans that they need.
 - That an errand can be sent by the keyboard, and on a phone with its way in view.
 - That each control of the main screen is in view when Tab reaches it, in a crowded room and at three sizes of window.

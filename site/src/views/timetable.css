@@ -32,3 +32,15 @@ button { background: #252d41; }
 .prediction { flex: 1 1 16rem; margin: 0; font-size: 0.9rem; line-height: 1.3; color: #cfc8b8; }
 
 @media (width < 860px) { svg { min-width: 44rem; max-height: none; } }
+
+/* A high-contrast theme repaints the panel, but nothing in the chart, so that takes its colors too. */
+@media (forced-colors: active) {
+  .timetable { --errand: Highlight; }
+  text, .tick, .stranger { fill: CanvasText; }
+  .track { fill: none; stroke: CanvasText; stroke-width: 0.5; stroke-dasharray: 1 3; }
+  .stay rect:not(.spot) { fill: Canvas; stroke: CanvasText; stroke-width: 0.75; }
+  .stay .spot:hover, .past { fill: CanvasText; fill-opacity: 0.16; }
+  .cursor { stroke: CanvasText; stroke-width: 2; }
+  .rumor { fill: LinkText; stroke: LinkText; }
+  .away-key::before { forced-color-adjust: none; }
+}
