@@ -1,5 +1,8 @@
 // Tips, and whatever else lies over the plan or the timetable.
-import test_tabs { BrowserTab, css, role, wait }
+import test_tabs { BrowserTab, css, open_tab, role, wait }
+import ./rules/clock { time_of }
+import ./rules/court { Courtier }
+import ./rules/palace { Room }
 import ./steps
 
 with test_tabs
@@ -48,4 +51,76 @@ test "a spot's tip doesn't stand in for the lane below, or take its click" {
   expect rest_on(tab, css(`#lane-page [data-tip^="11:10"]`)) == ["11:10, Stables"]
   click_there(tab)
   expect tab.has_text(css(".prediction"), "In the Stables at 11:10, you’d be seen by Tam.")
+}
+
+// The pointer goes down a column of the plan, by the top and the foot of each room, where the last
+// room's tip and the plan's banner lie. You're in the Great Hall, which has no tip.
+test "wherever the pointer rests on the plan, the tip and the click are that room's" {
+  set_time_limit(120s)
+  (width, height) = each((1366, 650), (320, 640))
+  column = each(0..5)
+  tab = open_window(width, height)
+  tab.click("Great Hall")
+  tab.type("Time to look at", "20")
+  tab.scroll_by(css(".clock"), 0.0, -2000.0)
+  wait(1s)
+
+  boxes = tab.bounding_boxes(css(".floor"))
+  var last = List<Text>()
+  for i, room in Room.all {
+    if room.column != column { continue }
+    steps_away = palace.route(:great_hall, room, Set.of(Room.all))?.size else 0
+    arrival = time_of(1 + steps_away)
+    tips: List<Text> = if steps_away == 0 { [] } else { ["Arrive at {arrival}"] }
+    for depth in [0.15, 0.93] {
+      box = boxes[i]
+      expect rest_at(tab, box.x + box.width / 2.0, box.y + box.height * depth) == tips
+    }
+
+    last = [arrival, room.title]
+  }
+
+  click_there(tab)
+  expect tab.texts(here_and_now) == last
+}
+
+test "wherever the pointer rests in the timetable, the tip and the click are that spot's" {
+  set_time_limit(120s)
+  (width, height) = each((1366, 650), (1920, 1080))
+  turn = each(0, 14, 29)
+  tab = open_window(width, height)
+  for i, courtier in Courtier.all {
+    spot = css(`#lane-` + courtier.name + ` [data-tip^="` + time_of(turn) + `"]`)
+    expect rest_on(tab, spot) == ["{time_of(turn)}, {courtier.usual_room_at(turn).title}"]
+    if i % 2 == 1 {
+      click_there(tab)
+      expect tab.value("Suppose you were seen by") == courtier.name
+      expect tab.value("Time to look at") == "{turn}"
+    }
+  }
+}
+
+test "a tip doesn't outlast the moment that it was about" {
+  is_walking = each(true, false)
+  tab = open_window(1280, 800)
+  if is_walking { tab.click("Go to the Chapel") }
+  tab.hover("Go to the Laundry")
+  wait(400ms)
+  if not is_walking {
+    expect tab.texts(role(:tooltip)) == ["Arrive at 11:06"]
+    open_tab("/").click("Wait")
+  }
+
+  wait(3s)
+  right = tab.attribute("Go to the Laundry", "data-tip")
+  expect right == if is_walking { "Arrive at 11:26" } else { "Arrive at 11:08" }
+  expect tab.texts(role(:tooltip)).all(tip => tip == right)
+}
+
+test "the keyboard's tip goes when the pointer rests on a room that has none" {
+  tab = open_window(1280, 800)
+  tab.press_in("Go to the Clock Tower", "tab")
+  wait(1s)
+  expect tab.texts(role(:tooltip)) == ["Arrive at 11:08"]
+  expect rest_on(tab, css(".here .floor")) == List<Text>()
 }
