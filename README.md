@@ -61,6 +61,7 @@ It's written in Stet, whose pages are experimental. It has been tried only in Ch
 
 - "Take back" and "Wait" stay where they are on the screen when they're pressed, so another press there is the same move, or does nothing. In a window under 1200 pixels wide, they're in a bar at its foot, which no dialog or notice covers.
 - However a new hour begins, even from another tab, the focus goes to the room's panel. So Enter and Space do nothing until you choose a control, and the letter keys work at once.
+- A click goes through a tip, or the plan's banner, to the room or spot under the pointer. A tip closes when the game moves on, and when the pointer comes to another room or spot.
 
 ## What's proved
 
@@ -144,6 +145,7 @@ The proofs stop at the palace's tables, and at the page.
 - That "Take back" and Z stop a walk, cancel an errand and bring the plan back to the present, and do nothing when there's nothing to take back.
 - That "Take back" and "Wait" keep their places, by finger and by mouse in ten sizes of window, and that the bell's dialog stays clear of them. Touch is emulated.
 - That Enter and Space make no move in a new hour, for eight ways of beginning one.
+- That a tip and a click belong to the room or spot under the pointer, down every column of the plan and through every lane.
 - That the timetable's names are drawn over the shade on the past. In the usual look, their contrast was only judged from a picture.
 - That every word and mark of the timetable stands out in a light and a dark high-contrast theme, and that the key's mark matches the lanes'. test/legibility.py measures that, in the two themes that Chromium emulates.
 - That the hints' answers work, and say where to find any secret, room or plans that they need.

@@ -44,6 +44,9 @@ html, body { background: var(--night); }
 
 .trouble { margin: 0; padding: 0.65rem 0.8rem; border-radius: 3px; background: var(--wax); color: #fff; }
 
+/* A tip lies over the next room or lane, so the pointer has to go through it. */
+.tip { pointer-events: none; }
+
 @media (prefers-reduced-motion: reduce) {
   * { animation: none !important; transition: none !important; }
 }

@@ -55,6 +55,7 @@ view Page() {
     <Interruption key={session.game.diary}/>
     if @shows_help { <Help on.close={@shows_help = false}/> }
     <dialog.ConfirmDialog/>
-    <tooltips.Tooltips/>
+    // A tip keeps the words that it opened with, so the key closes it when the game moves on.
+    <tooltips.Tooltips key={session.game.diary} popup_class="tip"/>
   </div>
 }

@@ -19,6 +19,7 @@
   background: var(--gold);
   color: var(--ink);
   font-size: 0.9rem;
+  pointer-events: none;
 }
 
 .room { outline: none; }

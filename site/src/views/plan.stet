@@ -57,6 +57,9 @@ view Chamber(room: Room) {
 
   live is_open = @label is not none
 
+  // An empty tip shows nothing, but still closes another room's.
+  live tip = @steps.map(steps => travel_tip(steps)) else ""
+
   fn pick() {
     if not @is_open { return }
     if session.chosen_servant is none { session.travel(room) } else { session.choose_room(room) }
@@ -70,7 +73,7 @@ view Chamber(room: Room) {
     role={if @is_open { some("button") } else { none }}
     tabindex={if @is_open { 0 } else { -1 }}
     aria-label={@label}
-    data-tip={@steps.map(steps => travel_tip(steps))}
+    data-tip={@tip}
     on.click={pick()}
     on.keydown.enter={pick()}
     on.keydown.space.prevent={pick()}
