@@ -1,5 +1,5 @@
 #!/usr/bin/env python3
-"""Checks that the timetable can be read in light and dark high-contrast themes.
+"""Checks that the timetable can be read in high-contrast themes, and a notice wherever it shows.
 
 A page test can't force colors, so this drives Chromium itself. It takes a picture with and without
 each thing, and measures how far that thing stands out from whatever is behind it.
@@ -54,14 +54,25 @@ BOXES = """(selector, scale, widest) => [...document.querySelectorAll(selector)]
   return [box.x - 1, box.y - 1, Math.min(box.width + 2, widest), box.height + 2].map(n => Math.round(n * scale))
 })"""
 
+# Each run of words gets an element of its own, so that it can be hidden without its background.
 MARK_WORDS = """selector => {
-  for (const element of document.querySelectorAll(`${selector} :not(option)`)) {
-    const has_words = [...element.childNodes].some(node => node.nodeType == Node.TEXT_NODE && node.data.trim())
-    element.toggleAttribute("data-words", has_words)
+  for (const parent of document.querySelectorAll(`${selector} :not(option)`)) {
+    for (const node of [...parent.childNodes]) {
+      if (node.nodeType != Node.TEXT_NODE || !node.data.trim()) continue
+      const words = document.createElementNS(parent.namespaceURI, parent instanceof SVGElement ? "tspan" : "span")
+      words.toggleAttribute("data-words")
+      node.replaceWith(words)
+      words.append(node)
+    }
   }
 }"""
 
 PICK_A_SPOT = """() => document.querySelectorAll("#lane-page .spot")[5].dispatchEvent(new MouseEvent("click"))"""
+
+FAIL_TO_SAVE = """label => {
+  Storage.prototype.setItem = () => { throw new DOMException("full", "QuotaExceededError") }
+  Array.from(document.querySelectorAll("button")).find(button => button.textContent.trim() == label).click()
+}"""
 
 SET_VISIBILITY = """(selector, visibility) => {
   for (const element of document.querySelectorAll(selector)) element.style.visibility = visibility
@@ -105,6 +116,10 @@ class Tab:
         while not self.run("selector => !!document.querySelector(selector)", selector):
             assert time.monotonic() < deadline, f"nothing matches {selector}"
             time.sleep(0.05)
+
+    def set_theme(self, scheme, forced_colors):
+        media = {"forced-colors": forced_colors, "prefers-color-scheme": scheme, "prefers-reduced-motion": "reduce"}
+        self.call("Emulation.setEmulatedMedia", features=[{"name": k, "value": v} for k, v in media.items()])
 
     def visit(self, address):
         self.call("Page.navigate", url=address)
@@ -160,12 +175,23 @@ def timetable_faults(tab, address):
         yield f"a turn away is marked {in_lane}, but the key has {in_key}"
 
 
+# A notice is drawn inside any dialog that's open, where the dialog's styles reach it.
+def notice_faults(tab, address):
+    for label, notice in [("Wait", "#notices"), ("Wait for the bell", "dialog #notices")]:
+        tab.visit(address)
+        tab.run(FAIL_TO_SAVE, label)
+        tab.wait_for(f"{notice} button")
+        for fault in faint_words(tab, notice):
+            yield f'In the notice after "{label}", {fault}.'
+
+
 def faults(tab, address):
     tab.call("Emulation.setDeviceMetricsOverride", width=1280, height=800, deviceScaleFactor=SCALE, mobile=False)
+    tab.set_theme("light", forced_colors="none")
+    yield from notice_faults(tab, address)
     tab.visit(address)
     for scheme in ["light", "dark"]:
-        media = {"forced-colors": "active", "prefers-color-scheme": scheme, "prefers-reduced-motion": "reduce"}
-        tab.call("Emulation.setEmulatedMedia", features=[{"name": k, "value": v} for k, v in media.items()])
+        tab.set_theme(scheme, forced_colors="active")
         for fault in dict.fromkeys(timetable_faults(tab, address)):
             yield f"In a {scheme} high-contrast theme, {fault}."
 
