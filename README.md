@@ -147,7 +147,7 @@ The proofs stop at the palace's tables, and at the page.
 - That Enter and Space make no move in a new hour, for eight ways of beginning one.
 - That a tip and a click belong to the room or spot under the pointer, down every column of the plan and through every lane.
 - That the timetable's names are drawn over the shade on the past. In the usual look, their contrast was only judged from a picture.
-- That every word and mark of the timetable stands out in a light and a dark high-contrast theme, and that the key's mark matches the lanes'. test/legibility.py measures that, in the two themes that Chromium emulates.
+- That every word and mark of the timetable stands out in a light and a dark high-contrast theme, and that the key's mark matches the lanes'. test/legibility.py measures that, in the two themes that Chromium emulates. It also checks that the notice of a failed save can be read, on the page and in the bell's dialog.
 - That the hints' answers work, and say where to find any secret, room or plans that they need.
 - That an errand can be sent by the keyboard, and on a phone with its way in view.
 - That each control of the main screen is in view when Tab reaches it, in a crowded room and at three sizes of window.

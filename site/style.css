@@ -73,3 +73,6 @@ dialog.card-dialog::backdrop { background: #0a0d1499; backdrop-filter: none; }
 .card-dialog button { border: 1px solid #cdb98f; background: #fffaf0; }
 .card-dialog button:hover { border-color: var(--wax); }
 .card-dialog button.primary { border-color: var(--wax); background: var(--wax); color: #fff; }
+
+/* A notice is drawn inside the open dialog, but keeps its own colors. */
+.card-dialog #notices button { border: 0; background: none; }
