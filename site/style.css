@@ -27,8 +27,7 @@ html, body { background: var(--night); }
    the focus or the end of the page, and no notice or dialog may take a press that was meant for it. */
 @media (width < 1200px) {
   :root { --time-bar-height: 3rem; }
-  html { scroll-padding-bottom: calc(var(--time-bar-height) + 0.5rem); }
-  body { padding-bottom: var(--time-bar-height); }
+  html { padding-bottom: var(--time-bar-height); scroll-padding-bottom: calc(var(--time-bar-height) + 0.5rem); }
   #notices { margin-bottom: var(--time-bar-height); }
   dialog { bottom: var(--time-bar-height); max-height: calc(100% - var(--time-bar-height) - 1.5rem); }
 }
@@ -41,6 +40,9 @@ html, body { background: var(--night); }
   padding: 0.75rem 1rem 1rem;
   background: var(--night);
 }
+
+/* The page is centered here, so the scrollbar that a notice brings would move every button. */
+@media (width > 1760px) { html { scrollbar-gutter: stable; } }
 
 .trouble { margin: 0; padding: 0.65rem 0.8rem; border-radius: 3px; background: var(--wax); color: #fff; }
 
