@@ -129,7 +129,7 @@ These hold for every sequence of moves. One that you've taken back counts as nev
 - You've won exactly when you've given all three warnings to the Duke's face in this hour, and got away with them.
 - Your goal is to find a way in exactly while you know of no way into the Study. Once you know of one, your goal counts as met exactly when you've won.
 
-**The page** writes to the browser's storage only to make a move, take one back, ring the bell, mute it or start over, and starts over only after you've agreed. These claims are in site/src/app.stet, and rest on Stet's experimental model of a page.
+**The page** writes to the browser's storage only when you choose to make a move, take one back, ring the bell, mute it or start over, and starts over only after you've agreed. These claims are in site/src/app.stet, and rest on Stet's experimental model of a page.
 
 ## What's only tested
 
