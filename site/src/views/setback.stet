@@ -5,7 +5,9 @@ import ../session
 
 pub view Setback() {
   if session.has_dropped_moves {
-    <p class="trouble">"Another tab has changed the game, so this tab’s unsaved moves were dropped."</p>
+    <p class="trouble">
+      "Another tab has changed the game, so this tab’s unsaved moves were dropped."
+    </p>
   }
   if session.is_cut_short {
     <p class="trouble">
