@@ -1,9 +1,8 @@
 import test_tabs { BrowserTab, css, open_tab }
-import ./steps { click_each, open_as_insider }
+import ./steps { click_each, in_inquiry, open_as_insider }
 
 with test_tabs
 
-const in_inquiry = css("dialog .verdict strong, dialog .best")
 const in_notebook = css(".journal .best")
 
 fn come_by_the_tunnel(tab: BrowserTab) {
@@ -66,7 +65,8 @@ test "11:30 is the earliest possible, a tie is no new best, and starting over fo
   steps.win_by_an_errand(tab)
   expect tab.texts(in_inquiry) == ["Above suspicion", best]
 
-  click_each(tab, ["Live it once more", "How to play", "Start over", "Burn it"])
+  tab.click("Live it once more")
+  steps.start_over(tab)
   expect tab.count(in_notebook) == 0
 }
 
@@ -79,8 +79,7 @@ test "an older save opens, and the win that it stopped at counts" {
     + `{"walk":"antechamber"},{"use":"watchword"},{"consult":"dusting"},{"use":"poison"},`
     + `{"use":"chandelier"},"wait","wait","wait","wait","wait","wait",{"use":"traitor"}]}`
   tab = open_tab("/")
-  tab.store(:local, "how-did-you-know-that", text)
-  tab.reload()
+  steps.load_text(tab, text)
   expect tab.texts(in_inquiry) == ["Above suspicion", "11:44 is a new best time."]
   expect tab.count(css(".trouble, .errand")) == 0
   tab.click("Live it once more")

@@ -1,11 +1,9 @@
 // Whole hours with an errand in them, played on the page.
 import test_tabs { BrowserTab, css, role }
 import ./rules/clock
-import ./steps { click_each, open_as_insider, send }
+import ./steps { click_each, here_and_now, open_as_insider, send }
 
 with test_tabs
-
-const here_and_now = css(".clock time, .scene h2")
 
 test "the timetable and the plan show where Pia really goes, and mark her turns away" {
   tab = open_as_insider()

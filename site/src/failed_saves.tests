@@ -6,12 +6,10 @@ import ./rules/game { Game }
 import ./rules/palace
 import ./rules/save
 import ./rules/solutions { played, waits }
-import ./steps { click_each, open_as_insider }
+import ./steps { click_each, here_and_now, open_as_insider, store_text, stored_text }
 
 with test_tabs
 
-const key = "how-did-you-know-that"
-const here_and_now = css(".clock time, .scene h2")
 const dropped = "unsaved moves were dropped"
 const best_time = "Your best time is 11:30. That’s the earliest possible."
 
@@ -102,14 +100,14 @@ test "however saves fail, every tab goes back to one game, and keeps what it doe
     is_overtaken = unsaved[i] is some(own) and own.instead_of != saved
     unsaved[i] = none
     if not is_overtaken {
-      if is_full and tab.stored(:local, key) != save.text_of(next) {
+      if is_full and stored_text(tab) != save.text_of(next) {
         unsaved[i] = Unsaved { game: next, instead_of: saved }
       } else {
         saved = next
       }
     }
 
-    expect tab.stored(:local, key) == save.text_of(saved)
+    expect stored_text(tab) == save.text_of(saved)
     front = css(if tab.count(css("dialog")) == 0 { ".scene" } else { "dialog" })
     expect tab.has_text(front, dropped) == is_overtaken
     for j, each_tab in tabs {
@@ -123,12 +121,12 @@ test "storage that was cleared or damaged has no game to catch up with, so the t
   text: Text? = each(none, some("not a save"))
   tab = open_as_insider()
   fail_to_save(tab)
-  tab.store(:local, key, text)
+  store_text(tab, text)
   tab.click("Wait")
   expect not tab.screen().contains(dropped)
   tab.reload()
   expect tab.texts(here_and_now) == ["11:04", "Kitchen"] and tab.count(css(".secret")) == 6
-  expect tab.stored(:local, "{key}.unread") == text
+  expect steps.unread_text(tab) == text
 }
 
 test "whatever a tab was about to do, catching up does none of it, heard of or not" {
@@ -140,19 +138,19 @@ test "whatever a tab was about to do, catching up does none of it, heard of or n
   tab = open_as_insider()
   fail_to_save(tab)
   newest = save.text_of(played(solutions.insider(), solutions.first_warning[..2]))
-  tab.store(:local, key, newest, is_heard: each(true, false))
+  store_text(tab, newest, is_heard: each(true, false))
   click_each(tab, choice)
   wait(3s)
   expect tab.texts(here_and_now) == ["11:04", "Kitchen"] and tab.has_text(css(".news"), dropped)
-  expect tab.stored(:local, key) == newest and tab.count(css(".dispatch")) == 0
+  expect stored_text(tab) == newest and tab.count(css(".dispatch")) == 0
 }
 
 test "starting over is saved with the next move, if it couldn't be at the time" {
   tab = open_as_insider()
   fail_to_save(tab)
-  tab.store(:local, key, "\{}")
+  store_text(tab, "\{}")
   tab.set_storage_full(true)
-  click_each(tab, ["How to play", "Start over", "Burn it"])
+  steps.start_over(tab)
   tab.set_storage_full(false)
   tab.click("Guardroom")
   tab.reload()

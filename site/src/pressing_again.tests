@@ -4,11 +4,10 @@ import test_tabs { BoundingBox, BrowserTab, css, open_blank_tab, wait }
 import ./rules/clock
 import ./rules/game { Move }
 import ./rules/solutions { first_warning, insider, played }
-import ./steps
+import ./steps { here_and_now }
 
 with test_tabs
 
-const here_and_now = css(".clock time, .scene h2")
 const page = css("html")
 
 type Pointer = finger | mouse

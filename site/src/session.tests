@@ -3,7 +3,9 @@ import ./rules/clock
 import ./rules/game { Game }
 import ./rules/save
 import ./rules/solutions { first_warning, played, veteran, waits }
-import ./steps { click_each, open_second_loop, slip_at_the_door }
+import ./steps {
+  click_each, here_and_now, open_second_loop, slip_at_the_door, store_text, stored_text,
+}
 
 with test_tabs
 
@@ -61,7 +63,7 @@ test "a tab that has missed some moves doesn't wait past the time that you picke
   tab = steps.open_muted()
   tab.type("Time to look at", "12")
   newest = save.text_of(played(Game(), waits(10)))
-  tab.store(:local, "how-did-you-know-that", newest, is_heard: false)
+  store_text(tab, newest, is_heard: false)
   tab.click("Wait until then")
   expect tab.texts(css(".clock time"))[0] <= "11:24"
 }
@@ -89,11 +91,11 @@ test "a control that was drawn for an older game only brings the page up to date
   tab = steps.open_muted()
   steps.load(tab, played(veteran(), shown))
   newest = played(veteran().after_bell(), missed)
-  tab.store(:local, "how-did-you-know-that", save.text_of(newest), is_heard: false)
+  store_text(tab, save.text_of(newest), is_heard: false)
   tab.click(control)
   wait(2s)
   expect tab.texts(css(".clock time")) == [clock.time_of(newest.hour.turn)]
-  expect tab.stored(:local, "how-did-you-know-that") == save.text_of(newest)
+  expect stored_text(tab) == save.text_of(newest)
 }
 
 // A tab that catches up jumps straight from one game to another, with none of the steps between.
@@ -112,7 +114,7 @@ test "nothing that was half chosen in one game carries over into another" {
   tab = steps.open_muted()
   steps.load(tab, played(veteran(), before))
   tab.click(control)
-  tab.store(:local, "how-did-you-know-that", save.text_of(played(veteran(), after)))
+  store_text(tab, save.text_of(played(veteran(), after)))
   caught_up = tab.screen()
   tab.reload()
   expect caught_up == tab.screen()
@@ -140,8 +142,7 @@ test "a walk that the bell interrupts doesn't go on in the next hour" {
 
 test "a damaged save starts a new game, and says so" {
   tab = open_tab("/")
-  tab.store(:local, "how-did-you-know-that", `{"moves": 7}`)
-  tab.reload()
+  steps.load_text(tab, `{"moves": 7}`)
   expect tab.has_text(css(".news"), "Your saved game couldn’t be read")
   tab.click("Kitchen")
   expect tab.texts(css(".clock time")) == ["11:02"]
@@ -158,26 +159,23 @@ test "a save comes back with its secrets, or else the page says so and keeps its
     whole.replace(`"bells":3`, `"bells":-1`),
   )
   tab = open_tab("/")
-  tab.store(:local, "how-did-you-know-that", text)
-  tab.reload()
+  steps.load_text(tab, text)
   is_lost = tab.count(css(".secret")) < 6
   expect is_lost == (text != whole)
   expect tab.has_text(css(".scene"), "couldn’t be read") == is_lost
 
   tab.click("Wait")
   expect not tab.has_text(css(".scene"), "couldn’t be read")
-  if is_lost {
-    expect tab.stored(:local, "how-did-you-know-that.unread") == text
-  }
+  if is_lost { expect steps.unread_text(tab) == text }
 }
 
 test "a saved hour that's cut short says so, until the next move" {
   tab = steps.open_muted()
   text = save.text_with(solutions.knowing_all(), [:walk(:guardroom), :walk(:chapel), :wait])
-  tab.store(:local, "how-did-you-know-that", text)
+  store_text(tab, text)
   for _ in 0..2 {
     tab.reload()
-    expect tab.texts(css(".clock time, .scene h2")) == ["11:02", "Guardroom"]
+    expect tab.texts(here_and_now) == ["11:02", "Guardroom"]
     expect tab.count(css(".secret")) == 6
     expect tab.has_text(css(".news"), "the hour has gone back to 11:02")
   }
@@ -208,8 +206,7 @@ test "the page says when it has dropped saved moves, and only then, wherever the
   dropped = each(List<Move>(), [Move.walk(:chapel)], [Move.pry, :wait])
   kept = played(veteran(), moves)
   tab = steps.open_muted()
-  tab.store(:local, "how-did-you-know-that", save.text_with(kept, dropped))
-  tab.reload()
+  steps.load_text(tab, save.text_with(kept, dropped))
 
   notice = "the hour has gone back to {clock.time_of(kept.hour.turn)}."
   front = css(if kept.hour.can_act() { ".scene" } else { "dialog" })
@@ -230,8 +227,7 @@ test "a save from before notes were dated still opens, and says where it now sto
     + `{"use":"bookcase"},{"plead":{"cite":["draught","dowager"]}},`
     + `{"use":"bookcase"},{"walk":"gallery"}]}`
   tab = open_tab("/")
-  tab.store(:local, "how-did-you-know-that", text)
-  tab.reload()
+  steps.load_text(tab, text)
   expect tab.texts(css(".accuser small")) == ["Count Sabato"]
   expect tab.has_text(css("dialog"), "the hour has gone back to 11:40.")
   expect tab.texts(css(".secret h3")) == ["The bookcase door"]

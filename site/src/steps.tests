@@ -1,8 +1,14 @@
-// Steps that the page tests share.
-import test_tabs { BrowserTab, open_tab }
+// Steps that the page tests share, and the parts of the page that many of them read.
+import test_tabs { BrowserTab, css, open_tab }
 import ./rules/game { Game }
 import ./rules/save
 import ./rules/solutions
+
+// This is spelled out apart from the page's own, so that the tests fail if that one changes.
+const save_key = "how-did-you-know-that"
+
+pub const here_and_now = css(".clock time, .scene h2")
+pub const in_inquiry = css("dialog .verdict strong, dialog .best")
 
 pub fn click_each(tab: BrowserTab, labels: [Str]) {
   for label in labels { tab.click(label) }
@@ -15,9 +21,21 @@ pub fn open_muted() -> BrowserTab {
   tab
 }
 
+pub fn stored_text(tab: BrowserTab) -> Text? { tab.stored(:local, save_key) }
+
+// The text of a save that couldn't be read, once the page has set it aside.
+pub fn unread_text(tab: BrowserTab) -> Text? { tab.stored(:local, "{save_key}.unread") }
+
+// Writes or clears the save, as another tab would. A tab that's frozen doesn't hear of it.
+pub fn store_text(tab: BrowserTab, text: Str?, is_heard: Bool = true) {
+  tab.store(:local, save_key, text, is_heard: is_heard)
+}
+
 // Comes back to a game that was saved earlier.
-pub fn load(tab: BrowserTab, game: Game) {
-  tab.store(:local, "how-did-you-know-that", save.text_of(game))
+pub fn load(tab: BrowserTab, game: Game) { load_text(tab, save.text_of(game)) }
+
+pub fn load_text(tab: BrowserTab, text: Str) {
+  store_text(tab, text)
   tab.reload()
 }
 
@@ -45,6 +63,8 @@ pub fn send(tab: BrowserTab, servant: Str, room: Str) {
 }
 
 pub fn sleep_through(tab: BrowserTab) { click_each(tab, ["Wait for the bell", "Wake at eleven"]) }
+
+pub fn start_over(tab: BrowserTab) { click_each(tab, ["How to play", "Start over", "Burn it"]) }
 
 // The start of a second hour, for someone who knows the watchword and about the poison.
 pub fn open_second_loop() -> BrowserTab {

@@ -1,12 +1,10 @@
 // Taking moves back, on the page.
 import test_tabs { BrowserTab, css, open_tab, wait }
-import ./steps { click_each, open_as_insider, send }
+import ./steps { click_each, here_and_now, in_inquiry, open_as_insider, send, stored_text }
 
 with test_tabs
 
-const here_and_now = css(".clock time, .scene h2")
 const nobody = "Nobody can explain it in this hour."
-const in_inquiry = css("dialog .verdict strong, dialog .best")
 
 const new_best: List<Text> = [
   "Above suspicion",
@@ -18,10 +16,10 @@ fn who_explains(tab: BrowserTab, fact: Str) -> Text {
 }
 
 fn expect_nothing_to_take_back(tab: BrowserTab) {
-  before = (tab.screen(), tab.stored(:local, "how-did-you-know-that"))
+  before = (tab.screen(), stored_text(tab))
   expect tab.is_disabled("Take back")
   tab.press("z")
-  expect (tab.screen(), tab.stored(:local, "how-did-you-know-that")) == before
+  expect (tab.screen(), stored_text(tab)) == before
 }
 
 test "each press undoes one move, as far as eleven" {
@@ -199,8 +197,7 @@ test "a long wait goes back two minutes at a time, in a save from before taking 
   text = `{"bells":1,"remembered":{"facts":["poison"],"leads":[],"rooms":[],"sightings":[],`
     + `"best_time":22},"moves":[{"walk":"kitchen"},{"consult":"mouse"}]}`
   tab = open_tab("/")
-  tab.store(:local, "how-did-you-know-that", text)
-  tab.reload()
+  steps.load_text(tab, text)
   tab.type("Time to look at", "4")
   click_each(tab, ["Wait until then", "Take back"])
   expect tab.texts(here_and_now) == ["11:06", "Kitchen"]

@@ -3,11 +3,10 @@ import test_tabs { BrowserTab, css, open_tab, role, wait }
 import ./rules/clock { time_of }
 import ./rules/court { Courtier }
 import ./rules/palace { Room }
-import ./steps
+import ./steps { here_and_now }
 
 with test_tabs
 
-const here_and_now = css(".clock time, .scene h2")
 const page = css("html")
 
 // Rests the pointer on a point of the screen, whatever is there, and gives the tips that show.

@@ -3,11 +3,10 @@ import test_tabs { css, open_tab, wait }
 import ./rules/game { Game, Move }
 import ./rules/save
 import ./rules/solutions { insider, played, waits }
-import ./steps { click_each, open_as_insider }
+import ./steps { click_each, open_as_insider, store_text, stored_text }
 
 with test_tabs
 
-const key = "how-did-you-know-that"
 const now = css(".clock time, .clock span:first-child, .scene h2")
 
 test "one key too many after waking doesn't end the new hour, and the letters work at once" {
@@ -57,16 +56,16 @@ test "however an hour begins, and wherever the focus was, Enter and Space make n
     },
   )
   if beginning is :waking | :retracing | :living_again | :waking_elsewhere {
-    tab.store(:local, key, save.text_of(ended))
+    store_text(tab, save.text_of(ended))
   }
 
   match beginning {
     :waking => tab.click("Wake at eleven")
     :retracing => tab.click("Retrace to 11:00, Courtyard")
     :living_again => tab.click("Live it once more")
-    :starting_over => click_each(tab, ["How to play", "Start over", "Burn it"])
+    :starting_over => steps.start_over(tab)
     :waking_elsewhere => open_tab("/").click("Wake at eleven")
-    :starting_over_elsewhere => click_each(open_tab("/"), ["How to play", "Start over", "Burn it"])
+    :starting_over_elsewhere => steps.start_over(open_tab("/"))
     :catching_up | :dropping_unsaved_moves => {
       if beginning == :dropping_unsaved_moves {
         tab.set_storage_full(true)
@@ -74,16 +73,16 @@ test "however an hour begins, and wherever the focus was, Enter and Space make n
         tab.set_storage_full(false)
       }
 
-      tab.store(:local, key, save.text_of(ended.after_bell()), is_heard: false)
+      store_text(tab, save.text_of(ended.after_bell()), is_heard: false)
       tab.press("enter")
     }
   }
 
   wait(1s)
-  before = tab.stored(:local, key)
+  before = stored_text(tab)
   for press in ["enter", "space", "enter"] { tab.press(press) }
   wait(2s)
-  expect tab.texts(css(".clock time")) == ["11:00"] and tab.stored(:local, key) == before
+  expect tab.texts(css(".clock time")) == ["11:00"] and stored_text(tab) == before
   expect tab.count(css("dialog")) == 0
 
   tab.press("x")

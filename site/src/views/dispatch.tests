@@ -2,7 +2,9 @@ import test_tabs { css, open_tab, wait }
 import ../rules/game { Move }
 import ../rules/save
 import ../rules/solutions { insider, played, waits }
-import ../steps { click_each, open_as_insider, propose, send, sleep_through }
+import ../steps {
+  click_each, open_as_insider, propose, send, sleep_through, store_text, stored_text,
+}
 
 with test_tabs
 
@@ -10,7 +12,7 @@ const time = css(".clock time")
 
 test "the page shows an errand before you confirm it, and cancelling costs nothing" {
   tab = open_as_insider()
-  before = tab.stored(:local, "how-did-you-know-that")
+  before = stored_text(tab)
   propose(tab, "Tam", "Antechamber")
   expect tab.texts(css(".preview p")) == [
     "Great Hall → Orangery → Hall of Mirrors → Antechamber",
@@ -22,7 +24,7 @@ test "the page shows an errand before you confirm it, and cancelling costs nothi
 
   tab.click("Cancel")
   expect tab.texts(time) == ["11:00"] and tab.count(css(".route, .dispatch")) == 0
-  expect tab.stored(:local, "how-did-you-know-that") == before
+  expect stored_text(tab) == before
 
   send(tab, "Tam", "Antechamber")
   expect tab.texts(time) == ["11:02"] and tab.count(css(".route, .dispatch")) == 0
@@ -89,9 +91,9 @@ test "a tab that has missed some moves doesn't send the errand that it showed" {
   tab = open_as_insider()
   propose(tab, "Tam", "Chapel")
   newest = save.text_of(played(insider(), waits(12)))
-  tab.store(:local, "how-did-you-know-that", newest, is_heard: false)
+  store_text(tab, newest, is_heard: false)
   tab.click("Send Tam")
-  expect tab.texts(time) == ["11:24"] and tab.stored(:local, "how-did-you-know-that") == newest
+  expect tab.texts(time) == ["11:24"] and stored_text(tab) == newest
 }
 
 test "choosing a servant stops a long walk" {

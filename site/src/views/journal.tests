@@ -3,7 +3,7 @@ import ../rules/court { Courtier }
 import ../rules/game { Game, Move }
 import ../rules/solutions { played, waits }
 import ../words/narration { listed }
-import ../steps { click_each, open_second_loop, sleep_through }
+import ../steps { click_each, here_and_now, open_second_loop, sleep_through }
 
 with test_tabs
 
@@ -69,7 +69,7 @@ test "a note isn't repeated before it arrives" {
   tab = steps.open_with_secrets()
   steps.wait_for_the_cooks_note(tab)
   holders = css("#secret-watchword .holders")
-  expect tab.texts(css(".clock time, .scene h2")) == ["11:28", "Duke’s Study"]
+  expect tab.texts(here_and_now) == ["11:28", "Duke’s Study"]
   expect tab.texts(holders) == ["Brandt and Roux can explain it."]
   tab.click(css("#secret-watchword summary"))
   expect tab.texts(css(".provenance"))[0]
@@ -86,7 +86,7 @@ test "gossip that gets there before the note is the account that's kept" {
   tab = steps.open_with_secrets()
   steps.slip_at_the_door(tab)
   click_each(tab, ["I was reading the breakfast menu", "Send for Roux"])
-  expect tab.texts(css(".clock time, .scene h2")) == ["11:20", "Duke’s Study"]
+  expect tab.texts(here_and_now) == ["11:20", "Duke’s Study"]
   expect tab.texts(css("#secret-watchword .holders"))
     == ["Ottavio, Brandt, Pia, Roux and Sabato can explain it."]
   tab.click(css("#secret-watchword summary"))

@@ -81,7 +81,7 @@ test "starting over forgets who you were asking about" {
   steps.warn_of_poison(tab)
   sleep_through(tab)
   tab.type("Suppose you were seen by", "Ottavio")
-  click_each(tab, ["How to play", "Start over", "Burn it"])
+  steps.start_over(tab)
   expect tab.has_text(css(".prediction"), "Pick a spot")
 }
 
