@@ -5,7 +5,7 @@ import ./rules/clock
 import ./rules/game { Game }
 import ./rules/palace
 import ./rules/save
-import ./rules/solutions { played, waits }
+import ./rules/solutions { played, read_the_menu, waits }
 import ./steps { click_each, here_and_now, open_as_insider, store_text, stored_text }
 
 with test_tabs
@@ -137,7 +137,7 @@ test "whatever a tab was about to do, catching up does none of it, heard of or n
   )
   tab = open_as_insider()
   fail_to_save(tab)
-  newest = save.text_of(played(solutions.insider(), solutions.first_warning[..2]))
+  newest = save.text_of(played(solutions.insider(), read_the_menu))
   store_text(tab, newest, is_heard: each(true, false))
   click_each(tab, choice)
   wait(3s)

@@ -19,15 +19,14 @@ test "the keys do nothing in a dialog or a list of names" {
   expect tab.texts(css(".clock time")) == ["11:00"]
 }
 
-// The Study at 11:42 has more choices and people than fit in its panel. The notebook's page is left
-// out, since it takes the focus too and is taller than the window.
+// The notebook's page is left out, since it takes the focus too and is taller than the window.
 test "every control is in plain view when Tab reaches it, in each layout and either direction" {
   set_time_limit(120s)
   (width, height) = each((1280, 720), (1000, 600), (360, 640))
   key = each("tab", "shift+tab")
   tab = steps.open_muted()
   tab.resize(width, height)
-  steps.load(tab, played(veteran(), solutions.by_the_tunnel()[..13] + waits(8)))
+  steps.load(tab, played(veteran(), solutions.to_a_crowded_study()))
 
   focused = css(":focus:not([role=tabpanel])")
   var reached = 0, hidden = List<Text>()

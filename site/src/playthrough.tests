@@ -9,7 +9,7 @@ import ./rules/hour { Challenge }
 import ./rules/palace { Room }
 import ./rules/plea { Plea }
 import ./rules/secrets { Fact, Pretext }
-import ./rules/solutions { played }
+import ./rules/solutions { played, stop_before }
 import ./steps { click_each }
 import ./words/clues
 import ./words/narration { activity, capitalized, listed }
@@ -163,8 +163,13 @@ test "the page does and shows what the rules say" {
   seed = each(0..15)
   var rng = random.new(seed)
   openings = [solutions.by_the_tunnel(), solutions.by_the_bookcase(), solutions.by_a_witness()]
+  errand_openings = [
+    stop_before(solutions.by_an_errand, :consult(:mouse)),
+    stop_before(solutions.by_an_errand, :walk(:back_stairs)),
+    solutions.by_an_errand,
+  ]
   var game = if seed >= 12 {
-    played(solutions.insider(), solutions.by_an_errand[..[1, 3, 15][seed - 12]])
+    played(solutions.insider(), errand_openings[seed - 12])
   } else if openings.get(seed % 4) is some(opening) {
     played(solutions.veteran(), opening[..opening.size * (seed / 4 + 1) / 3])
   } else {

@@ -3,7 +3,7 @@ import random
 import test_tabs { BoundingBox, BrowserTab, css, open_blank_tab, wait }
 import ./rules/clock
 import ./rules/game { Move }
-import ./rules/solutions { first_warning, insider, played }
+import ./rules/solutions { first_warning, insider, played, read_the_menu, stop_before }
 import ./steps { here_and_now }
 
 with test_tabs
@@ -68,13 +68,13 @@ test "on a phone, taps on Take back go back as far as eleven, and then do nothin
 
 test "on a tablet, a second press on Take back doesn't ring the bell" {
   pointer = each(Pointer.finger, Pointer.mouse)
-  tab = open_screen(1024, 768, pointer, solutions.by_an_errand[..13])
+  tab = open_screen(1024, 768, pointer, stop_before(solutions.by_an_errand, :use(:chandelier)))
   press(tab, pointer, bring_to(tab, "Take back", each(384.0, 720.0)), times: 2)
   expect tab.texts(here_and_now) == ["11:22", "Duke’s Study"] and tab.count(css("dialog")) == 0
 }
 
 test "on a phone, taps on Wait don't walk you out of the room" {
-  tab = open_screen(390, 800, :finger, first_warning[..2])
+  tab = open_screen(390, 800, :finger, read_the_menu)
   spot = bring_to(tab, "Wait", 400.0)
   press(tab, :finger, spot, times: 2)
   expect tab.texts(here_and_now) == ["11:08", "Kitchen"]
@@ -83,7 +83,7 @@ test "on a phone, taps on Wait don't walk you out of the room" {
 }
 
 test "on a tablet, a second tap on Wait doesn't ring the bell" {
-  tab = open_screen(1024, 768, :finger, solutions.by_the_tunnel()[..13])
+  tab = open_screen(1024, 768, :finger, stop_before(solutions.by_the_tunnel(), :use(:poison)))
   press(tab, :finger, bring_to(tab, "Wait", 384.0), times: 2)
   expect tab.texts(here_and_now) == ["11:30", "Duke’s Study"] and tab.count(css("dialog")) == 0
 }

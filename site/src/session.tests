@@ -2,7 +2,10 @@ import test_tabs { css, open_tab, wait }
 import ./rules/clock
 import ./rules/game { Game }
 import ./rules/save
-import ./rules/solutions { first_warning, played, veteran, waits }
+import ./rules/solutions {
+  early_at_the_door, first_warning, played, slip_vouched_for, stop_before, tunnel_slip, veteran,
+  waits, watchword_slip,
+}
 import ./steps {
   click_each, here_and_now, open_second_loop, slip_at_the_door, store_text, stored_text,
 }
@@ -70,8 +73,6 @@ test "a tab that has missed some moves doesn't wait past the time that you picke
 
 // Each newer game is one that would accept the old page's move, or has a slip that has to stand.
 test "a control that was drawn for an older game only brings the page up to date" {
-  slip = first_warning[..6] + [Move.use(:watchword)]
-  other_slip: List<Move> = [:walk(:kitchen), :walk(:cellar), :use(:tunnel)]
   cases: List<(List<Move>, Text, List<Move>)> = [
     ([], "Wait", waits(2)),
     ([], "Wait for the bell", first_warning),
@@ -79,10 +80,10 @@ test "a control that was drawn for an older game only brings the page up to date
     ([], "Go to the Laundry", waits(2)),
     ([], "Chat about Tam’s boots", waits(12)),
     ([], "Ask Tam’s plans", waits(12)),
-    (first_warning[..7], "Give the watchword", first_warning[..6]),
+    (stop_before(first_warning, :use(:watchword)), "Give the watchword", early_at_the_door),
     (waits(1), "Take back", waits(3)),
-    (first_warning[..6], "Take back", slip),
-    (slip, "A lucky guess", other_slip),
+    (early_at_the_door, "Take back", watchword_slip),
+    (watchword_slip, "A lucky guess", tunnel_slip),
     (waits(30), "Wake at eleven", solutions.by_the_tunnel()),
     (first_warning + waits(21), "Retrace to 11:16, Duke’s Study", solutions.by_the_tunnel()),
     (solutions.by_the_tunnel(), "Live it once more", first_warning + waits(21)),
@@ -100,14 +101,12 @@ test "a control that was drawn for an older game only brings the page up to date
 
 // A tab that catches up jumps straight from one game to another, with none of the steps between.
 test "nothing that was half chosen in one game carries over into another" {
-  slip = first_warning[..6] + [Move.use(:watchword)]
-  other_slip: List<Move> = [:walk(:kitchen), :walk(:cellar), :use(:tunnel)]
-  second_slip = slip + [Move.plead(:cite(:menu, :cook)), :use(:traitor)]
+  second_slip = slip_vouched_for + [Move.use(:traitor)]
   guess = [Move.plead(:lucky_guess)]
   cases: List<(List<Move>, Text, List<Move>)> = [
     (waits(1), css(`#lane-page [data-tip="11:00, Courtyard"]`), [:walk(:kitchen)]),
-    (slip, "I was reading the breakfast menu", second_slip),
-    (slip + guess, "Sit out the hour", other_slip + guess),
+    (watchword_slip, "I was reading the breakfast menu", second_slip),
+    (watchword_slip + guess, "Sit out the hour", tunnel_slip + guess),
     (first_warning + waits(21), css("dialog h2"), waits(30)),
   ]
   (before, control, after) = cases[each(0..cases.size)]
@@ -171,7 +170,8 @@ test "a save comes back with its secrets, or else the page says so and keeps its
 
 test "a saved hour that's cut short says so, until the next move" {
   tab = steps.open_muted()
-  text = save.text_with(solutions.knowing_all(), [:walk(:guardroom), :walk(:chapel), :wait])
+  text =
+    save.text_with(solutions.knowing_only_secrets(), [:walk(:guardroom), :walk(:chapel), :wait])
   store_text(tab, text)
   for _ in 0..2 {
     tab.reload()
@@ -188,16 +188,14 @@ test "a saved hour that's cut short says so, until the next move" {
 
 // A dialog covers the rest of the page, so the notice has to be in whichever is open.
 test "the page says when it has dropped saved moves, and only then, wherever the hour stops" {
-  slip = first_warning[..6] + [Move.use(:watchword)]
-
   // Each has the presses that keep the notice, and the one that ends it.
   stops: List<(List<Move>, List<Text>, Text)> = [
     ([], ["This hour"], "Wait"),
     (first_warning, ["Unmute the bell"], "Go to the Antechamber"),
     (first_warning, [], "Take back"),
-    (slip, ["I was reading the breakfast menu"], "Send for Roux"),
-    (slip, [], "A lucky guess"),
-    (slip + [Move.plead(:lucky_guess)], ["Sit out the hour"], "Wake at eleven"),
+    (watchword_slip, ["I was reading the breakfast menu"], "Send for Roux"),
+    (watchword_slip, [], "A lucky guess"),
+    (watchword_slip + [Move.plead(:lucky_guess)], ["Sit out the hour"], "Wake at eleven"),
     (waits(30), [], "Wake at eleven"),
     (first_warning + waits(21), [], "Retrace to 11:16, Duke’s Study"),
     (solutions.by_the_tunnel(), [], "Live it once more"),

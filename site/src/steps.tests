@@ -41,7 +41,7 @@ pub fn load_text(tab: BrowserTab, text: Str) {
 
 pub fn open_with_secrets() -> BrowserTab {
   tab = open_muted()
-  load(tab, solutions.knowing_all())
+  load(tab, solutions.knowing_only_secrets())
   tab
 }
 

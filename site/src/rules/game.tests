@@ -1,4 +1,7 @@
-import ./solutions { first_warning, insider, played, veteran, waits }
+import ./solutions {
+  first_warning, insider, played, slip_vouched_for, stop_before, tunnel_slip, veteran, waits,
+  watchword_slip,
+}
 
 test "the Duke can be saved by the tunnel, by the bookcase, or with a witness's help" {
   for moves in [solutions.by_the_tunnel(), solutions.by_the_bookcase(), solutions.by_a_witness()] {
@@ -14,13 +17,13 @@ test "a newcomer learns each danger by preventing the one before" {
   game = played(game, first_warning + waits(21)).after_bell()
   expect game.notebook.facts == Set.of([Fact.watchword, :poison, :chandelier])
 
-  game = played(game, solutions.by_a_witness()[..13] + waits(17)).after_bell()
+  game = played(game, solutions.second_warning + waits(17)).after_bell()
   expect game.notebook.facts == Set.of([Fact.watchword, :poison, :chandelier, :traitor])
   expect game.bells == 3
 }
 
 test "a pretext doesn't teach its fact, and a fact that you don't know can't be used" {
-  game = played(Game(), first_warning[..7])
+  game = played(Game(), stop_before(first_warning, :use(:watchword)))
   expect game.notebook.leads == Set.of([Pretext.menu, :mouse]) and game.notebook.facts.is_empty()
   expect not game.allows(:use(:watchword))
 }
@@ -36,7 +39,7 @@ test "last hour's cover story is no help in this one" {
 }
 
 test "an arrest tells you how you might have known" {
-  game = played(veteran(), [:walk(:kitchen), :walk(:cellar), :use(:tunnel), :plead(:the_truth)])
+  game = played(veteran(), tunnel_slip + [Move.plead(:the_truth)])
   expect game.is_over() and game.notebook.leads == Set.of([Pretext.boots, :romance])
 }
 
@@ -46,7 +49,7 @@ test "you can't pry while you're watched" {
 }
 
 test "you see through open doors, but not through the Duke's" {
-  game = played(Game(), first_warning[..7])
+  game = played(Game(), stop_before(first_warning, :use(:watchword)))
   expect game.notebook.whereabouts(:cook, 0, none) == Room.kitchen
   expect game.notebook.whereabouts(:cook, 6, none) is none
   expect not game.notebook.has_met(:duke)
@@ -97,16 +100,21 @@ test "there's one errand in an hour, and it leaves no story, no miracle and no t
 }
 
 test "a win that leaves the file open sets no best time, and one that ends at noon does" {
-  unseen: List<Move> = [:walk(:kitchen), :walk(:cellar), :wait, :use(:tunnel)]
-  open = played(veteran(), unseen + solutions.by_the_bookcase()[4..])
+  open = played(veteran(), solutions.with_the_file_open())
   expect open.verdict() == Verdict.file_stays_open and open.notebook.best_time is none
 
-  last_minute = played(veteran(), solutions.by_the_bookcase()[..28] + [Move.wait, :use(:poison)])
+  last_minute = played(
+    veteran(),
+    stop_before(solutions.by_the_bookcase(), :use(:poison)) + [Move.wait, :use(:poison)],
+  )
   expect last_minute.has_set_best_time() and last_minute.after_bell().notebook.best_time == noon
 }
 
 test "taking back retreads an hour as far as eleven, with the notebook as it is" {
-  moves = each(solutions.by_an_errand[..14].list(), solutions.by_a_witness()[..23].list())
+  moves = each(
+    stop_before(solutions.by_an_errand, :use(:traitor)),
+    stop_before(solutions.by_a_witness(), :use(:traitor)),
+  )
   last = played(insider(), moves)
   var game = copy last
   for count in reverse 0..moves.size {
@@ -131,13 +139,17 @@ test "the notebook keeps the secret, lead, room and plans of moves that are take
 }
 
 test "a challenge, a note and the end of the hour can't be taken back" {
-  slip = first_warning[..6] + [Move.use(:watchword)]
-  noted = slip + [Move.plead(:cite(:menu, :cook))]
-  for moves in [slip, noted, slip + [Move.plead(:lucky_guess)], waits(30), solutions.by_an_errand] {
+  for moves in [
+    watchword_slip,
+    slip_vouched_for,
+    watchword_slip + [Move.plead(:lucky_guess)],
+    waits(30),
+    solutions.by_an_errand,
+  ] {
     expect not played(insider(), moves).can_take_back()
   }
 
-  retraced = played(insider(), noted + waits(19)).relived_to(12).taken_back()
-  expect retraced.moves() == noted and not retraced.can_take_back()
+  retraced = played(insider(), slip_vouched_for + waits(19)).relived_to(12).taken_back()
+  expect retraced.moves() == slip_vouched_for and not retraced.can_take_back()
   expect played(insider(), waits(29)).can_take_back()
 }

@@ -61,10 +61,8 @@ test "a win that needed a witness is noted as one" {
 }
 
 test "the inquiry has nothing to quote for an unseen deed with no story" {
-  // At 11:06 the Count has left the Wine Cellar, and Tam hasn't reached the Stables.
-  unseen: List<Move> = [:walk(:kitchen), :walk(:cellar), :wait, :use(:tunnel)]
   tab = steps.open_muted()
-  steps.load(tab, played(veteran(), unseen + solutions.by_the_bookcase()[4..]))
+  steps.load(tab, played(veteran(), solutions.with_the_file_open()))
   expect tab.texts(css("dialog h3"))[0] == "11:06, Wine Cellar: you opened the tunnel"
   expect tab.texts(css("dialog .provenance"))[0]
     == "Nobody saw it, and nobody had a story for it at the time."

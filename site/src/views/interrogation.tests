@@ -1,20 +1,16 @@
 import test_tabs { BrowserTab, css }
 import ../rules/secrets { Fact }
-import ../rules/solutions { first_warning, played, veteran, waits }
+import ../rules/solutions {
+  first_warning, kitchen_to_study, played, read_the_menu, to_cellar, to_stables, veteran, waits,
+}
 import ../steps { click_each, load, open_muted }
 
 with test_tabs
 
-const to_cellar: List<Move> = [:walk(:kitchen), :walk(:cellar)]
-
-const to_stables: List<Move> = [
-  :walk(:great_hall), :walk(:orangery), :walk(:hedge_maze), :walk(:stables),
-]
-
 const to_gallery: List<Move> = [:walk(:kitchen), :walk(:back_stairs), :walk(:gallery)]
 
 // In the Study at 11:16, with a story for the watchword and none for anything else.
-fn to_study() -> List<Move> { first_warning[..2] + [Move.wait] + first_warning[3..8] }
+fn to_study() -> List<Move> { read_the_menu + [Move.wait] + kitchen_to_study }
 
 // Makes a slip after some moves, and reads the charge in the interrogation and again at the arrest.
 fn expect_charge(

@@ -106,7 +106,7 @@ test "where the timetable has gaps, the outlook says whose plans to ask" {
 // The Count alone sees you read the cellar book, and the cook alone sees you read the menu, so no
 // timetable shows either story arriving. Tam's plans aren't known.
 test "the outlook names whoever needs the story or would pass it on, unless their hour is known" {
-  var remembered = solutions.knowing_all().remembered, unknown = List<Courtier>()
+  var remembered = solutions.knowing_only_secrets().remembered, unknown = List<Courtier>()
   for courtier in [Courtier.duke, :captain, :cook, :count] {
     if each(true, false) { unknown.push(courtier) }
 

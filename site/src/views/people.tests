@@ -2,7 +2,7 @@ import test_tabs { BrowserTab, css }
 import ../rules/clock { Turn }
 import ../rules/game { Move }
 import ../rules/palace { Room }
-import ../rules/solutions { played, veteran }
+import ../rules/solutions { played, slip_vouched_for, stop_before, veteran }
 import ../steps { click_each, open_muted, sleep_through }
 
 with test_tabs
@@ -67,11 +67,10 @@ test "looking back, the plan has you where you were then" {
 // Between them, these hours have both hidden ways and a wait for a note.
 test "at any time that you look at, the plan has you where the game did, and on nobody's toes" {
   set_time_limit(120s)
-  vouched_for = solutions.first_warning[..6] + [Move.use(:watchword), :plead(:cite(:menu, :cook))]
   moves = each(
-    solutions.by_the_tunnel()[..14].list(),
-    solutions.by_the_bookcase()[..26].list(),
-    vouched_for + [Move.walk(:throne_room), :wait],
+    stop_before(solutions.by_the_tunnel(), :use(:chandelier)),
+    stop_before(solutions.by_the_bookcase(), :use(:traitor)),
+    slip_vouched_for + [Move.walk(:throne_room), :wait],
   )
 
   var game = veteran(), trail = List<Room>()

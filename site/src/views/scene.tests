@@ -1,7 +1,10 @@
 import test_tabs { css, open_tab, wait }
 import ../rules/game { Game }
 import ../rules/notebook { Notebook }
-import ../rules/solutions { first_warning, played, veteran, waits }
+import ../rules/solutions {
+  early_at_the_door, first_warning, kitchen_to_study, played, read_the_menu, stop_before, veteran,
+  waits,
+}
 import ../steps
 
 with test_tabs
@@ -68,7 +71,7 @@ test "you're told who is watching before you act, and who saw it afterward" {
     == ["Seen by {watchers}. This could explain your knowing about the watchword."]
   expect tab.texts(css(".diary span"))[1] == "Reading the breakfast menu. In front of {watchers}."
 
-  steps.load(tab, played(veteran(), first_warning[..8]))
+  steps.load(tab, played(veteran(), stop_before(first_warning, :use(:poison))))
   [bookcase, poison, chandelier, traitor] =
     tab.texts(css(".miracle small")) else panic("four secrets can be used here")
   expect bookcase == "In front of Duke Ottavio, Pia the maid and anyone in the Library"
@@ -79,7 +82,7 @@ test "you're told who is watching before you act, and who saw it afterward" {
 
 test "a hidden way's report counts whoever was at the far end" {
   tab = steps.open_muted()
-  steps.load(tab, played(veteran(), solutions.by_the_tunnel()[..5]))
+  steps.load(tab, played(veteran(), stop_before(solutions.by_the_tunnel(), :use(:tunnel))))
   tab.click("Take the tunnel")
   expect tab.texts(css(".news small")) == ["Tam the page can explain it."]
 
@@ -92,7 +95,7 @@ test "a hidden way's report counts whoever was at the far end" {
 test "you overhear gossip only in your own room" {
   stays_behind = each(true, false)
   tab = steps.open_muted()
-  steps.load(tab, played(veteran(), first_warning[..6]))
+  steps.load(tab, played(veteran(), early_at_the_door))
   tab.click(if stays_behind { "Wait" } else { "Hall of Mirrors" })
   expect tab.texts(css(".gossip"))
     == if stays_behind {
@@ -108,7 +111,7 @@ test "you overhear gossip only in your own room" {
 test "a note that's read in your room isn't taken for gossip" {
   tab = steps.open_muted()
   after_the_maid = waits(3) + [Move.consult(:mouse)]
-  steps.load(tab, played(veteran(), first_warning[..2] + after_the_maid + first_warning[3..8]))
+  steps.load(tab, played(veteran(), read_the_menu + after_the_maid + kitchen_to_study))
   tab.click("Warn him of the poison")
   steps.click_each(tab, ["I was chatting about the dead mouse", "Send for Roux"])
   expect tab.has_text(css("#secret-poison .holders"), "Ottavio")
@@ -119,7 +122,7 @@ test "a note that's read in your room isn't taken for gossip" {
 test "Tab doesn't put the focus on a choice that's hidden behind the exits" {
   tab = steps.open_muted()
   tab.resize(1280, 720)
-  steps.load(tab, played(veteran(), solutions.by_the_tunnel()[..13] + waits(8)))
+  steps.load(tab, played(veteran(), solutions.to_a_crowded_study()))
   tab.press_in("Denounce the Count", "tab")
   chat = "Chat about Lady Vesper’s youth"
   expect tab.is_focused(chat)
