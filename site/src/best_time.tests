@@ -1,27 +1,16 @@
-import test_tabs { BrowserTab, css, open_tab }
+import test_tabs { css, open_tab }
 import ./steps { click_each, in_inquiry, open_as_insider }
 
 with test_tabs
 
 const in_notebook = css(".journal .best")
 
-fn come_by_the_tunnel(tab: BrowserTab) {
-  click_each(tab, ["Chat about Tam’s boots", "Kitchen", "Read the breakfast menu"])
-  click_each(tab, ["Chat about the dead mouse", "Wine Cellar", "Take the tunnel"])
-  click_each(tab, ["Read the stable slate", "Hedge Maze", "Orangery"])
-}
-
-fn do_the_rest(tab: BrowserTab) {
-  click_each(tab, ["Hall of Mirrors", "Antechamber", "Give the watchword"])
-  click_each(tab, ["Chat about Pia’s dusting", "Warn him of the poison"])
-  click_each(tab, ["Warn him of the chandelier", "Denounce the Count"])
-}
-
 test "only an earlier win above suspicion is a new best time" {
   set_time_limit(120s)
   tab = open_as_insider()
-  come_by_the_tunnel(tab)
-  do_the_rest(tab)
+  steps.tunnel_to_the_orangery(tab)
+  steps.go_in_and_warn_twice(tab)
+  tab.click("Denounce the Count")
   expect tab.texts(css(".accuser small, .clock time")) == ["11:30", "Duke Ottavio"]
   click_each(tab, ["I was reading the stable slate", "Send for Tam"])
   expect tab.texts(css(".clock time")) == ["11:40"]
@@ -36,10 +25,11 @@ test "only an earlier win above suspicion is a new best time" {
 
   tab.click("Live it once more")
   expect tab.texts(css(".aim")) == ["Beat 11:44, and stay above suspicion."]
-  come_by_the_tunnel(tab)
+  steps.tunnel_to_the_orangery(tab)
   expect tab.texts(css(".clock time")) == ["11:18"]
   steps.send(tab, "Tam", "Duke’s Study")
-  do_the_rest(tab)
+  steps.go_in_and_warn_twice(tab)
+  tab.click("Denounce the Count")
   for _ in 0..2 {
     expect tab.texts(in_inquiry) == ["Above suspicion", "11:34 is a new best time."]
     expect tab.texts(in_notebook) == ["Your best time is 11:34."]

@@ -1,61 +1,30 @@
 // Pressing "Take back" or "Wait" again, in the same spot of the screen.
 import random
-import test_tabs { BoundingBox, BrowserTab, css, open_blank_tab, wait }
+import test_tabs { BoundingBox, BrowserTab, css, wait }
 import ./rules/clock
 import ./rules/game { Move }
 import ./rules/solutions { first_warning, insider, played, read_the_menu, stop_before }
+import ./screen { Pointer, open_window }
 import ./steps { here_and_now }
 
 with test_tabs
 
-const page = css("html")
-
-type Pointer = finger | mouse
-
-fn open_screen(width: Int, height: Int, pointer: Pointer, moves: [Move]) -> BrowserTab {
-  tab = open_blank_tab()
-  if pointer == :finger { tab.add_touch_screen() }
-  tab.resize(width, height)
-  tab.set_frame_rate(4)
-  tab.visit("/")
-  tab.click("Mute the bell")
-  steps.load(tab, played(insider(), moves))
-  tab
-}
-
-fn scroll_page(tab: BrowserTab, distance: F64) {
-  tab.scroll_by(css(".clock"), 0.0, distance)
-  wait(1s)
-}
-
 // Scrolls a button as near to `y` on the screen as it goes, and says where it then is.
 fn bring_to(tab: BrowserTab, label: Str, y: F64) -> BoundingBox {
-  scroll_page(tab, tab.bounding_box(label).y - y)
+  screen.scroll_page(tab, tab.bounding_box(label).y - y)
   tab.bounding_box(label)
 }
 
 // Presses whatever is now in the middle of that part of the screen, once a second.
 fn press(tab: BrowserTab, pointer: Pointer, spot: BoundingBox, times: Int = 1) {
   for _ in 0..times {
-    (x, y) = (spot.x + spot.width / 2.0, spot.y + spot.height / 2.0 - tab.bounding_box(page).y)
-    match pointer {
-      :finger => {
-        tab.finger_down(page, x, y)
-        tab.finger_up()
-      }
-      :mouse => {
-        tab.point_at(page, x, y)
-        tab.pointer_down()
-        tab.pointer_up()
-      }
-    }
-
+    screen.press(tab, pointer, screen.point_in(spot))
     wait(1s)
   }
 }
 
 test "on a phone, taps on Take back go back as far as eleven, and then do nothing" {
-  tab = open_screen(390, 800, :finger, first_warning + [Move.walk(:throne_room)])
+  tab = open_window(390, 800, pointer: :finger, moves: first_warning + [Move.walk(:throne_room)])
   spot = bring_to(tab, "Take back", 400.0)
   press(tab, :finger, spot, times: 2)
   expect tab.texts(here_and_now) == ["11:16", "Duke’s Study"] and tab.count(css("dialog")) == 0
@@ -68,13 +37,18 @@ test "on a phone, taps on Take back go back as far as eleven, and then do nothin
 
 test "on a tablet, a second press on Take back doesn't ring the bell" {
   pointer = each(Pointer.finger, Pointer.mouse)
-  tab = open_screen(1024, 768, pointer, stop_before(solutions.by_an_errand, :use(:chandelier)))
+  tab = open_window(
+    1024,
+    768,
+    pointer: pointer,
+    moves: stop_before(solutions.by_an_errand, :use(:chandelier)),
+  )
   press(tab, pointer, bring_to(tab, "Take back", each(384.0, 720.0)), times: 2)
   expect tab.texts(here_and_now) == ["11:22", "Duke’s Study"] and tab.count(css("dialog")) == 0
 }
 
 test "on a phone, taps on Wait don't walk you out of the room" {
-  tab = open_screen(390, 800, :finger, read_the_menu)
+  tab = open_window(390, 800, pointer: :finger, moves: read_the_menu)
   spot = bring_to(tab, "Wait", 400.0)
   press(tab, :finger, spot, times: 2)
   expect tab.texts(here_and_now) == ["11:08", "Kitchen"]
@@ -83,7 +57,12 @@ test "on a phone, taps on Wait don't walk you out of the room" {
 }
 
 test "on a tablet, a second tap on Wait doesn't ring the bell" {
-  tab = open_screen(1024, 768, :finger, stop_before(solutions.by_the_tunnel(), :use(:poison)))
+  tab = open_window(
+    1024,
+    768,
+    pointer: :finger,
+    moves: stop_before(solutions.by_the_tunnel(), :use(:poison)),
+  )
   press(tab, :finger, bring_to(tab, "Wait", 384.0), times: 2)
   expect tab.texts(here_and_now) == ["11:30", "Duke’s Study"] and tab.count(css("dialog")) == 0
 }
@@ -113,7 +92,7 @@ test "in any window, each press in the same spot is the same move, or else does 
   hour = hours[seed % hours.size]
   moves = hour[..rng.below(hour.size)]
   var game = played(insider(), moves)
-  tab = open_screen(width, height, pointer, moves)
+  tab = open_window(width, height, pointer: pointer, moves: moves)
   tab.set_storage_full(rng.below(3) == 0)
 
   // A press also closes an errand's form.
@@ -141,7 +120,7 @@ test "in any window, each press in the same spot is the same move, or else does 
 test "in any window, the bell's dialog isn't under a finger that was pressing Wait" {
   set_time_limit(120s)
   (width, height) = windows[each(0..windows.size)]
-  tab = open_screen(width, height, :finger, first_warning + solutions.waits(20))
+  tab = open_window(width, height, pointer: :finger, moves: first_warning + solutions.waits(20))
   spot = bring_to(tab, "Wait", F64(height / 2))
   press(tab, :finger, spot)
   expect tab.is_visible("Wake at eleven") and not tab.bounding_box(css("dialog")).overlaps(spot)

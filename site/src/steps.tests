@@ -133,22 +133,24 @@ pub fn open_fourth_loop() -> BrowserTab {
   tab
 }
 
-pub fn win_by_the_tunnel(tab: BrowserTab) {
+// Arranges a story for everything but the chandelier, and reaches the Orangery at 11:18.
+pub fn tunnel_to_the_orangery(tab: BrowserTab) {
   click_each(tab, ["Chat about Tam’s boots", "Kitchen", "Read the breakfast menu"])
-  click_each(tab, [
-    "Chat about the dead mouse",
-    "Wine Cellar",
-    "Take the tunnel",
-    "Read the stable slate",
-  ])
-  click_each(tab, [
-    "Hedge Maze", "Orangery", "Hall of Mirrors", "Antechamber", "Give the watchword",
-  ])
-  click_each(tab, [
-    "Chat about Pia’s dusting",
-    "Warn him of the poison",
-    "Warn him of the chandelier",
-  ])
+  click_each(tab, ["Chat about the dead mouse", "Wine Cellar", "Take the tunnel"])
+  click_each(tab, ["Read the stable slate", "Hedge Maze", "Orangery"])
+}
+
+// Goes on from the Orangery, and leaves only the Count to denounce.
+pub fn go_in_and_warn_twice(tab: BrowserTab) {
+  click_each(tab, ["Hall of Mirrors", "Antechamber", "Give the watchword"])
+  click_each(tab, ["Chat about Pia’s dusting", "Warn him of the poison"])
+  tab.click("Warn him of the chandelier")
+}
+
+// The Duke hears of the slate only at 11:42, from Lady Vesper.
+pub fn win_by_the_tunnel(tab: BrowserTab) {
+  tunnel_to_the_orangery(tab)
+  go_in_and_warn_twice(tab)
   for _ in 0..6 { tab.click("Wait") }
   tab.click("Denounce the Count")
 }

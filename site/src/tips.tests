@@ -3,35 +3,25 @@ import test_tabs { BrowserTab, css, open_tab, role, wait }
 import ./rules/clock { time_of }
 import ./rules/court { Courtier }
 import ./rules/palace { Room }
+import ./screen { Point, open_window, point_in }
 import ./steps { here_and_now }
 
 with test_tabs
 
-const page = css("html")
-
 // Rests the pointer on a point of the screen, whatever is there, and gives the tips that show.
-fn rest_at(tab: BrowserTab, x: F64, y: F64) -> List<Text> {
-  tab.point_at(page, x, y - tab.bounding_box(page).y)
+fn rest_at(tab: BrowserTab, point: Point) -> List<Text> {
+  screen.move_mouse(tab, point)
   wait(1s)
   tab.texts(role(:tooltip))
 }
 
 fn rest_on(tab: BrowserTab, target: Str) -> List<Text> {
-  box = tab.bounding_box(target)
-  rest_at(tab, box.x + box.width / 2.0, box.y + box.height / 2.0)
+  rest_at(tab, point_in(tab.bounding_box(target)))
 }
 
 fn click_there(tab: BrowserTab) {
-  tab.pointer_down()
-  tab.pointer_up()
+  screen.click(tab)
   wait(2s)
-}
-
-fn open_window(width: Int, height: Int) -> BrowserTab {
-  tab = steps.open_as_insider()
-  tab.set_frame_rate(10)
-  tab.resize(width, height)
-  tab
 }
 
 test "a room's tip doesn't stand in for the room below, or take its click" {
@@ -61,8 +51,7 @@ test "wherever the pointer rests on the plan, the tip and the click are that roo
   tab = open_window(width, height)
   tab.click("Great Hall")
   tab.type("Time to look at", "20")
-  tab.scroll_by(css(".clock"), 0.0, -2000.0)
-  wait(1s)
+  screen.scroll_page(tab, -2000.0)
 
   boxes = tab.bounding_boxes(css(".floor"))
   var last = List<Text>()
@@ -72,8 +61,7 @@ test "wherever the pointer rests on the plan, the tip and the click are that roo
     arrival = time_of(1 + steps_away)
     tips: List<Text> = if steps_away == 0 { [] } else { ["Arrive at {arrival}"] }
     for depth in [0.15, 0.93] {
-      box = boxes[i]
-      expect rest_at(tab, box.x + box.width / 2.0, box.y + box.height * depth) == tips
+      expect rest_at(tab, point_in(boxes[i], depth: depth)) == tips
     }
 
     last = [arrival, room.title]
