@@ -1,5 +1,5 @@
 import test_tabs { css, open_tab }
-import ./rules/solutions { played, veteran, waits }
+import ./rules/solutions { played, veteran }
 import ./steps
 
 with test_tabs

@@ -10,9 +10,9 @@ import ./rules/palace { Room }
 import ./rules/plea { Plea }
 import ./rules/secrets { Fact, Pretext }
 import ./rules/solutions { played, stop_before }
-import ./steps { click_each }
+import ./steps
 import ./words/clues
-import ./words/narration { activity, capitalized, listed }
+import ./words/narration { activity, listed }
 import ./words/questioning
 import ./words/setting
 

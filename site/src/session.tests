@@ -1,123 +1,8 @@
+// What cuts short a walk, or an errand that you haven't sent. saving/ has the tests of the save.
 import test_tabs { css, open_tab, wait }
-import ./rules/clock
-import ./rules/game { Game }
-import ./rules/save
-import ./rules/solutions {
-  early_at_the_door, first_warning, played, slip_vouched_for, stop_before, tunnel_slip, veteran,
-  waits, watchword_slip,
-}
-import ./steps {
-  click_each, here_and_now, open_second_loop, slip_at_the_door, store_text, stored_text,
-}
+import ./steps { click_each, open_as_insider }
 
 with test_tabs
-
-test "a reload keeps the hour, and is no escape from an interrogation" {
-  tab = open_second_loop()
-  slip_at_the_door(tab)
-  tab.reload()
-  expect tab.is_visible("How did you know that?")
-  click_each(tab, ["I was reading the breakfast menu", "Send for Pia"])
-  tab.reload()
-  expect tab.texts(css(".clock span")) == ["Loop 2", "40 minutes to the bell"]
-  expect tab.texts(css(".scene h2")) == ["Duke’s Study"]
-}
-
-test "all that an hour taught outlasts the bell, however it ended and however it's retraced" {
-  is_arrested = each(true, false)
-  waking = each("Wake at eleven", "Retrace to 11:02, Kitchen")
-  can_save = each(true, false)
-  tab = open_second_loop()
-  tab.set_storage_full(not can_save)
-  click_each(tab, ["Kitchen", "Ask Roux’s plans", "Chat about the dead mouse", "Back Stairs"])
-  click_each(tab, ["Long Gallery", "Music Room", "Clock Tower", "Turn the telescope on the palace"])
-  click_each(tab, ["Music Room", "Long Gallery", "Antechamber"])
-  if is_arrested {
-    click_each(tab, ["Give the watchword", "A lucky guess", "Sit out the hour"])
-  } else {
-    tab.click("Wait for the bell")
-  }
-
-  tab.type("Moves to repeat", "1")
-  tab.click(waking)
-  if can_save { tab.reload() }
-  expect tab.is_visible("Loop 3")
-  expect tab.texts(css(".secret h3")) == ["The watchword", "The bookcase door", "The poisoned cup"]
-  expect tab.texts(css("#secret-poison li")) == ["Chat about the dead mouse, with Madame Roux"]
-  expect tab.count(css("#secret-watchword li:not(.wanting)")) == if is_arrested { 2 } else { 0 }
-  expect tab.texts(css("#lane-cook .stay text")) == ["Kitchen"]
-  expect tab.count(css("#lane-cook .spot")) == 30
-  expect tab.count(css(".nameplate:not(.unvisited)")) == 8
-  expect tab.texts(css(".pencil")) == List.filled(3, "Nobody can explain it in this hour.")
-}
-
-test "two tabs play one game" {
-  first = steps.open_muted()
-  second = open_tab("/")
-  first.click("Kitchen")
-  second.click("Read the breakfast menu")
-  first.click("Wait for the bell")
-  second.click("Wake at eleven")
-  expect first.texts(css(".clock span")) == ["Loop 2", "60 minutes to the bell"]
-  expect first.count(css("dialog")) == 0 and first.count(css(".loose-ends p")) == 1
-}
-
-test "a tab that has missed some moves doesn't wait past the time that you picked" {
-  tab = steps.open_muted()
-  tab.type("Time to look at", "12")
-  newest = save.text_of(played(Game(), waits(10)))
-  store_text(tab, newest, is_heard: false)
-  tab.click("Wait until then")
-  expect tab.texts(css(".clock time"))[0] <= "11:24"
-}
-
-// Each newer game is one that would accept the old page's move, or has a slip that has to stand.
-test "a control that was drawn for an older game only brings the page up to date" {
-  cases: List<(List<Move>, Text, List<Move>)> = [
-    ([], "Wait", waits(2)),
-    ([], "Wait for the bell", first_warning),
-    ([], "Kitchen", waits(2)),
-    ([], "Go to the Laundry", waits(2)),
-    ([], "Chat about Tam’s boots", waits(12)),
-    ([], "Ask Tam’s plans", waits(12)),
-    (stop_before(first_warning, :use(:watchword)), "Give the watchword", early_at_the_door),
-    (waits(1), "Take back", waits(3)),
-    (early_at_the_door, "Take back", watchword_slip),
-    (watchword_slip, "A lucky guess", tunnel_slip),
-    (waits(30), "Wake at eleven", solutions.by_the_tunnel()),
-    (first_warning + waits(21), "Retrace to 11:16, Duke’s Study", solutions.by_the_tunnel()),
-    (solutions.by_the_tunnel(), "Live it once more", first_warning + waits(21)),
-  ]
-  (shown, control, missed) = cases[each(0..cases.size)]
-  tab = steps.open_muted()
-  steps.load(tab, played(veteran(), shown))
-  newest = played(veteran().after_bell(), missed)
-  store_text(tab, save.text_of(newest), is_heard: false)
-  tab.click(control)
-  wait(2s)
-  expect tab.texts(css(".clock time")) == [clock.time_of(newest.hour.turn)]
-  expect stored_text(tab) == save.text_of(newest)
-}
-
-// A tab that catches up jumps straight from one game to another, with none of the steps between.
-test "nothing that was half chosen in one game carries over into another" {
-  second_slip = slip_vouched_for + [Move.use(:traitor)]
-  guess = [Move.plead(:lucky_guess)]
-  cases: List<(List<Move>, Text, List<Move>)> = [
-    (waits(1), css(`#lane-page [data-tip="11:00, Courtyard"]`), [:walk(:kitchen)]),
-    (watchword_slip, "I was reading the breakfast menu", second_slip),
-    (watchword_slip + guess, "Sit out the hour", tunnel_slip + guess),
-    (first_warning + waits(21), css("dialog h2"), waits(30)),
-  ]
-  (before, control, after) = cases[each(0..cases.size)]
-  tab = steps.open_muted()
-  steps.load(tab, played(veteran(), before))
-  tab.click(control)
-  store_text(tab, save.text_of(played(veteran(), after)))
-  caught_up = tab.screen()
-  tab.reload()
-  expect caught_up == tab.screen()
-}
 
 test "a long walk stops when you do something else, here or in another tab" {
   tab = open_tab("/")
@@ -139,101 +24,12 @@ test "a walk that the bell interrupts doesn't go on in the next hour" {
   expect tab.texts(css(".clock time")) == ["11:00"]
 }
 
-test "a damaged save starts a new game, and says so" {
-  tab = open_tab("/")
-  steps.load_text(tab, `{"moves": 7}`)
-  expect tab.has_text(css(".news"), "Your saved game couldn’t be read")
-  tab.click("Kitchen")
-  expect tab.texts(css(".clock time")) == ["11:02"]
-}
-
-test "a save comes back with its secrets, or else the page says so and keeps its text" {
-  whole = save.text_of(played(veteran(), first_warning))
-  text = each(
-    whole,
-    "{whole[..whole.size / 2]}",
-    whole.replace("wait", "dance"),
-    whole.replace("tunnel", "trapdoor"),
-    whole.replace(`["maid",0]`, `["maid",31]`),
-    whole.replace(`"bells":3`, `"bells":-1`),
-  )
-  tab = open_tab("/")
-  steps.load_text(tab, text)
-  is_lost = tab.count(css(".secret")) < 6
-  expect is_lost == (text != whole)
-  expect tab.has_text(css(".scene"), "couldn’t be read") == is_lost
-
-  tab.click("Wait")
-  expect not tab.has_text(css(".scene"), "couldn’t be read")
-  if is_lost { expect steps.unread_text(tab) == text }
-}
-
-test "a saved hour that's cut short says so, until the next move" {
-  tab = steps.open_muted()
-  text =
-    save.text_with(solutions.knowing_only_secrets(), [:walk(:guardroom), :walk(:chapel), :wait])
-  store_text(tab, text)
-  for _ in 0..2 {
-    tab.reload()
-    expect tab.texts(here_and_now) == ["11:02", "Guardroom"]
-    expect tab.count(css(".secret")) == 6
-    expect tab.has_text(css(".news"), "the hour has gone back to 11:02")
-  }
-
-  tab.click("Wait")
-  expect not tab.screen().contains("gone back")
-  tab.reload()
-  expect not tab.screen().contains("gone back") and tab.texts(css(".clock time")) == ["11:04"]
-}
-
-// A dialog covers the rest of the page, so the notice has to be in whichever is open.
-test "the page says when it has dropped saved moves, and only then, wherever the hour stops" {
-  // Each has the presses that keep the notice, and the one that ends it.
-  stops: List<(List<Move>, List<Text>, Text)> = [
-    ([], ["This hour"], "Wait"),
-    (first_warning, ["Unmute the bell"], "Go to the Antechamber"),
-    (first_warning, [], "Take back"),
-    (watchword_slip, ["I was reading the breakfast menu"], "Send for Roux"),
-    (watchword_slip, [], "A lucky guess"),
-    (watchword_slip + [Move.plead(:lucky_guess)], ["Sit out the hour"], "Wake at eleven"),
-    (waits(30), [], "Wake at eleven"),
-    (first_warning + waits(21), [], "Retrace to 11:16, Duke’s Study"),
-    (solutions.by_the_tunnel(), [], "Live it once more"),
-  ]
-  (moves, idle_presses, next_move) = stops[each(0..stops.size)]
-  dropped = each(List<Move>(), [Move.walk(:chapel)], [Move.pry, :wait])
-  kept = played(veteran(), moves)
-  tab = steps.open_muted()
-  steps.load_text(tab, save.text_with(kept, dropped))
-
-  notice = "the hour has gone back to {clock.time_of(kept.hour.turn)}."
-  front = css(if kept.hour.can_act() { ".scene" } else { "dialog" })
-  expect tab.has_text(front, notice) == not dropped.is_empty()
-  click_each(tab, idle_presses)
-  expect tab.has_text(front, notice) == not dropped.is_empty()
-  tab.click(next_move)
-  expect not tab.screen().contains("gone back")
-}
-
-// This was saved when a note counted from the challenge. The Duke then told the Count of it at
-// 11:40, in time for the second use of the bookcase. Now he's only just reading it.
-test "a save from before notes were dated still opens, and says where it now stops" {
-  text = `{"bells":1,"remembered":{"facts":["bookcase"],"leads":[],"rooms":[],"sightings":[]},`
-    + `"moves":[{"walk":"great_hall"},{"walk":"orangery"},`
-    + `"wait","wait","wait","wait","wait","wait","wait","wait",{"consult":"draught"},`
-    + `{"walk":"mirror_hall"},{"walk":"antechamber"},{"walk":"gallery"},{"walk":"library"},`
-    + `{"use":"bookcase"},{"plead":{"cite":["draught","dowager"]}},`
-    + `{"use":"bookcase"},{"walk":"gallery"}]}`
-  tab = open_tab("/")
-  steps.load_text(tab, text)
-  expect tab.texts(css(".accuser small")) == ["Count Sabato"]
-  expect tab.has_text(css("dialog"), "the hour has gone back to 11:40.")
-  expect tab.texts(css(".secret h3")) == ["The bookcase door"]
-}
-
-test "the game goes on when the browser can't save it" {
-  tab = open_tab("/")
-  tab.set_storage_full(true)
-  click_each(tab, ["Kitchen", "Wine Cellar"])
-  expect tab.texts(css(".scene h2")) == ["Wine Cellar"]
+test "an errand that isn't confirmed is dropped by any move, here or in another tab" {
+  tab = open_as_insider()
+  other = open_tab("/")
+  steps.propose(tab, "Tam", "Chapel")
+  (if each(true, false) { tab } else { other }).click("Kitchen")
+  expect tab.count(css(".route, .dispatch")) == 0
+  tab.click("Send Pia on an errand")
+  expect tab.is_disabled("Send Pia")
 }

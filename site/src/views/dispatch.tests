@@ -1,10 +1,7 @@
-import test_tabs { css, open_tab, wait }
+import test_tabs { css, wait }
 import ../rules/game { Move }
-import ../rules/save
 import ../rules/solutions { insider, played, waits }
-import ../steps {
-  click_each, open_as_insider, propose, send, sleep_through, store_text, stored_text,
-}
+import ../steps { click_each, open_as_insider, propose, send, sleep_through, stored_text }
 
 with test_tabs
 
@@ -75,25 +72,6 @@ test "a late errand says whether the bell comes first" {
   ]
   tab.click("Choose the Courtyard")
   expect tab.texts(css(".preview p"))[1] == "The bell rings before Pia arrives."
-}
-
-test "an errand that isn't confirmed is dropped by any move, here or in another tab" {
-  tab = open_as_insider()
-  other = open_tab("/")
-  propose(tab, "Tam", "Chapel")
-  (if each(true, false) { tab } else { other }).click("Kitchen")
-  expect tab.count(css(".route, .dispatch")) == 0
-  tab.click("Send Pia on an errand")
-  expect tab.is_disabled("Send Pia")
-}
-
-test "a tab that has missed some moves doesn't send the errand that it showed" {
-  tab = open_as_insider()
-  propose(tab, "Tam", "Chapel")
-  newest = save.text_of(played(insider(), waits(12)))
-  store_text(tab, newest, is_heard: false)
-  tab.click("Send Tam")
-  expect tab.texts(time) == ["11:24"] and stored_text(tab) == newest
 }
 
 test "choosing a servant stops a long walk" {

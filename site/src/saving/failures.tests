@@ -1,12 +1,12 @@
 // Tabs that go on playing after the browser has failed to save.
 import random
 import test_tabs { BrowserTab, css, open_tab, wait }
-import ./rules/clock
-import ./rules/game { Game }
-import ./rules/palace
-import ./rules/save
-import ./rules/solutions { played, read_the_menu, waits }
-import ./steps { click_each, here_and_now, open_as_insider, store_text, stored_text }
+import ../rules/clock
+import ../rules/game { Game }
+import ../rules/palace
+import ../rules/save
+import ../rules/solutions { played, read_the_menu, waits }
+import ../steps { click_each, here_and_now, open_as_insider, store_text, stored_text }
 
 with test_tabs
 
@@ -24,6 +24,13 @@ fn win_from_the_kitchen(tab: BrowserTab) {
   tab.click("Chat about the dead mouse")
   steps.send(tab, "Pia", "Laundry")
   steps.follow_pia_and_win(tab)
+}
+
+test "the game goes on when the browser can't save it" {
+  tab = open_tab("/")
+  tab.set_storage_full(true)
+  click_each(tab, ["Kitchen", "Wine Cellar"])
+  expect tab.texts(css(".scene h2")) == ["Wine Cellar"]
 }
 
 test "a tab that failed to save catches up with another, says so, and saves again" {
