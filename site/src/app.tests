@@ -1,5 +1,5 @@
 import test_tabs { css, open_tab, role, wait }
-import ./steps
+import ./steps { here_and_now }
 
 with test_tabs
 
@@ -21,6 +21,19 @@ test "a long walk takes two minutes a room, as its tip says" {
   expect tab.texts(css(".here .long")) == ["Guardroom"]
   expect tab.texts(css(".clock time")) == ["11:10"]
   expect tab.texts(css(".clock span")) == ["Loop 1", "50 minutes to the bell"]
+}
+
+test "a room's tip says when the bell will ring first, and a walk there ends at noon" {
+  tab = steps.open_as_insider()
+  tab.type("Time to look at", "27")
+  tab.click("Wait until then")
+  expect tab.texts(here_and_now) == ["11:54", "Courtyard"]
+  expect tab.attribute("Go to the Wine Cellar", "data-tip") == "Arrive at 11:58"
+  expect tab.attribute("Go to the Laundry", "data-tip") == "The bell will ring first"
+
+  tab.click("Go to the Chapel")
+  wait(2s)
+  expect tab.texts(here_and_now) == ["12:00", "Hedge Maze"] and tab.is_visible("The Duke is dead")
 }
 
 test "the plan shows whoever is in your room or the next" {

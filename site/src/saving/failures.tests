@@ -47,6 +47,22 @@ test "a tab that failed to save catches up with another, says so, and saves agai
   for tab in [first, second] { expect tab.texts(here_and_now) == ["11:04", "Kitchen"] }
 }
 
+test "a tab that catches up with a challenge says in that dialog that its moves were dropped" {
+  (first, second) = (open_as_insider(), open_tab("/"))
+  fail_to_save(first)
+  click_each(second, ["Kitchen", "Wine Cellar", "Take the tunnel"])
+  first.click("Chat about the dead mouse")
+  expect first.texts(css(".accuser small")) == ["Count Sabato"]
+  expect first.has_text(css(".charge"), "At 11:04")
+  expect first.texts(css("dialog .trouble"))
+    == ["Another tab has changed the game, so this tab’s unsaved moves were dropped."]
+
+  first.click("A lucky guess")
+  for tab in [first, second] {
+    expect tab.is_visible("Arrested for knowing too much") and tab.count(css(".trouble")) == 0
+  }
+}
+
 test "if no other tab has moved, the next choice saves everything, and a win is kept" {
   (first, second) = (open_as_insider(), open_tab("/"))
   fail_to_save(first)
@@ -63,6 +79,17 @@ test "a win after catching up is kept" {
   win_from_the_kitchen(first)
   first.reload()
   expect first.texts(css(".journal .best")) == [best_time]
+}
+
+test "a win that was never saved is kept by the bell, once the browser can save again" {
+  tab = open_as_insider()
+  tab.set_storage_full(true)
+  steps.win_by_an_errand(tab)
+  tab.set_storage_full(false)
+  tab.click("Live it once more")
+  tab.reload()
+  expect tab.texts(css(".clock time")) == ["11:00"] and tab.is_visible("Loop 5")
+  expect tab.texts(css(".journal .best")) == [best_time]
 }
 
 // A game that a tab couldn't save, and the one that the browser had then.
@@ -162,4 +189,13 @@ test "starting over is saved with the next move, if it couldn't be at the time" 
   tab.click("Guardroom")
   tab.reload()
   expect tab.texts(here_and_now) == ["11:02", "Guardroom"] and tab.count(css(".secret")) == 0
+}
+
+test "a damaged save that can't be replaced keeps its notice, in the room's panel alone" {
+  tab = steps.open_muted()
+  steps.load_text(tab, "not a save")
+  tab.set_storage_full(true)
+  tab.click("Wait for the bell")
+  expect tab.has_text(css(".news"), "Your saved game couldn’t be read")
+  expect tab.is_visible("Wake at eleven") and tab.count(css("dialog .trouble")) == 0
 }

@@ -60,6 +60,24 @@ test "a win that needed a witness is noted as one" {
   expect tab.has_text(css(".verdict"), "you were questioned once.")
 }
 
+test "the verdict counts every challenge, and such a win sets no best time" {
+  tab = steps.open_as_insider()
+  click_each(tab, ["Kitchen", "Read the breakfast menu", "Chat about the dead mouse"])
+  click_each(tab, ["Back Stairs", "Long Gallery", "Antechamber", "Give the watchword"])
+  click_each(tab, ["I was reading the breakfast menu", "Send for Roux"])
+  expect tab.texts(css(".clock time")) == ["11:22"]
+
+  click_each(tab, ["Warn him of the poison", "Chat about Pia’s dusting"])
+  click_each(tab, ["Warn him of the chandelier", "Antechamber", "Long Gallery", "Back Stairs"])
+  click_each(tab, ["Laundry", "Read the laundry list", "Back Stairs", "Long Gallery"])
+  click_each(tab, ["Antechamber", "Give the watchword", "Throne Room", "Denounce the Count"])
+  click_each(tab, ["I was reading the laundry list", "Send for Pia"])
+  expect tab.texts(css(".clock time")) == ["11:58"]
+  expect tab.texts(css(".verdict strong")) == ["Cleared, with a note on file"]
+  expect tab.has_text(css(".verdict"), "you were questioned 2 times")
+  expect tab.count(css(".best")) == 0
+}
+
 test "the inquiry has nothing to quote for an unseen deed with no story" {
   tab = steps.open_muted()
   steps.load(tab, played(veteran(), solutions.with_the_file_open()))

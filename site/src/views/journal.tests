@@ -43,6 +43,37 @@ test "the diary lists this hour's doings" {
   expect tab.count(css(".diary li")) == 0
 }
 
+test "asking plans and prying each get a remark in the panel, and a line in the diary" {
+  tab = open_tab("/")
+  tab.click("Ask Tam’s plans")
+  expect tab.texts(css(".news small")) == ["Tam’s whole hour goes in your timetable."]
+  click_each(tab, ["Guardroom", "Force the Captain’s locker"])
+  expect tab.texts(css(".news small"))
+    == ["It goes in your notebook. You could hardly tell anyone how you found out."]
+
+  tab.click("This hour")
+  expect tab.texts(css(".diary time")) == ["11:00", "11:02", "11:04"]
+  expect tab.texts(css(".diary span")) == [
+    "Asked Tam the page about the morning.",
+    "Set off for the Guardroom.",
+    "Pried about in the Guardroom.",
+  ]
+}
+
+test "the diary has a slip at a hidden way, and an answer with no witness, at the same time" {
+  tab = steps.open_as_insider()
+  click_each(tab, ["This hour", "Kitchen", "Back Stairs", "Long Gallery", "Library"])
+  expect tab.texts(here_and_now) == ["11:08", "Library"]
+  expect tab.texts(css(".miracle :is(strong, small)"))
+    == ["Go through the bookcase", "In front of anyone in the Duke’s Study"]
+
+  tab.click("Go through the bookcase")
+  expect tab.texts(css(".accuser small")) == ["Duke Ottavio"]
+  tab.click("A lucky guess")
+  expect tab.texts(css(".diary li:nth-last-child(-n + 2) > *"))
+    == ["11:08", "Opened the bookcase.", "11:08", "Was challenged, and had no witness."]
+}
+
 test "the notebook says when word will reach the Captain, once it knows both routines" {
   tab = open_second_loop()
   click_each(tab, ["Kitchen", "Ask Pia’s plans", "Read the breakfast menu"])
@@ -63,6 +94,14 @@ test "a danger's outlook is about the Duke" {
   sleep_through(tab)
   click_each(tab, ["Kitchen", "Ask Pia’s plans", "Chat about the dead mouse"])
   expect tab.texts(css(".outlook")) == ["Duke Ottavio will have heard by 11:16."]
+}
+
+test "a hidden way has no outlook, since nobody is sure to see you use it" {
+  tab = steps.open_as_insider()
+  click_each(tab, ["Chat about Tam’s boots", "Kitchen", "Read the breakfast menu", "Back Stairs"])
+  click_each(tab, ["Wait", "Long Gallery", "Read the joiner’s bill"])
+  expect tab.count(css(":is(#secret-tunnel, #secret-bookcase) .holders")) == 2
+  expect tab.texts(css(".outlook")) == List<Text>()
 }
 
 test "a note isn't repeated before it arrives" {

@@ -60,6 +60,16 @@ test "picking a spot traces the gossip from it" {
   expect tab.has_text(css(".prediction"), "Pick a spot")
 }
 
+test "picking a spot shows that time on the plan, and says if word would go no further" {
+  tab = steps.open_as_insider()
+  tab.click(css(`#lane-cook [data-tip="11:50, Kitchen"]`))
+  expect tab.texts(css(".banner")) == ["11:50, from your notebook"]
+  expect tab.texts(css(".clock time")) == ["11:00"]
+  expect tab.texts(css(".prediction")) == [
+    "In the Kitchen at 11:50, you’d be seen by Roux. As far as you know, it would go no further.",
+  ]
+}
+
 test "looking ahead takes no time, and ends with the next move" {
   tab = steps.open_muted()
   tab.click("Ask Tam’s plans")
