@@ -220,10 +220,8 @@ pub fn Game.play(edit self, move: Move) -> ignorable Bool {
 
   claim if result { is_written_up(@notebook, old @notebook, move, @hour) }
 
-  proof explains_what_was_heard(self)
   if not @allows(move) { return false }
-  entry = Entry { turn: @hour.turn, room: @hour.room, move }
-  @diary.push(entry)
+  @diary.push(Entry { turn: @hour.turn, room: @hour.room, move })
   match move {
     :walk(to) => @hour.walk(to)
     :wait | :pry | :ask(_) => @hour.wait()
@@ -233,36 +231,10 @@ pub fn Game.play(edit self, move: Move) -> ignorable Bool {
     :send(servant, to) => @hour.send(servant, to)
   }
 
-  proof if move is :send(servant, to) {
-    heard_as_usual(old @diary, Errand { servant, to, sent: entry.turn })
-  }
-
-  // A note's readers are those whom the diary says that it reached.
-  prove if @hour.standing is :free
-      and move is :plead(:cite(pretext, _))
-      and old @hour.charge() is some(deed) {
-    every source: Courtier {
-      entry.shows(source, pretext, @hour.errand) == deed.audience(@hour.errand).has(source)
-        and entry.arrival() == @hour.turn
-    }
-  }
-
-  prove if move is :consult(pretext) {
-    every source: Courtier {
-      entry.shows(source, pretext, @hour.errand) == (old @hour).company().has(source)
-    }
-  }
-
-  proof keeps_up_with_diary(
-    old @diary,
-    entry,
-    old @hour.cover,
-    @hour.cover,
-    @hour.turn,
-    @hour.errand,
-  )
-  proof leaves_the_past_alone(old @diary, entry, @hour.errand)
   write_up(edit @notebook, move, @hour)
   if verdict_on(@hour, @diary) == Verdict.above_suspicion { @notebook.note_win(@hour.turn) }
+
+  proof explains_what_was_heard(old self)
+  proof stories_follow_the_move(old self, move, @hour)
   true
 }

@@ -129,3 +129,79 @@ proof fn keeps_up_with_diary(
     word_goes_on(diary, entry, turn, listener, pretext, errand)
   }
 }
+
+// What the hour's own claims say that a move does to the cover stories.
+spec fn has_spread_by(move: Move, before: Hour, after: Hour) -> Bool {
+  (since, turn, errand) = (before.turn, after.turn, after.errand)
+  if move is :consult(pretext) {
+    after.cover.has_spread_with(before.cover, pretext, before.company(), since, since, turn, errand)
+  } else if after.standing is :free
+      and move is :plead(:cite(pretext, _))
+      and before.charge() is some(deed) {
+    after.cover.has_spread_with(
+      before.cover,
+      pretext,
+      deed.audience(errand),
+      turn,
+      since,
+      turn,
+      errand,
+    )
+  } else {
+    after.cover.has_spread(before.cover, since, turn, errand)
+  }
+}
+
+// After a move, the stories still match the diary, and who had one earlier is as it was.
+proof fn stories_follow_the_move(game: Game, move: Move, after: Hour) {
+  spec before = game.hour
+  spec entry = Entry { turn: before.turn, room: before.room, move }
+
+  require game.allows(move) and has_spread_by(move, before, after)
+  require after.errand
+    == if move is :send(servant, to) {
+      some(Errand { servant, to, sent: before.turn })
+    } else {
+      before.errand
+    }
+
+  require after.turn
+    == if after.standing is :free { max(entry.arrival(), before.turn + 1) } else { before.turn }
+  require if after.standing is not :free { move is :use(_) | :plead(_) }
+  require if after.standing is :free and move is :plead(plea) {
+    plea is :cite(pretext, _) and before.charge()?.fact == pretext.fact
+  }
+
+  claim is_what_was_heard(after.cover, game.diary + [entry], after.turn, after.errand)
+  claim every fact: Fact {
+    every turn: Turn {
+      if turn <= before.turn {
+        had_story(game.diary + [entry], fact, turn, after.errand)
+          == had_story(game.diary, fact, turn, before.errand)
+      }
+    }
+  }
+
+  if move is :send(servant, to) {
+    heard_as_usual(game.diary, Errand { servant, to, sent: entry.turn })
+  }
+
+  // A note's readers are those whom the diary says that it reached.
+  prove if after.standing is :free
+      and move is :plead(:cite(pretext, _))
+      and before.charge() is some(deed) {
+    every source: Courtier {
+      entry.shows(source, pretext, after.errand) == deed.audience(after.errand).has(source)
+        and entry.arrival() == after.turn
+    }
+  }
+
+  prove if move is :consult(pretext) {
+    every source: Courtier {
+      entry.shows(source, pretext, after.errand) == before.company().has(source)
+    }
+  }
+
+  keeps_up_with_diary(game.diary, entry, before.cover, after.cover, after.turn, after.errand)
+  leaves_the_past_alone(game.diary, entry, after.errand)
+}
