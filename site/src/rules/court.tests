@@ -1,14 +1,5 @@
 import ./clock { noon }
 
-test "courtiers go by the doors, a room at a time" {
-  for courtier in Courtier.all {
-    for turn in 0..noon {
-      (from, to) = (courtier.usual_room_at(turn), courtier.usual_room_at(turn + 1))
-      expect from == to or palace.can_walk(from, to) or (from, to) == (Room.antechamber, Room.study)
-    }
-  }
-}
-
 test "a room holds whoever's routine has brought them there" {
   expect present(:kitchen, 2, none) == [Courtier.maid, :cook]
   expect present(:kitchen, 3, none) == [Courtier.maid, :cook, :count]

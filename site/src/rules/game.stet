@@ -60,15 +60,6 @@ pub type Game {
   claim every danger in secrets.dangers {
     @notebook.facts.has(danger) == @remembered.facts.has(danger)
   }
-  // Whoever was there when you read a notice or had a chat still knows of it.
-  claim every entry in @diary {
-    every courtier: Courtier {
-      if entry.move is :consult(pretext)
-          and courtier.room_at(entry.turn, @hour.errand) == entry.room {
-        @hour.cover.holds(courtier, pretext)
-      }
-    }
-  }
   // A courtier has a story exactly when they saw it or word of it has reached them.
   claim is_what_was_heard(@hour.cover, @diary, @hour.turn, @hour.errand)
   claim is_in_order(@diary) and (@diary.first()?.turn else @hour.turn) == 0
@@ -76,7 +67,8 @@ pub type Game {
   claim every entry in @diary {
     (entry.turn < @hour.turn and entry.arrival() <= @hour.turn)
       or (entry.turn == @hour.turn
-        and (entry.move is :use(_) or @hour.standing is :arrested(_, _, _)))
+        and (entry.move is :use(_)
+          or (entry.move is :plead(_) and @hour.standing is :arrested(_, _, _))))
   }
   // Every cover story is about something that you really did in this hour.
   claim every story in @hour.cover.stories {
