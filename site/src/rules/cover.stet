@@ -6,8 +6,8 @@ import ./palace { Room }
 import ./plea { note_turns }
 import ./secrets { Fact, Pretext }
 
-// You, reading a notice or having a chat.
-pub data Scene { pretext: Pretext, room: Room, turn: Turn }
+// A time when you read a notice or had a chat. Every story is about one.
+pub data Occasion { pretext: Pretext, room: Room, turn: Turn }
 
 pub type Channel = gossip | signed_note
 pub data Retelling { teller: Courtier, listener: Courtier, turn: Turn, channel: Channel }
@@ -71,9 +71,9 @@ spec fn turns_taken(channel: Channel) -> Int {
   if channel == :signed_note { note_turns } else { 1 }
 }
 
-// One courtier's knowledge of a scene, with the whole chain by which it reached them.
+// One courtier's knowledge of an occasion, with the whole chain by which it reached them.
 pub type Story {
-  pub readonly scene: Scene,
+  pub readonly occasion: Occasion,
   pub readonly witness: Courtier,
   pub readonly retellings: List<Retelling>,
   pub readonly holder: Courtier,
@@ -86,19 +86,19 @@ pub type Story {
       and step.turn <= @since
       and step.teller == (if i == 0 { @witness } else { @retellings[i - 1].listener })
       and step.turn - turns_taken(step.channel)
-        >= (if i == 0 { @scene.turn } else { @retellings[i - 1].turn })
+        >= (if i == 0 { @occasion.turn } else { @retellings[i - 1].turn })
   }
   claim @holder == (@retellings.last()?.listener else @witness)
-  claim @since == (@retellings.last()?.turn else @scene.turn)
-  claim @scene.turn <= @since
+  claim @since == (@retellings.last()?.turn else @occasion.turn)
+  claim @occasion.turn <= @since
 
 // It starts with someone who was in the room, and goes on only within a room or by a note.
 pub spec fn Story.fits(self, errand: Errand?) -> Bool {
-  @witness.room_at(@scene.turn, errand) == @scene.room
+  @witness.room_at(@occasion.turn, errand) == @occasion.room
     and every step in @retellings { is_in_earshot(step, errand) }
 }
 
-pub fn Story.fact(self) -> Fact { @scene.pretext.fact }
+pub fn Story.fact(self) -> Fact { @occasion.pretext.fact }
 
 fn Story.retold(self, listener: Courtier, turn: Turn, channel: Channel) -> Story {
   proved require turn >= @since + turns_taken(channel) and not @holder.is_discreet
@@ -111,11 +111,11 @@ fn Story.retold(self, listener: Courtier, turn: Turn, channel: Channel) -> Story
 fn Story.gossiped(self, turn: Turn, errand: Errand?) -> List<Story> {
   proved require turn > @since and @fits(errand)
   claim every story in result { story.fits(errand) }
-  claim every story in result { story.scene == @scene and story.since == turn }
+  claim every story in result { story.occasion == @occasion and story.since == turn }
   claim every story in result { overhears(story.holder, @holder, turn, errand) }
   claim every story in result { story.retellings.last()?.channel == Channel.gossip }
   claim every listener: Courtier {
-    if overhears(listener, @holder, turn, errand) { tells(result, listener, @scene.pretext) }
+    if overhears(listener, @holder, turn, errand) { tells(result, listener, @occasion.pretext) }
   }
 
   if @holder.is_discreet { return [] }
@@ -129,7 +129,7 @@ pub type Cover { pub readonly stories: List<Story> }
 pub fn Cover.new() -> Cover { Cover { stories: [] } }
 
 fn tells(stories: [Story], courtier: Courtier, pretext: Pretext) -> Bool {
-  stories.any(story => story.holder == courtier and story.scene.pretext == pretext)
+  stories.any(story => story.holder == courtier and story.occasion.pretext == pretext)
 }
 
 pub fn Cover.holds(self, courtier: Courtier, pretext: Pretext) -> Bool {
@@ -137,7 +137,7 @@ pub fn Cover.holds(self, courtier: Courtier, pretext: Pretext) -> Bool {
 }
 
 pub fn Cover.account(self, courtier: Courtier, pretext: Pretext) -> Story? {
-  @stories.first_where(story => story.holder == courtier and story.scene.pretext == pretext)
+  @stories.first_where(story => story.holder == courtier and story.occasion.pretext == pretext)
 }
 
 // The first story that would let a courtier explain your knowing a fact.
@@ -162,11 +162,11 @@ pub spec fn Cover.is_dated_by(self, turn: Turn) -> Bool {
   every story in @stories { story.since <= turn }
 }
 
-// Every story of `earlier` is still here, and every story here is about one of its scenes.
+// Every story of `earlier` is still here, and every story here is about one of its occasions.
 pub spec fn Cover.only_retells(self, earlier: Cover) -> Bool {
   (every story in earlier.stories { @stories.has(story) })
     and (every story in @stories {
-      any told in earlier.stories { told.scene == story.scene }
+      any told in earlier.stories { told.occasion == story.occasion }
     })
 }
 
@@ -239,29 +239,30 @@ fn Cover.keep(edit self, news: [Story]) {
   claim every story in old @stories { @stories.has(story) }
   claim every story in @stories {
     (old @stories).has(story)
-      or (news.has(story) and not (old self).holds(story.holder, story.scene.pretext))
+      or (news.has(story) and not (old self).holds(story.holder, story.occasion.pretext))
   }
 
   for story in news {
-    if not @holds(story.holder, story.scene.pretext) { @stories.push(story) }
+    if not @holds(story.holder, story.occasion.pretext) { @stories.push(story) }
   }
 }
 
-// Everyone in the room sees the scene, and nobody else does.
-pub fn Cover.witness(edit self, scene: Scene, errand: Errand?) {
+// Everyone in the room sees what you do on that occasion, and nobody else does.
+pub fn Cover.witness(edit self, occasion: Occasion, errand: Errand?) {
   proved require @fits(errand)
   claim @fits(errand)
   claim every courtier: Courtier {
     every pretext: Pretext {
-      sees = pretext == scene.pretext and courtier.room_at(scene.turn, errand) == scene.room
+      sees =
+        pretext == occasion.pretext and courtier.room_at(occasion.turn, errand) == occasion.room
       @holds(courtier, pretext) == ((old self).holds(courtier, pretext) or sees)
     }
   }
 
-  claim if (old self).is_dated_by(scene.turn) { @is_dated_by(scene.turn) }
+  claim if (old self).is_dated_by(occasion.turn) { @is_dated_by(occasion.turn) }
 
-  @keep(court.present(scene.room, scene.turn, errand).map(witness => {
-    Story { scene, witness, retellings: [], holder: witness, since: scene.turn }
+  @keep(court.present(occasion.room, occasion.turn, errand).map(witness => {
+    Story { occasion, witness, retellings: [], holder: witness, since: occasion.turn }
   }))
 }
 
@@ -271,13 +272,13 @@ pub fn Cover.gossip(edit self, turn: Turn, errand: Errand?) {
   claim @is_dated_by(turn) and @fits(errand) and @only_retells(old self)
   claim every told in old @stories {
     every listener: Courtier {
-      if overhears(listener, told.holder, turn, errand) { @holds(listener, told.scene.pretext) }
+      if overhears(listener, told.holder, turn, errand) { @holds(listener, told.occasion.pretext) }
     }
   }
 
   claim every story in @stories {
     (old @stories).has(story) or any told in old @stories {
-      told.scene == story.scene and overhears(story.holder, told.holder, turn, errand)
+      told.occasion == story.occasion and overhears(story.holder, told.holder, turn, errand)
     }
   }
 
@@ -291,14 +292,14 @@ pub fn Cover.gossip(edit self, turn: Turn, errand: Errand?) {
     invariant every told in @stories[..at] {
       every listener: Courtier {
         if overhears(listener, told.holder, turn, errand) {
-          tells(news, listener, told.scene.pretext)
+          tells(news, listener, told.occasion.pretext)
         }
       }
     }
 
     invariant every story in news {
       story.since == turn and story.fits(errand) and any told in @stories {
-        told.scene == story.scene and overhears(story.holder, told.holder, turn, errand)
+        told.occasion == story.occasion and overhears(story.holder, told.holder, turn, errand)
       }
     }
 
@@ -319,7 +320,7 @@ pub fn Cover.deliver(edit self, signed: Story, listeners: [Courtier], turn: Turn
 
   claim every courtier: Courtier {
     every pretext: Pretext {
-      reads = pretext == signed.scene.pretext and listeners.has(courtier)
+      reads = pretext == signed.occasion.pretext and listeners.has(courtier)
       @holds(courtier, pretext) == ((old self).holds(courtier, pretext) or reads)
     }
   }
@@ -329,7 +330,7 @@ pub fn Cover.deliver(edit self, signed: Story, listeners: [Courtier], turn: Turn
     note = Retelling { teller: signed.holder, listener: story.holder, turn, channel: :signed_note }
     (old @stories).has(story)
       or (story.retellings.last() == note
-        and not (old self).holds(story.holder, story.scene.pretext))
+        and not (old self).holds(story.holder, story.occasion.pretext))
   }
 
   @keep(listeners.map(listener => signed.retold(listener, turn, :signed_note)))

@@ -40,7 +40,8 @@ proof fn hears_from(
 }
 
 // The retellings to expect before noon, if `holders` have a story at `from`. A meeting that isn't
-// in the notebook is left out, so word may travel faster than this says, but never more slowly.
+// in the notebook is left out, so word may travel faster than this says. It can be slower only if
+// you then send a servant on an errand, or take a move back.
 pub fn spread(
   notebook: Notebook,
   holders: [Courtier],

@@ -1,4 +1,4 @@
-import ./cover { Cover, Scene }
+import ./cover { Cover, Occasion }
 
 fn with_routines(courtiers: [Courtier]) -> Notebook {
   var notebook = Notebook {}
@@ -6,10 +6,10 @@ fn with_routines(courtiers: [Courtier]) -> Notebook {
   notebook
 }
 
-// When each courtier really hears of a scene, leaving out those who saw it.
+// When each courtier really hears of an occasion, leaving out those who saw it.
 fn really_heard(room: Room, from: Turn, errand: Errand? = none) -> Map<Courtier, Turn> {
   var cover = Cover()
-  cover.witness(Scene { pretext: :menu, room, turn: from }, errand)
+  cover.witness(Occasion { pretext: :menu, room, turn: from }, errand)
   for turn in from + 1..noon { cover.gossip(turn, errand) }
   Map.of(cover.stories.filter(story => story.since > from), story => (story.holder, story.since))
 }

@@ -73,9 +73,9 @@ pub type Game {
   // Every cover story is about something that you really did in this hour.
   claim every story in @hour.cover.stories {
     @diary.has(Entry {
-      turn: story.scene.turn,
-      room: story.scene.room,
-      move: :consult(story.scene.pretext),
+      turn: story.occasion.turn,
+      room: story.occasion.room,
+      move: :consult(story.occasion.pretext),
     })
   }
   // Your miracles are your uses of a fact in this hour, apart from one that's being held against

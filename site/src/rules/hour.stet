@@ -1,7 +1,7 @@
 // One pass through the hour: where you are, who can explain what, and whether you've been caught.
 import ./clock { Turn, noon }
 import ./court { Courtier }
-import ./cover { Cover, Scene, Story }
+import ./cover { Cover, Occasion, Story }
 import ./errand { Errand }
 import ./palace { Room }
 import ./plea { Flaw, Plea, note_turns }
@@ -166,10 +166,10 @@ pub fn Hour.send(edit self, servant: Courtier, to: Room) {
 
 pub fn Hour.consult(edit self, pretext: Pretext) {
   proved require @standing is :free and @turn < noon
-  spec scene = Scene { pretext, room: old @room, turn: old @turn }
+  spec occasion = Occasion { pretext, room: old @room, turn: old @turn }
   claim every story in old @cover.stories { @cover.stories.has(story) }
   claim every story in @cover.stories {
-    story.scene == scene or any told in old @cover.stories { told.scene == story.scene }
+    story.occasion == occasion or any told in old @cover.stories { told.occasion == story.occasion }
   }
 
   claim every courtier: Courtier {
@@ -187,7 +187,7 @@ pub fn Hour.consult(edit self, pretext: Pretext) {
   )
   claim identical(self, Hour { ..old self, turn: old @turn + 1, cover: @cover })
 
-  @cover.witness(Scene { pretext, room: @room, turn: @turn }, @errand)
+  @cover.witness(Occasion { pretext, room: @room, turn: @turn }, @errand)
   @wait()
 }
 

@@ -123,7 +123,7 @@ fn Model.play(edit self, move: Move) {
 
 fn choices(game: Game, destination: Room) -> List<Move> {
   // Most made-up pleas fail, so the stories in the palace are offered as well.
-  pleas = game.hour.cover.stories.map(story => Plea.cite(story.scene.pretext, story.holder))
+  pleas = game.hour.cover.stories.map(story => Plea.cite(story.occasion.pretext, story.holder))
     + Pretext.all.map(pretext => Plea.cite(pretext, :maid))
     + [Plea.lucky_guess]
   moves = Fact.all.map(fact => Move.use(fact))
@@ -145,7 +145,8 @@ fn compare(game: Game, model: Model) {
   hour = game.hour
   expect (hour.turn, hour.room) == (model.turn, model.room)
   expect hour.company() == model.people_in(model.room)
-  expect Set.of(hour.cover.stories.map(story => (story.holder, story.scene.pretext))) == model.knows
+  expect Set.of(hour.cover.stories.map(story => (story.holder, story.occasion.pretext)))
+    == model.knows
   expect hour.unexplained().map(deed => (deed.fact, deed.room, Int(deed.turn))) == model.unexplained
   expect (hour.standing is :arrested(_, _, _)) == model.is_jailed
   expect (hour.standing is :questioned(_)) == (model.slip is not none)

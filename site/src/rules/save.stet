@@ -66,7 +66,8 @@ pub fn Save.take_back(edit self) {
     restored.challenges_answered() == before.challenges_answered()
   }
 
-  // The move is gone from the save too, so no reload or other tab can bring it back.
+  // The move is gone from this save too. If the browser then fails to keep it, a reload or another
+  // tab still has the move.
   claim if before.can_take_back() { @moves == before.moves()[..before.diary.size - 1] }
 
   game = @restore()

@@ -39,7 +39,7 @@ pub view Finale(verdict: Verdict) {
         }
         :file_stays_open => {
           <strong>"The file stays open"</strong>
-          "Nobody can explain how you knew about {loose_ends(session.hour.unexplained())}. "
+          "Nobody can explain how you knew about {unexplained_deeds(session.hour.unexplained())}. "
           "It can be done better, with a story ready for every miracle."
         }
       }
@@ -67,7 +67,7 @@ fn times(count: Int) -> Text {
   if count == 1 { "once" } else { "{count} times" }
 }
 
-fn loose_ends(deeds: [Deed]) -> Text {
+fn unexplained_deeds(deeds: [Deed]) -> Text {
   narration.listed(
     deeds.map(deed => "{deed.fact.title} at {time_of(deed.turn)} in the {deed.room.title}"),
     joiner: "or",
@@ -83,7 +83,7 @@ view Finding(miracle: Miracle) {
   <li>
     <h3>"{time_of(@deed.turn)}, {@deed.room.title}: you {clues.deed(@deed.fact)}"</h3>
     if @stories.first() is some(story) {
-      <p class="excuse">{questioning.excuse(story.scene.pretext)}</p>
+      <p class="excuse">{questioning.excuse(story.occasion.pretext)}</p>
       <div class="account">
         <Chain story={story}/>
         <p class="provenance">{narration.provenance(story)}</p>

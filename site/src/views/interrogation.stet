@@ -14,14 +14,18 @@ import ./portrait { Portrait }
 import ./setback { Setback }
 
 pub view Interrogation(challenge: Challenge) {
-  var story: Pretext? = none
+  var chosen_pretext: Pretext? = none
 
-  <dialog.AlertDialog class="card-dialog light" aria-label="Interrogation" on.close={@story = none}>
+  <dialog.AlertDialog
+    class="card-dialog light"
+    aria-label="Interrogation"
+    on.close={@chosen_pretext = none}
+  >
     <Accuser challenge={challenge} heading="How did you know that?"/>
-    if @story is some(pretext) {
-      <Witnesses challenge={challenge} pretext={pretext} on.retract={@story = none}/>
+    if @chosen_pretext is some(pretext) {
+      <Witnesses challenge={challenge} pretext={pretext} on.retract={@chosen_pretext = none}/>
     } else {
-      <Stories challenge={challenge} on.choose={@story = value}/>
+      <Answers challenge={challenge} on.choose={@chosen_pretext = value}/>
     }
   </dialog.AlertDialog>
 }
@@ -39,7 +43,7 @@ view Accuser(challenge: Challenge, heading: Str) {
   <p class="charge">{questioning.charge(challenge)}</p>
 }
 
-view Stories(challenge: Challenge, on.choose: Pretext) {
+view Answers(challenge: Challenge, on.choose: Pretext) {
   <p class="speech">{questioning.opening(challenge.courtier)}</p>
   <div class="answers">
     for pretext in Pretext.all {

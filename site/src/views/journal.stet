@@ -44,7 +44,7 @@ pub view Journal() {
 
 view Secrets() {
   live notebook = session.notebook
-  live loose_ends =
+  live unused_leads =
     Pretext.all.filter(lead => @notebook.leads.has(lead) and not @notebook.facts.has(lead.fact))
 
   <p class="tally">"You know {@notebook.facts.size} of the palace’s {Fact.all.size} secrets."</p>
@@ -52,10 +52,10 @@ view Secrets() {
     if @notebook.facts.has(fact) { <Secret fact={fact}/> }
   }
   if @notebook.facts.is_empty() { <Rules/> }
-  if not @loose_ends.is_empty() {
+  if not @unused_leads.is_empty() {
     <section class="loose-ends">
       <h3>"Odds and ends"</h3>
-      for lead in @loose_ends {
+      for lead in @unused_leads {
         <p>
           {clues.wording(lead)} <small>
             "{capitalized(clues.subject(lead))}, {directions(lead)}"

@@ -93,7 +93,7 @@ pub fn overheard(game: Game) -> List<Text> {
     if retelling.channel == :gossip
         and story.since == game.hour.turn
         and game.hour.company().has(story.holder) {
-      listeners.get_or_insert((retelling.teller, story.scene.pretext), []).push(story.holder)
+      listeners.get_or_insert((retelling.teller, story.occasion.pretext), []).push(story.holder)
     }
   }
 
@@ -104,9 +104,9 @@ pub fn overheard(game: Game) -> List<Text> {
 
 // How a story reached its holder, from the beginning.
 pub fn provenance(story: Story) -> Text {
-  scene = story.scene
+  occasion = story.occasion
   var text =
-    "{story.witness.short_title} saw you {activity(scene.pretext)} at {time_of(scene.turn)}."
+    "{story.witness.short_title} saw you {activity(occasion.pretext)} at {time_of(occasion.turn)}."
   for step in story.retellings {
     verb = if step.channel == :gossip { "told" } else { "sent a note to" }
     text += " {step.teller.short_title} {verb} {step.listener.short_title} at {time_of(step.turn)}."

@@ -15,12 +15,13 @@ pub spec fn Game.after_each(self, moves: [Move]) -> Game? {
   (try @after_each(moves[..moves.size - 1])).after(last)
 }
 
-// How this hour began. It's optional so that a proof can tell that the call returned.
-fn Game.at_eleven(self) -> Game? { some(Game(remembered: @remembered, bells: @bells)) }
+// Eleven o'clock, with the notebook that you woke with, or the one that you had when you last took
+// a move back. It's optional so that a proof can tell that the call returned.
+fn Game.replay_start(self) -> Game? { some(Game(remembered: @remembered, bells: @bells)) }
 
-// Whether the moves in the diary, made again from the start of the hour, lead to just this game.
+// Whether the moves in the diary, made again from `replay_start`, lead to just this game.
 pub spec fn Game.is_replayable(self) -> Bool {
-  @at_eleven() is some(start) and identical(start.after_each(@moves()), some(self))
+  @replay_start() is some(start) and identical(start.after_each(@moves()), some(self))
 }
 
 // Whether this is `start` after as many of the moves as could be made, in order.

@@ -10,7 +10,7 @@ pub fn Game.can_take_back(self) -> Bool {
 
 spec fn Game.before_last_move(self) -> Game? {
   if @diary.is_empty() { return none }
-  (try @at_eleven()).after_each(@moves()[..@diary.size - 1])
+  (try @replay_start()).after_each(@moves()[..@diary.size - 1])
 }
 
 // This hour as it was before your last move. It's played again without that move, so that nobody
@@ -37,7 +37,7 @@ pub fn Game.taken_back(self) -> Game {
   var earlier = Game(remembered: @notebook, bells: @bells)
   spec woken = earlier
   earlier.retrace(@moves()[..@diary.size - 1])
-  proof stops_one_move_short(self, woken, earlier)
+  proof replay_undoes_only_the_last_move(self, woken, earlier)
   earlier
 }
 

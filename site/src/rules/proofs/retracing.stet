@@ -111,7 +111,7 @@ proof fn repeats_the_diary(ended: Game, turn: Turn, woken: Game, retraced: Game)
   claim if ended.is_replayable() { retraced.diary == repeated }
 
   earlier_entries_come_first(ended.diary, turn)
-  if ended.is_replayable() and ended.at_eleven() is some(start) {
+  if ended.is_replayable() and ended.replay_start() is some(start) {
     retraces_in_full(start, ended, woken, retraced, ended.moves(), repeated.size)
   }
 }

@@ -24,8 +24,9 @@ proof fn is_within_if_included(notebook: Notebook, known: Notebook) {
   claim is_within(notebook, known) == known.includes(notebook)
 }
 
-// Short of a win, a move teaches the same in both games.
-proof fn teaches_no_more(first: Game, second: Game, move: Move, known: Notebook) {
+// Short of a win, repeating a move in `second` adds nothing to `known`, if that has all that the
+// move taught in `first`.
+proof fn repeated_move_teaches_nothing_new(first: Game, second: Game, move: Move, known: Notebook) {
   require is_in_step(first, second) and is_within(second.notebook, known)
   claim if first.after(move) is some(one) and second.after(move) is some(other) {
     if is_within(one.notebook, known) and not one.hour.is_won() { is_within(other.notebook, known) }
@@ -34,7 +35,8 @@ proof fn teaches_no_more(first: Game, second: Game, move: Move, known: Notebook)
   takes_a_step(first, second, move)
 }
 
-proof fn learns_no_more(first: Game, second: Game, moves: [Move], known: Notebook) {
+// The same for a list of moves, which is why taking back adds nothing to the notebook.
+proof fn replay_teaches_nothing_new(first: Game, second: Game, moves: [Move], known: Notebook) {
   require is_in_step(first, second) and is_within(second.notebook, known)
   claim if first.after_each(moves) is some(one) and second.after_each(moves) is some(other) {
     if known.includes(one.notebook) and not one.hour.is_won() { is_within(other.notebook, known) }
@@ -42,7 +44,7 @@ proof fn learns_no_more(first: Game, second: Game, moves: [Move], known: Noteboo
 
   if moves.last() is some(last) {
     earlier = moves[..moves.size - 1]
-    learns_no_more(first, second, earlier, known)
+    replay_teaches_nothing_new(first, second, earlier, known)
     stays_in_step(first, second, earlier)
     if first.after_each(earlier) is some(one)
         and second.after_each(earlier) is some(other)
@@ -50,12 +52,14 @@ proof fn learns_no_more(first: Game, second: Game, moves: [Move], known: Noteboo
         and known.includes(end.notebook) {
       is_within_if_included(end.notebook, known)
       prove known.includes(one.notebook) and not one.hour.is_won()
-      teaches_no_more(one, other, last, known)
+      repeated_move_teaches_nothing_new(one, other, last, known)
     }
   }
 }
 
-proof fn stops_one_move_short(game: Game, woken: Game, earlier: Game) {
+// Playing all but the last move again, from `woken` with the notebook as it is now, gives an
+// `earlier` game that has the hour as it was before that move, and no new line in its notebook.
+proof fn replay_undoes_only_the_last_move(game: Game, woken: Game, earlier: Game) {
   require game.can_take_back() and woken.diary.is_empty() and identical(woken.hour, Hour())
   require woken.notebook.includes(game.notebook)
   require identical(woken.remembered, game.notebook)
@@ -70,7 +74,7 @@ proof fn stops_one_move_short(game: Game, woken: Game, earlier: Game) {
       and game.notebook.includes(earlier.notebook)
   }
 
-  if game.is_replayable() and game.at_eleven() is some(start) {
+  if game.is_replayable() and game.replay_start() is some(start) {
     kept = game.moves()[..game.diary.size - 1]
     prove game.notebook.includes(start.notebook)
     prove is_in_step(start, woken)
@@ -79,7 +83,7 @@ proof fn stops_one_move_short(game: Game, woken: Game, earlier: Game) {
     is_within_if_included(start.notebook, game.notebook)
     prove is_written_up(start.notebook, game.remembered, :wait, woken.hour)
     prove is_within(woken.notebook, game.notebook)
-    learns_no_more(start, woken, kept, game.notebook)
+    replay_teaches_nothing_new(start, woken, kept, game.notebook)
     is_within_if_included(earlier.notebook, game.notebook)
   }
 }
