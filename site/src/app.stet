@@ -2,6 +2,7 @@ import icons { Icon }
 import widgets/dialog
 import widgets/tooltips
 import ./keys
+import ./saving
 import ./session
 import ./sound
 import ./views/dispatch
@@ -26,7 +27,7 @@ claim never uses Storage.set except [
 ]
 
 // Moves, taking back and bells have no way round the check that the save is the game on the screen.
-claim never uses Storage.set except [session.change_shown_game, session.start_over, sound.toggle]
+claim never uses Storage.set except [saving.change_shown_game, session.start_over, sound.toggle]
 
 claim before session.start_over() { dialog.confirm returned true }
 

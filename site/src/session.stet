@@ -1,28 +1,15 @@
-// The game that's being played, and the only code that changes it.
-import json
-import storage
+// The game that's being played, and each choice that the player can make in it. saving.stet keeps
+// it in the browser.
 import ./rules/clock { Turn }
 import ./rules/court { Courtier }
 import ./rules/errand { Errand }
 import ./rules/game { Move }
 import ./rules/palace { Room }
-import ./rules/save { Save }
+import ./saving
 
 const stride = 260ms
-const save_key = "how-did-you-know-that"
 
-live saved = storage.slot(save_key, Save(), on.outside_change: interrupt())
-
-// What the browser held when this tab last tried to save. If that failed and it now holds another
-// game, another tab has saved since.
-var last_stored: Save? = none
-
-// Whether the last choice gave up this tab's unsaved moves for another tab's game.
-pub var has_dropped_moves = false
-
-pub live is_save_unreadable = @saved.is_unreadable
-pub live is_cut_short = @saved.value.is_cut_short()
-pub live game = @saved.value.restore()
+pub live game = saving.game
 pub live hour = @game.hour
 pub live errand = @hour.errand
 pub live notebook = @game.notebook
@@ -55,38 +42,14 @@ pub fn drop_proposal() {
   @chosen_room = none
 }
 
-// Doing anything else cuts a long walk short, and drops an errand that you haven't sent.
-fn interrupt() {
+// Doing anything else, in any tab, cuts a long walk short and drops an unsent errand.
+pub fn interrupt() {
   travel.stop()
   @other_turn = none
   drop_proposal()
 }
 
-fn stored_save() -> Save? { json.try_decode<Save>(try Storage.get(:local, save_key)) }
-
-// A choice is about the game that's on the screen. If this tab has missed what another did, the
-// choice is dropped, and the page catches up.
-fn change_shown_game(step: pure fn(edit Save)) {
-  shown = @saved.value
-  stored = stored_save()
-  is_overtaken = stored != replace(edit @last_stored, stored)
-  @has_dropped_moves = false
-
-  // Once a save has failed, the slot hears no other tab, and only `set` is sure to end that.
-  if not @saved.has_failed {
-    @saved.change(save => if save == shown { step(edit save) })
-  } else if is_overtaken and stored is some(newer) {
-    @saved.set(newer)
-    @has_dropped_moves = true
-    interrupt()
-  } else {
-    var save = copy shown
-    step(edit save)
-    @saved.set(save)
-  }
-}
-
-fn make(moves: [Move]) { change_shown_game(save => save.play(moves)) }
+fn make(moves: [Move]) { saving.change_shown_game(save => save.play(moves)) }
 
 pub fn play(move: Move) {
   interrupt()
@@ -102,7 +65,7 @@ pub fn wait_until(turn: Turn) {
 pub fn take_back() {
   if not @game.can_take_back() { return }
   interrupt()
-  change_shown_game(save => save.take_back())
+  saving.change_shown_game(save => save.take_back())
 }
 
 pub fn route_to(room: Room) -> List<Room>? {
@@ -123,12 +86,10 @@ pub action travel(to: Room) {
 // Starts the next hour, and repeats what you did in this one before `retraced_to`.
 pub fn ring_bell(retraced_to: Turn = 0) {
   interrupt()
-  change_shown_game(save => save.ring_bell(retraced_to))
+  saving.change_shown_game(save => save.ring_bell(retraced_to))
 }
 
 pub fn start_over() {
   interrupt()
-  @last_stored = stored_save()
-  @has_dropped_moves = false
-  @saved.set(Save())
+  saving.erase()
 }

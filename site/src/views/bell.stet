@@ -6,7 +6,7 @@ import ../session
 import ../sound
 import ../words/clues
 import ../words/endings
-import ./setback { Setback }
+import ./save_notices { LostMoves }
 
 pub view Bell(doom: Fact) {
   task ring { sound.toll() }
@@ -16,7 +16,7 @@ pub view Bell(doom: Fact) {
       <SwingingBell/>
       <h2 tabindex="-1" autofocus>{endings.headline(doom)}</h2>
     </header>
-    <Setback/>
+    <LostMoves/>
     <p>{endings.death(doom)}</p>
     if not session.notebook.facts.has(doom) {
       <p class="learned"><small>"New in your notebook"</small>{clues.statement(doom)}</p>

@@ -12,7 +12,7 @@ import ../words/errands
 import ../words/narration
 import ../words/questioning
 import ./portrait { Portrait }
-import ./setback { Setback }
+import ./save_notices { LostMoves }
 
 pub view Finale(verdict: Verdict) {
   <dialog.AlertDialog class="card-dialog light" aria-label="The inquiry" on.close={}>
@@ -20,7 +20,7 @@ pub view Finale(verdict: Verdict) {
       <Portrait courtier={:duke} width="96"/>
       <h2 tabindex="-1" autofocus>"The Duke lives"</h2>
     </header>
-    <Setback/>
+    <LostMoves/>
     <p>
       "The Count is led away, the bell strikes twelve, and for the first time it’s a minute past. "
       "Naturally there’s an inquiry into how a junior clerk knew so much."

@@ -11,7 +11,7 @@ import ../words/clues
 import ../words/narration { activity }
 import ../words/questioning
 import ./portrait { Portrait }
-import ./setback { Setback }
+import ./save_notices { LostMoves }
 
 pub view Interrogation(challenge: Challenge) {
   var chosen_pretext: Pretext? = none
@@ -39,7 +39,7 @@ view Accuser(challenge: Challenge, heading: Str) {
       <h2 tabindex="-1" autofocus>{heading}</h2>
     </div>
   </header>
-  <Setback/>
+  <LostMoves/>
   <p class="charge">{questioning.charge(challenge)}</p>
 }
 

@@ -15,7 +15,7 @@ import ../words/narration { audience, names }
 import ../words/setting
 import ./dispatch { Dispatch }
 import ./portrait { Portrait }
-import ./setback { Setback }
+import ./save_notices { SaveNotices }
 
 // Starting over may leave the loop's number as it was, but then it shortens the notebook.
 fn has_new_hour_begun(before: Game, now: Game) -> Bool {
@@ -58,12 +58,7 @@ view News() {
   live latest = session.game.diary.last_where(entry => entry.move is not :plead(_))
 
   <div class="news" role="status">
-    if session.is_save_unreadable {
-      <p class="trouble">
-        "Your saved game couldn’t be read, so this is a new one. Your first move will replace it."
-      </p>
-    }
-    <Setback/>
+    <SaveNotices/>
     if session.game.diary.is_empty() {
       <blockquote><p>{endings.waking(session.game.bells)}</p></blockquote>
     }

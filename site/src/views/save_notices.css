@@ -1,0 +1,1 @@
+.unreadable { line-height: 1.35; }
