@@ -29,6 +29,21 @@ pub table way_through(fact: Fact, from: Room) -> Room? {
   _          | _            => none
 }
 
+// A hidden way opens at both ends at once. The Duke's door opens only after the watchword has been
+// said.
+fn Fact.is_hidden_way(self) -> Bool { self is :tunnel | :bookcase }
+
+// The other room from which a use of this fact can be seen, if it's a hidden way.
+pub fn far_end(fact: Fact, room: Room) -> Room? {
+  if fact.is_hidden_way() { way_through(fact, room) } else { none }
+}
+
+// The one courtier who's sure to see a fact being used, and so to need a story for it.
+pub fn sure_to_see(fact: Fact) -> Courtier? {
+  if fact.is_hidden_way() { return none }
+  if dangers.has(fact) { some(:duke) } else { some(:captain) }
+}
+
 // The facts that aren't dangers are found by prying, each in one room.
 pub table hidden_in(room: Room) -> Fact? {
   :guardroom => some(:watchword)
@@ -67,8 +82,7 @@ pub fn Pretext.is_at(self, room: Room, turn: Turn, errand: Errand?) -> Bool {
   }
 }
 
-// Whether a courtier sees a fact being used. The Duke's door opens only after the watchword has
-// been said, but a hidden way opens at both ends at once.
+// Whether a courtier sees a fact being used.
 pub fn sees_use(courtier: Courtier, fact: Fact, room: Room, turn: Turn, errand: Errand?) -> Bool {
   spec ends = (room, courtier.room_at(turn, errand))
   claim result
@@ -79,5 +93,5 @@ pub fn sees_use(courtier: Courtier, fact: Fact, room: Room, turn: Turn, errand: 
     })
 
   place = courtier.room_at(turn, errand)
-  place == room or (fact != :watchword and way_through(fact, room) == some(place))
+  place == room or far_end(fact, room) == some(place)
 }

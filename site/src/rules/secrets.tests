@@ -21,6 +21,12 @@ test "a hidden way is seen from both ends, and the watchword is heard on one sid
   expect not sees_use(:duke, :watchword, :antechamber, 14, none)
 }
 
+test "the Captain is sure to see the watchword used, the Duke a warning, and nobody a hidden way" {
+  expect sure_to_see(:watchword) == Courtier.captain
+  for danger in dangers { expect sure_to_see(danger) == Courtier.duke }
+  expect sure_to_see(:tunnel) is none and sure_to_see(:bookcase) is none
+}
+
 test "an errand can bring the maid to the throne early, or never" {
   early = Errand { servant: :maid, to: :throne_room, sent: 2 }
   expect not Pretext.dusting.is_at(:study, 6, early)

@@ -106,29 +106,29 @@ view CoverStories(fact: Fact) {
           </p>
         }
       </details>
-      <Outlook fact={fact} holders={@stories.map(story => story.holder)}/>
+      holders = @stories.map(story => story.holder)
+      if secrets.sure_to_see(fact) is some(listener) and not holders.has(listener) {
+        <Outlook listener={listener} holders={holders}/>
+      }
     }
   </div>
 }
 
 // Whether the story is on its way to the one courtier who's sure to need it.
-view Outlook(fact: Fact, holders: List<Courtier>) {
-  live needs_it = if fact == :watchword { Courtier.captain } else { Courtier.duke }
+view Outlook(listener: Courtier, holders: List<Courtier>) {
   live arrival = forecast.spread(session.notebook, holders, session.hour.turn, session.errand)
-    .first_where(step => step.listener == @needs_it)
-  live to_ask = forecast.plans_to_ask(session.notebook, holders, @needs_it, session.hour.turn)
+    .first_where(step => step.listener == listener)
+  live to_ask = forecast.plans_to_ask(session.notebook, holders, listener, session.hour.turn)
     .map(courtier => "{courtier.short_title}’s")
 
-  if fact is not :tunnel | :bookcase and not holders.has(@needs_it) {
-    <p class="outlook">
-      if @arrival is some(step) {
-        "{@needs_it.title} will have heard by {time_of(step.turn)}."
-      } else {
-        "Your timetable doesn’t show it reaching {@needs_it.title}."
-        if not @to_ask.is_empty() { " It may yet: ask {narration.listed(@to_ask)} plans." }
-      }
-    </p>
-  }
+  <p class="outlook">
+    if @arrival is some(step) {
+      "{listener.title} will have heard by {time_of(step.turn)}."
+    } else {
+      "Your timetable doesn’t show it reaching {listener.title}."
+      if not @to_ask.is_empty() { " It may yet: ask {narration.listed(@to_ask)} plans." }
+    }
+  </p>
 }
 
 view Diary() {

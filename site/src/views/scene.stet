@@ -140,8 +140,7 @@ view Choices() {
 // Who is at the far end of a hidden way is for your timetable to say.
 fn deed_detail(deed: Deed) -> Text {
   company = session.hour.company()
-  if deed.fact is :tunnel | :bookcase
-      and secrets.way_through(deed.fact, deed.room) is some(far_end) {
+  if secrets.far_end(deed.fact, deed.room) is some(far_end) {
     watchers = company.map(courtier => "{courtier.title}") + ["anyone in the {far_end.title}"]
     return "In front of {narration.listed(watchers)}"
   }
