@@ -4,11 +4,11 @@ import ../rules/clock { time_of }
 import ../rules/court { Courtier }
 import ../rules/cover { Story }
 import ../rules/game { Verdict }
-import ../rules/hour { Deed, Miracle }
+import ../rules/hour { Miracle }
 import ../session
-import ../words/clues
 import ../words/endings
 import ../words/errands
+import ../words/inquiry
 import ../words/narration
 import ../words/questioning
 import ./portrait { Portrait }
@@ -21,28 +21,10 @@ pub view Finale(verdict: Verdict) {
       <h2 tabindex="-1" autofocus>"The Duke lives"</h2>
     </header>
     <LostMoves/>
-    <p>
-      "The Count is led away, the bell strikes twelve, and for the first time it’s a minute past. "
-      "Naturally there’s an inquiry into how a junior clerk knew so much."
-    </p>
+    <p>{inquiry.opening}</p>
     <p class="verdict">
-      match verdict {
-        :above_suspicion => {
-          <strong>"Above suspicion"</strong>
-          "It took you {(Int(session.game.bells) + 1).with_noun("loop", "loops")}, and in the last nobody so much as raised an eyebrow. "
-          "You’re commended for being observant."
-        }
-        :note_on_file => {
-          <strong>"Cleared, with a note on file"</strong>
-          "Every miracle has its explanation, but you were questioned {times(session.game.challenges_answered())}. "
-          "It can be done without a single challenge."
-        }
-        :file_stays_open => {
-          <strong>"The file stays open"</strong>
-          "Nobody can explain how you knew about {unexplained_deeds(session.hour.unexplained())}. "
-          "It can be done better, with a story ready for every miracle."
-        }
-      }
+      <strong>{inquiry.headline(verdict)}</strong>
+      {inquiry.reasons(verdict, session.game)}
     </p>
     if session.notebook.best_time is some(best) {
       <p class="best">
@@ -63,25 +45,13 @@ pub view Finale(verdict: Verdict) {
   </dialog.AlertDialog>
 }
 
-fn times(count: Int) -> Text {
-  if count == 1 { "once" } else { "{count} times" }
-}
-
-fn unexplained_deeds(deeds: [Deed]) -> Text {
-  narration.listed(
-    deeds.map(deed => "{deed.fact.title} at {time_of(deed.turn)} in the {deed.room.title}"),
-    joiner: "or",
-  )
-}
-
 view Finding(miracle: Miracle) {
-  live deed = miracle.deed
   live stories = Courtier.all.filter_map(
     courtier => miracle.explanations.first_where(story => story.holder == courtier)
   )
 
   <li>
-    <h3>"{time_of(@deed.turn)}, {@deed.room.title}: you {clues.deed(@deed.fact)}"</h3>
+    <h3>{inquiry.heading(miracle.deed)}</h3>
     if @stories.first() is some(story) {
       <p class="excuse">{questioning.excuse(story.occasion.pretext)}</p>
       <div class="account">
@@ -90,14 +60,12 @@ view Finding(miracle: Miracle) {
       </div>
       if @stories.size > 1 {
         <details>
-          <summary>
-            "Also satisfied: {narration.names(@stories[1..].map(other => other.holder))}"
-          </summary>
+          <summary>{inquiry.also_satisfied(@stories[1..].map(other => other.holder))}</summary>
           for other in @stories[1..] key other.holder { <p>{narration.provenance(other)}</p> }
         </details>
       }
     } else {
-      <p class="provenance">"Nobody saw it, and nobody had a story for it at the time."</p>
+      <p class="provenance">{inquiry.nothing_to_quote}</p>
     }
   </li>
 }

@@ -2,11 +2,11 @@
 import widgets/tabs
 import ../rules/clock { time_of }
 import ../rules/court { Courtier }
-import ../rules/forecast
 import ../rules/secrets { Fact, Pretext }
 import ../session
 import ../words/clues
 import ../words/endings
+import ../words/forecasts
 import ../words/narration { capitalized }
 import ../words/questioning { directions }
 import ./guide { NextGoal, Rules }
@@ -89,46 +89,25 @@ view Secret(fact: Fact) {
 
 view CoverStories(fact: Fact) {
   live stories = Courtier.all.filter_map(courtier => session.hour.cover.explanation(courtier, fact))
+  live holders = @stories.map(story => story.holder)
 
   <div class="pencil">
     if @stories.is_empty() {
-      <p>"Nobody can explain it in this hour."</p>
+      <p>{narration.who_can_explain(@holders)}</p>
     } else {
       <details>
-        <summary>
-          <span class="holders">
-            "{narration.listed(@stories.map(story => "{story.holder.short_title}"))} can explain it."
-          </span>
-        </summary>
+        <summary><span class="holders">{narration.who_can_explain(@holders)}</span></summary>
         for story in @stories key story.holder {
           <p class="provenance">
             <Portrait courtier={story.holder} width="28"/>{narration.provenance(story)}
           </p>
         }
       </details>
-      holders = @stories.map(story => story.holder)
-      if secrets.sure_to_see(fact) is some(listener) and not holders.has(listener) {
-        <Outlook listener={listener} holders={holders}/>
+      if secrets.sure_to_see(fact) is some(listener) and not @holders.has(listener) {
+        <p class="outlook">{forecasts.outlook(session.game, @holders, listener)}</p>
       }
     }
   </div>
-}
-
-// Whether the story is on its way to the one courtier who's sure to need it.
-view Outlook(listener: Courtier, holders: List<Courtier>) {
-  live arrival = forecast.spread(session.notebook, holders, session.hour.turn, session.errand)
-    .first_where(step => step.listener == listener)
-  live to_ask = forecast.plans_to_ask(session.notebook, holders, listener, session.hour.turn)
-    .map(courtier => "{courtier.short_title}’s")
-
-  <p class="outlook">
-    if @arrival is some(step) {
-      "{listener.title} will have heard by {time_of(step.turn)}."
-    } else {
-      "Your timetable doesn’t show it reaching {listener.title}."
-      if not @to_ask.is_empty() { " It may yet: ask {narration.listed(@to_ask)} plans." }
-    }
-  </p>
 }
 
 view Diary() {

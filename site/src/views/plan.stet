@@ -1,7 +1,8 @@
 // The floor plan, which shows as much of the palace as your notebook does.
-import ../rules/clock { noon, time_of }
+import ../rules/clock { time_of }
 import ../rules/palace { Room }
 import ../session
+import ../words/forecasts
 import ./building { Floor, Outline, Patterns, Roof }
 import ./furniture { Furniture }
 import ./layout { plan_height, plan_width, room_width }
@@ -41,11 +42,6 @@ view Drawing() {
   </svg>
 }
 
-fn travel_tip(steps: Size) -> Text {
-  arrival = session.hour.turn + steps
-  if arrival >= noon { "The bell will ring first" } else { "Arrive at {time_of(arrival)}" }
-}
-
 // Picking a room walks you there, unless you're choosing where to send someone.
 view Chamber(room: Room) {
   live steps = if session.chosen_servant is none { session.route_to(room)?.size } else { none }
@@ -58,7 +54,7 @@ view Chamber(room: Room) {
   live is_open = @label is not none
 
   // An empty tip shows nothing, but still closes another room's.
-  live tip = @steps.map(steps => travel_tip(steps)) else ""
+  live tip = @steps.map(steps => forecasts.walk(session.hour.turn + steps)) else ""
 
   fn pick() {
     if not @is_open { return }

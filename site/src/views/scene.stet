@@ -4,14 +4,14 @@ import ../rules/clock
 import ../rules/court { Courtier }
 import ../rules/errand { servants }
 import ../rules/game { Game, Move }
-import ../rules/hour { Deed }
 import ../rules/palace { Room }
 import ../rules/secrets { Fact, Pretext }
 import ../session
 import ../words/clues
 import ../words/endings
 import ../words/errands
-import ../words/narration { audience, names }
+import ../words/forecasts
+import ../words/narration { audience }
 import ../words/setting
 import ./dispatch { Dispatch }
 import ./portrait { Portrait }
@@ -111,8 +111,8 @@ view Choices() {
   <div class="choices">
     for fact in Fact.all {
       if not session.game.allows(:use(fact)) { continue }
-      deed = Deed { fact, room: @hour.room, turn: @hour.turn }
-      <Choice move={:use(fact)} label={clues.command(fact)} detail={deed_detail(deed)}>
+      detail = forecasts.deed_audience(fact, @hour.room, @company)
+      <Choice move={:use(fact)} label={clues.command(fact)} detail={detail}>
         <Icon name={icons.sparkles}/>
       </Choice>
     }
@@ -129,23 +129,12 @@ view Choices() {
       </Choice>
     }
     if secrets.hidden_in(@hour.room) is some(fact) and not session.notebook.facts.has(fact) {
-      detail = if @company.is_empty() { audience([]) } else { "Not in front of {names(@company)}" }
+      detail = forecasts.prying_audience(@company)
       <Choice move={:pry} label={clues.prying(fact)} detail={detail}>
         <Icon name={icons.key_round}/>
       </Choice>
     }
   </div>
-}
-
-// Who is at the far end of a hidden way is for your timetable to say.
-fn deed_detail(deed: Deed) -> Text {
-  company = session.hour.company()
-  if secrets.far_end(deed.fact, deed.room) is some(far_end) {
-    watchers = company.map(courtier => "{courtier.title}") + ["anyone in the {far_end.title}"]
-    return "In front of {narration.listed(watchers)}"
-  }
-
-  audience(company)
 }
 
 view Choice(move: Move, label: Str, detail: Str, children: view()) {

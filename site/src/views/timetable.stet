@@ -5,7 +5,7 @@ import ../rules/cover { Retelling }
 import ../rules/forecast { Stay }
 import ../rules/palace { Room }
 import ../session
-import ../words/narration
+import ../words/forecasts
 import ./portrait { Cameo }
 
 const left = 80
@@ -76,9 +76,9 @@ pub view Timetable() {
     <footer>
       <p class="prediction">
         if @room is some(room) {
-          {narration.prediction(@watchers, room, @turn, @retellings)}
+          {forecasts.prediction(@watchers, room, @turn, @retellings)}
         } else if @witness is some(courtier) {
-          "You don’t know where {courtier.short_title} is at {time_of(@turn)}."
+          {forecasts.unknown_whereabouts(courtier, @turn)}
         } else {
           "Meet people, or ask their plans, to fill this in. Pick a spot to see who would hear of you."
         }

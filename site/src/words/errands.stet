@@ -3,7 +3,7 @@ import ../rules/clock { noon, time_of }
 import ../rules/court { Courtier }
 import ../rules/errand { Errand }
 import ../rules/game { Game }
-import ./narration { listed }
+import ./narration { short_names }
 
 data Pronouns { he: Str, him: Str, his: Str }
 
@@ -37,7 +37,7 @@ pub fn arrival(errand: Errand) -> Text {
 
 pub fn meetings(servant: Courtier, met: [Courtier]) -> Text {
   words = pronouns(servant)
-  names = if met.is_empty() { "nobody" } else { listed(met.map(it => "{it.short_title}")) }
+  names = if met.is_empty() { "nobody" } else { short_names(met) }
   "Your notebook says that {words.he}’d meet {names} before {words.he}’s back on {words.his} round."
 }
 

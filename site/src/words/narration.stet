@@ -1,11 +1,10 @@
 // Sentences about what has happened in the hour.
-import ../rules/clock { Turn, time_of }
+import ../rules/clock { time_of }
 import ../rules/court { Courtier }
-import ../rules/cover { Retelling, Story }
+import ../rules/cover { Story }
 import ../rules/errand { Errand }
 import ../rules/game { Entry, Game }
 import ../rules/hour { Deed }
-import ../rules/palace { Room }
 import ../rules/secrets { Pretext }
 import ./clues
 import ./errands
@@ -20,6 +19,10 @@ pub fn listed(items: [Text], joiner: Str = "and") -> Text {
 
 pub fn names(courtiers: [Courtier]) -> Text {
   listed(courtiers.map(courtier => "{courtier.title}"))
+}
+
+pub fn short_names(courtiers: [Courtier]) -> Text {
+  listed(courtiers.map(courtier => "{courtier.short_title}"))
 }
 
 pub fn audience(courtiers: [Courtier]) -> Text {
@@ -98,8 +101,13 @@ pub fn overheard(game: Game) -> List<Text> {
   }
 
   listeners.map(((teller, pretext), heard) => {
-    "{teller.short_title} tells {listed(heard.map(it => "{it.short_title}"))} that you were {activity(pretext)}."
+    "{teller.short_title} tells {short_names(heard)} that you were {activity(pretext)}."
   })
+}
+
+pub fn who_can_explain(holders: [Courtier]) -> Text {
+  if holders.is_empty() { return "Nobody can explain it in this hour." }
+  "{short_names(holders)} can explain it."
 }
 
 // How a story reached its holder, from the beginning.
@@ -129,17 +137,4 @@ pub fn summary(entry: Entry, errand: Errand?) -> Text? {
     :plead(_) => "Was challenged, and had no witness."
     :send(servant, to) => "Sent {servant.title} on an errand to the {to.title}."
   }
-}
-
-// What would come of being seen in a room.
-pub fn prediction(watchers: [Courtier], room: Room, turn: Turn, retellings: [Retelling]) -> Text {
-  seen_by = listed(watchers.map(watcher => "{watcher.short_title}"))
-  heard_by = listed(retellings.map(step => "{step.listener.short_title} by {time_of(step.turn)}"))
-  outcome = if retellings.is_empty() {
-    "As far as you know, it would go no further."
-  } else {
-    "Word would reach {heard_by}."
-  }
-
-  "In the {room.title} at {time_of(turn)}, you’d be seen by {seen_by}. {outcome}"
 }
