@@ -23,26 +23,15 @@ html, body { background: var(--night); }
 /* This keeps whatever has the focus clear of the clock, which stays at the top of a small screen. */
 @media (width < 860px) { html { scroll-padding-top: 4.5rem; } }
 
-/* On a small screen, "Take back" and "Wait" are in a bar at the foot of the window. It mustn't hide
-   the focus or the end of the page, and no notice or dialog may take a press that was meant for it. */
-@media (width < 1200px) {
-  :root { --time-bar-height: 3rem; }
-  html { padding-bottom: var(--time-bar-height); scroll-padding-bottom: calc(var(--time-bar-height) + 0.5rem); }
-  #notices { margin-bottom: var(--time-bar-height); }
-  dialog { bottom: var(--time-bar-height); max-height: calc(100% - var(--time-bar-height) - 1.5rem); }
-}
-
 .page {
   display: grid;
   gap: 0.75rem;
+  /* views/time_bar.css has a rule for windows that are wider than this. */
   max-width: 1760px;
   margin-inline: auto;
   padding: 0.75rem 1rem 1rem;
   background: var(--night);
 }
-
-/* The page is centered here, so the scrollbar that a notice brings would move every button. */
-@media (width > 1760px) { html { scrollbar-gutter: stable; } }
 
 .trouble { margin: 0; padding: 0.65rem 0.8rem; border-radius: 3px; background: var(--wax); color: #fff; }
 
@@ -53,7 +42,7 @@ html, body { background: var(--night); }
   * { animation: none !important; transition: none !important; }
 }
 
-/* Every dialog is a card of the same paper. */
+/* Every dialog is a card of the same paper. views/time_bar.css keeps it clear of the bar. */
 dialog.card-dialog {
   display: grid;
   gap: 0.9rem;

@@ -56,6 +56,7 @@ button:hover:enabled { border-color: var(--gold); }
 .choice.miracle { border-color: #b9505a; background: #5c222b; }
 .choice.miracle small { color: #e8cfc9; }
 
+/* time_bar.css keeps this at the bottom of the panel in a large window, and places the bar in it. */
 footer {
   --gap: 0.35rem;
   display: grid;
@@ -67,39 +68,7 @@ footer {
 
 footer button { padding-inline: 0.5rem; font-size: 0.88rem; }
 .timing button { gap: 0.25rem; padding-inline: 0.35rem; }
-.time-bar { display: flex; gap: 0.35rem; }
 
-/* The look shrinks a button while it's pressed, which would take its edge from under the pointer. */
-.time-bar button:active { scale: none; }
-
-/* The panel's height is fixed, and its footer stays at the bottom. */
-@media (width >= 1200px) {
-  .scene {
-    overflow-y: auto;
-    /* A scrollbar that came and went could make the footer wrap, and move its buttons. */
-    scrollbar-gutter: stable;
-    /* This keeps whatever has the focus clear of the footer. */
-    scroll-padding-bottom: 12rem;
-  }
-
-  footer { position: sticky; bottom: 0; margin-top: auto; }
-}
-
-/* The panel grows and shrinks with every move, so the bar is at the foot of the window. */
-@media (width < 1200px) {
-  .time-bar {
-    position: fixed;
-    inset: auto 0 0;
-    z-index: 1;
-    align-items: center;
-    gap: 0.75rem;
-    height: var(--time-bar-height);
-    padding-inline: 1rem;
-    border-top: 1px solid var(--rule);
-    background: var(--night);
-  }
-
-  .time-bar button { width: min(50vw - 1.375rem, 12rem); min-height: 2.25rem; }
-}
+@media (width >= 1200px) { .scene { overflow-y: auto; } }
 
 @keyframes unfold { from { opacity: 0; translate: 0 -6px; } }

@@ -16,6 +16,7 @@ import ../words/setting
 import ./dispatch { Dispatch }
 import ./portrait { Portrait }
 import ./save_notices { SaveNotices }
+import ./time_bar { TimeBar }
 
 // Starting over may leave the loop's number as it was, but then it shortens the notebook.
 fn has_new_hour_begun(before: Game, now: Game) -> Bool {
@@ -169,27 +170,22 @@ view Exits() {
       }
     </div>
     <div class="row timing">
-      <TimeBar/>
+      <TimeBar>
+        <button
+          class="small"
+          disabled={not session.game.can_take_back()}
+          on.click={session.take_back()}
+        >
+          <Icon name={icons.undo_2}/>"Take back"
+        </button>
+        <button class="small" on.click={session.play(:wait)}>
+          <Icon name={icons.hourglass}/>"Wait"
+        </button>
+      </TimeBar>
       <button class="small" on.click={session.wait_until(clock.noon)}>
         <Icon name={icons.bell}/>"Wait for the bell"
       </button>
     </div>
     <small>"Each step, word or wait takes two minutes."</small>
   </footer>
-}
-
-// These two are pressed over and over, so they keep their places on the screen whatever happens.
-view TimeBar() {
-  <div class="time-bar">
-    <button
-      class="small"
-      disabled={not session.game.can_take_back()}
-      on.click={session.take_back()}
-    >
-      <Icon name={icons.undo_2}/>"Take back"
-    </button>
-    <button class="small" on.click={session.play(:wait)}>
-      <Icon name={icons.hourglass}/>"Wait"
-    </button>
-  </div>
 }
