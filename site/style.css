@@ -10,6 +10,9 @@
   --night: #11151f;
   --panel: #1b2130;
   --rule: #333c52;
+  --control: #252d41;
+  --soft-text: #cfc8b8;
+  --dim-text: #b4b2ad;
   --gold: #e6bd63;
   --paper: #f5ecd7;
   --ink: #2d2218;

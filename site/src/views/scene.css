@@ -11,8 +11,8 @@
 
 h2 { margin: 0 0 0.2rem; font-size: 1.55rem; font-weight: 400; color: var(--gold); }
 p { margin: 0; line-height: 1.35; }
-header p { font-style: italic; color: #cfc8b8; }
-small { display: block; font-size: 0.87rem; line-height: 1.3; color: #b4b2ad; }
+header p { font-style: italic; color: var(--soft-text); }
+small { display: block; font-size: 0.87rem; line-height: 1.3; color: var(--dim-text); }
 
 .news, .company, .choices { display: grid; gap: 0.5rem; }
 .company:empty, .choices:empty { display: none; }
@@ -38,7 +38,7 @@ blockquote .warning { color: var(--wax); font-weight: 600; }
 .company li { display: grid; grid-template-columns: auto 1fr auto; align-items: center; gap: 0.6rem; margin: 0; line-height: 1.25; }
 .obstacle { grid-column: 2 / -1; margin-top: -0.5rem; font-style: italic; }
 
-button { border-color: var(--rule); background: #252d41; }
+button { border-color: var(--rule); background: var(--control); }
 button:hover:enabled { border-color: var(--gold); }
 
 .choice {
