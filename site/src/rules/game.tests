@@ -38,6 +38,15 @@ test "last hour's cover story is no help in this one" {
   expect not later.allows(:wait) and not later.is_over()
 }
 
+// Lady Vesper brings word of the slate at 11:42, which is just when Tam's note comes.
+test "gossip that comes in the same turn as a note is the account that's kept" {
+  slip = [Move.wait, :use(:traitor), :plead(:cite(:slate, witness: :page))]
+  hour = played(veteran(), stop_before(solutions.by_the_tunnel(), :wait) + slip).hour
+  heard = hour.cover.account(:duke, :slate)?.retellings.last() else panic("the Duke has no story")
+  expect (hour.turn, heard.turn, heard.teller) == (21, 21, Courtier.dowager)
+  expect heard.channel == :gossip
+}
+
 test "an arrest tells you how you might have known" {
   game = played(veteran(), tunnel_slip + [Move.plead(:the_truth)])
   expect game.is_over() and game.notebook.leads == Set.of([Pretext.boots, :romance])
