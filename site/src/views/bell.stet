@@ -21,9 +21,7 @@ pub view Bell(doom: Fact) {
     if not session.notebook.facts.has(doom) {
       <p class="learned"><small>"New in your notebook"</small>{clues.statement(doom)}</p>
     }
-    <p>
-      "The bell swings back, and it’s eleven again. You keep your notebook. Everyone else forgets all that they saw you do."
-    </p>
+    <p>{endings.reset}</p>
     <footer>
       <button class="primary" on.click={session.ring_bell()}>"Wake at eleven"</button>
     </footer>

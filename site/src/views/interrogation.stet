@@ -67,9 +67,7 @@ view Answers(challenge: Challenge, on.choose: Pretext) {
 }
 
 view Witnesses(challenge: Challenge, pretext: Pretext, on.retract) {
-  <p class="speech" tabindex="-1" autofocus>
-    "“You were {activity(pretext)}. And who will say so?”"
-  </p>
+  <p class="speech" tabindex="-1" autofocus>{questioning.demand_for_witness(pretext)}</p>
   <div class="witnesses">
     for witness in Courtier.all {
       if witness == challenge.courtier or not session.notebook.has_met(witness) { continue }
@@ -99,14 +97,14 @@ pub view Arrest(challenge: Challenge, plea: Plea, flaw: Flaw, on.done) {
     <Accuser challenge={challenge} heading="Arrested for knowing too much"/>
     <p class="speech">{questioning.retort(plea, flaw)}</p>
     <div class="lesson">
-      <p>"On the way down, the guard mentions how an honest person might have known:"</p>
+      <p>{questioning.lesson}</p>
       <ul>
         for pretext in Pretext.all {
           if pretext.fact != challenge.deed.fact { continue }
           <li>"{clues.invitation(pretext)}, {questioning.directions(pretext)}."</li>
         }
       </ul>
-      <p>"“And be seen at it, by somebody who’ll pass it on in time.”"</p>
+      <p>{questioning.parting_advice}</p>
     </div>
     <footer><button class="primary" on.click={on.done()}>"Sit out the hour"</button></footer>
   </dialog.AlertDialog>

@@ -22,6 +22,8 @@ pub table death(doom: Fact) -> Str {
   else        => "At noon he neither drinks nor sits. “Oh, must I do everything myself?” cries Count Sabato, loudly enough for the whole palace, and draws a dagger."
 }
 
+pub const reset = "The bell swings back, and it’s eleven again. You keep your notebook. Everyone else forgets all that they saw you do."
+
 pub fn best_time(best: Turn) -> Text { "Your best time is {time_of(best)}.{limit(best)}" }
 
 pub fn new_best_time(best: Turn) -> Text { "{time_of(best)} is a new best time.{limit(best)}" }

@@ -31,6 +31,10 @@ pub table opening(courtier: Courtier) -> Str {
   :count    => "“What a well-informed little person. We can’t have that.”"
 }
 
+pub fn demand_for_witness(pretext: Pretext) -> Text {
+  "“You were {narration.activity(pretext)}. And who will say so?”"
+}
+
 pub table excuse(pretext: Pretext) -> Str {
   :menu         => "“It’s always whatever His Grace had for breakfast.”"
   :orders       => "“Orange, and in a jar? It was that or pickled carrots.”"
@@ -62,6 +66,9 @@ pub fn retort(plea: Plea, flaw: Flaw) -> Text {
     :denied => "The footman comes back. {witness.title} knows nothing of your {narration.activity(pretext)} in this hour."
   }
 }
+
+pub const lesson = "On the way down, the guard mentions how an honest person might have known:"
+pub const parting_advice = "“And be seen at it, by somebody who’ll pass it on in time.”"
 
 // Where a pretext is to be had.
 pub fn directions(pretext: Pretext) -> Text {
