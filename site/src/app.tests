@@ -1,7 +1,27 @@
 import test_tabs { css, open_tab, role, wait }
-import ./steps { here_and_now }
+import ./steps { click_each, here_and_now }
 
 with test_tabs
+
+test "the first hour in README.md plays as it's shown there" {
+  tab = steps.open_muted()
+  expect tab.texts(here_and_now) == ["11:00", "Courtyard"]
+  click_each(tab, ["Guardroom", "Force the Captain’s locker"])
+  expect tab.texts(here_and_now) == ["11:04", "Guardroom"]
+  expect tab.texts(css(".secret h3")) == ["The watchword"]
+
+  click_each(tab, ["Courtyard", "Kitchen", "Back Stairs", "Long Gallery", "Antechamber"])
+  tab.click("Give the watchword")
+  charge = "At 11:14, in the Antechamber, you gave the watchword. "
+    + "Nothing that Captain Brandt has seen or been told explains how you knew about the watchword."
+  expect tab.is_visible("How did you know that?") and tab.texts(css(".charge")) == [charge]
+  tab.click("A lucky guess")
+  expect tab.has_text(css(".lesson"), "how an honest person might have known")
+
+  click_each(tab, ["Sit out the hour", "Wake at eleven"])
+  expect tab.texts(here_and_now) == ["11:00", "Courtyard"] and tab.is_visible("Loop 2")
+  expect tab.texts(css(".secret h3")) == ["The watchword", "The poisoned cup"]
+}
 
 test "the plan names only the rooms that you've been in or beside" {
   tab = open_tab("/")
